@@ -1,0 +1,33 @@
+# Notes
+
+## Open questions
+- **Does a style fall the moment a forecast leaves its fabric short?** The brief says when a style may fall, and that the director decides what to drop. Every fabric is short while its first styles are being entered, and one merchandiser's typo shouldn't drop another's styles. So such styles are marked *at risk*, and nothing falls until the director makes a cut.
+- **Does a cut sweep up a fabric that was already short?** Only if the chain takes one of that fabric's styles. Dropping a jacket never costs a style that has nothing to do with it.
+- **May the director edit a style?** The brief gives that to merchandisers, so only in a category that the director looks after in person.
+
+## Rules that always hold
+Who may see and do what:
+- Only people whom a director has invited see anything. Each of them sees the whole plan, and may preview any cut.
+- Only a director sees email addresses, invites people, and changes the categories and the fabrics.
+- A category has at most one merchandiser, and nobody looks after two.
+- Only the person who looks after a category adds or edits its styles and their quantities.
+- Only a director cuts a style or undoes a cut.
+
+What falls:
+- A style falls only when it's cut, its fabric is below the minimum, or its required partner has fallen.
+- No style is left in the plan without its required partner, or on a fabric that a cut has left below its minimum.
+- A cut is refused if its consequences have changed since the director previewed it.
+- A style is never deleted, unless the whole sample collection is. One that has fallen can't be edited.
+- The record of a cut is never rewritten. Undoing the cut is added to it.
+
+## Other rules
+- A server holds one collection.
+- A style has one fabric and at most one required partner, which may be in any category. The need goes one way, so two pieces that only sell together each name the other.
+- A fabric's planned length is the sum of quantity × meters per piece, over its styles that haven't fallen. Exactly the minimum is enough.
+- Prices are wholesale, in whole euros. Minimums are in whole meters.
+- Each round has the styles that lost their fabric or their partner in the round before. One that lost both is listed under its fabric.
+- The consequences of a cut are all that its chain shows: the styles, their rounds, quantities and sales, and the fabrics that fall short. A change anywhere else doesn't stop the cut.
+- Cuts can be undone in any order, unless a style would come back without its partner.
+- No two styles, fabrics or categories have the same name, whatever its case.
+- A fabric or a category can be removed only while no style, even a fallen one, belongs to it.
+- The sample collection can be loaded only into an empty plan. Removing it empties the plan again, along with whatever was added to it.
