@@ -12,7 +12,7 @@ test "each route keeps users apart" with scenarios {
   access_test.run(play, set_up_users, [
     :shared("/_calls/account/join"),
     :shared("/_calls/reset/*"),
-    :shared("/_calls/fabrics/list"),
+    :shared("/_calls/categories/list /_calls/fabrics/list"),
   ])
 }
 
@@ -40,7 +40,11 @@ fn set_up_users(name: Str) -> Customer {
   Customer {
     people: [user],
     staff: [copy director],
-    staff_only: ["/_calls/people/*", "/_calls/fabrics/* except /_calls/fabrics/list"],
+    staff_only: [
+      "/_calls/people/*",
+      "/_calls/categories/* except /_calls/categories/list",
+      "/_calls/fabrics/* except /_calls/fabrics/list",
+    ],
     refused: [(signed_out, "/_calls/account/my_name /_calls/fabrics/list")],
     leavers: [(leaver, director.new_call(Server.people.set_disabled(leaver_id, true)))],
   }

@@ -8,11 +8,17 @@ pub State is saved_state.Stored {
   staff_role = Role.director.rank()  // The lowest rank for an export that takes `Staff`.
 
   fn rules(before: State, after: State, edit tx: saved_state.Tx) {
-    State { names, fabrics } = after  // A new table won't compile until it's listed here.
+    // A new table won't compile until it's listed here.
+    State { names, categories, fabrics } = after
     is_director = tx.role >= Role.director.rank()
 
     only_own_name = names.all_changes(before.names, (member_id, _, _) => member_id == tx.user_id)
     tx.guard_rule("only a director sets someone else's name", only_own_name or is_director)
+
+    same_categories = categories.all_changes(before.categories, (_, _, _) => false)
+    kept_categories =
+      tx.keeps_rule("only a director changes the categories", is_director or same_categories)
+    proved require kept_categories
 
     same_fabrics = fabrics.all_changes(before.fabrics, (_, _, _) => false)
     kept_fabrics = tx.keeps_rule("only a director changes the fabrics", is_director or same_fabrics)

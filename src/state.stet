@@ -1,6 +1,7 @@
 // What the server saves. rules.stet has the rules that every change has to follow, and access.stet
 // says who may see and do what.
 part access
+part changes
 part rules
 
 import calls
@@ -26,9 +27,21 @@ pub FabricIndexes is store.Indexes<Text, Fabric> {
   }
 }
 
+pub data Category { name: Name, merchandiser_id: Text? }
+
+pub data CategoryIndexes { name: store.Index<Text>, merchandiser: store.Index<Text> }
+
+pub CategoryIndexes is store.Indexes<Text, Category> {
+  fn add_keys(edit self, _id: Text, category: Category) {
+    @name.add_unique(unicode.name_key(category.name))
+    if category.merchandiser_id is some(user_id) { @merchandiser.add_unique(user_id) }
+  }
+}
+
 // Each table is by id. The plan's tables are private, so they're only read through access.stet.
 pub type State {
   pub names: store.Table<Text, UserName> = store.Table(),  // Show these, and not email addresses.
+  categories: store.Table<Text, Category, store.InMemory, CategoryIndexes> = store.Table(),
   fabrics: store.Table<Text, Fabric, store.InMemory, FabricIndexes> = store.Table(),
 }
 
@@ -43,15 +56,4 @@ pub const store_options: saved_state.Options = saved_state.Options {
     names: :confirmed_emails,
     top_role: Role.director.rank(),  // So that a director who leaves can be removed by another.
   },
-}
-
-// ## Changing rows
-
-pub fn State.put_fabric(edit self, id: Str, take fabric: Fabric) {
-  if @fabrics.find(it => it.name, unicode.name_key(fabric.name)) is some((other, _))
-      and other != id {
-    fail calls.invalid("There's already a fabric with that name.", field: "name")
-  }
-
-  @fabrics.put(id, fabric)
 }

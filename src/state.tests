@@ -25,6 +25,13 @@ test "only a director sets someone else's name" {
     == "only a director sets someone else's name"
 }
 
+test "only a director changes the categories" {
+  coats = Category { name: "Coats", merchandiser_id: "ann" }
+  expect broken_by("dina", db => db.categories.put("coats", coats)) is none
+  expect broken_by("ann", db => db.categories.put("coats", coats))
+    == "only a director changes the categories"
+}
+
 test "only a director changes the fabrics" {
   (id, silk) = (each("tweed", "silk"), Fabric { ..tweed, name: "Silk" })
   expect broken_by("dina", db => db.fabrics.put(id, silk)) is none

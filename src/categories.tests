@@ -1,0 +1,42 @@
+import server/scenarios { TestClient }
+import ./account { signed_in }
+import ./main { play }
+import ./people { id_of, invited }
+
+pub fn add_category(director: TestClient, name: Str, merchandiser_id: Text? = none) -> Text {
+  director.send(Server.categories.add(CategoryDetails { name, merchandiser_id }))
+}
+
+test "nobody is given two categories, and a stranger isn't given any" with scenarios {
+  play(() => {
+    (director, (_, ann_id)) = (signed_in("director"), invited("ann"))
+    _ = add_category(director, "Coats", ann_id)
+    expect add_category(director, "Skirts", ann_id) fails e
+      and e.message == "ann already looks after Coats."
+    expect add_category(director, "Skirts", "nobody") fails e
+      and e.message == "That person no longer has an account."
+    expect add_category(director, "coats") fails e
+      and e.message == "There's already a category with that name."
+  })
+}
+
+test "a merchandiser can't take a category for themselves" with scenarios {
+  play(() => {
+    (director, (ann, ann_id)) = (signed_in("director"), invited("ann"))
+    id = add_category(director, "Coats")
+    was = CategoryDetails { name: "Coats" }
+    taking = Edit.of(was, CategoryDetails { ..was, merchandiser_id: ann_id })
+    expect ann.send(Server.categories.update(id, taking)) fails e and e.kind is :forbidden
+    expect add_category(ann, "Skirts", ann_id) fails e and e.kind is :forbidden
+  })
+}
+
+test "withdrawing an invitation frees the invitee's category" with scenarios {
+  play(() => {
+    director = signed_in("director")
+    director.send(Server.people.invite("Ann", "ann@example.com", :merchandiser))
+    _ = add_category(director, "Coats", id_of(director, "ann"))
+    director.send(Server.people.withdraw(id_of(director, "ann")))
+    expect director.send(Server.categories.list())[0].details.merchandiser_id is none
+  })
+}

@@ -1,0 +1,44 @@
+// The only ways to change the plan's tables. Each refuses, in words for the person, what would
+// leave the rows at odds with one another.
+part of state
+
+// ## Categories
+
+pub fn State.put_category(edit self, id: Str, take category: Category) {
+  namesake = @categories.find(it => it.name, unicode.name_key(category.name))
+  if namesake is some((other_id, _)) and other_id != id {
+    fail calls.invalid("There's already a category with that name.", field: "name")
+  }
+
+  if category.merchandiser_id is some(user_id) { @check_is_free(user_id, id) }
+  @categories.put(id, category)
+}
+
+fn State.check_is_free(self, user_id: Str, category_id: Str) {
+  name = @names.get(user_id)
+    else fail calls.invalid("That person no longer has an account.", field: "merchandiser_id")
+  if @categories.find(it => it.merchandiser, user_id) is some((other_id, other))
+      and other_id != category_id {
+    fail calls.invalid("{name} already looks after {other.name}.", field: "merchandiser_id")
+  }
+}
+
+pub fn State.remove_category(edit self, id: Str) { @categories.remove(id) }
+
+pub fn State.remove_person(edit self, user_id: Str) {
+  @names.remove(user_id)
+  if @categories.find(it => it.merchandiser, user_id) is some((id, category)) {
+    @categories.put(id, Category { ..category, merchandiser_id: none })
+  }
+}
+
+// ## Fabrics
+
+pub fn State.put_fabric(edit self, id: Str, take fabric: Fabric) {
+  namesake = @fabrics.find(it => it.name, unicode.name_key(fabric.name))
+  if namesake is some((other_id, _)) and other_id != id {
+    fail calls.invalid("There's already a fabric with that name.", field: "name")
+  }
+
+  @fabrics.put(id, fabric)
+}
