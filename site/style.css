@@ -12,6 +12,10 @@ h2 { font-size: 1.5rem; font-weight: 400 }
 .brand { font: italic 400 1.3rem var(--font-heading) }
 .account { display: flex; align-items: center; gap: .5rem; color: inherit; text-decoration: none }
 
+.form-dialog { width: 34rem }
+.form-dialog > h2 { margin-block-end: 1rem }
+.team { --column-width: 26rem; --gap: 3rem }
+
 .sign-in { width: 100%; max-width: 24rem; margin-inline: auto }
 .signed-out { visibility: hidden }
 .sign-in-again { width: 26rem; border: 0; background: none; box-shadow: none }

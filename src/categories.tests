@@ -1,3 +1,4 @@
+import test_tabs { css }
 import server/scenarios { TestClient }
 import ./account { signed_in }
 import ./main { play }
@@ -38,5 +39,24 @@ test "withdrawing an invitation frees the invitee's category" with scenarios {
     _ = add_category(director, "Coats", id_of(director, "ann"))
     director.send(Server.people.withdraw(id_of(director, "ann")))
     expect director.send(Server.categories.list())[0].details.merchandiser_id is none
+  })
+}
+
+test "a director adds a category, hands it to someone, and removes it" with scenarios, test_tabs {
+  play(() => {
+    (tab, _) = (signed_in("director").open_tab("/team"), invited("ann"))
+    tab.click("Add a category")
+    tab.type("Name", "Coats")
+    tab.click("Add")
+    expect tab.texts(css(".categories li > div")) == ["Coats Nobody looks after this yet"]
+
+    tab.click("Edit Coats")
+    tab.type("Looked after by", "ann")
+    tab.click("Save")
+    expect tab.texts(css(".categories li > div")) == ["Coats ann"]
+
+    tab.click("Remove Coats")
+    tab.click("Remove")
+    expect tab.count(css(".categories li")) == 0
   })
 }

@@ -22,7 +22,8 @@ pub fn id_of(director: TestClient, name: Str) -> Text {
 test "a director invites another, demotes them, and disables them" with scenarios, test_tabs {
   play(() => {
     (office, since) = (signed_in("director").open_tab("/"), checkpoint())
-    office.click("People")
+    office.click("Team")
+    office.click("Invite someone")
     office.type("Their name", "ann")
     office.type("Their email", "ann@example.com")
     office.type("Their role", "director")

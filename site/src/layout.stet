@@ -40,9 +40,9 @@ pub view Shell(children: view()) in Layout {
           "Fabrics"
         </a>
         if @is_director {
-          <a href="/people" aria-current={if @section == "people" { "page" }}>
+          <a href="/team" aria-current={if @section == "team" { "page" }}>
             <Icon name={icons.users}/>
-            "People"
+            "Team"
           </a>
         }
       </nav>
@@ -59,7 +59,3 @@ pub view Shell(children: view()) in Layout {
   <dialog.ConfirmDialog/>
   <toasts.ToastList/>
 }
-
-// An input and its label. If what's typed is refused, Stet puts the reason after the label, inside
-// the div.
-pub view Field(label: Str, ...input) {<div><label>{label} <input .../></label></div>}
