@@ -17,3 +17,15 @@ pub table Color | label: Str {
   gray          | "Gray"
   black         | "Black"
 }
+
+pub table Shape | label: Str {
+  jacket        | "Jacket"
+  coat          | "Coat"
+  vest          | "Vest"
+  shirt         | "Shirt"
+  knit          | "Knit"
+  dress         | "Dress"
+  skirt         | "Skirt"
+  trousers      | "Trousers"
+  scarf         | "Scarf"
+}

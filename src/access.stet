@@ -14,3 +14,24 @@ pub fn State.category(self, _reader: User, id: Str) -> Category {
   @categories.get(id)
     else fail calls.not_found("There's no such category. It may have been removed.")
 }
+
+pub fn State.looks_after(self, user_id: Str, category_id: Str) -> Bool {
+  // The rules and the mutations both call this, so only this claim would notice a mistake in it.
+  claim result == (@categories.row(category_id) is some(row) and row.merchandiser_id == user_id)
+
+  @categories.get(category_id)?.merchandiser_id == user_id
+}
+
+pub fn State.check_looks_after(self, user_id: Str, category_id: Str) {
+  claim succeeds == @looks_after(user_id, category_id)
+
+  if not @looks_after(user_id, category_id) {
+    fail calls.forbidden("Only the person who looks after a category can change its styles.")
+  }
+}
+
+pub fn State.style_to_edit(self, user_id: Str, id: Str) -> Style {
+  style = @styles.get(id) else fail calls.not_found("There's no such style.")
+  @check_looks_after(user_id, style.category_id)
+  style
+}

@@ -1,18 +1,24 @@
+import calls { Edit }
 import server/access_test { Customer }
-import server/scenarios { anonymous }
+import server/scenarios { TestClient, anonymous }
 import server/two_worlds
 import ./account { joined, signed_in }
+import ./categories { add_category }
+import ./fabrics { FabricDetails }
 import ./main { play }
 import ./people { invited }
+import ./styles { StyleDetails }
 
-// This fails if a merchandiser can use what's only for a director, or if someone who has left can
-// use anything. It finds each export by itself.
+// This fails if a merchandiser can change another's styles or use what's only for a director, or if
+// someone who has left can use anything. It finds each export by itself.
 test "each route keeps users apart" with scenarios {
   set_time_limit(5m)
   access_test.run(play, set_up_users, [
     :shared("/_calls/account/join"),
     :shared("/_calls/reset/*"),
     :shared("/_calls/categories/list /_calls/fabrics/list"),
+    :shared_input("/_calls/styles/*", "fabric_id"),
+    :shared_input("/_calls/styles/*", "partner_id"),
   ])
 }
 
@@ -21,20 +27,23 @@ test "each route keeps users apart" with scenarios {
 test "only a director can tell what someone's email address is" with scenarios {
   set_time_limit(5m)
   two_worlds.run(play, worlds => {
-    (director, (bo, _)) = (signed_in("director"), invited("bo"))
+    (director, (bo, bo_id)) = (signed_in("director"), invited("bo"))
     _ = worlds.secretly_either(
       owner: director,
       outsiders: [bo, anonymous()],
       () => director.post_call(Server.people.invite("Ann", "ann@example.com", :merchandiser)),
       () => director.post_call(Server.people.invite("Ann", "amy@example.com", :merchandiser)),
     )
+    add_rows("bo", bo, bo_id, director)
   })
 }
 
 // This is called for each of two users, on one server. If the test can't make an export work, it
 // prints a line to add here, and a release waits for that.
 fn set_up_users(name: Str) -> Customer {
-  (user, signed_out, director) = (joined(name), joined("old-{name}"), signed_in("director"))
+  ((user, user_id), director) = (invited(name), signed_in("director"))
+  add_rows(name, user, user_id, director)
+  signed_out = joined("old-{name}")
   expect signed_out.post("/_calls/sign_out", "").status() == 204
   (leaver, leaver_id) = invited("left-{name}", :director)
   Customer {
@@ -48,4 +57,17 @@ fn set_up_users(name: Str) -> Customer {
     refused: [(signed_out, "/_calls/account/my_name /_calls/fabrics/list")],
     leavers: [(leaver, director.new_call(Server.people.set_disabled(leaver_id, true)))],
   }
+}
+
+// Gives a merchandiser a category, in which they add two styles and edit one.
+fn add_rows(name: Str, user: TestClient, user_id: Str, director: TestClient) {
+  category_id = add_category(director, "{name} coats", Text(user_id))
+  fabric = FabricDetails { name: "{name} tweed", mill: "{name} mill", minimum: 10 }
+  fabric_id = director.send(Server.fabrics.add(fabric))
+  coat = StyleDetails { name: "{name} coat", fabric_id, meters_each: 2, price: 300, quantity: 20 }
+  coat_id = user.send(Server.styles.add(category_id, coat))
+  belt = StyleDetails { ..coat, name: "{name} belt", partner_id: coat_id }
+  _ = user.send(Server.styles.add(category_id, belt))
+  _ = user.send(Server.styles.update(coat_id, Edit.of(coat, StyleDetails { ..coat, price: 320 })))
+  _ = user.send(Server.styles.set_quantity(coat_id, Edit.of(20, 30)))
 }

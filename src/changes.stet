@@ -23,7 +23,13 @@ fn State.check_is_free(self, user_id: Str, category_id: Str) {
   }
 }
 
-pub fn State.remove_category(edit self, id: Str) { @categories.remove(id) }
+pub fn State.remove_category(edit self, id: Str) {
+  if @styles.count_by(it => it.category, id) > 0 {
+    fail calls.invalid("That category has styles, so it can't be removed.")
+  }
+
+  @categories.remove(id)
+}
 
 pub fn State.remove_person(edit self, user_id: Str) {
   @names.remove(user_id)
@@ -41,4 +47,39 @@ pub fn State.put_fabric(edit self, id: Str, take fabric: Fabric) {
   }
 
   @fabrics.put(id, fabric)
+}
+
+// ## Styles
+
+pub fn State.add_style(edit self, id: Str, take style: Style) {
+  @check_style(id, style)
+  @styles.insert(id, style)
+}
+
+pub fn State.put_style(edit self, id: Str, take style: Style) {
+  @check_style(id, style)
+  @styles.put(id, style)
+}
+
+fn State.check_style(self, id: Str, style: Style) {
+  namesake = @styles.find(it => it.name, unicode.name_key(style.details.name))
+  if namesake is some((other_id, _)) and other_id != id {
+    fail calls.invalid("There's already a style with that name.", field: "name")
+  }
+
+  if not @fabrics.has(style.details.fabric_id) {
+    fail calls.invalid("That fabric has been removed. Choose another.", field: "fabric_id")
+  }
+
+  if style.details.partner_id is some(partner_id) { @check_partner(id, partner_id) }
+}
+
+fn State.check_partner(self, id: Str, partner_id: Str) {
+  if partner_id == id {
+    fail calls.invalid("A style can't be its own partner.", field: "partner_id")
+  }
+
+  if not @styles.has(partner_id) {
+    fail calls.invalid("That style isn't in the plan. Choose another.", field: "partner_id")
+  }
 }

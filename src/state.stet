@@ -10,8 +10,8 @@ import server/backend { User }
 import server/members
 import server/saved_state
 import server/store
-import ../share/looks { Color }
-import ../share/values { Minimum, Name }
+import ../share/looks { Color, Shape }
+import ../share/values { MetersEach, Minimum, Name, Price, Quantity }
 import ./roles { Role }
 
 pub type UserName = Text
@@ -38,11 +38,39 @@ pub CategoryIndexes is store.Indexes<Text, Category> {
   }
 }
 
+// All that a merchandiser enters for a style. `partner_id` is the style that it only sells with.
+pub data StyleDetails {
+  name: Name,
+  shape: Shape = :jacket,
+  fabric_id: Text,
+  meters_each: MetersEach,
+  price: Price,
+  quantity: Quantity,
+  partner_id: Text? = none,
+}
+
+pub data Style { category_id: Text, details: StyleDetails }
+
+pub data StyleIndexes {
+  name: store.Index<Text>,
+  category: store.Index<Text>,
+  fabric: store.Index<Text>,
+}
+
+pub StyleIndexes is store.Indexes<Text, Style> {
+  fn add_keys(edit self, _id: Text, style: Style) {
+    @name.add_unique(unicode.name_key(style.details.name))
+    @category.add(style.category_id)
+    @fabric.add(style.details.fabric_id)
+  }
+}
+
 // Each table is by id. The plan's tables are private, so they're only read through access.stet.
 pub type State {
   pub names: store.Table<Text, UserName> = store.Table(),  // Show these, and not email addresses.
   categories: store.Table<Text, Category, store.InMemory, CategoryIndexes> = store.Table(),
   fabrics: store.Table<Text, Fabric, store.InMemory, FabricIndexes> = store.Table(),
+  styles: store.Table<Text, Style, store.InMemory, StyleIndexes> = store.Table(),
 }
 
 pub State is store.Tables

@@ -1,0 +1,69 @@
+// A small collection that the scenes share, with figures that are easy to check by hand.
+//
+//   Style     Category   Fabric   Needs    Quantity × meters = length   × price = sales
+//   Jacket    Tailoring  Tweed             100 × 2    = 200 m           500     €50,000
+//   Skirt     Tailoring  Tweed             150 × 1.5  = 225 m           200     €30,000
+//   Trousers  Tailoring  Flannel           200 × 1.25 = 250 m           150     €30,000
+//   Blouse    Soft       Silk     Skirt     80 × 1.5  = 120 m           120      €9,600
+//   Dress     Soft       Silk               60 × 3    = 180 m           400     €24,000
+//   Vest      Soft       Flannel  Dress     50 × 1    =  50 m           100      €5,000
+//
+// The minimums are 400 m of Tweed, 250 m of Silk and 250 m of Flannel. So dropping the jacket takes
+// the skirt, then the blouse, then the dress, then the vest, and leaves exactly enough Flannel.
+import calls { Edit }
+import server/scenarios { TestClient }
+import ../share/values { MetersEach, Price, Quantity }
+import ./account { signed_in }
+import ./categories { add_category }
+import ./fabrics { FabricDetails }
+import ./people { invited }
+import ./styles { StyleDetails }
+
+// Ann looks after Tailoring, and Bo after Soft. `ids` has each row's id, by its name.
+pub data Showroom { director: TestClient, ann: TestClient, bo: TestClient, ids: Map<Text, Text> }
+
+pub fn open_showroom() -> Showroom {
+  (director, (ann, ann_id), (bo, bo_id)) = (signed_in("director"), invited("ann"), invited("bo"))
+  var room = Showroom { director, ann, bo, ids: Map() }
+  room.ids["Tailoring"] = add_category(room.director, "Tailoring", ann_id)
+  room.ids["Soft"] = add_category(room.director, "Soft", bo_id)
+  room.add_fabric("Tweed", 400)
+  room.add_fabric("Silk", 250)
+  room.add_fabric("Flannel", 250)
+  room.add_style("Tailoring", room.details("Jacket", "Tweed", 100, 2, 500))
+  room.add_style("Tailoring", room.details("Skirt", "Tweed", 150, 1.5, 200))
+  room.add_style("Tailoring", room.details("Trousers", "Flannel", 200, 1.25, 150))
+  room.add_style("Soft", room.details("Blouse", "Silk", 80, 1.5, 120, needs: "Skirt"))
+  room.add_style("Soft", room.details("Dress", "Silk", 60, 3, 400))
+  room.add_style("Soft", room.details("Vest", "Flannel", 50, 1, 100, needs: "Dress"))
+  room
+}
+
+pub fn Showroom.id(self, name: Str) -> Text { @ids.get(name) else panic("there's no {name}") }
+
+pub fn Showroom.add_fabric(edit self, name: Str, minimum: Int) {
+  details = FabricDetails { name, mill: "Biella", minimum }
+  @ids[name] = @director.send(Server.fabrics.add(details))
+}
+
+pub fn Showroom.details(
+  self,
+  name: Str,
+  fabric: Str,
+  quantity: Quantity,
+  meters_each: MetersEach,
+  price: Price,
+  needs: Str? = none,
+) -> StyleDetails {
+  partner_id = needs.map(partner => @id(partner))
+  StyleDetails { name, fabric_id: @id(fabric), meters_each, price, quantity, partner_id }
+}
+
+pub fn Showroom.add_style(edit self, category: Str, details: StyleDetails) {
+  adding = Server.styles.add(@id(category), details)
+  @ids[details.name] = if category == "Tailoring" { @ann.send(adding) } else { @bo.send(adding) }
+}
+
+pub fn Showroom.set_quantity(self, by: TestClient, style: Str, was: Quantity, now: Quantity) {
+  _ = by.send(Server.styles.set_quantity(@id(style), Edit.of(was, now)))
+}
