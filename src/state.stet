@@ -11,13 +11,15 @@ import server/members
 import server/saved_state
 import server/store
 import ../share/looks { Color, Shape }
-import ../share/values { MetersEach, Minimum, Name, Price, Quantity }
+import ../share/values { Meters, MetersEach, Minimum, Name, Price, Quantity }
 import ./roles { Role }
 
 pub type UserName = Text
   where not it.is_blank() and it.char_count() <= 100, "Enter a name of up to 100 characters."
 
 pub data Fabric { name: Name, mill: Name, color: Color, minimum: Minimum }
+
+pub fn Fabric.least_length(self) -> Meters { Meters.units(@minimum * 100) }
 
 pub data FabricIndexes { name: store.Index<Text> }
 
@@ -50,6 +52,9 @@ pub data StyleDetails {
 }
 
 pub data Style { category_id: Text, details: StyleDetails }
+
+pub fn Style.length(self) -> Meters { @details.meters_each * @details.quantity }
+pub fn Style.sales(self) -> Int { @details.price * @details.quantity }
 
 pub data StyleIndexes {
   name: store.Index<Text>,

@@ -1,0 +1,47 @@
+// The consequences of a cut, as the director previews them and as they're recorded.
+import ./looks { Color, Shape }
+import ./values { Meters }
+
+// A style that falls. `sales` is in euros.
+pub data Loss {
+  key id: Text,
+  name: Text,
+  shape: Shape,
+  color: Color,
+  category: Text,
+  fabric_id: Text,
+  quantity: Int,
+  sales: Int,
+}
+
+// A fabric that's below its minimum. It had `planned` before the cut, and has `left` once the
+// earlier rounds have fallen.
+pub data Shortfall {
+  fabric_id: Text,
+  name: Text,
+  color: Color,
+  minimum: Meters,
+  planned: Meters,
+  left: Meters,
+}
+
+pub data Partner { id: Text, name: Text }
+pub type Cause = cut | fabric(Shortfall) | partner(Partner)
+
+// The styles that fall in one round, for one cause.
+pub data Link { cause: Cause, losses: List<Loss> }
+
+// Round 0 is the cut itself.
+pub data Chain { rounds: List<List<Link>> }
+
+pub fn Chain.links(self) -> List<Link> { @rounds.flat_map(links => links) }
+pub fn Chain.losses(self) -> List<Loss> { @links().flat_map(link => link.losses) }
+pub fn Chain.sales(self) -> Int { @losses().sum(loss => loss.sales) }
+
+pub fn Chain.cut_styles(self) -> List<Loss> {
+  @links().filter(link => link.cause is :cut).flat_map(link => link.losses)
+}
+
+pub fn Chain.shortfalls(self) -> List<Shortfall> {
+  @links().filter_map(link => if link.cause is :fabric(shortfall) { some(shortfall) } else { none })
+}

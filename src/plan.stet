@@ -1,0 +1,76 @@
+// The collection as plain values, which the queries work their answers out from.
+import ../share/values { Meters }
+import ./cascade { Piece, Web }
+import ./state { Category, Fabric, Style }
+
+pub data Entry { id: Text, style: Style }
+
+// `standing` has the styles that are in the plan, in the same order as the web's pieces.
+pub type Plan {
+  pub readonly categories: Map<Text, Category>,
+  pub readonly fabrics: Map<Text, Fabric>,
+  pub readonly styles: Map<Text, Style>,
+  pub readonly standing: List<Entry>,
+  web: Web,
+}
+
+// The round in which each style falls, by its id. Those that stay aren't in it.
+pub type Falls = Map<Text, Int>
+
+pub fn Plan.new(
+  take categories: Map<Text, Category>,
+  take fabrics: Map<Text, Fabric>,
+  take styles: Map<Text, Style>,
+) -> Plan {
+  standing = styles.map((id, style) => Entry { id, style })
+  web = web_of(standing, fabrics)
+  Plan { categories, fabrics, styles, standing, web }
+}
+
+// Its lengths are in centimeters.
+fn web_of(standing: [Entry], fabrics: Map<Text, Fabric>) -> Web {
+  (style_at, fabric_at) = (positions(standing.map(entry => entry.id)), positions(fabrics.keys()))
+  pieces = standing.map(entry => Piece {
+    fabric: fabric_at.get(entry.style.details.fabric_id) else panic("a style's fabric exists"),
+    length: entry.style.length().units,
+    partner: entry.style.details.partner_id.map(id => {
+      style_at.get(id) else panic("a style in the plan has its partner")
+    }),
+  })
+
+  Web { pieces, minimums: fabrics.map((_, fabric) => fabric.least_length().units) }
+}
+
+fn positions(ids: [Text]) -> Map<Text, Size> {
+  var found = Map<Text, Size>()
+  for at, id in ids { found[id] = at }
+  found
+}
+
+pub fn Plan.fabric(self, id: Str) -> Fabric {
+  @fabrics.get(id) else panic("a style's fabric exists")
+}
+
+pub fn Plan.style(self, id: Str) -> Style { @styles.get(id) else panic("styles aren't deleted") }
+
+pub fn Plan.category(self, id: Str) -> Category {
+  @categories.get(id) else panic("a style's category exists")
+}
+
+pub fn Plan.made_of(self, fabric_id: Str) -> List<Entry> {
+  @standing.filter(entry => entry.style.details.fabric_id == fabric_id)
+}
+
+pub fn Plan.planned_length(self, fabric_id: Str) -> Meters { length_of(@made_of(fabric_id)) }
+
+pub fn length_of(entries: [Entry]) -> Meters { entries.sum(entry => entry.style.length()) }
+
+// What would fall if these styles were cut. An id that isn't in the plan is ignored.
+pub fn Plan.falls(self, cut_ids: [Text]) -> Falls {
+  var falls = Map<Text, Int>()
+  for at, fall in @web.falls(@standing.map(entry => cut_ids.has(entry.id))) {
+    if fall is some(round) { falls[@standing[at].id] = round }
+  }
+
+  falls
+}
