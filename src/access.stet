@@ -4,6 +4,10 @@ part of state
 
 // Everyone who has been invited may see the whole plan. Only the server can make a User, so an
 // export that's open to visitors can't read any of it.
+pub fn State.plan(self, _reader: User) -> Plan {
+  Plan(@categories.all().to_map(), @fabrics.all().to_map(), @styles.all().to_map())
+}
+
 pub fn State.all_fabrics(self, _reader: User) -> Map<Text, Fabric> { @fabrics.all().to_map() }
 
 pub fn State.all_categories(self, _reader: User) -> Map<Text, Category> {
@@ -33,5 +37,9 @@ pub fn State.check_looks_after(self, user_id: Str, category_id: Str) {
 pub fn State.style_to_edit(self, user_id: Str, id: Str) -> Style {
   style = @styles.get(id) else fail calls.not_found("There's no such style.")
   @check_looks_after(user_id, style.category_id)
+  if style.fall is not none {
+    fail calls.invalid("That style has been dropped, so it can't be edited.")
+  }
+
   style
 }

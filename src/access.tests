@@ -1,4 +1,4 @@
-import calls { Edit }
+import calls { Edit, Seen }
 import server/access_test { Customer }
 import server/scenarios { TestClient, anonymous }
 import server/two_worlds
@@ -8,6 +8,8 @@ import ./fabrics { FabricDetails }
 import ./main { play }
 import ./people { invited }
 import ./styles { StyleDetails }
+import ./what_if
+import ./cuts
 
 // This fails if a merchandiser can change another's styles or use what's only for a director, or if
 // someone who has left can use anything. It finds each export by itself.
@@ -16,7 +18,7 @@ test "each route keeps users apart" with scenarios {
   access_test.run(play, set_up_users, [
     :shared("/_calls/account/join"),
     :shared("/_calls/reset/*"),
-    :shared("/_calls/categories/list /_calls/fabrics/list"),
+    :shared("/_calls/categories/list /_calls/fabrics/list /_calls/what_if/preview"),
     :shared_input("/_calls/styles/*", "fabric_id"),
     :shared_input("/_calls/styles/*", "partner_id"),
   ])
@@ -52,6 +54,7 @@ fn set_up_users(name: Str) -> Customer {
     staff_only: [
       "/_calls/people/*",
       "/_calls/categories/* except /_calls/categories/list",
+      "/_calls/cuts/*",
       "/_calls/fabrics/* except /_calls/fabrics/list",
     ],
     refused: [(signed_out, "/_calls/account/my_name /_calls/fabrics/list")],
@@ -59,7 +62,7 @@ fn set_up_users(name: Str) -> Customer {
   }
 }
 
-// Gives a merchandiser a category, in which they add two styles and edit one.
+// Gives a merchandiser a category, in which they add two styles and edit one. The other is cut.
 fn add_rows(name: Str, user: TestClient, user_id: Str, director: TestClient) {
   category_id = add_category(director, "{name} coats", Text(user_id))
   fabric = FabricDetails { name: "{name} tweed", mill: "{name} mill", minimum: 10 }
@@ -67,7 +70,9 @@ fn add_rows(name: Str, user: TestClient, user_id: Str, director: TestClient) {
   coat = StyleDetails { name: "{name} coat", fabric_id, meters_each: 2, price: 300, quantity: 20 }
   coat_id = user.send(Server.styles.add(category_id, coat))
   belt = StyleDetails { ..coat, name: "{name} belt", partner_id: coat_id }
-  _ = user.send(Server.styles.add(category_id, belt))
+  belt_id = user.send(Server.styles.add(category_id, belt))
   _ = user.send(Server.styles.update(coat_id, Edit.of(coat, StyleDetails { ..coat, price: 320 })))
   _ = user.send(Server.styles.set_quantity(coat_id, Edit.of(20, 30)))
+  chain = director.send(Server.what_if.preview([belt_id])).chain
+  _ = director.send(Server.cuts.make(Seen.of(chain), "{name} note"))
 }

@@ -79,7 +79,20 @@ fn State.check_partner(self, id: Str, partner_id: Str) {
     fail calls.invalid("A style can't be its own partner.", field: "partner_id")
   }
 
-  if not @styles.has(partner_id) {
+  if not @is_standing(partner_id) {
     fail calls.invalid("That style isn't in the plan. Choose another.", field: "partner_id")
   }
+}
+
+// ## Cuts
+
+// Saves a cut, and drops each style in its chain.
+pub fn State.record_cut(edit self, id: Str, take cut: Cut) {
+  for round, links in cut.chain.rounds {
+    for loss in links.flat_map(link => link.losses) {
+      _ = @styles.update(loss.id, style => { style.fall = Fall { cut_id: id, round } })
+    }
+  }
+
+  @cuts.insert(id, cut)
 }

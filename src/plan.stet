@@ -22,7 +22,8 @@ pub fn Plan.new(
   take fabrics: Map<Text, Fabric>,
   take styles: Map<Text, Style>,
 ) -> Plan {
-  standing = styles.map((id, style) => Entry { id, style })
+  standing =
+    styles.map((id, style) => Entry { id, style }).filter(entry => entry.style.fall is none)
   web = web_of(standing, fabrics)
   Plan { categories, fabrics, styles, standing, web }
 }

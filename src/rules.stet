@@ -9,11 +9,11 @@ pub State is saved_state.Stored {
 
   fn rules(before: State, after: State, edit tx: saved_state.Tx) {
     // A new table won't compile until it's listed here.
-    State { names, categories, fabrics, styles } = after
+    State { names, categories, fabrics, styles, cuts } = after
     is_director = tx.role >= Role.director.rank()
 
     only_own_name = names.all_changes(before.names, (member_id, _, _) => member_id == tx.user_id)
-    tx.guard_rule("only a director sets someone else's name", only_own_name or is_director)
+    tx.guard_rule("only a director sets someone else's name", is_director or only_own_name)
 
     same_categories = categories.all_changes(before.categories, (_, _, _) => false)
     kept_categories =
@@ -24,47 +24,76 @@ pub State is saved_state.Stored {
     kept_fabrics = tx.keeps_rule("only a director changes the fabrics", is_director or same_fabrics)
     proved require kept_fabrics
 
-    only_own_styles = styles.all_changes(before.styles, (_, old_style, new_style) => {
-      style = new_style else return true
-      old_style?.details == style.details or before.looks_after(tx.user_id, style.category_id)
-    })
+    same_cuts = cuts.all_changes(before.cuts, (_, _, _) => false)
+    same_falls = styles.all_changes(before.styles, (_, was, now) => was?.fall == now?.fall)
+    kept_cuts = tx.keeps_rule(
+      "only a director drops a style or brings one back",
+      is_director or (same_cuts and same_falls),
+    )
+    proved require kept_cuts
 
-    kept_own_styles = tx.keeps_rule("merchandisers edit only their own styles", only_own_styles)
+    only_own = edits_only_own_styles(before, after, tx.user_id)
+    kept_own_styles = tx.keeps_rule("merchandisers edit only their own styles", only_own)
     proved require kept_own_styles
 
-    styles_stay = styles.all_changes(before.styles, (_, old_style, new_style) => {
-      old_style is none or new_style?.category_id == old_style?.category_id
-    })
-
+    styles_stay = keeps_styles(before, after)
     kept_styles =
       tx.keeps_rule("a style is never deleted, or moved to another category", styles_stay)
     proved require kept_styles
+
+    fallen_stay = keeps_fallen_styles(before, after)
+    kept_fallen = tx.keeps_rule("a style that has fallen isn't edited", fallen_stay)
+    proved require kept_fallen
+
+    tx.guard_rule(
+      "a style falls only if it's cut, its fabric is short or its partner has fallen",
+      all_new_falls(before, after, (id, style) => after.falls_for_a_reason(before, id, style)),
+    )
+    tx.guard_rule(
+      "a cut leaves no style on a fabric that it has made short",
+      all_new_falls(before, after, (_, style) => after.can_be_supplied(style.details.fabric_id)),
+    )
   }
 
   // A release also tests these on the rows that it starts with.
   fn invariants(before: State, after: State, edit checks: saved_state.Checks) {
-    State { categories, fabrics, styles, .. } = after
-
-    has_category = styles.all_new_values(
-      before.styles,
-      it => it.category_id,
-      id => categories.has(id),
-    )
-      and categories.all_changes(before.categories, (id, _, _) => {
-        categories.has(id) or styles.count_by(it => it.category, id) == 0
-      })
-
-    checks.guard_rule("a style's category exists", has_category)
-
-    has_fabric = styles.all_new_values(
-      before.styles,
-      it => it.details.fabric_id,
-      id => fabrics.has(id),
-    )
-      and fabrics.all_changes(before.fabrics, (id, _, _) => {
-        fabrics.has(id) or styles.count_by(it => it.fabric, id) == 0
-      })
-
-    checks.guard_rule("a style's fabric exists", has_fabric)
+    checks.guard_rule("a style's category exists", categories_exist(before, after))
+    checks.guard_rule("a style's fabric exists", fabrics_exist(before, after))
+    checks.guard_rule("a style in the plan has its partner", partners_stand(before, after))
   }
+}
+
+fn edits_only_own_styles(before: State, after: State, user_id: Str) -> Bool {
+  after.styles.all_changes(before.styles, (_, was, now) => {
+    style = now else return true
+    was?.details == style.details or before.looks_after(user_id, style.category_id)
+  })
+}
+
+fn keeps_styles(before: State, after: State) -> Bool {
+  after.styles.all_changes(before.styles, (_, was, now) => {
+    was is none or now?.category_id == was?.category_id
+  })
+}
+
+fn keeps_fallen_styles(before: State, after: State) -> Bool {
+  after.styles.all_changes(before.styles, (_, was, now) => {
+    was?.fall is none or now?.details == was?.details
+  })
+}
+
+fn categories_exist(before: State, after: State) -> Bool {
+  State { categories, styles, .. } = after
+  styles.all_new_values(before.styles, it => it.category_id, id => categories.has(id))
+    and categories.all_changes(before.categories, (id, _, _) => {
+      categories.has(id) or styles.count_by(it => it.category, id) == 0
+    })
+}
+
+fn fabrics_exist(before: State, after: State) -> Bool {
+  State { fabrics, styles, .. } = after
+  styles.all_new_values(before.styles, it => it.details.fabric_id, id => fabrics.has(id))
+    and fabrics.all_changes(before.fabrics, (id, _, _) => {
+      fabrics.has(id) or styles.count_by(it => it.fabric, id) == 0
+    })
 }

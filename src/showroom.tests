@@ -10,14 +10,17 @@
 //
 // The minimums are 400 m of Tweed, 250 m of Silk and 250 m of Flannel. So dropping the jacket takes
 // the skirt, then the blouse, then the dress, then the vest, and leaves exactly enough Flannel.
-import calls { Edit }
+import calls { Edit, Seen }
 import server/scenarios { TestClient }
+import ../share/chain { Chain }
 import ../share/values { MetersEach, Price, Quantity }
 import ./account { signed_in }
 import ./categories { add_category }
 import ./fabrics { FabricDetails }
 import ./people { invited }
 import ./styles { StyleDetails }
+import ./what_if
+import ./cuts
 
 // Ann looks after Tailoring, and Bo after Soft. `ids` has each row's id, by its name.
 pub data Showroom { director: TestClient, ann: TestClient, bo: TestClient, ids: Map<Text, Text> }
@@ -66,4 +69,13 @@ pub fn Showroom.add_style(edit self, category: Str, details: StyleDetails) {
 
 pub fn Showroom.set_quantity(self, by: TestClient, style: Str, was: Quantity, now: Quantity) {
   _ = by.send(Server.styles.set_quantity(@id(style), Edit.of(was, now)))
+}
+
+pub fn Showroom.preview(self, style: Str) -> Chain {
+  @director.send(Server.what_if.preview([@id(style)])).chain
+}
+
+// Returns the cut's id.
+pub fn Showroom.cut(self, style: Str) -> Text {
+  @director.send(Server.cuts.make(Seen.of(@preview(style)), ""))
 }

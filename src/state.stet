@@ -2,6 +2,7 @@
 // says who may see and do what.
 part access
 part changes
+part falling
 part rules
 
 import calls
@@ -10,8 +11,10 @@ import server/backend { User }
 import server/members
 import server/saved_state
 import server/store
+import ../share/chain { Chain }
 import ../share/looks { Color, Shape }
-import ../share/values { Meters, MetersEach, Minimum, Name, Price, Quantity }
+import ../share/values { Meters, MetersEach, Minimum, Name, Note, Price, Quantity }
+import ./plan { Plan }
 import ./roles { Role }
 
 pub type UserName = Text
@@ -51,7 +54,10 @@ pub data StyleDetails {
   partner_id: Text? = none,
 }
 
-pub data Style { category_id: Text, details: StyleDetails }
+// The cut that took a style out of the plan. Round 0 means that the director chose it.
+pub data Fall { cut_id: Text, round: Size }
+
+pub data Style { category_id: Text, details: StyleDetails, fall: Fall? = none }
 
 pub fn Style.length(self) -> Meters { @details.meters_each * @details.quantity }
 pub fn Style.sales(self) -> Int { @details.price * @details.quantity }
@@ -60,6 +66,7 @@ pub data StyleIndexes {
   name: store.Index<Text>,
   category: store.Index<Text>,
   fabric: store.Index<Text>,
+  partner: store.Index<Text>,  // This has only the styles that haven't fallen.
 }
 
 pub StyleIndexes is store.Indexes<Text, Style> {
@@ -67,8 +74,17 @@ pub StyleIndexes is store.Indexes<Text, Style> {
     @name.add_unique(unicode.name_key(style.details.name))
     @category.add(style.category_id)
     @fabric.add(style.details.fabric_id)
+    if style.fall is none and style.details.partner_id is some(partner_id) {
+      @partner.add(partner_id)
+    }
   }
 }
+
+// Who did something, by their id, and when.
+pub data Act { by: Text, at: Moment }
+
+// A cut keeps its chain as the director saw it, whatever happens to the styles later.
+pub data Cut { chain: Chain, note: Note, made: Act }
 
 // Each table is by id. The plan's tables are private, so they're only read through access.stet.
 pub type State {
@@ -76,6 +92,7 @@ pub type State {
   categories: store.Table<Text, Category, store.InMemory, CategoryIndexes> = store.Table(),
   fabrics: store.Table<Text, Fabric, store.InMemory, FabricIndexes> = store.Table(),
   styles: store.Table<Text, Style, store.InMemory, StyleIndexes> = store.Table(),
+  cuts: store.Table<Text, Cut> = store.Table(),
 }
 
 pub State is store.Tables

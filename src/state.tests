@@ -1,5 +1,6 @@
 // These tests break each rule on purpose. The mutations never do, so nothing else would notice if a
 // rule were weakened or removed.
+import ../share/chain { Link, Loss }
 
 const tweed = Fabric { name: "Tweed", mill: "Biella", color: :rust, minimum: 500 }
 
@@ -16,13 +17,46 @@ fn tweed_style(name: Str, quantity: Quantity, partner_id: Text? = none) -> Style
   Style { category_id: "tailoring", details }
 }
 
-// Ann looks after the tailoring, and Bo the knits.
+fn cut_of(id: Str) -> Cut {
+  loss = Loss {
+    id,
+    name: "",
+    shape: :coat,
+    color: :rust,
+    category: "",
+    fabric_id: "",
+    quantity: 0,
+    sales: 0,
+  }
+
+  chain = Chain { rounds: [[Link { cause: :cut, losses: [loss] }]] }
+  Cut { chain, note: "", made: Act { by: "dina", at: Moment.epoch() } }
+}
+
+// Records a cut of one style, and drops whichever it's told to, in the rounds that it's given.
+fn force_cut(edit db: State, cut_id: Str, falls: [(Str, Size)]) {
+  db.cuts.insert("new", cut_of(cut_id))
+  for (id, round) in falls {
+    _ = db.styles.update(id, style => { style.fall = Fall { cut_id: "new", round } })
+  }
+}
+
+// Ann looks after the tailoring, and Bo the knits. Of the tweed, whose minimum is 500 m, the jacket
+// takes 200 m, the skirt 400 m and the belt 100 m. The belt needs the skirt. The cape has been cut.
 fn sample_state() -> State {
   var sample = State {}
   sample.fabrics.insert("tweed", tweed)
   sample.categories.insert("tailoring", Category { name: "Tailoring", merchandiser_id: "ann" })
   sample.categories.insert("knits", Category { name: "Knits", merchandiser_id: "bo" })
   sample.styles.insert("jacket", tweed_style("Jacket", 100))
+  sample.styles.insert("skirt", tweed_style("Skirt", 200))
+  sample.styles.insert("belt", tweed_style("Belt", 50, partner_id: "skirt"))
+  sample.styles.insert("cape", Style {
+    ..tweed_style("Cape", 900),
+    fall: Fall { cut_id: "old", round: 0 },
+  })
+
+  sample.cuts.insert("old", cut_of("cape"))
   sample
 }
 
@@ -76,4 +110,47 @@ test "a style's category and fabric exist" {
   var coat = tweed_style("Coat", 1)
   coat.details.fabric_id = "gone"
   expect broken_by("ann", db => db.styles.put("coat", coat)) == "a style's fabric exists"
+}
+
+test "only a director drops a style or brings one back" {
+  rule = "only a director drops a style or brings one back"
+  expect broken_by("dina", db => force_cut(edit db, "jacket", [("jacket", 0)])) is none
+  expect broken_by("ann", db => force_cut(edit db, "jacket", [("jacket", 0)])) == rule
+  expect broken_by("ann", db => db.styles.put("cape", tweed_style("Cape", 900))) == rule
+}
+
+test "a style that has fallen isn't edited" {
+  expect broken_by("ann", db => {
+    _ = db.styles.update("cape", it => { it.details.price = 1 })
+  }) == "a style that has fallen isn't edited"
+}
+
+fn broken_by_cut(cut_id: Str, falls: [(Str, Size)]) -> Text? {
+  broken_by("dina", db => force_cut(edit db, cut_id, falls))
+}
+
+test "a style falls only if it's cut, its fabric is short or its partner has fallen" {
+  rule = "a style falls only if it's cut, its fabric is short or its partner has fallen"
+  expect broken_by_cut("skirt", [("skirt", 0), ("belt", 1), ("jacket", 1)]) is none
+
+  // Without the jacket there's exactly enough tweed, and styles can't be each other's excuse.
+  expect broken_by_cut("jacket", [("jacket", 0), ("skirt", 1), ("belt", 1)]) == rule
+  expect broken_by_cut("jacket", [("jacket", 0), ("skirt", 1), ("belt", 2)]) == rule
+  expect broken_by_cut("jacket", [("belt", 0)]) == rule
+  expect broken_by_cut("jacket", [("belt", 1)]) == rule
+}
+
+test "a cut leaves no style on a fabric that it has made short" {
+  expect broken_by_cut("skirt", [("skirt", 0), ("belt", 1)])
+    == "a cut leaves no style on a fabric that it has made short"
+}
+
+test "a style in the plan has its partner" {
+  rule = "a style in the plan has its partner"
+  coat = tweed_style("Coat", 1, partner_id: each("cape", "gone"))
+  expect broken_by("ann", db => db.styles.put("coat", coat)) == rule
+  expect broken_by("dina", db => {
+    db.fabrics.put("tweed", Fabric { ..tweed, minimum: 0 })
+    force_cut(edit db, "skirt", [("skirt", 0)])
+  }) == rule
 }

@@ -1,0 +1,138 @@
+import calls { Edit }
+import tasks
+import server/scenarios { kill, start }
+import ./main { play }
+import ./people { invited }
+import ./showroom { Showroom, open_showroom }
+import ./styles { StyleDetails }
+import ./what_if
+
+fn names_by_round(chain: Chain) -> List<Text> {
+  chain.rounds.map(links => links.flat_map(link => link.losses).map(loss => loss.name).join(", "))
+}
+
+// The styles that are still in the plan are those that a cut of everything would take.
+fn standing(room: Showroom) -> Text {
+  everything = room.ann.send(Server.what_if.preview(room.ids.values()))
+  everything.chain.losses().map(loss => loss.name).join(", ")
+}
+
+const all_six = "Jacket, Skirt, Trousers, Blouse, Dress, Vest"
+
+test "a preview drops nothing, and the cut drops just what it showed" with scenarios {
+  play(() => {
+    room = open_showroom()
+    chain = room.preview("Jacket")
+    expect names_by_round(chain) == ["Jacket", "Skirt", "Blouse", "Dress", "Vest"]
+    expect chain.sales() == 118_600 and standing(room) == all_six
+
+    _ = room.director.send(Server.cuts.make(Seen.of(chain), ""))
+    kill()
+    start([])
+    expect standing(room) == "Trousers"
+  })
+}
+
+test "a merchandiser can't cut, even a style of their own" with scenarios {
+  play(() => {
+    room = open_showroom()
+    expect room.ann.send(Server.cuts.make(Seen.of(room.preview("Jacket")), "")) fails e
+      and e.kind is :forbidden
+    expect standing(room) == all_six
+  })
+}
+
+type Meanwhile = longer_chain | shorter_chain | other_sales | new_follower | other_cut
+
+test "a cut is refused if its consequences have changed since the preview" with scenarios {
+  play(() => {
+    var room = open_showroom()
+    previewed = Seen.of(room.preview("Jacket"))
+    match each(Meanwhile.all) {
+      :longer_chain => room.set_quantity(room.ann, "Trousers", 200, 199)
+      :shorter_chain => room.set_quantity(room.bo, "Dress", 60, 90)
+      :other_sales => room.set_quantity(room.bo, "Vest", 50, 51)
+      :new_follower =>
+        room.add_style("Soft", room.details("Tie", "Flannel", 0, 1, 0, needs: "Vest"))
+      :other_cut => _ = room.cut("Vest")
+    }
+
+    before = standing(room)
+    expect room.director.send(Server.cuts.make(previewed, "")) fails e and e.message == has_changed
+    expect standing(room) == before
+    _ = room.cut("Jacket")
+  })
+}
+
+test "a change that makes no difference to the chain doesn't stop the cut" with scenarios {
+  play(() => {
+    room = open_showroom()
+    previewed = Seen.of(room.preview("Jacket"))
+    room.set_quantity(room.ann, "Trousers", 200, 300)
+    _ = room.director.send(Server.cuts.make(previewed, ""))
+    expect standing(room) == "Trousers"
+  })
+}
+
+test "a forged preview can't spare a style, or cut nothing" with scenarios {
+  play(() => {
+    room = open_showroom()
+    var forged = room.preview("Jacket")
+    forged.rounds.truncate(each(0..5))
+    expect room.director.send(Server.cuts.make(Seen.of(forged), "")) fails e
+      and e.message.starts_with("Nothing was cut")
+    expect standing(room) == all_six
+  })
+}
+
+test "a style that has fallen can't be edited, or become a partner" with scenarios {
+  play(() => {
+    var room = open_showroom()
+    _ = room.cut("Jacket")
+    expect room.set_quantity(room.bo, "Dress", 60, 900) fails e
+      and e.message == "That style has been dropped, so it can't be edited."
+    expect room.add_style("Soft", room.details("Tie", "Silk", 1, 1, 1, needs: "Vest")) fails e
+      and e.message == "That style isn't in the plan. Choose another."
+  })
+}
+
+test "when a cut races an edit that would stop the chain, exactly one is saved" with scenarios {
+  play(() => {
+    room = open_showroom()
+    cutting = Server.cuts.make(Seen.of(room.preview("Jacket")), "")
+    raising = Server.styles.set_quantity(room.id("Skirt"), Edit.of(150, 300))
+    simulate(only: [], () => {
+      is_saved = tasks.map_index(2, i => {
+        reply = if i == 0 { room.director.post_call(cutting) } else { room.ann.post_call(raising) }
+        reply.status() == 200
+      })
+
+      expect is_saved[0] != is_saved[1]
+      expect standing(room) == if is_saved[0] { "Trousers" } else { all_six }
+    })
+  })
+}
+
+test "of two directors whose chains overlap, only one cuts" with scenarios {
+  play(() => {
+    room = open_showroom()
+    directors = [copy room.director, invited("dina", :director).0]
+    cuttings = ["Jacket", "Dress"].map(name => Server.cuts.make(Seen.of(room.preview(name)), ""))
+    simulate(only: [], () => {
+      replies = tasks.map_index(2, i => directors[i].post_call(cuttings[i]))
+      expect replies.count(reply => reply.status() == 200) == 1
+    })
+  })
+}
+
+test "a cut is saved whole or not at all, even if the server crashes" with scenarios {
+  play(() => {
+    room = open_showroom()
+    cutting = Server.cuts.make(Seen.of(room.preview("Jacket")), "")
+    same_call = room.director.with_header("idempotency-key", "the-cut")
+    _ = simulate(() => same_call.post_call(cutting))
+    expect standing(room) is "Trousers" | cuts.all_six
+    _ = same_call.send(cutting)
+    expect standing(room) == "Trousers"
+  })
+}

@@ -1,0 +1,57 @@
+// The rules about what falls. They're checked on every change, and share no code with the cascade,
+// so a mistake there can't drop a style.
+part of state
+
+// Tests each style that has fallen in this change.
+fn all_new_falls(before: State, after: State, rule: fn(Str, Style) -> Bool) -> Bool {
+  after.styles.all_changes(before.styles, (id, was, now) => {
+    style = now else return true
+    style.fall is none or style.fall == was?.fall or rule(id, style)
+  })
+}
+
+fn State.falls_for_a_reason(self, before: State, id: Str, style: Style) -> Bool {
+  fall = style.fall else return true
+  cut = @cuts.get(fall.cut_id) else return false
+  if before.cuts.has(fall.cut_id) { return false }
+  if fall.round == 0 { return cut.chain.cut_styles().any(loss => loss.id == id) }
+
+  if style.details.partner_id is some(partner_id)
+      and @styles.get(partner_id)?.fall is some(partners_fall)
+      and partners_fall.cut_id == fall.cut_id
+      and partners_fall.round < fall.round {
+    return true
+  }
+
+  fabric = @fabrics.get(style.details.fabric_id) else return false
+  still_there = @styles
+    .all_with_key(it => it.fabric, style.details.fabric_id)
+    .values()
+    .filter(other => match other.fall {
+      some(its_fall) => its_fall.cut_id == fall.cut_id and its_fall.round >= fall.round
+      none => true
+    })
+
+  still_there.sum(other => other.length()) < fabric.least_length()
+}
+
+// Whether the mill would supply what's still planned of a fabric, if anything is.
+fn State.can_be_supplied(self, fabric_id: Str) -> Bool {
+  fabric = @fabrics.get(fabric_id) else return false
+  users = @styles.all_with_key(it => it.fabric, fabric_id).values().filter(it => it.fall is none)
+  users.is_empty() or users.sum(style => style.length()) >= fabric.least_length()
+}
+
+fn State.is_standing(self, id: Str) -> Bool {
+  @styles.get(id) is some(style) and style.fall is none
+}
+
+fn partners_stand(before: State, after: State) -> Bool {
+  after.styles.all_changes(before.styles, (id, _, now) => {
+    if now is some(style) and style.fall is none {
+      style.details.partner_id.map(partner_id => after.is_standing(partner_id)) else true
+    } else {
+      after.styles.count_by(it => it.partner, id) == 0
+    }
+  })
+}
