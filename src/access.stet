@@ -19,6 +19,12 @@ pub fn State.category(self, _reader: User, id: Str) -> Category {
     else fail calls.not_found("There's no such category. It may have been removed.")
 }
 
+pub fn State.all_cuts(self, _reader: User) -> Map<Text, Cut> { @cuts.all().to_map() }
+
+pub fn State.cut(self, _reader: User, id: Str) -> Cut {
+  @cuts.get(id) else fail calls.not_found("There's no such cut.")
+}
+
 pub fn State.looks_after(self, user_id: Str, category_id: Str) -> Bool {
   // The rules and the mutations both call this, so only this claim would notice a mistake in it.
   claim result == (@categories.row(category_id) is some(row) and row.merchandiser_id == user_id)

@@ -19,6 +19,7 @@ test "each route keeps users apart" with scenarios {
     :shared("/_calls/account/join"),
     :shared("/_calls/reset/*"),
     :shared("/_calls/categories/list /_calls/fabrics/list /_calls/what_if/preview"),
+    :shared("/_calls/cuts/history /_calls/cuts/one"),
     :shared_input("/_calls/styles/*", "fabric_id"),
     :shared_input("/_calls/styles/*", "partner_id"),
   ])
@@ -54,7 +55,7 @@ fn set_up_users(name: Str) -> Customer {
     staff_only: [
       "/_calls/people/*",
       "/_calls/categories/* except /_calls/categories/list",
-      "/_calls/cuts/*",
+      "/_calls/cuts/* except /_calls/cuts/history /_calls/cuts/one",
       "/_calls/fabrics/* except /_calls/fabrics/list",
     ],
     refused: [(signed_out, "/_calls/account/my_name /_calls/fabrics/list")],

@@ -96,3 +96,26 @@ pub fn State.record_cut(edit self, id: Str, take cut: Cut) {
 
   @cuts.insert(id, cut)
 }
+
+pub fn State.undo_cut(edit self, id: Str, take undoing: Act) {
+  cut = @cuts.get(id) else fail calls.not_found("There's no such cut.")
+  if cut.undone is not none { fail calls.invalid("That cut has already been undone.") }
+
+  losses = cut.chain.losses()
+  for loss in losses {
+    _ = @styles.update(loss.id, style => { style.fall = none })
+  }
+
+  for loss in losses { @check_has_partner(loss.id) }
+  @cuts.put(id, Cut { ..cut, undone: undoing })
+}
+
+fn State.check_has_partner(self, id: Str) {
+  style = @styles.get(id) else return
+  partner = @styles.get(style.details.partner_id else return) else return
+  if partner.fall is not none {
+    fail calls.invalid(
+      "{style.details.name} needs {partner.details.name}, which a later cut dropped. Undo that cut first."
+    )
+  }
+}

@@ -3,7 +3,8 @@ import calls { Seen }
 import server/backend { Staff, Tx, User }
 import ../share/chain { Chain }
 import ../share/values { Note }
-import ./state { Cut, State }
+import ./account
+import ./state { Act, Cut, State }
 import ./tracing
 
 // `previewed` comes from the browser, so all that's taken from it is which styles to cut. The chain
@@ -25,8 +26,32 @@ export mutation make(
 
   previewed.check_unchanged(chain, message: has_changed)
   id = tx.new_id()
-  db.record_cut(id, Cut { chain, note, made: state.Act { by: tx.user_id, at: tx.now } })
+  db.record_cut(id, Cut { chain, note, made: Act { by: tx.user_id, at: tx.now } })
   id
 }
 
 const has_changed = "Nothing was cut, because the consequences have changed since you previewed them. Look at the new chain, and then decide again."
+
+// Brings back every style that a cut dropped.
+export mutation undo(_: Staff, edit db: State, edit tx: Tx, id: Text) {
+  db.undo_cut(id, Act { by: tx.user_id, at: tx.now })
+}
+
+pub data Signature { name: Text, at: Moment }
+pub data Decision { key id: Text, chain: Chain, note: Text, made: Signature, undone: Signature? }
+
+// The newest comes first.
+export query history(user: User, db: State) -> List<Decision> {
+  db.all_cuts(user).map((id, cut) => decision(db, id, cut)).reversed()
+}
+
+export query one(user: User, db: State, id: Text) -> Decision { decision(db, id, db.cut(user, id)) }
+
+fn decision(db: State, id: Str, cut: Cut) -> Decision {
+  (made, undone) = (signature(db, cut.made), cut.undone.map(act => signature(db, act)))
+  Decision { id, chain: cut.chain, note: cut.note, made, undone }
+}
+
+fn signature(db: State, act: Act) -> Signature {
+  Signature { name: account.name_of(db, act.by), at: act.at }
+}

@@ -131,8 +131,42 @@ test "a cut is saved whole or not at all, even if the server crashes" with scena
     cutting = Server.cuts.make(Seen.of(room.preview("Jacket")), "")
     same_call = room.director.with_header("idempotency-key", "the-cut")
     _ = simulate(() => same_call.post_call(cutting))
-    expect standing(room) is "Trousers" | cuts.all_six
+    expect standing(room) == "Trousers" or standing(room) == all_six
     _ = same_call.send(cutting)
     expect standing(room) == "Trousers"
+  })
+}
+
+// ## Undoing
+
+test "a director undoes a cut once, and its record stays" with scenarios {
+  play(() => {
+    room = open_showroom()
+    undoing = Server.cuts.undo(room.cut("Jacket"))
+    expect room.ann.send(undoing) fails e and e.kind is :forbidden
+    room.director.send(undoing)
+    expect standing(room) == all_six
+
+    // A late second Undo mustn't bring back what a newer cut has dropped.
+    _ = room.cut("Jacket")
+    expect room.director.send(undoing) fails e and e.message == "That cut has already been undone."
+    expect standing(room) == "Trousers"
+    expect room.ann.send(Server.cuts.history()).map(it => it.undone?.name)
+      == [none, some("Director")]
+  })
+}
+
+test "a cut isn't undone while a later one has taken a partner that it needs" with scenarios {
+  play(() => {
+    room = open_showroom()
+    (first, second) = (room.cut("Vest"), room.cut("Dress"))
+    expect room.director.send(Server.cuts.undo(first)) fails e
+      and e.message == "Vest needs Dress, which a later cut dropped. Undo that cut first."
+    expect standing(room) == "Jacket, Skirt, Trousers"
+
+    room.director.send(Server.cuts.undo(second))
+    expect standing(room) == "Jacket, Skirt, Trousers, Blouse, Dress"
+    room.director.send(Server.cuts.undo(first))
+    expect standing(room) == all_six
   })
 }

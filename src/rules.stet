@@ -45,6 +45,10 @@ pub State is saved_state.Stored {
     kept_fallen = tx.keeps_rule("a style that has fallen isn't edited", fallen_stay)
     proved require kept_fallen
 
+    record_stays = keeps_record(before, after)
+    kept_record = tx.keeps_rule("the record of a cut is never rewritten", record_stays)
+    proved require kept_record
+
     tx.guard_rule(
       "a style falls only if it's cut, its fabric is short or its partner has fallen",
       all_new_falls(before, after, (id, style) => after.falls_for_a_reason(before, id, style)),
@@ -79,6 +83,13 @@ fn keeps_styles(before: State, after: State) -> Bool {
 fn keeps_fallen_styles(before: State, after: State) -> Bool {
   after.styles.all_changes(before.styles, (_, was, now) => {
     was?.fall is none or now?.details == was?.details
+  })
+}
+
+fn keeps_record(before: State, after: State) -> Bool {
+  after.cuts.all_changes(before.cuts, (_, was, now) => {
+    recorded = was else return true
+    recorded.undone is none and now == Cut { ..recorded, undone: now?.undone }
   })
 }
 

@@ -84,7 +84,7 @@ pub StyleIndexes is store.Indexes<Text, Style> {
 pub data Act { by: Text, at: Moment }
 
 // A cut keeps its chain as the director saw it, whatever happens to the styles later.
-pub data Cut { chain: Chain, note: Note, made: Act }
+pub data Cut { chain: Chain, note: Note, made: Act, undone: Act? = none }
 
 // Each table is by id. The plan's tables are private, so they're only read through access.stet.
 pub type State {

@@ -154,3 +154,11 @@ test "a style in the plan has its partner" {
     force_cut(edit db, "skirt", [("skirt", 0)])
   }) == rule
 }
+
+test "the record of a cut is never rewritten" {
+  rule = "the record of a cut is never rewritten"
+  cut = cut_of("cape")
+  expect broken_by("dina", db => db.cuts.put("old", Cut { ..cut, undone: cut.made })) is none
+  expect broken_by("dina", db => db.cuts.put("old", Cut { ..cut, note: "Not my idea" })) == rule
+  expect broken_by("dina", db => db.cuts.remove("old")) == rule
+}
