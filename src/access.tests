@@ -19,7 +19,7 @@ test "each route keeps users apart" with scenarios {
     :shared("/_calls/account/join"),
     :shared("/_calls/reset/*"),
     :shared("/_calls/categories/list /_calls/fabrics/list /_calls/what_if/preview"),
-    :shared("/_calls/cuts/history /_calls/cuts/one"),
+    :shared("/_calls/cuts/history /_calls/cuts/one /_calls/sample/is_loaded"),
     :shared_input("/_calls/styles/*", "fabric_id"),
     :shared_input("/_calls/styles/*", "partner_id"),
   ])
@@ -56,6 +56,7 @@ fn set_up_users(name: Str) -> Customer {
       "/_calls/people/*",
       "/_calls/categories/* except /_calls/categories/list",
       "/_calls/cuts/* except /_calls/cuts/history /_calls/cuts/one",
+      "/_calls/sample/* except /_calls/sample/is_loaded",
       "/_calls/fabrics/* except /_calls/fabrics/list",
     ],
     refused: [(signed_out, "/_calls/account/my_name /_calls/fabrics/list")],

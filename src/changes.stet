@@ -119,3 +119,37 @@ fn State.check_has_partner(self, id: Str) {
     )
   }
 }
+
+// ## The sample
+
+fn State.is_empty(self) -> Bool {
+  @categories.size() == 0 and @fabrics.size() == 0 and @styles.size() == 0 and @cuts.size() == 0
+}
+
+pub fn State.load_sample(
+  edit self,
+  categories: Map<Text, Category>,
+  fabrics: Map<Text, Fabric>,
+  styles: Map<Text, Style>,
+) {
+  if @is_sample or not @is_empty() {
+    fail calls.invalid("The sample can only be loaded into an empty plan.")
+  }
+
+  for id, category in categories { @categories.insert(id, category) }
+  for id, fabric in fabrics { @fabrics.insert(id, fabric) }
+  for id, style in styles { @styles.insert(id, style) }
+  @is_sample = true
+}
+
+pub fn State.remove_sample(edit self) {
+  if not @is_sample {
+    fail calls.invalid("This isn't the sample, so nothing was removed.")
+  }
+
+  @categories.clear()
+  @fabrics.clear()
+  @styles.clear()
+  @cuts.clear()
+  @is_sample = false
+}

@@ -8,6 +8,7 @@ import ./cuts
 import ./fabrics
 import ./people
 import ./reset
+import ./sample
 import ./state { database }
 import ./styles
 import ./what_if
@@ -27,6 +28,7 @@ pub fn add(edit router: backend.Router) {
   fabrics.add_routes(edit router)
   people.add_routes(edit router)
   reset.add_routes(edit router)
+  sample.add_routes(edit router)
   styles.add_routes(edit router)
   what_if.add_routes(edit router)
   backend.add_sign_out(edit router, database)

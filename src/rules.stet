@@ -9,7 +9,7 @@ pub State is saved_state.Stored {
 
   fn rules(before: State, after: State, edit tx: saved_state.Tx) {
     // A new table won't compile until it's listed here.
-    State { names, categories, fabrics, styles, cuts } = after
+    State { names, categories, fabrics, styles, cuts, is_sample } = after
     is_director = tx.role >= Role.director.rank()
 
     only_own_name = names.all_changes(before.names, (member_id, _, _) => member_id == tx.user_id)
@@ -32,20 +32,30 @@ pub State is saved_state.Stored {
     )
     proved require kept_cuts
 
-    only_own = edits_only_own_styles(before, after, tx.user_id)
+    // The sample is the one exception to the rules about styles, so it has to be a narrow one.
+    (is_loading, is_removing) =
+      (is_sample and not before.is_sample, before.is_sample and not is_sample)
+    kept_sample = tx.keeps_rule(
+      "only a director loads the sample, into an empty plan, or removes all of it",
+      is_sample == before.is_sample
+        or (is_director and if is_loading { before.is_empty() } else { after.is_empty() }),
+    )
+    proved require kept_sample
+
+    only_own = is_loading or edits_only_own_styles(before, after, tx.user_id)
     kept_own_styles = tx.keeps_rule("merchandisers edit only their own styles", only_own)
     proved require kept_own_styles
 
-    styles_stay = keeps_styles(before, after)
+    styles_stay = is_removing or keeps_styles(before, after)
     kept_styles =
       tx.keeps_rule("a style is never deleted, or moved to another category", styles_stay)
     proved require kept_styles
 
-    fallen_stay = keeps_fallen_styles(before, after)
+    fallen_stay = is_removing or keeps_fallen_styles(before, after)
     kept_fallen = tx.keeps_rule("a style that has fallen isn't edited", fallen_stay)
     proved require kept_fallen
 
-    record_stays = keeps_record(before, after)
+    record_stays = is_removing or keeps_record(before, after)
     kept_record = tx.keeps_rule("the record of a cut is never rewritten", record_stays)
     proved require kept_record
 

@@ -93,6 +93,7 @@ pub type State {
   fabrics: store.Table<Text, Fabric, store.InMemory, FabricIndexes> = store.Table(),
   styles: store.Table<Text, Style, store.InMemory, StyleIndexes> = store.Table(),
   cuts: store.Table<Text, Cut> = store.Table(),
+  pub readonly is_sample: Bool = false,
 }
 
 pub State is store.Tables

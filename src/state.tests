@@ -162,3 +162,8 @@ test "the record of a cut is never rewritten" {
   expect broken_by("dina", db => db.cuts.put("old", Cut { ..cut, note: "Not my idea" })) == rule
   expect broken_by("dina", db => db.cuts.remove("old")) == rule
 }
+
+test "a real collection can't be passed off as the sample" {
+  expect broken_by(each("ann", "dina"), db => { db.is_sample = true })
+    == "only a director loads the sample, into an empty plan, or removes all of it"
+}
