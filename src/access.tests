@@ -20,6 +20,7 @@ test "each route keeps users apart" with scenarios {
     :shared("/_calls/reset/*"),
     :shared("/_calls/categories/list /_calls/fabrics/list /_calls/what_if/preview"),
     :shared("/_calls/cuts/history /_calls/cuts/one /_calls/sample/is_loaded"),
+    :shared("/_calls/collection/overview"),
     :shared_input("/_calls/styles/*", "fabric_id"),
     :shared_input("/_calls/styles/*", "partner_id"),
   ])

@@ -10,7 +10,7 @@ test "a director adds a fabric, and a merchandiser can only see it" with scenari
     ann = joined("ann")
     expect ann.send(Server.fabrics.add(tweed)) fails e and e.kind is :forbidden
     _ = signed_in("director").send(Server.fabrics.add(tweed))
-    expect ann.open_tab("/").texts(css("main li")) == ["Tweed: at least 500 m"]
+    expect ann.open_tab("/fabrics").texts(css("main li")) == ["Tweed: at least 500 m"]
   })
 }
 

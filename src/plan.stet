@@ -17,6 +17,14 @@ pub type Plan {
 // The round in which each style falls, by its id. Those that stay aren't in it.
 pub type Falls = Map<Text, Int>
 
+// A style is at risk if its fabric is below the minimum, or if it would fall with one whose fabric
+// is.
+pub type Status = in_plan | at_risk | dropped
+
+pub fn Status.of(style: Style, is_at_risk: Bool = false) -> Status {
+  if style.fall is not none { :dropped } else if is_at_risk { :at_risk } else { :in_plan }
+}
+
 pub fn Plan.new(
   take categories: Map<Text, Category>,
   take fabrics: Map<Text, Fabric>,
@@ -64,6 +72,13 @@ pub fn Plan.made_of(self, fabric_id: Str) -> List<Entry> {
 
 pub fn Plan.planned_length(self, fabric_id: Str) -> Meters { length_of(@made_of(fabric_id)) }
 
+// This is negative for a fabric that's below its minimum.
+pub fn Plan.spare_length(self, fabric_id: Str) -> Meters {
+  @planned_length(fabric_id) - @fabric(fabric_id).least_length()
+}
+
+pub fn Plan.sales_of(self, ids: [Text]) -> Int { ids.sum(id => @style(id).sales()) }
+
 pub fn length_of(entries: [Entry]) -> Meters { entries.sum(entry => entry.style.length()) }
 
 // What would fall if these styles were cut. An id that isn't in the plan is ignored.
@@ -74,4 +89,13 @@ pub fn Plan.falls(self, cut_ids: [Text]) -> Falls {
   }
 
   falls
+}
+
+// A fabric that no style needs isn't short, since none of it has to be ordered.
+pub fn Plan.short_fabric_ids(self) -> List<Text> {
+  @fabrics.keys().filter(id => not @made_of(id).is_empty() and @spare_length(id) < 0)
+}
+
+pub fn Plan.at_risk(self) -> Falls {
+  @falls(@short_fabric_ids().flat_map(id => @made_of(id).map(entry => entry.id)))
 }

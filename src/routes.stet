@@ -4,6 +4,7 @@ import server/http
 import ./account
 import ./account_mail
 import ./categories
+import ./collection
 import ./cuts
 import ./fabrics
 import ./people
@@ -24,6 +25,7 @@ pub fn config() -> http.Config {
 pub fn add(edit router: backend.Router) {
   account.add_routes(edit router)
   categories.add_routes(edit router)
+  collection.add_routes(edit router)
   cuts.add_routes(edit router)
   fabrics.add_routes(edit router)
   people.add_routes(edit router)

@@ -4,6 +4,7 @@ import calls { CallError }
 import site
 import ./layout { Lobby }
 import ./account_screen
+import ./collection_screen
 import ./fabrics_screen
 import ./reset_screens
 import ./sign_in { SignInForm }

@@ -2,7 +2,7 @@
 import ../../src/fabrics
 import ./layout { Shell }
 
-view FabricsScreen() at "/" in Shell {
+view FabricsScreen() at "/fabrics" in Shell {
   live listed = await Server.fabrics.list()
 
   <title>"Fabrics"</title>

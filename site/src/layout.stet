@@ -35,15 +35,20 @@ pub view Shell(children: view()) in Layout {
     <header>
       <a class="brand" href="/">"If We Drop This Jacket"</a>
       <nav>
-        <a href="/" aria-current={if @section == "" { "page" }}>
-          <Icon name={icons.layers}/>
-          "Fabrics"
-        </a>
+        <NavLink
+          href="/"
+          label="Collection"
+          icon={icons.shirt}
+          is_current={@section is "" | "what-if"}
+        />
+        <NavLink
+          href="/fabrics"
+          label="Fabrics"
+          icon={icons.layers}
+          is_current={@section == "fabrics"}
+        />
         if @is_director {
-          <a href="/team" aria-current={if @section == "team" { "page" }}>
-            <Icon name={icons.users}/>
-            "Team"
-          </a>
+          <NavLink href="/team" label="Team" icon={icons.users} is_current={@section == "team"}/>
         }
       </nav>
       <div class="row">
@@ -58,4 +63,10 @@ pub view Shell(children: view()) in Layout {
   </div>
   <dialog.ConfirmDialog/>
   <toasts.ToastList/>
+}
+
+view NavLink(href: Href, label: Str, icon: icons.Drawing, is_current: Bool) {
+  <a href={href} aria-current={if is_current { "page" }}>
+    <Icon name={icon}/>{label}
+  </a>
 }

@@ -1,0 +1,22 @@
+// How amounts are written.
+import locale
+import ../../share/values { Meters }
+
+pub fn euros(amount: Int) -> Text { locale.money(amount, "EUR", decimals: 0) }
+
+// A length keeps its centimeters, so that one just below a minimum never reads as reaching it.
+pub fn meters(length: Meters) -> Text { "{locale.number(length, max_decimals: 2)} m" }
+
+pub fn pieces(count: Int) -> Text {
+  "{locale.number(count)} {if count == 1 { "piece" } else { "pieces" }}"
+}
+
+pub fn styles(count: Int) -> Text { count.with_noun("style", "styles") }
+
+pub view Stat(label: Str, figure: Str, detail: Str = "") {
+  <div>
+    <dt>{label}</dt>
+    <dd>{figure}</dd>
+    if not detail.is_empty() { <dd>{detail}</dd> }
+  </div>
+}
