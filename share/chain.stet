@@ -45,3 +45,8 @@ pub fn Chain.cut_styles(self) -> List<Loss> {
 pub fn Chain.shortfalls(self) -> List<Shortfall> {
   @links().filter_map(link => if link.cause is :fabric(shortfall) { some(shortfall) } else { none })
 }
+
+// The styles that fall without having been chosen.
+pub fn Chain.knock_on(self) -> List<Loss> {
+  @links().filter(link => link.cause is not :cut).flat_map(link => link.losses)
+}

@@ -11,11 +11,19 @@
 }
 
 h1 { font-size: 2.4rem; font-weight: 400; line-height: 1.1 }
-h2 { font-size: 1.5rem; font-weight: 400 }
+h2 { font: 400 1.45rem/1.2 var(--font-heading) }
+h1, h2 { overflow-wrap: anywhere }
+.stats dd:first-of-type { font-weight: 400 }
+p.alert { max-width: none }
 .brand { font: italic 400 1.3rem var(--font-heading) }
 .account { display: flex; align-items: center; gap: .5rem; color: inherit; text-decoration: none }
 
 .beginning { --garment-size: 5rem; gap: 1rem; padding-block: 4rem }
+.style-picker { width: 22rem; max-width: 100% }
+.with-aside { display: grid; gap: 2.5rem; margin-block-start: 2rem }
+.with-aside section { display: grid; align-content: start; gap: .75rem }
+.with-aside > aside { display: grid; align-content: start; gap: 2rem }
+@media (width >= 60rem) { .with-aside { grid-template-columns: minmax(0, 1fr) 20rem } }
 .form-dialog { width: 34rem }
 .form-dialog > h2 { margin-block-end: 1rem }
 .team { --column-width: 26rem; --gap: 3rem }

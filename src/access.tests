@@ -18,7 +18,7 @@ test "each route keeps users apart" with scenarios {
   access_test.run(play, set_up_users, [
     :shared("/_calls/account/join"),
     :shared("/_calls/reset/*"),
-    :shared("/_calls/categories/list /_calls/fabrics/list /_calls/what_if/preview"),
+    :shared("/_calls/categories/list /_calls/fabrics/list /_calls/what_if/*"),
     :shared("/_calls/cuts/history /_calls/cuts/one /_calls/sample/is_loaded"),
     :shared("/_calls/collection/overview"),
     :shared_input("/_calls/styles/*", "fabric_id"),

@@ -4,11 +4,15 @@ import server/backend { Password, Session, User }
 import ../share/joining { anyone_may_join }
 import ./account_mail
 import ./roles { Role }
-import ./state { database, State }
+import ./state { Category, database, State }
 
 pub type UserName = state.UserName
 
 pub fn name_of(db: State, user_id: Str) -> Text { db.names.get(user_id) else "" }
+
+pub fn merchandiser_of(db: State, category: Category) -> Text? {
+  category.merchandiser_id.map(user_id => name_of(db, user_id))
+}
 
 export query my_name(user: User, db: State) -> Text { name_of(db, user.id) }
 

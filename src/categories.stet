@@ -17,7 +17,7 @@ fn to_category(details: CategoryDetails) -> Category {
 }
 
 fn listed(db: State, id: Str, category: Category) -> ListedCategory {
-  merchandiser = category.merchandiser_id.map(user_id => account.name_of(db, user_id))
+  merchandiser = account.merchandiser_of(db, category)
   ListedCategory { id, details: details_of(category), merchandiser }
 }
 

@@ -36,7 +36,7 @@ export query overview(user: User, db: State) -> Overview {
     rails: plan.categories.map((id, category) => Rail {
       id,
       name: category.name,
-      merchandiser: category.merchandiser_id.map(user_id => account.name_of(db, user_id)),
+      merchandiser: account.merchandiser_of(db, category),
     }),
     short_fabrics: plan.short_fabric_ids()
       .map(id => ShortFabric { id, name: plan.fabric(id).name, short_by: -plan.spare_length(id) }),

@@ -1,11 +1,85 @@
 // The preview of a cut. Anyone in the showroom may ask for one, and it saves nothing.
 import server/backend { User }
 import ../share/chain { Chain }
+import ../share/looks { Color }
+import ../share/values { Meters }
+import ./account
+import ./plan { Falls, Plan, length_of }
 import ./state { State }
 import ./tracing
 
-pub data Preview { chain: Chain }
+// How much of one category the cut would take.
+pub data Toll {
+  key id: Text,
+  name: Text,
+  merchandiser: Text?,
+  lost: Int,
+  styles: Int,
+  sales_lost: Int,
+}
+
+// A fabric that would lose some styles, and still reach its minimum.
+pub data Survivor {
+  key id: Text,
+  name: Text,
+  color: Color,
+  minimum: Meters,
+  planned: Meters,
+  left: Meters,
+}
+
+pub data Choice { key id: Text, name: Text }
+
+// `standing` and `planned_sales` describe the plan before the cut.
+pub data Preview {
+  chain: Chain,
+  tolls: List<Toll>,
+  survivors: List<Survivor>,
+  standing: List<Choice>,
+  planned_sales: Int,
+}
+
+export query chain(user: User, db: State, cut_ids: List<Text>) -> Chain {
+  tracing.chain_of(db.plan(user), cut_ids)
+}
 
 export query preview(user: User, db: State, cut_ids: List<Text>) -> Preview {
-  Preview { chain: tracing.chain_of(db.plan(user), cut_ids) }
+  plan = db.plan(user)
+  falls = plan.falls(cut_ids)
+  tolls = plan.categories.keys().map(id => toll_of(db, plan, falls, id))
+  Preview {
+    chain: tracing.chain_of(plan, cut_ids),
+    tolls: tolls.filter(toll => toll.lost > 0).sorted_by(toll => -toll.sales_lost),
+    survivors: plan.fabrics.keys().filter_map(id => survivor_of(plan, falls, id)),
+    standing: plan.standing.map(entry => Choice { id: entry.id, name: entry.style.details.name }),
+    planned_sales: plan.standing.sum(entry => entry.style.sales()),
+  }
+}
+
+fn toll_of(db: State, plan: Plan, falls: Falls, id: Text) -> Toll {
+  category = plan.category(id)
+  entries = plan.standing.filter(entry => entry.style.category_id == id)
+  lost = entries.filter(entry => falls.has(entry.id))
+  Toll {
+    id,
+    name: category.name,
+    merchandiser: account.merchandiser_of(db, category),
+    lost: lost.size,
+    styles: entries.size,
+    sales_lost: lost.sum(entry => entry.style.sales()),
+  }
+}
+
+fn survivor_of(plan: Plan, falls: Falls, id: Text) -> Survivor? {
+  (fabric, users) = (plan.fabric(id), plan.made_of(id))
+  remaining = users.filter(entry => not falls.has(entry.id))
+  if remaining.is_empty() or remaining.size == users.size { return none }
+  Survivor {
+    id,
+    name: fabric.name,
+    color: fabric.color,
+    minimum: fabric.least_length(),
+    planned: length_of(users),
+    left: length_of(remaining),
+  }
 }

@@ -9,6 +9,7 @@ import ./fabrics_screen
 import ./reset_screens
 import ./sign_in { SignInForm }
 import ./team_screen
+import ./what_if_screen
 
 const config = site.Config {}
 

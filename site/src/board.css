@@ -1,4 +1,4 @@
-.board { display: grid; grid-template-columns: repeat(auto-fill, minmax(10.25rem, 1fr)); gap: 2rem .75rem }
+.board { display: grid; grid-template-columns: repeat(auto-fill, minmax(10.25rem, 1fr)); gap: 2rem .75rem; margin-block-start: 2rem }
 hgroup { margin-block-end: .5rem; padding-block-end: .5rem; border-block-end: 2px solid var(--foreground) }
 h2 { font-size: 1.2rem; overflow-wrap: anywhere }
 h2 a { color: inherit; text-decoration: none }
@@ -23,5 +23,5 @@ li { margin: 0; padding-block: .125rem }
 .style small:not(.danger, .warning) { color: var(--muted-foreground) }
 .dropped strong { color: var(--muted-foreground); text-decoration: line-through }
 .dropped :global(.garment) { opacity: .3 }
-.tracing .style:not(.falling) { opacity: .4 }
+.tracing .style:not(.falling) { opacity: .5 }
 .falling { border-color: var(--loss-edge); background: var(--loss-tint) }

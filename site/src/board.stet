@@ -8,8 +8,8 @@ import ./garment { Garment }
 
 pub view Board(overview: Overview) {
   var pointed_at: Text? = none
-  live preview = Server.what_if.preview(if @pointed_at is some(id) { [id] } else { [] })
-  live rounds = rounds_by_style(@preview?.chain else Chain { rounds: [] })
+  live chain = Server.what_if.chain(if @pointed_at is some(id) { [id] } else { [] })
+  live rounds = rounds_by_style(@chain else Chain { rounds: [] })
 
   <div class="board" class.tracing={not @rounds.is_empty()}>
     for rail in overview.rails {

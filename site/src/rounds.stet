@@ -1,0 +1,63 @@
+// A chain in words and figures, round by round.
+import icons { Icon }
+import ../../share/chain { Cause, Chain, Link, Loss, Shortfall }
+import ./figures { euros, meters, pieces }
+import ./garment { Garment, Swatch }
+import ./gauge { Gauge }
+
+pub fn round_name(round: Int) -> Text {
+  if round == 0 { "The cut" } else { "Round {round}" }
+}
+
+pub view Rounds(chain: Chain) {
+  <ol class="rounds">
+    for round, links in chain.rounds key round {
+      <li>
+        <h3>{round_name(round)}</h3>
+        for i, link in links key i { <LinkRow link={link}/> }
+      </li>
+    }
+  </ol>
+}
+
+view LinkRow(link: Link) {
+  <div class="link-row">
+    <div class="cause">
+      match link.cause {
+        :cut => <p><Icon name={icons.scissors}/><span>"Chosen to be cut"</span></p>
+        :partner(partner) => <p>
+          <Icon name={icons.unlink}/><span>"Sold only with " <strong>{partner.name}</strong></span>
+        </p>
+        :fabric(shortfall) => <ShortFabric shortfall={shortfall}/>
+      }
+    </div>
+    <ul>
+      for loss in link.losses { <LossRow loss={loss}/> }
+    </ul>
+  </div>
+}
+
+view ShortFabric(shortfall: Shortfall) {
+  Shortfall { name, color, minimum, planned, left, .. } = shortfall
+
+  <p>
+    <Swatch color={color}/>
+    <span><strong>{name}</strong> " is {meters(minimum - left)} short"</span>
+  </p>
+  <Gauge left={left} lost={planned - left} minimum={minimum}/>
+  <small>
+    "From {meters(planned)} to {meters(left)}. The minimum is {meters(minimum)}"
+    if planned < minimum { ", so it was already short" }
+    "."
+  </small>
+}
+
+view LossRow(loss: Loss) {
+  <li>
+    <Garment shape={loss.shape} color={loss.color}/>
+    <div>
+      <strong>{loss.name}</strong><small>"{loss.category} · {pieces(loss.quantity)}"</small>
+    </div>
+    <span class="number">{euros(loss.sales)}</span>
+  </li>
+}

@@ -1,0 +1,144 @@
+// The preview of a cut: what would fall, why, and who would feel it.
+import locale
+import router
+import text_search
+import widgets/combobox { Option }
+import ../../share/chain { Chain }
+import ../../src/account
+import ../../src/what_if { Preview, Survivor, Toll }
+import ./figures { Stat, euros, meters, pieces }
+import ./gauge { Gauge }
+import ./layout { Shell }
+import ./rounds { Rounds }
+
+pub fn what_if_address(style_ids: [Text]) -> Href {
+  if style_ids.is_empty() { "/" } else { "/what-if/{style_ids.join(",")}" }
+}
+
+// The styles are in the path, so choosing others starts a new preview, and isn't taken for a change
+// to this one.
+view WhatIfScreen(ids: Text) at "/what-if/{ids}" in Shell {
+  live preview = await Server.what_if.preview(ids.split(',').list().map(id => Text(id)))
+  live is_director = await Server.account.is_director()
+  live chain = @preview.chain
+
+  if @chain.rounds.is_empty() {
+    <title>"No longer in the plan"</title>
+    <h1>"That's no longer in the plan"</h1>
+    <p>"It may have just been dropped. " <a href="/decisions">"See the decisions"</a></p>
+  } else {
+    <title>"If we drop {cut_names(@chain)}"</title>
+    <header>
+      <hgroup>
+        <h1>"If we drop " <em>{cut_names(@chain)}</em></h1>
+        <p>{summary(@chain)}</p>
+      </hgroup>
+      <StylePicker preview={@preview}/>
+    </header>
+    <Losses preview={@preview}/>
+    <div class="with-aside">
+      <section><h2>"Round by round"</h2><Rounds chain={@chain}/></section>
+      <aside>
+        if not @is_director {
+          <p class="alert">"This is only a preview. The director decides what to drop."</p>
+        }
+        <Tolls tolls={@preview.tolls}/>
+        if not @preview.survivors.is_empty() { <Survivors fabrics={@preview.survivors}/> }
+      </aside>
+    </div>
+  }
+}
+
+pub fn cut_names(chain: Chain) -> Text {
+  names = chain.cut_styles().map(style => style.name)
+  if names.size > 3 { figures.styles(names.size) } else { locale.list(names) }
+}
+
+fn summary(chain: Chain) -> Text {
+  others = chain.knock_on().size
+  if others == 0 { return "Nothing else would fall." }
+  rounds = (chain.rounds.size - 1).with_noun("round", "rounds")
+  "{others.with_noun("other style", "other styles")} would fall, in {rounds}."
+}
+
+view StylePicker(preview: Preview) {
+  var search = ""
+  live chosen =
+    preview.chain.cut_styles().map(style => Option { value: style.id, label: style.name })
+  live offered = preview.standing
+    .filter(style => text_search.contains(style.name, @search))
+    .map(style => Option { value: style.id, label: style.name })
+
+  <div class="style-picker">
+    <combobox.MultiSelect
+      aria-label="Styles to drop"
+      placeholder="Add another style"
+      chosen={@chosen}
+      options={@offered[..min(@offered.size, 100)]}
+      on.search={@search = value}
+      on.change={router.replace(what_if_address(value.map(option => option.value)))}
+    />
+  </div>
+}
+
+view Losses(preview: Preview) {
+  live chain = preview.chain
+
+  <dl class="stats">
+    <Stat
+      label="Styles lost"
+      figure="{@chain.losses().size}"
+      detail="of {preview.standing.size} in the plan"
+    />
+    <Stat
+      label="Sales lost"
+      figure={euros(@chain.sales())}
+      detail="of {euros(preview.planned_sales)} expected"
+    />
+    <Stat
+      label="Lost beyond the cut"
+      figure={euros(@chain.knock_on().sum(loss => loss.sales))}
+      detail={pieces(@chain.knock_on().sum(loss => loss.quantity))}
+    />
+    <Stat label="Fabrics that fall short" figure="{@chain.shortfalls().size}"/>
+  </dl>
+}
+
+view Tolls(tolls: [Toll]) {
+  <section>
+    <h2>"Who would feel it"</h2>
+    <ul class="list tolls">
+      for toll in tolls {
+        <li>
+          <div>
+            {toll.name}
+            <small>
+              if toll.merchandiser is some(name) { "{name} · " }
+              "{toll.lost} of {figures.styles(toll.styles)}"
+            </small>
+          </div>
+          <span class="number">{euros(toll.sales_lost)}</span>
+        </li>
+      }
+    </ul>
+  </section>
+}
+
+view Survivors(fabrics: [Survivor]) {
+  <section>
+    <h2>"Fabrics that would hold"</h2>
+    <ul class="list survivors">
+      for fabric in fabrics {
+        <li>
+          <div>
+            {fabric.name}
+            <Gauge left={fabric.left} lost={fabric.planned - fabric.left} minimum={fabric.minimum}/>
+            <small>
+              "From {meters(fabric.planned)} to {meters(fabric.left)}, with {meters(fabric.left - fabric.minimum)} to spare."
+            </small>
+          </div>
+        </li>
+      }
+    </ul>
+  </section>
+}
