@@ -4,9 +4,6 @@
 
 :root {
   --radius: 4px;
-  --loss: light-dark(#b3261e, #f2867d);
-  --loss-edge: light-dark(#e6b8b0, #6b3530);
-  --loss-tint: light-dark(#fdf3f0, #2c1a18);
   --font-heading: "Bodoni 72", Didot, "Bodoni MT", Georgia, "Liberation Serif", serif;
 }
 
@@ -24,6 +21,7 @@ p.alert { max-width: none }
 .with-aside section { display: grid; align-content: start; gap: .75rem }
 .with-aside > aside { display: grid; align-content: start; gap: 2rem }
 @media (width >= 60rem) { .with-aside { grid-template-columns: minmax(0, 1fr) 20rem } }
+.change { display: flex; align-items: center; justify-content: space-between; gap: 1rem }
 .form-dialog { width: 34rem }
 .form-dialog > h2 { margin-block-end: 1rem }
 .team { --column-width: 26rem; --gap: 3rem }

@@ -5,6 +5,7 @@ import site
 import ./layout { Lobby }
 import ./account_screen
 import ./collection_screen
+import ./decision_screens
 import ./fabrics_screen
 import ./reset_screens
 import ./sign_in { SignInForm }

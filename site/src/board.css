@@ -24,4 +24,4 @@ li { margin: 0; padding-block: .125rem }
 .dropped strong { color: var(--muted-foreground); text-decoration: line-through }
 .dropped :global(.garment) { opacity: .3 }
 .tracing .style:not(.falling) { opacity: .5 }
-.falling { border-color: var(--loss-edge); background: var(--loss-tint) }
+.falling { border-color: color-mix(in srgb, var(--destructive) 35%, transparent); background: var(--destructive-soft) }

@@ -18,7 +18,7 @@
 
 .garment { flex: none; width: var(--garment-size, 2.75rem); height: var(--garment-size, 2.75rem) }
 .flat { stroke-linecap: round; stroke-linejoin: round }
-.outline { fill: var(--cloth); stroke: light-dark(#2a211b, #ffffff70); stroke-width: 1 }
+.outline { fill: var(--cloth); stroke: color-mix(in srgb, var(--foreground) 70%, var(--cloth)); stroke-width: 1 }
 .seams { fill: none; stroke: var(--seam); stroke-width: .8 }
 
 .swatch {
@@ -28,5 +28,5 @@
   height: var(--swatch-size, 2.25rem);
   border-radius: 2px;
   background: repeating-linear-gradient(135deg, #0002 0 1px, #0000 1px 4px) var(--cloth);
-  box-shadow: inset 0 0 0 1px light-dark(#0003, #fff4);
+  box-shadow: inset 0 0 0 1px color-mix(in srgb, var(--foreground) 25%, transparent);
 }

@@ -1,5 +1,5 @@
 .gauge { position: relative; display: flex; min-width: 6rem; height: .5rem; margin-block: .375rem; background: var(--muted) }
-.left { background: light-dark(#5b7a63, #7fa389) }
-.short .left { background: var(--loss) }
+.left { background: var(--success) }
+.short .left { background: var(--destructive) }
 .lost { background: repeating-linear-gradient(135deg, var(--muted-foreground) 0 1px, transparent 1px 4px) }
 .minimum { position: absolute; inset-block: -.25rem; width: 2px; margin-inline-start: -2px; background: var(--foreground) }

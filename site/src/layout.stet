@@ -47,6 +47,12 @@ pub view Shell(children: view()) in Layout {
           icon={icons.layers}
           is_current={@section == "fabrics"}
         />
+        <NavLink
+          href="/decisions"
+          label="Decisions"
+          icon={icons.scissors}
+          is_current={@section == "decisions"}
+        />
         if @is_director {
           <NavLink href="/team" label="Team" icon={icons.users} is_current={@section == "team"}/>
         }

@@ -6,6 +6,7 @@ import widgets/combobox { Option }
 import ../../share/chain { Chain }
 import ../../src/account
 import ../../src/what_if { Preview, Survivor, Toll }
+import ./cut_form { ChangeNotice, CutForm }
 import ./figures { Stat, euros, meters, pieces }
 import ./gauge { Gauge }
 import ./layout { Shell }
@@ -35,11 +36,14 @@ view WhatIfScreen(ids: Text) at "/what-if/{ids}" in Shell {
       </hgroup>
       <StylePicker preview={@preview}/>
     </header>
+    <ChangeNotice chain={@chain}/>
     <Losses preview={@preview}/>
     <div class="with-aside">
       <section><h2>"Round by round"</h2><Rounds chain={@chain}/></section>
       <aside>
-        if not @is_director {
+        if @is_director {
+          <CutForm chain={@chain}/>
+        } else {
           <p class="alert">"This is only a preview. The director decides what to drop."</p>
         }
         <Tolls tolls={@preview.tolls}/>

@@ -1,0 +1,79 @@
+// Where the director makes the cut that's being previewed.
+import calls
+import icons { Icon }
+import locale
+import router
+import widgets/dialog
+import ../../share/chain { Chain }
+import ../../share/values { Note }
+import ../../src/cuts
+import ./figures { euros }
+
+// The preview follows other people's edits. `deciding_on` stops the next press after one that
+// changes this chain, and the server refuses a chain that the page hasn't caught up with.
+pub view CutForm(chain: Chain) {
+  live decision = calls.deciding_on(chain)
+  live count = figures.styles(chain.losses().size)
+
+  fn cut(note: Note) {
+    detail =
+      "That takes {euros(chain.sales())} of expected sales out of the plan. You can undo it later."
+    if await dialog.confirm(
+      "Drop {@count}?",
+      detail: detail,
+      accept: "Drop",
+      is_destructive: true,
+    ) {
+      id = await Server.cuts.make(@decision.seen, note)
+      router.replace("/decisions/{id}")
+    }
+  }
+
+  <form class="card" on.submit={await cut(form)}>
+    <h2>"Your decision"</h2>
+    <div>
+      <label>
+        "Note for the team"
+        <textarea name="note" rows="2" placeholder="Optional"></textarea>
+      </label>
+    </div>
+    <button class="primary"><Icon name={icons.scissors}/>"Cut, and drop {@count}"</button>
+  </form>
+}
+
+// Says how the chain differs from the one that the person first saw, or last acknowledged.
+pub view ChangeNotice(chain: Chain) {
+  var read_chain = copy chain
+
+  if chain != @read_chain {
+    <div class="alert warning change" role="status">
+      <p>
+        <strong>"This has changed while you were looking. "</strong> {difference(
+          @read_chain, chain,
+        )}
+      </p>
+      <button class="small" on.click={@read_chain = chain}>"Got it"</button>
+    </div>
+  }
+}
+
+fn difference(before: Chain, now: Chain) -> Text {
+  var sentences = List<Text>()
+  (added, spared) = (only_in(now, before), only_in(before, now))
+  if not added.is_empty() { sentences.push("It now also takes {locale.list(added)}.") }
+  if not spared.is_empty() { sentences.push("It no longer takes {locale.list(spared)}.") }
+  if now.sales() != before.sales() {
+    sentences.push("The sales lost went from {euros(before.sales())} to {euros(now.sales())}.")
+  }
+
+  if sentences.is_empty() {
+    "The same styles fall, but some details differ."
+  } else {
+    sentences.join(" ")
+  }
+}
+
+fn only_in(chain: Chain, other: Chain) -> List<Text> {
+  others = Set.of(other.losses().map(loss => loss.id))
+  chain.losses().filter(loss => not others.has(loss.id)).map(loss => loss.name)
+}

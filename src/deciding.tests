@@ -1,0 +1,98 @@
+// The director's decisions, through the page.
+import test_tabs { BrowserTab, becomes_true, css, wait }
+import server/scenarios
+import ./cuts
+import ./main { play }
+import ./showroom { Showroom, open_showroom }
+import ./what_if { rounds }
+
+fn previewing(room: Showroom, style: Str) -> BrowserTab {
+  room.director.open_tab("/what-if/{room.id(style)}")
+}
+
+fn cut_count(room: Showroom) -> Int { room.ann.send(Server.cuts.history()).size }
+
+test "the director cuts with a note, and everyone can read the chain that was previewed"
+    with scenarios, test_tabs {
+  play(() => {
+    room = open_showroom()
+    tab = previewing(room, "Jacket")
+    previewed = rounds(tab)
+    tab.type("Note for the team", "Too close to last year's.")
+    tab.click("Cut, and drop 5 styles")
+    tab.click("Cancel")
+    expect cut_count(room) == 0
+    tab.click("Cut, and drop 5 styles")
+    tab.click("Drop")
+    expect tab.is_visible("We dropped Jacket")
+
+    bo = room.bo.open_tab("/decisions", browser: "bo")
+    expect bo.texts(css(".decisions li"))
+      == ["Jacket Director, Mar 1, 2027, 9:00 AM Too close to last year's. €118,600 5 styles"]
+    bo.click("Jacket")
+    expect rounds(bo) == previewed and not bo.is_visible("Undo this cut")
+  })
+}
+
+test "an edit that arrives during the preview is pointed out, and stops the next press"
+    with scenarios, test_tabs {
+  play(() => {
+    room = open_showroom()
+    tab = previewing(room, "Jacket")
+    tab.click("Cut, and drop 5 styles")
+    room.set_quantity(room.ann, "Trousers", 200, 100)
+    expect becomes_true(15s, () => tab.count(css(".change")) == 1)
+    tab.click("Drop")
+    expect cut_count(room) == 0 and tab.has_text(css("form"), "changed")
+    expect tab.has_text(
+      css(".change"),
+      "It now also takes Trousers. The sales lost went from €118,600 to €133,600.",
+    )
+
+    tab.click("Cut, and drop 6 styles")
+    tab.click("Drop")
+    expect cut_count(room) == 1
+  })
+}
+
+test "an edit that overtakes the cut gets it refused, and the new chain is shown"
+    with scenarios, test_tabs {
+  play(() => {
+    room = open_showroom()
+    tab = previewing(room, "Jacket")
+    tab.click("Cut, and drop 5 styles")
+    tab.set_network(:late_request(2s))
+    tab.click("Drop")
+    room.set_quantity(room.bo, "Dress", 60, 90)
+    wait(15s)
+    expect cut_count(room) == 0 and tab.has_text(css("form"), "Nothing was cut")
+    expect tab.has_text(css(".change"), "It no longer takes Dress and Vest.")
+    expect rounds(tab).size == 3
+  })
+}
+
+test "a cut is made once, whatever the network does" with scenarios, test_tabs {
+  play(() => {
+    room = open_showroom()
+    tab = previewing(room, "Jacket")
+    tab.click("Cut, and drop 5 styles")
+    tab.set_network(each(:lost_request(1), :lost_reply(1), :repeat(5s)))
+    tab.click("Drop")
+    wait(45s)
+    expect cut_count(room) == 1 and tab.is_visible("We dropped Jacket")
+  })
+}
+
+test "the director undoes a cut, and its styles are back on the board" with scenarios, test_tabs {
+  play(() => {
+    room = open_showroom()
+    _ = room.cut("Jacket")
+    tab = room.director.open_tab("/")
+    tab.click(css("a.style", showing: "Dress"))
+    tab.click("Undo this cut")
+    tab.click("Undo")
+    expect tab.is_visible("This cut was undone by Director, Mar 1, 2027, 9:00 AM.")
+    tab.click("Collection")
+    expect tab.count(css(".dropped")) == 0
+  })
+}
