@@ -18,7 +18,7 @@ p.alert { max-width: none }
 .beginning { --garment-size: 5rem; gap: 1rem; padding-block: 4rem }
 .style-picker { width: 22rem; max-width: 100% }
 .with-aside { display: grid; gap: 2.5rem; margin-block-start: 2rem }
-.with-aside section { display: grid; align-content: start; gap: .75rem }
+.with-aside section > .list { margin-block-start: .25rem }
 .with-aside > aside { display: grid; align-content: start; gap: 2rem }
 @media (width >= 60rem) { .with-aside { grid-template-columns: minmax(0, 1fr) 20rem } }
 .change { display: flex; align-items: center; justify-content: space-between; gap: 1rem }

@@ -24,6 +24,8 @@ test "the preview has each round, its cause and what it costs" with scenarios, t
       "Lost beyond the cut €68,600 340 pieces",
       "Fabrics that fall short 2",
     ]
+    expect tab.texts(css(".threads .style text")) == ["Jacket", "Skirt", "Blouse", "Dress", "Vest"]
+    expect tab.texts(css(".threads .fabric text")) == ["Tweed", "175 m short", "Silk", "70 m short"]
     expect tab.texts(css(".tolls li"))
       == ["Tailoring ann · 2 of 3 styles €80,000", "Soft bo · 3 of 3 styles €38,600"]
     expect tab.texts(css(".survivors li")) == ["Flannel From 300 m to 250 m, with 0 m to spare."]

@@ -7,6 +7,7 @@ import ./figures { euros }
 import ./garment { Garment }
 import ./layout { Shell }
 import ./rounds { Rounds }
+import ./threads { Threads }
 import ./what_if_screen { cut_names }
 
 view DecisionsScreen() at "/decisions" in Shell {
@@ -72,5 +73,6 @@ view DecisionScreen(id: Text) at "/decisions/{id}" in Shell {
     <p class="alert success">"This cut was undone by {signed(undoing)}."</p>
   }
   if not @decision.note.is_blank() { <blockquote>{@decision.note}</blockquote> }
+  if @chain.rounds.size > 1 { <Threads chain={@chain}/> }
   <section><h2>"Round by round"</h2><Rounds chain={@chain}/></section>
 }

@@ -43,3 +43,11 @@ pub view Flat(shape: Shape, color: Color) {
 pub view Swatch(color: Color) {
   <span class="swatch color-{color.name}" aria-hidden="true"></span>
 }
+
+// A swatch with pinked edges, for use inside a larger drawing. Its middle is at the origin.
+pub view Patch(color: Color) {
+  <path
+    class="outline color-{color.name}"
+    d="M-18-14l3-3 3 3 3-3 3 3 3-3 3 3 3-3 3 3 3-3 3 3 3-3 3 3V14l-3 3-3-3-3 3-3-3-3 3-3-3-3 3-3-3-3 3-3-3-3 3-3-3Z"
+  />
+}

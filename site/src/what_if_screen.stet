@@ -11,6 +11,7 @@ import ./figures { Stat, euros, meters, pieces }
 import ./gauge { Gauge }
 import ./layout { Shell }
 import ./rounds { Rounds }
+import ./threads { Threads }
 
 pub fn what_if_address(style_ids: [Text]) -> Href {
   if style_ids.is_empty() { "/" } else { "/what-if/{style_ids.join(",")}" }
@@ -38,6 +39,7 @@ view WhatIfScreen(ids: Text) at "/what-if/{ids}" in Shell {
     </header>
     <ChangeNotice chain={@chain}/>
     <Losses preview={@preview}/>
+    if @chain.rounds.size > 1 { <Threads chain={@chain}/> }
     <div class="with-aside">
       <section><h2>"Round by round"</h2><Rounds chain={@chain}/></section>
       <aside>

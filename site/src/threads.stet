@@ -1,0 +1,68 @@
+// A chain as one picture. The list of rounds says the same in words.
+import extra/zoomable { Zoomable }
+import ../../share/chain { Chain }
+import ./figures { meters }
+import ./garment { Flat, Patch }
+import ./rounds { round_name }
+import ./thread_layout { FabricNode, StyleNode, Thread, column_width, column_x, lay_out }
+
+pub view Threads(chain: Chain) {
+  live drawing = lay_out(chain)
+
+  <figure>
+    <Zoomable label="The chain">
+      <svg
+        class="threads"
+        viewBox="0 0 {@drawing.width} {@drawing.height}"
+        style.max-width="{@drawing.width}px"
+        role="img"
+        aria-label="A picture of the rounds that are listed below"
+      >
+        for round in 0..chain.rounds.size {
+          <text class="round" x="{column_x(round)}" y="16">{round_name(round)}</text>
+        }
+        for i, thread in @drawing.threads key i { <ThreadLine thread={thread}/> }
+        for node in @drawing.fabrics key node.shortfall.fabric_id { <FabricMark node={node}/> }
+        for node in @drawing.styles key node.loss.id { <StyleMark node={node}/> }
+      </svg>
+    </Zoomable>
+    <figcaption>
+      <span class="key">"Through a fabric's minimum"</span>
+      <span class="key partner">"Through a matching piece"</span>
+    </figcaption>
+  </figure>
+}
+
+// It bends within half a column, and then runs straight, so that it misses other links' fabrics.
+view ThreadLine(thread: Thread) {
+  Thread { from, to, is_partner } = thread
+  (start, bend, level) = (from.x + 26, from.x + column_width / 4, from.x + column_width / 2 - 26)
+
+  <path
+    class="thread"
+    class.partner={is_partner}
+    d="M{start} {from.y}C{bend} {from.y} {bend} {to.y} {level} {to.y}H{to.x - 26}"
+  />
+}
+
+view FabricMark(node: FabricNode) {
+  <g class="fabric" transform="translate({node.at.x} {node.at.y})">
+    <Patch color={node.shortfall.color}/>
+    <text y="32">{shortened(node.shortfall.name)}</text>
+    <text class="short" y="46">"{meters(node.shortfall.minimum - node.shortfall.left)} short"</text>
+  </g>
+}
+
+view StyleMark(node: StyleNode) {
+  <g class="style" transform="translate({node.at.x} {node.at.y})">
+    <g transform="scale(0.85) translate(-32 -32)">
+      <Flat shape={node.loss.shape} color={node.loss.color}/>
+    </g>
+    <text y="41">{shortened(node.loss.name)}</text>
+  </g>
+}
+
+// SVG's text doesn't wrap, and a longer name would run into the next column.
+fn shortened(name: Str) -> Text {
+  if name.char_count() <= 17 { name } else { "{name.first_bytes(15).trim()}…" }
+}
