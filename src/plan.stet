@@ -99,3 +99,9 @@ pub fn Plan.short_fabric_ids(self) -> List<Text> {
 pub fn Plan.at_risk(self) -> Falls {
   @falls(@short_fabric_ids().flat_map(id => @made_of(id).map(entry => entry.id)))
 }
+
+pub fn Plan.with_no_minimum(self, fabric_id: Str) -> Plan {
+  var fabrics = copy @fabrics
+  fabrics[fabric_id] = Fabric { ..@fabric(fabric_id), minimum: 0 }
+  Plan(@categories, fabrics, @styles)
+}

@@ -5,6 +5,7 @@ import ../share/looks { Color }
 import ../share/values { Meters }
 import ./account
 import ./plan { Falls, Plan, length_of }
+import ./rescue { Rescue, rescue_of }
 import ./state { State }
 import ./tracing
 
@@ -33,6 +34,7 @@ pub data Choice { key id: Text, name: Text }
 // `standing` and `planned_sales` describe the plan before the cut.
 pub data Preview {
   chain: Chain,
+  rescues: List<Rescue>,
   tolls: List<Toll>,
   survivors: List<Survivor>,
   standing: List<Choice>,
@@ -45,10 +47,11 @@ export query chain(user: User, db: State, cut_ids: List<Text>) -> Chain {
 
 export query preview(user: User, db: State, cut_ids: List<Text>) -> Preview {
   plan = db.plan(user)
-  falls = plan.falls(cut_ids)
+  (falls, traced) = (plan.falls(cut_ids), tracing.chain_of(plan, cut_ids))
   tolls = plan.categories.keys().map(id => toll_of(db, plan, falls, id))
   Preview {
-    chain: tracing.chain_of(plan, cut_ids),
+    chain: traced,
+    rescues: traced.shortfalls().filter_map(it => rescue_of(plan, cut_ids, it.fabric_id)),
     tolls: tolls.filter(toll => toll.lost > 0).sorted_by(toll => -toll.sales_lost),
     survivors: plan.fabrics.keys().filter_map(id => survivor_of(plan, falls, id)),
     standing: plan.standing.map(entry => Choice { id: entry.id, name: entry.style.details.name }),

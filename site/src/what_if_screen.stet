@@ -5,13 +5,13 @@ import text_search
 import widgets/combobox { Option }
 import ../../share/chain { Chain }
 import ../../src/account
-import ../../src/what_if { Preview, Survivor, Toll }
+import ../../src/what_if { Preview }
 import ./cut_form { ChangeNotice, CutForm }
-import ./figures { Stat, euros, meters, pieces }
-import ./gauge { Gauge }
+import ./figures { Stat, euros, pieces }
 import ./layout { Shell }
 import ./rounds { Rounds }
 import ./threads { Threads }
+import ./what_if_aside { Rescues, Survivors, Tolls }
 
 pub fn what_if_address(style_ids: [Text]) -> Href {
   if style_ids.is_empty() { "/" } else { "/what-if/{style_ids.join(",")}" }
@@ -48,6 +48,7 @@ view WhatIfScreen(ids: Text) at "/what-if/{ids}" in Shell {
         } else {
           <p class="alert">"This is only a preview. The director decides what to drop."</p>
         }
+        if not @preview.rescues.is_empty() { <Rescues rescues={@preview.rescues}/> }
         <Tolls tolls={@preview.tolls}/>
         if not @preview.survivors.is_empty() { <Survivors fabrics={@preview.survivors}/> }
       </aside>
@@ -108,43 +109,4 @@ view Losses(preview: Preview) {
     />
     <Stat label="Fabrics that fall short" figure="{@chain.shortfalls().size}"/>
   </dl>
-}
-
-view Tolls(tolls: [Toll]) {
-  <section>
-    <h2>"Who would feel it"</h2>
-    <ul class="list tolls">
-      for toll in tolls {
-        <li>
-          <div>
-            {toll.name}
-            <small>
-              if toll.merchandiser is some(name) { "{name} · " }
-              "{toll.lost} of {figures.styles(toll.styles)}"
-            </small>
-          </div>
-          <span class="number">{euros(toll.sales_lost)}</span>
-        </li>
-      }
-    </ul>
-  </section>
-}
-
-view Survivors(fabrics: [Survivor]) {
-  <section>
-    <h2>"Fabrics that would hold"</h2>
-    <ul class="list survivors">
-      for fabric in fabrics {
-        <li>
-          <div>
-            {fabric.name}
-            <Gauge left={fabric.left} lost={fabric.planned - fabric.left} minimum={fabric.minimum}/>
-            <small>
-              "From {meters(fabric.planned)} to {meters(fabric.left)}, with {meters(fabric.left - fabric.minimum)} to spare."
-            </small>
-          </div>
-        </li>
-      }
-    </ul>
-  </section>
 }

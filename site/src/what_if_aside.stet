@@ -1,0 +1,66 @@
+// What stands beside a preview's rounds.
+import locale
+import ../../src/rescue { Rescue }
+import ../../src/what_if { Survivor, Toll }
+import ./figures { euros, meters }
+import ./gauge { Gauge }
+
+pub view Rescues(rescues: [Rescue]) {
+  <section>
+    <h2>"Ways to break the chain"</h2>
+    <ul class="list rescues">
+      for rescue in rescues {
+        <li>
+          <div>
+            "Save {rescue.fabric}"
+            <small>
+              "Ask {rescue.mill} to accept {locale.number(rescue.lower_minimum)} m, or sell {locale.number(rescue.more)} more of {rescue.style}."
+            </small>
+            <small class="success">
+              "Keeps {figures.styles(rescue.styles_kept)} and {euros(rescue.sales_kept)}"
+            </small>
+          </div>
+        </li>
+      }
+    </ul>
+  </section>
+}
+
+pub view Tolls(tolls: [Toll]) {
+  <section>
+    <h2>"Who would feel it"</h2>
+    <ul class="list tolls">
+      for toll in tolls {
+        <li>
+          <div>
+            {toll.name}
+            <small>
+              if toll.merchandiser is some(name) { "{name} · " }
+              "{toll.lost} of {figures.styles(toll.styles)}"
+            </small>
+          </div>
+          <span class="number">{euros(toll.sales_lost)}</span>
+        </li>
+      }
+    </ul>
+  </section>
+}
+
+pub view Survivors(fabrics: [Survivor]) {
+  <section>
+    <h2>"Fabrics that would hold"</h2>
+    <ul class="list survivors">
+      for fabric in fabrics {
+        <li>
+          <div>
+            {fabric.name}
+            <Gauge left={fabric.left} lost={fabric.planned - fabric.left} minimum={fabric.minimum}/>
+            <small>
+              "From {meters(fabric.planned)} to {meters(fabric.left)}, with {meters(fabric.left - fabric.minimum)} to spare."
+            </small>
+          </div>
+        </li>
+      }
+    </ul>
+  </section>
+}

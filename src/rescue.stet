@@ -1,0 +1,41 @@
+// Finds what it would take to save a fabric from a cut, and so break the chain there.
+import ../share/values { Meters }
+import ./plan { Plan, length_of }
+
+// Either the mill lowers its minimum to `lower_minimum` meters, or `style` sells `more` pieces.
+// Each alone keeps `styles_kept` styles that would otherwise fall, and `sales_kept` euros.
+pub data Rescue {
+  key fabric_id: Text,
+  fabric: Text,
+  mill: Text,
+  lower_minimum: Int,
+  style: Text,
+  more: Int,
+  styles_kept: Int,
+  sales_kept: Int,
+}
+
+// Returns none if the fabric holds, or if all its styles would fall even with no minimum.
+//
+// Making up the shortfall that the chain shows isn't always enough, since a later round may take
+// more of the fabric. So this follows the chain to its end as if the fabric had no minimum.
+pub fn rescue_of(plan: Plan, cut_ids: [Text], fabric_id: Str) -> Rescue? {
+  fabric = plan.fabric(fabric_id)
+  (falls, fewer_falls) = (plan.falls(cut_ids), plan.with_no_minimum(fabric_id).falls(cut_ids))
+  if fewer_falls.size == falls.size { return none }
+
+  // The style that takes the most fabric has to grow by the smallest share.
+  kept = plan.made_of(fabric_id).filter(entry => not fewer_falls.has(entry.id))
+  biggest = copy (try kept.max_by(entry => entry.style.length())).style.details
+  gap: Meters = fabric.least_length() - length_of(kept)
+  Rescue {
+    fabric_id,
+    fabric: fabric.name,
+    mill: fabric.mill,
+    lower_minimum: length_of(kept).to_int(:down),
+    style: biggest.name,
+    more: gap.units.ceil_div(biggest.meters_each.units),
+    styles_kept: falls.size - fewer_falls.size,
+    sales_kept: plan.sales_of(falls.keys()) - plan.sales_of(fewer_falls.keys()),
+  }
+}
