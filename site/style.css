@@ -22,6 +22,11 @@ p.alert { max-width: none }
 .with-aside > aside { display: grid; align-content: start; gap: 2rem }
 @media (width >= 60rem) { .with-aside { grid-template-columns: minmax(0, 1fr) 20rem } }
 .change { display: flex; align-items: center; justify-content: space-between; gap: 1rem }
+.pictured { display: flex; align-items: center; gap: .625rem; padding-block: .25rem }
+.pictured a { color: inherit; font-weight: 600; text-decoration: none }
+.pictured a:hover { text-decoration: underline }
+:is(.pictured, .two-lines) small { display: block; color: var(--muted-foreground); font-weight: 400 }
+.struck { color: var(--muted-foreground); text-decoration: line-through }
 .form-dialog { width: 34rem }
 .form-dialog > h2 { margin-block-end: 1rem }
 .team { --column-width: 26rem; --gap: 3rem }

@@ -13,6 +13,7 @@ import ./sample
 import ./state { database }
 import ./styles
 import ./what_if
+import ./worksheet
 
 // To keep one user from filling the server, add `calls_per_tenant` (`stet doc OVERLOAD`).
 pub fn config() -> http.Config {
@@ -33,6 +34,7 @@ pub fn add(edit router: backend.Router) {
   sample.add_routes(edit router)
   styles.add_routes(edit router)
   what_if.add_routes(edit router)
+  worksheet.add_routes(edit router)
   backend.add_sign_out(edit router, database)
   router.background(() => account_mail.send_codes(database))
   router.background(() => account_mail.send_links(database))

@@ -4,6 +4,7 @@ import calls { CallError }
 import site
 import ./layout { Lobby }
 import ./account_screen
+import ./category_screen
 import ./collection_screen
 import ./decision_screens
 import ./fabrics_screen

@@ -5,6 +5,7 @@ import ../../src/collection { Overview, Rail, StyleRow }
 import ../../src/what_if
 import ./figures { pieces }
 import ./garment { Garment }
+import ./status { style_address }
 
 pub view Board(overview: Overview) {
   var pointed_at: Text? = none
@@ -50,17 +51,13 @@ view RailHeading(rail: Rail) {
   </hgroup>
 }
 
-pub fn address_of(row: StyleRow) -> Href {
-  if row.cut_id is some(cut_id) { "/decisions/{cut_id}" } else { "/what-if/{row.id}" }
-}
-
 // `round` is when it would fall with the style that's being pointed at.
 view StyleCard(row: StyleRow, round: Int?) {
   <a
     class="style"
     class.dropped={row.status is :dropped}
     class.falling={round is not none}
-    href={address_of(row)}
+    href={style_address(row.id, row.cut_id)}
   >
     <Garment shape={row.shape} color={row.color}/>
     <span>

@@ -7,6 +7,11 @@ pub fn euros(amount: Int) -> Text { locale.money(amount, "EUR", decimals: 0) }
 // A length keeps its centimeters, so that one just below a minimum never reads as reaching it.
 pub fn meters(length: Meters) -> Text { "{locale.number(length, max_decimals: 2)} m" }
 
+// How far a fabric is above its minimum, or below it.
+pub fn margin(spare: Meters) -> Text {
+  if spare < 0 { "{meters(-spare)} short" } else { "{meters(spare)} to spare" }
+}
+
 pub fn pieces(count: Int) -> Text {
   "{locale.number(count)} {if count == 1 { "piece" } else { "pieces" }}"
 }

@@ -6,6 +6,7 @@ import widgets/dialog
 import widgets/toasts
 import ../../src/account
 import ./sign_in { SignInAgain }
+import ../../src/worksheet
 
 // Goes around every screen.
 pub view Layout(children: view()) {
@@ -26,7 +27,7 @@ pub view Lobby(children: view()) in Layout { <main class="flow narrow">children(
 pub view Shell(children: view()) in Layout {
   live name = await Server.account.my_name()
   live is_director = await Server.account.is_director()
-  live section = router.segments().first() else ""
+  live my_category = await Server.worksheet.mine()
 
   // Everyone works on the same plan, so each screen follows the others' changes.
   task live { await Server.follow_changes() }
@@ -34,29 +35,7 @@ pub view Shell(children: view()) in Layout {
   <div class="shell">
     <header>
       <a class="brand" href="/">"If We Drop This Jacket"</a>
-      <nav>
-        <NavLink
-          href="/"
-          label="Collection"
-          icon={icons.shirt}
-          is_current={@section is "" | "what-if"}
-        />
-        <NavLink
-          href="/fabrics"
-          label="Fabrics"
-          icon={icons.layers}
-          is_current={@section == "fabrics"}
-        />
-        <NavLink
-          href="/decisions"
-          label="Decisions"
-          icon={icons.scissors}
-          is_current={@section == "decisions"}
-        />
-        if @is_director {
-          <NavLink href="/team" label="Team" icon={icons.users} is_current={@section == "team"}/>
-        }
-      </nav>
+      <Navigation is_director={@is_director} my_category={@my_category}/>
       <div class="row">
         <a class="account" href="/account" aria-label="Your account">
           <Avatar name={@name}/>
@@ -71,8 +50,36 @@ pub view Shell(children: view()) in Layout {
   <toasts.ToastList/>
 }
 
-view NavLink(href: Href, label: Str, icon: icons.Drawing, is_current: Bool) {
+view Navigation(is_director: Bool, my_category: Text?) {
+  live section = router.segments().first() else ""
+
+  <nav>
+    <NavLink href="/" icon={icons.layout_grid} is_current={@section is "" | "what-if"}>
+      "Collection"
+    </NavLink>
+    if my_category is some(id) {
+      <NavLink
+        href="/categories/{id}"
+        icon={icons.shirt}
+        is_current={router.segments().last() == id}
+      >
+        "My styles"
+      </NavLink>
+    }
+    <NavLink href="/fabrics" icon={icons.layers} is_current={@section == "fabrics"}>
+      "Fabrics"
+    </NavLink>
+    <NavLink href="/decisions" icon={icons.scissors} is_current={@section == "decisions"}>
+      "Decisions"
+    </NavLink>
+    if is_director {
+      <NavLink href="/team" icon={icons.users} is_current={@section == "team"}>"Team"</NavLink>
+    }
+  </nav>
+}
+
+view NavLink(href: Href, icon: icons.Drawing, is_current: Bool, children: view()) {
   <a href={href} aria-current={if is_current { "page" }}>
-    <Icon name={icon}/>{label}
+    <Icon name={icon}/> children()
   </a>
 }

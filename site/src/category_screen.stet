@@ -1,0 +1,91 @@
+// One category's styles. Its merchandiser enters quantities here, and anyone else can look.
+import locale
+import extra/data_table { column }
+import ../../src/worksheet { Line, Worksheet }
+import ./figures { Stat, euros }
+import ./garment { Garment }
+import ./layout { Shell }
+import ./quantity_form { QuantityForm }
+import ./status { StatusBadge, style_address }
+
+view CategoryScreen(id: Text) at "/categories/{id}" in Shell {
+  live sheet = await Server.worksheet.of_category(id)
+
+  <title>{@sheet.name}</title>
+  <header>
+    <hgroup><h1>{@sheet.name}</h1><p>{introduction(@sheet)}</p></hgroup>
+  </header>
+  <Totals lines={@sheet.lines}/>
+  <Lines sheet={@sheet}/>
+}
+
+fn introduction(sheet: Worksheet) -> Text {
+  if sheet.may_edit { return "Enter the quantities that you expect to sell." }
+  name = sheet.merchandiser
+    else return "Nobody looks after this category yet. The director can choose someone under Team."
+  "Only {name} can edit these styles."
+}
+
+view Totals(lines: [Line]) {
+  live standing = lines.filter(line => line.status is not :dropped)
+
+  <dl class="stats">
+    <Stat label="Expected sales" figure={euros(@standing.sum(line => line.sales))}/>
+    <Stat label="Pieces" figure={locale.number(@standing.sum(line => line.details.quantity))}/>
+    <Stat label="In the plan" figure={figures.styles(@standing.size)}/>
+    <Stat label="At risk" figure={figures.styles(lines.count(line => line.status is :at_risk))}/>
+  </dl>
+}
+
+view Lines(sheet: Worksheet) {
+  live columns = [
+    column("details.name", "Style", cell_class: "wrap"),
+    column("fabric", "Fabric", cell_class: "wrap"),
+    column("status", "Status"),
+    column("details.price", "Price"),
+    column("details.quantity", "Quantity"),
+    column("sales", "Sales"),
+  ]
+  live table =
+    data_table.table(sheet.lines, line => line.id, @columns, default_sort: "details.name")
+
+  <data_table.Table table={@table} label="Styles" empty="There are no styles in this category yet.">
+    view cell(line, field) {
+      match field {
+        "details.name" => <StyleCell line={line}/>
+        "fabric" => <FabricCell line={line}/>
+        "status" => <StatusBadge status={line.status}/>
+        "details.price" => "{euros(line.details.price)}"
+        "details.quantity" if may_edit(sheet, line) => <QuantityForm line={line}/>
+        "details.quantity" => "{locale.number(line.details.quantity)}"
+        else => <span class.struck={line.status is :dropped}>{euros(line.sales)}</span>
+      }
+    }
+  </data_table.Table>
+  if @table.page_count > 1 { <data_table.Footer table={@table}/> }
+}
+
+fn may_edit(sheet: Worksheet, line: Line) -> Bool { sheet.may_edit and line.status is not :dropped }
+
+view StyleCell(line: Line) {
+  <div class="pictured">
+    <Garment shape={line.details.shape} color={line.color}/>
+    <div>
+      <a href={style_address(line.id, line.cut_id)}>{line.details.name}</a>
+      if line.partner is some(partner) { <small>"Sold only with {partner}"</small> }
+      if not line.needed_by.is_empty() { <small>"Needed by {locale.list(line.needed_by)}"</small> }
+    </div>
+  </div>
+}
+
+view FabricCell(line: Line) {
+  <div class="two-lines">
+    {line.fabric}
+    <small>
+      "{figures.meters(line.details.meters_each)} each"
+      if line.status is not :dropped {
+        " · " <span class.danger={line.spare < 0}>{figures.margin(line.spare)}</span>
+      }
+    </small>
+  </div>
+}

@@ -1,0 +1,57 @@
+import test_tabs { BrowserTab, becomes_true, css }
+import server/scenarios
+import ./main { play }
+import ./showroom { open_showroom }
+
+fn lines(tab: BrowserTab) -> List<Text> { tab.texts(css("tbody tr")) }
+
+test "anyone can read a category, but only its merchandiser gets the fields"
+    with scenarios, test_tabs {
+  play(() => {
+    room = open_showroom()
+    _ = room.cut("Trousers")
+    tab = each(copy room.ann, copy room.director).open_tab("/")
+    tab.click("Soft")
+    expect tab.is_visible("Only bo can edit these styles.") and tab.count(css("main input")) == 0
+    expect lines(tab) == [
+      "Blouse Sold only with Skirt Silk 1.5 m each · 50 m to spare In the plan €120 80 €9,600",
+      "Dress Silk 3 m each · 50 m to spare In the plan €400 60 €24,000",
+      "Vest Sold only with Dress Flannel 1 m each Dropped €100 50 €5,000",
+    ]
+    expect tab.texts(css(".stats > div"))
+      == ["Expected sales €33,600", "Pieces 140", "In the plan 2 styles", "At risk 0 styles"]
+  })
+}
+
+test "a merchandiser sees what a quantity does to the fabric, and then saves it"
+    with scenarios, test_tabs {
+  play(() => {
+    tab = open_showroom().bo.open_tab("/")
+    tab.click("My styles")
+    tab.type("Quantity of Dress", "lots")
+    tab.click("Save Dress")
+    expect tab.has_text(css("tbody"), "Enter a whole number")
+
+    tab.type("Quantity of Dress", "40")
+    expect tab.is_visible("Leaves 10 m short")
+    tab.press("enter")
+    expect lines(tab) == [
+      "Blouse Sold only with Skirt Silk 1.5 m each · 10 m short At risk €120 €9,600",
+      "Dress Needed by Vest Silk 3 m each · 10 m short At risk €400 €16,000",
+      "Vest Sold only with Dress Flannel 1 m each · 50 m to spare At risk €100 €5,000",
+    ]
+  })
+}
+
+test "a merchandiser whose style is cut while they save is told so" with scenarios, test_tabs {
+  play(() => {
+    room = open_showroom()
+    tab = room.bo.open_tab("/categories/{room.id("Soft")}")
+    tab.type("Quantity of Dress", "500")
+    tab.set_network(:late_request(2s))
+    tab.click("Save Dress")
+    _ = room.cut("Jacket")
+    expect becomes_true(15s, () => tab.has_text(css("body"), "That style has been dropped"))
+    expect becomes_true(15s, () => lines(tab)[1].ends_with("Dropped €400 60 €24,000"))
+  })
+}
