@@ -22,13 +22,24 @@ p.alert { max-width: none }
 .with-aside > aside { display: grid; align-content: start; gap: 2rem }
 @media (width >= 60rem) { .with-aside { grid-template-columns: minmax(0, 1fr) 20rem } }
 .change { display: flex; align-items: center; justify-content: space-between; gap: 1rem }
-.pictured { display: flex; align-items: center; gap: .625rem; padding-block: .25rem }
+.pictured { display: flex; align-items: center; gap: .625rem; padding-block: .125rem }
 .pictured a { color: inherit; font-weight: 600; text-decoration: none }
 .pictured a:hover { text-decoration: underline }
 :is(.pictured, .two-lines) small { display: block; color: var(--muted-foreground); font-weight: 400 }
 .struck { color: var(--muted-foreground); text-decoration: line-through }
-.form-dialog { width: 34rem }
+.form-dialog { width: 36rem }
 .form-dialog > h2 { margin-block-end: 1rem }
+.pair { display: grid; grid-template-columns: 1fr 1fr; gap: 1rem }
+.partner-field { --gap: .375rem }
+.partner-field input { width: 100% }
+
+/* Radio buttons that are drawn as pictures. */
+.tiles { display: flex; flex-flow: row wrap; gap: .25rem }
+.tiles label { position: relative; display: flex; padding: .2rem; border: 1px solid transparent; border-radius: var(--radius) }
+.tiles input { position: absolute; inset: 0; width: 100%; height: 100%; margin: 0; opacity: 0; cursor: pointer }
+.tiles label:has(:checked) { border-color: var(--foreground); background: var(--secondary) }
+.tiles label:has(:focus-visible) { outline: 2px solid var(--ring) }
+
 .team { --column-width: 26rem; --gap: 3rem }
 
 .sign-in { width: 100%; max-width: 24rem; margin-inline: auto }

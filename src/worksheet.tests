@@ -1,4 +1,4 @@
-import test_tabs { BrowserTab, becomes_true, css }
+import test_tabs { BrowserTab, becomes_true, css, role }
 import server/scenarios
 import ./main { play }
 import ./showroom { open_showroom }
@@ -36,9 +36,9 @@ test "a merchandiser sees what a quantity does to the fabric, and then saves it"
     expect tab.is_visible("Leaves 10 m short")
     tab.press("enter")
     expect lines(tab) == [
-      "Blouse Sold only with Skirt Silk 1.5 m each · 10 m short At risk €120 €9,600",
-      "Dress Needed by Vest Silk 3 m each · 10 m short At risk €400 €16,000",
-      "Vest Sold only with Dress Flannel 1 m each · 50 m to spare At risk €100 €5,000",
+      "Blouse Sold only with Skirt Silk 1.5 m each · 10 m short At risk €120 €9,600 Edit",
+      "Dress Needed by Vest Silk 3 m each · 10 m short At risk €400 €16,000 Edit",
+      "Vest Sold only with Dress Flannel 1 m each · 50 m to spare At risk €100 €5,000 Edit",
     ]
   })
 }
@@ -53,5 +53,35 @@ test "a merchandiser whose style is cut while they save is told so" with scenari
     _ = room.cut("Jacket")
     expect becomes_true(15s, () => tab.has_text(css("body"), "That style has been dropped"))
     expect becomes_true(15s, () => lines(tab)[1].ends_with("Dropped €400 60 €24,000"))
+  })
+}
+
+test "a merchandiser adds a style that needs another's, and later frees it"
+    with scenarios, test_tabs {
+  play(() => {
+    room = open_showroom()
+    tab = room.ann.open_tab("/categories/{room.id("Tailoring")}")
+    tab.click("Add a style")
+    tab.type("Name", "Dress")
+    tab.click("Coat")
+    tab.type("Fabric", "Tweed")
+    tab.type("Meters per piece", "2.75")
+    tab.type("Wholesale price (€)", "600")
+    tab.type("Expected quantity", "10")
+    tab.type("Sold only with", "blo")
+    tab.click(role(:option, "Blouse"))
+    tab.click("Add")
+    expect tab.is_visible("There's already a style with that name.")
+    tab.type("Name", "Cape")
+    tab.click("Add")
+    expect lines(tab)[0]
+      == "Cape Sold only with Blouse Tweed 2.75 m each · 52.5 m to spare In the plan €600 €6,000 Edit"
+
+    tab.click("Edit Cape")
+    expect tab.value("Sold only with") == "Blouse" and tab.is_checked("Coat")
+    tab.type("Sold only with", "")
+    tab.type("Fabric", "Silk")
+    tab.click("Save")
+    expect lines(tab)[0] == "Cape Silk 2.75 m each · 77.5 m to spare In the plan €600 €6,000 Edit"
   })
 }

@@ -1,22 +1,37 @@
 // One category's styles. Its merchandiser enters quantities here, and anyone else can look.
+import icons { Icon }
 import locale
-import extra/data_table { column }
+import extra/data_table { actions_column, column }
 import ../../src/worksheet { Line, Worksheet }
 import ./figures { Stat, euros }
 import ./garment { Garment }
 import ./layout { Shell }
 import ./quantity_form { QuantityForm }
 import ./status { StatusBadge, style_address }
+import ./style_forms { NewStyle, StyleEditor }
 
 view CategoryScreen(id: Text) at "/categories/{id}" in Shell {
   live sheet = await Server.worksheet.of_category(id)
+  var is_adding = false
+  var editing_id: Text? = none
 
   <title>{@sheet.name}</title>
   <header>
     <hgroup><h1>{@sheet.name}</h1><p>{introduction(@sheet)}</p></hgroup>
+    if @sheet.may_edit {
+      <button class="primary" on.click={@is_adding = true}>
+        <Icon name={icons.plus}/>"Add a style"
+      </button>
+    }
   </header>
   <Totals lines={@sheet.lines}/>
-  <Lines sheet={@sheet}/>
+  <Lines sheet={@sheet} on.open={@editing_id = value}/>
+  if @is_adding {
+    <NewStyle category_id={id} sheet={@sheet} on.close={@is_adding = false}/>
+  }
+  if @sheet.lines.first_where(it => it.id == @editing_id) is some(line) {
+    <StyleEditor line={line} sheet={@sheet} on.close={@editing_id = none}/>
+  }
 }
 
 fn introduction(sheet: Worksheet) -> Text {
@@ -37,7 +52,7 @@ view Totals(lines: [Line]) {
   </dl>
 }
 
-view Lines(sheet: Worksheet) {
+view Lines(sheet: Worksheet, on.open: Text) {
   live columns = [
     column("details.name", "Style", cell_class: "wrap"),
     column("fabric", "Fabric", cell_class: "wrap"),
@@ -45,6 +60,7 @@ view Lines(sheet: Worksheet) {
     column("details.price", "Price"),
     column("details.quantity", "Quantity"),
     column("sales", "Sales"),
+    actions_column("Edit", width: 72),
   ]
   live table =
     data_table.table(sheet.lines, line => line.id, @columns, default_sort: "details.name")
@@ -58,7 +74,16 @@ view Lines(sheet: Worksheet) {
         "details.price" => "{euros(line.details.price)}"
         "details.quantity" if may_edit(sheet, line) => <QuantityForm line={line}/>
         "details.quantity" => "{locale.number(line.details.quantity)}"
-        else => <span class.struck={line.status is :dropped}>{euros(line.sales)}</span>
+        "sales" => <span class.struck={line.status is :dropped}>{euros(line.sales)}</span>
+        else => if may_edit(sheet, line) {
+          <button
+            class="ghost small"
+            aria-label="Edit {line.details.name}"
+            on.click={on.open(line.id)}
+          >
+            "Edit"
+          </button>
+        }
       }
     }
   </data_table.Table>
