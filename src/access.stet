@@ -8,7 +8,9 @@ pub fn State.plan(self, _reader: User) -> Plan {
   Plan(@categories.all().to_map(), @fabrics.all().to_map(), @styles.all().to_map())
 }
 
-pub fn State.all_fabrics(self, _reader: User) -> Map<Text, Fabric> { @fabrics.all().to_map() }
+pub fn State.fabric(self, _reader: User, id: Str) -> Fabric {
+  @fabrics.get(id) else fail calls.not_found("There's no such fabric. It may have been removed.")
+}
 
 pub fn State.all_categories(self, _reader: User) -> Map<Text, Category> {
   @categories.all().to_map()

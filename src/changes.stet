@@ -49,6 +49,14 @@ pub fn State.put_fabric(edit self, id: Str, take fabric: Fabric) {
   @fabrics.put(id, fabric)
 }
 
+pub fn State.remove_fabric(edit self, id: Str) {
+  if @styles.count_by(it => it.fabric, id) > 0 {
+    fail calls.invalid("That fabric has styles, so it can't be removed.")
+  }
+
+  @fabrics.remove(id)
+}
+
 // ## Styles
 
 pub fn State.add_style(edit self, id: Str, take style: Style) {

@@ -1,11 +1,24 @@
 // The fabrics, and the least of each that its mill will supply.
+import calls { Edit, Seen }
 import server/backend { Staff, Tx, User }
-import ../share/looks { Color }
-import ../share/values { Minimum, Name }
+import ../share/looks { Color, Shape }
+import ../share/values { Meters, Minimum, Name }
+import ./plan { Plan }
 import ./state { Fabric, State }
 
 pub data FabricDetails { name: Name, mill: Name, color: Color = :camel, minimum: Minimum }
-pub data ListedFabric { key id: Text, details: FabricDetails }
+pub data SavedFabric { key id: Text, details: FabricDetails }
+
+// A style in the plan, and how much of the fabric it takes.
+pub data Use { key id: Text, name: Text, shape: Shape, length: Meters }
+
+pub data ListedFabric {
+  fabric: SavedFabric,
+  minimum: Meters,
+  planned: Meters,
+  styles: List<Use>,
+  may_remove: Bool,
+}
 
 fn details_of(fabric: Fabric) -> FabricDetails {
   FabricDetails {
@@ -20,17 +33,52 @@ fn to_fabric(details: FabricDetails) -> Fabric {
   Fabric { name: details.name, mill: details.mill, color: details.color, minimum: details.minimum }
 }
 
+// Those with the least to spare come first, and those that no style needs come last.
 export query list(user: User, db: State) -> List<ListedFabric> {
-  var listed = List<ListedFabric>()
-  for id, fabric in db.all_fabrics(user) {
-    listed.push(ListedFabric { id, details: details_of(fabric) })
-  }
-
-  listed
+  plan = db.plan(user)
+  plan.fabrics
+    .map((id, fabric) => listed(plan, id, fabric))
+    .sorted_by(it => (it.styles.is_empty(), (it.planned - it.minimum).units))
 }
 
-export mutation add(_director: Staff, edit db: State, edit tx: Tx, details: FabricDetails) -> Text {
+fn listed(plan: Plan, id: Text, fabric: Fabric) -> ListedFabric {
+  styles = plan.made_of(id).map(entry => {
+    details = entry.style.details
+    Use { id: entry.id, name: details.name, shape: details.shape, length: entry.style.length() }
+  })
+
+  ListedFabric {
+    fabric: SavedFabric { id, details: details_of(fabric) },
+    minimum: fabric.least_length(),
+    planned: plan.planned_length(id),
+    styles: styles.sorted_by(style => -style.length.units),
+    may_remove: not plan.styles.any((_, style) => style.details.fabric_id == id),
+  }
+}
+
+export mutation add(_: Staff, edit db: State, edit tx: Tx, details: FabricDetails) -> Text {
   id = tx.new_id()
   db.put_fabric(id, to_fabric(details))
   id
+}
+
+export mutation update(
+  director: Staff,
+  edit db: State,
+  id: Text,
+  change: Edit<FabricDetails>,
+) -> FabricDetails {
+  details = change.over(details_of(db.fabric(User.of_staff(director), id)))
+  db.put_fabric(id, to_fabric(details))
+  details
+}
+
+export mutation remove(director: Staff, edit db: State, seen: Seen<SavedFabric>) {
+  id = seen.value.id
+  seen.check_unchanged(SavedFabric {
+    id,
+    details: details_of(db.fabric(User.of_staff(director), id)),
+  })
+
+  db.remove_fabric(id)
 }

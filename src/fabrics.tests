@@ -1,16 +1,26 @@
-import test_tabs { css }
+import test_tabs { BrowserTab, css }
 import server/scenarios
 import ./account { joined, signed_in }
 import ./main { play }
+import ./showroom { open_showroom }
 
 const tweed = FabricDetails { name: "Tweed", mill: "Biella", minimum: 500 }
+
+fn cards(tab: BrowserTab) -> List<Text> { tab.texts(css("article")) }
 
 test "a director adds a fabric, and a merchandiser can only see it" with scenarios, test_tabs {
   play(() => {
     ann = joined("ann")
     expect ann.send(Server.fabrics.add(tweed)) fails e and e.kind is :forbidden
     _ = signed_in("director").send(Server.fabrics.add(tweed))
-    expect ann.open_tab("/fabrics").texts(css("main li")) == ["Tweed: at least 500 m"]
+    tab = ann.open_tab("/fabrics")
+    expect cards(tab) == ["Tweed Biella No style in the plan needs it. The minimum is 500 m."]
+    expect tab.count(css("main button")) == 0
+
+    saved = copy ann.send(Server.fabrics.list())[0].fabric
+    lowering = Edit.of(tweed, FabricDetails { ..tweed, minimum: 0 })
+    expect ann.send(Server.fabrics.update(saved.id, lowering)) fails e and e.kind is :forbidden
+    expect ann.send(Server.fabrics.remove(Seen.of(saved))) fails e and e.kind is :forbidden
   })
 }
 
@@ -20,5 +30,48 @@ test "two fabrics can't have the same name" with scenarios {
     _ = director.send(Server.fabrics.add(tweed))
     expect director.send(Server.fabrics.add(FabricDetails { ..tweed, name: " TWEED" })) fails e
       and e.message == "There's already a fabric with that name."
+  })
+}
+
+test "each fabric shows what its standing styles take, with the tightest first"
+    with scenarios, test_tabs {
+  play(() => {
+    room = open_showroom()
+    _ = room.cut("Vest")
+    tab = room.director.open_tab("/fabrics")
+    tab.click("Edit Silk")
+    tab.type("Minimum (meters)", "301")
+    tab.click("Save")
+    expect cards(tab) == [
+      "Silk Biella 300 m planned 1 m short The minimum is 301 m. Dress 180 m Blouse 120 m What if we give this fabric up?",
+      "Flannel Biella 250 m planned 0 m to spare The minimum is 250 m. Trousers 250 m",
+      "Tweed Biella 425 m planned 25 m to spare The minimum is 400 m. Skirt 225 m Jacket 200 m",
+    ]
+    tab.click("What if we give this fabric up?")
+    expect tab.is_visible("If we drop Blouse and Dress")
+  })
+}
+
+test "a fabric can be removed only if no style has it, even a fallen one"
+    with scenarios, test_tabs {
+  play(() => {
+    room = open_showroom()
+    _ = room.cut("Jacket")
+    tab = room.director.open_tab("/fabrics")
+    tab.click("Add a fabric")
+    tab.type("Name", "Linen")
+    tab.type("Mill", "Albino")
+    tab.type("Minimum (meters)", "300")
+    tab.click("Sage")
+    tab.click("Add")
+    expect tab.count(css("article .color-sage")) == 1 and not tab.is_visible("Remove Tweed")
+    tab.click("Remove Linen")
+    tab.click("Remove")
+    expect cards(tab).size == 3
+
+    for it in room.director.send(Server.fabrics.list()) {
+      expect room.director.send(Server.fabrics.remove(Seen.of(it.fabric))) fails e
+        and e.message == "That fabric has styles, so it can't be removed."
+    }
   })
 }

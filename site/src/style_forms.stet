@@ -76,8 +76,15 @@ view StyleFields(edit draft: Draft<StyleDetails>, fabrics: [Choice]) {
         </select>
       </label>
     </div>
-    // A number field lets the browser read a decimal comma, which is all that an Italian keypad has.
-    <Field label="Meters per piece" type="number" step="0.01" value={edit @draft.meters_each} required/>
+    // A number field lets the browser read a decimal comma, which is all that an Italian keypad
+    // has.
+    <Field
+      label="Meters per piece"
+      type="number"
+      step="0.01"
+      value={edit @draft.meters_each}
+      required
+    />
     <Field label="Wholesale price (€)" inputmode="numeric" value={edit @draft.price} required/>
     <Field label="Expected quantity" inputmode="numeric" value={edit @draft.quantity} required/>
   </div>
