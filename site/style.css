@@ -11,6 +11,7 @@ h1 { font-size: 2.4rem; font-weight: 400; line-height: 1.1 }
 h2 { font: 400 1.45rem/1.2 var(--font-heading) }
 h1, h2 { overflow-wrap: anywhere }
 .stats dd:first-of-type { font-weight: 400 }
+main > .stats { margin-block: 1.75rem }
 p.alert { max-width: none }
 .brand { font: italic 400 1.3rem var(--font-heading) }
 .account { display: flex; align-items: center; gap: .5rem; color: inherit; text-decoration: none }
@@ -42,6 +43,8 @@ p.alert { max-width: none }
 
 .team { --column-width: 26rem; --gap: 3rem }
 
+.account-forms { align-items: start }
+.welcome { --garment-size: 4.25rem; display: grid; justify-items: center; gap: .75rem; padding-block: 5vh 1rem; text-align: center }
 .sign-in { width: 100%; max-width: 24rem; margin-inline: auto }
 .signed-out { visibility: hidden }
 .sign-in-again { width: 26rem; border: 0; background: none; box-shadow: none }

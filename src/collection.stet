@@ -1,4 +1,5 @@
 // The whole collection at a glance, with what each style would take with it.
+import fields
 import server/backend { User }
 import ../share/looks { Color, Shape }
 import ../share/values { Meters }
@@ -23,6 +24,8 @@ pub data StyleRow {
   also_lost: Int,
   sales_lost: Int,
 }
+
+pub StyleRow is fields.Fields
 
 pub data Rail { key id: Text, name: Text, merchandiser: Text? }
 pub data ShortFabric { key id: Text, name: Text, short_by: Meters }

@@ -77,3 +77,25 @@ test "a director loads the sample into an empty plan, and removes it" with scena
     expect tab.is_visible("The rails are empty")
   })
 }
+
+test "the table ranks styles by the cost of dropping them, and previews several together"
+    with scenarios, test_tabs {
+  play(() => {
+    room = open_showroom()
+    _ = room.cut("Vest")
+    tab = room.ann.open_tab("/")
+    tab.click("Table")
+    expect tab.texts(css("tbody tr")) == [
+      "Jacket Tailoring Tweed In the plan 100 €50,000 3 €113,600",
+      "Skirt Tailoring Tweed In the plan 150 €30,000 3 €113,600",
+      "Blouse Sold only with Skirt Soft Silk In the plan 80 €9,600 1 €33,600",
+      "Dress Soft Silk In the plan 60 €24,000 1 €33,600",
+      "Trousers Tailoring Flannel In the plan 200 €30,000 0 €30,000",
+      "Vest Sold only with Dress Soft Flannel Dropped 50 €5,000",
+    ]
+
+    for name in ["Dress", "Trousers", "Vest"] { tab.click("Select {name}") }
+    tab.click("What if we drop 2 styles?")
+    expect tab.is_visible("If we drop Trousers and Dress")
+  })
+}

@@ -34,6 +34,9 @@ test "a director invites another, demotes them, and disables them" with scenario
     expect ann.send(Server.people.list()).size == 2
     office.click("Make ann@example.com merchandiser")
     expect ann.send(Server.people.list()) fails e and e.kind is :forbidden
+    office.click("Make ann@example.com director")
+    office.click("Cancel")
+    expect ann.send(Server.people.list()) fails e and e.kind is :forbidden
     office.click("Disable ann@example.com")
     expect ann.send(Server.people.list()) fails e and e.kind is :signed_out
   })

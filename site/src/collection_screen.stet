@@ -8,8 +8,11 @@ import ./board { Board }
 import ./figures { Stat, euros, meters }
 import ./garment { Garment }
 import ./layout { Shell }
+import ./style_table { StyleTable }
 
-view CollectionScreen() at "/" in Shell {
+type Arrangement = rails | list
+
+view CollectionScreen(edit show: Arrangement = :rails) at "/" in Shell {
   live overview = await Server.collection.overview()
   live is_director = await Server.account.is_director()
   live is_sample = await Server.sample.is_loaded()
@@ -20,13 +23,22 @@ view CollectionScreen() at "/" in Shell {
       <h1>"The collection"</h1>
       <p>"Choose a style to see everything that would fall with it."</p>
     </hgroup>
+    if not @overview.rails.is_empty() {
+      <div class="segmented" role="group" aria-label="Show as">
+        <button aria-pressed={@show is :rails} on.click={@show = :rails}>"Rails"</button>
+        <button aria-pressed={@show is :list} on.click={@show = :list}>"Table"</button>
+      </div>
+    }
   </header>
   if @overview.rails.is_empty() {
     <Beginning is_director={@is_director}/>
   } else {
     <Totals rows={@overview.styles}/>
     <ShortFabrics overview={@overview}/>
-    <Board overview={@overview}/>
+    match @show {
+      :rails => <Board overview={@overview}/>
+      :list => <StyleTable rows={@overview.styles}/>
+    }
   }
   if @is_sample { <SampleNotice is_director={@is_director}/> }
 }

@@ -3,12 +3,30 @@ import calls
 import ../../share/joining { anyone_may_join }
 import ../../src/account
 import ./form_parts { Field }
+import ./garment { Garment }
 
-pub view SignInForm() {
+// What a visitor sees, whichever screen they asked for.
+pub view Welcome() {
+  <div class="welcome">
+    <div class="row">
+      <Garment shape={:jacket} color={:rust}/>
+      <Garment shape={:skirt} color={:rust}/>
+      <Garment shape={:shirt} color={:ivory}/>
+      <Garment shape={:dress} color={:bordeaux}/>
+    </div>
+    <h1>"If we drop " <em>"this jacket"</em></h1>
+    <p class="muted">
+      "Follow one cut through shared fabrics and matching pieces, before you make it."
+    </p>
+  </div>
+  <SignInForm/>
+}
+
+view SignInForm() {
   var is_joining = false
 
   <div class="card stack sign-in">
-    <h1>"Welcome"</h1>
+    <h2>"Welcome"</h2>
     if @is_joining {
       <JoinForm/>
     } else {
@@ -26,7 +44,9 @@ pub view SignInForm() {
         <a href="/forgot-password" rel="external">"Forgot your password?"</a>
       </form>
     }
-    if anyone_may_join {
+    if not anyone_may_join {
+      <p class="muted">"New here? Ask the collection director to invite you."</p>
+    } else {
       <button on.click={@is_joining = not @is_joining}>
         if @is_joining { "Back" } else { "Create an account" }
       </button>

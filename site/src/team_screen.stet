@@ -2,6 +2,7 @@
 // anyone else the query is refused, and they get the error page.
 import avatar { Avatar }
 import icons { Icon }
+import widgets/dialog
 import widgets/toasts
 import ../../src/people { Person }
 import ../../src/roles { Role }
@@ -53,7 +54,7 @@ view PersonButtons(person: Person) {
   <button
     class="ghost small"
     aria-label="Make {person.email} {@other_role.name}"
-    on.click={await Server.people.set_role(person.id, @other_role)}
+    on.click={await give_role(person, @other_role)}
   >
     "Make {@other_role.name}"
   </button>
@@ -75,6 +76,19 @@ view PersonButtons(person: Person) {
   }
 }
 
+fn give_role(person: Person, role: Role) {
+  if role is :director {
+    question = "Make {person.name} a director?"
+    if not await dialog.confirm(question, detail: directors_powers, accept: "Make director") {
+      return
+    }
+  }
+
+  await Server.people.set_role(person.id, role)
+}
+
+const directors_powers = "A director can cut styles, and can demote or disable you."
+
 view Invitation(on.close) {
   <FormDialog title="Invite someone" on.close={on.close()}>
     <form
@@ -92,7 +106,7 @@ view Invitation(on.close) {
           for role in Role.all key role { <option value={role}>{role.name}</option> }
         </select>
       </label>
-      <p class="muted">"A director can cut styles, and can demote or disable you."</p>
+      <p class="muted">{directors_powers}</p>
       <FormButtons submit="Invite" on.cancel={on.close()}/>
     </form>
   </FormDialog>
