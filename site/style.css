@@ -9,7 +9,7 @@
 
 h1 { font-size: 2.4rem; font-weight: 400; line-height: 1.1 }
 h2 { font: 400 1.45rem/1.2 var(--font-heading) }
-h1, h2 { overflow-wrap: anywhere }
+main { overflow-wrap: anywhere }
 .stats dd:first-of-type { font-weight: 400 }
 main > .stats { margin-block: 1.75rem }
 p.alert { max-width: none }
@@ -18,9 +18,10 @@ p.alert { max-width: none }
 
 .beginning { --garment-size: 5rem; gap: 1rem; padding-block: 4rem }
 .style-picker { width: 22rem; max-width: 100% }
-.with-aside { display: grid; gap: 2.5rem; margin-block-start: 2rem }
+.with-aside { display: grid; grid-template-columns: minmax(0, 1fr); gap: 2.5rem; margin-block-start: 2rem }
 .with-aside section > .list { margin-block-start: .25rem }
-.with-aside > aside { display: grid; align-content: start; gap: 2rem }
+.with-aside > aside { display: grid; grid-template-columns: minmax(0, 1fr); align-content: start; gap: 2rem }
+.with-aside small { white-space: normal }
 @media (width >= 60rem) { .with-aside { grid-template-columns: minmax(0, 1fr) 20rem } }
 .change { display: flex; align-items: center; justify-content: space-between; gap: 1rem }
 .pictured { display: flex; align-items: center; gap: .625rem; padding-block: .125rem }
@@ -44,7 +45,8 @@ p.alert { max-width: none }
 .team { --column-width: 26rem; --gap: 3rem }
 
 .account-forms { align-items: start }
-.welcome { --garment-size: 4.25rem; display: grid; justify-items: center; gap: .75rem; padding-block: 5vh 1rem; text-align: center }
+.welcome { --garment-size: 4.25rem; display: grid; justify-items: center; gap: .75rem; padding-block: 8vh 2rem; text-align: center }
+.welcome > * { margin-block: 0 }
 .sign-in { width: 100%; max-width: 24rem; margin-inline: auto }
 .signed-out { visibility: hidden }
 .sign-in-again { width: 26rem; border: 0; background: none; box-shadow: none }

@@ -3,7 +3,7 @@ figure :global(.zoomable-frame) { background: none }
 
 /* The padding leaves room for the buttons that zoom. */
 .threads { display: block; width: 100%; margin-inline: auto; padding-block-end: 2.5rem }
-text { fill: var(--foreground); font-size: 12px; text-anchor: middle }
+text { fill: var(--foreground); font-size: 12px; text-anchor: middle; paint-order: stroke; stroke: var(--card); stroke-width: 4 }
 .round { fill: var(--muted-foreground); font-size: 11px; font-weight: 600; letter-spacing: .08em; text-transform: uppercase }
 .short { fill: var(--destructive) }
 .thread { fill: none; stroke: var(--destructive); stroke-width: 1.25 }

@@ -1,0 +1,46 @@
+// What every screen has to get right, whatever is on it.
+import test_tabs { css, open_tab }
+import server/scenarios
+import ./main { play }
+import ./showroom { open_showroom }
+import ./cuts
+
+test "no screen runs off a phone, even with the longest names" with scenarios, test_tabs {
+  set_time_limit(2m)
+  play(() => {
+    var room = open_showroom()
+    (cloth, coat) = ("M".repeat(60), "W".repeat(60))
+    room.add_fabric(cloth, 1_000_000)
+    room.add_style("Tailoring", room.details(coat, cloth, 100_000, 50, 100_000, needs: "Jacket"))
+    room.add_style("Soft", room.details("Belt", cloth, 1, 0.01, 1, needs: coat))
+    cut_id = room.cut(coat)
+    room.director.send(Server.cuts.undo(cut_id))
+
+    tab = room.director.open_tab("/")
+    tab.resize(390, 800)
+    addresses: List<Text> = [
+      "/", "/?show=list", "/fabrics", "/team", "/account", "/decisions", "/decisions/{cut_id}",
+      "/what-if/{room.id("Jacket")}", "/categories/{room.id("Tailoring")}",
+    ]
+    too_wide = addresses.filter(address => {
+      tab.visit(address)
+      tab.overflows_horizontally(css("html"))
+    })
+
+    expect too_wide == []
+  })
+}
+
+test "a visitor is asked to sign in, and a merchandiser is kept off the team's screen"
+    with scenarios, test_tabs {
+  play(() => {
+    room = open_showroom()
+    visitor = open_tab("/what-if/{room.id("Jacket")}", browser: "visitor")
+    expect visitor.is_visible("Sign in") and not visitor.screen().contains("Tweed")
+
+    tab = room.ann.open_tab("/")
+    expect tab.texts(css("nav a")) == ["Collection", "My styles", "Fabrics", "Decisions"]
+    tab.visit("/team")
+    expect tab.is_visible("Go to the collection") and not tab.screen().contains("@example.com")
+  })
+}
