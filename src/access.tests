@@ -10,6 +10,7 @@ import ./people { invited }
 import ./styles { StyleDetails }
 import ./what_if
 import ./cuts
+import ./sample
 
 // This fails if a merchandiser can change another's styles or use what's only for a director, or if
 // someone who has left can use anything. It finds each export by itself.
@@ -39,7 +40,26 @@ test "only a director can tell what someone's email address is" with scenarios {
       () => director.post_call(Server.people.invite("Ann", "amy@example.com", :merchandiser)),
     )
     add_rows("bo", bo, bo_id, director)
+    for outsider in [copy bo, anonymous()] { try_the_sample(outsider) }
   })
+}
+
+test "a visitor can't tell what's in the plan" with scenarios {
+  set_time_limit(5m)
+  two_worlds.run(play, worlds => {
+    (director, (ann, ann_id)) = (signed_in("director"), invited("ann"))
+    _ = worlds.secretly(owner: ann, outsiders: [anonymous()], () => {
+      add_rows("ann", ann, ann_id, director)
+      ann.post_call(Server.fabrics.list())
+    })
+
+    try_the_sample(anonymous())
+  })
+}
+
+fn try_the_sample(outsider: TestClient) {
+  _ = outsider.post_call(Server.sample.load())
+  _ = outsider.post_call(Server.sample.remove())
 }
 
 // This is called for each of two users, on one server. If the test can't make an export work, it
@@ -67,6 +87,7 @@ fn set_up_users(name: Str) -> Customer {
 
 // Gives a merchandiser a category, in which they add two styles and edit one. The other is cut.
 fn add_rows(name: Str, user: TestClient, user_id: Str, director: TestClient) {
+  _ = add_category(director, "{name} hats")
   category_id = add_category(director, "{name} coats", Text(user_id))
   fabric = FabricDetails { name: "{name} tweed", mill: "{name} mill", minimum: 10 }
   fabric_id = director.send(Server.fabrics.add(fabric))

@@ -163,6 +163,18 @@ test "the record of a cut is never rewritten" {
   expect broken_by("dina", db => db.cuts.remove("old")) == rule
 }
 
+test "the sample is removed whole, and only by a director" {
+  var before = sample_state()
+  before.is_sample = true
+  var after = State {}
+  (role, keeps_a_fabric) = (each(Role.all), each(false, true))
+  if keeps_a_fabric { after.fabrics.insert("tweed", tweed) }
+
+  var tx = saved_state.fake_tx("dina", Moment.epoch(), role.rank())
+  saved_state.run_rules(before, after, edit tx)
+  expect (tx.broken_rule is none) == (role is :director and not keeps_a_fabric)
+}
+
 test "a real collection can't be passed off as the sample" {
   expect broken_by(each("ann", "dina"), db => { db.is_sample = true })
     == "only a director loads the sample, into an empty plan, or removes all of it"

@@ -1,0 +1,86 @@
+#!/usr/bin/env python3
+"""Runs a collection of 1,000 styles, several times a real one, through the built server.
+
+Each of 100 fabrics has ten styles and nothing to spare, and one style of each fabric needs a style
+of the fabric before. So the first style takes all the others with it, over 199 rounds.
+"""
+import http.client
+import json
+import os
+import subprocess
+import time
+import uuid
+
+PORT = int(os.environ["PORT"])
+EMAIL, PASSWORD = "director@example.com", "a-long-password"
+session = {}
+
+
+def call(name, **arguments):
+    connection = http.client.HTTPConnection("127.0.0.1", PORT, timeout=60)
+    headers = {"content-type": "application/json", "idempotency-key": uuid.uuid4().hex, **session}
+    connection.request("POST", f"/_calls/{name}", json.dumps(arguments), headers)
+    reply = connection.getresponse()
+    body = reply.read()
+    assert reply.status == 200, (name, reply.status, body[:300])
+    if cookie := reply.getheader("set-cookie"):
+        session["cookie"] = cookie.split(";")[0]
+    return json.loads(body)
+
+
+def timed(name, **arguments):
+    start = time.monotonic()
+    result = call(name, **arguments)
+    print(f"{name}: {time.monotonic() - start:.2f} s")
+    return result
+
+
+def sign_in():
+    for _ in range(200):
+        try:
+            return call("account/sign_in", email=EMAIL, password=PASSWORD)
+        except ConnectionError:
+            time.sleep(0.1)
+    raise SystemExit("The server didn't start.")
+
+
+def enter_collection():
+    director_id = call("people/list")[0]["id"]
+    category_id = call("categories/add", details={"name": "All", "merchandiser_id": director_id})
+    style_ids = []
+    for fabric in range(100):
+        fabric_id = call("fabrics/add", details={"name": f"F{fabric}", "mill": "M", "minimum": 1000})
+        for style in range(10):
+            details = {
+                "name": f"S{fabric}-{style}",
+                "fabric_id": fabric_id,
+                "meters_each": 1,
+                "price": 100,
+                "quantity": 100,
+                "partner_id": style_ids[-1] if style == 0 and style_ids else None,
+            }
+            style_ids.append(call("styles/add", category_id=category_id, details=details))
+    return category_id, style_ids
+
+
+def check():
+    sign_in()
+    category_id, style_ids = enter_collection()
+    assert timed("collection/overview")["styles"][0]["also_lost"] == 999
+    assert len(timed("worksheet/of_category", id=category_id)["lines"]) == 1000
+
+    chain = timed("what_if/preview", cut_ids=style_ids[:1])["chain"]
+    assert len(chain["rounds"]) == 200
+    cut_id = timed("cuts/make", previewed=chain, note="")
+    assert {style["status"] for style in call("collection/overview")["styles"]} == {"dropped"}
+    timed("cuts/undo", id=cut_id)
+    assert {style["status"] for style in call("collection/overview")["styles"]} == {"in_plan"}
+
+
+settings = {**os.environ, "ADMIN_EMAIL": EMAIL, "ADMIN_PASSWORD": PASSWORD}
+server = subprocess.Popen([os.environ["PROGRAM"]], env=settings, stderr=subprocess.DEVNULL)
+try:
+    check()
+finally:
+    server.terminate()
+    server.wait()
