@@ -16,7 +16,9 @@ export mutation make(
   previewed: Seen<Chain>,
   note: Note,
 ) -> Text {
-  claim before State.record_cut(_, _, cut) { cut.chain == previewed.value }
+  claim before State.record_cut(_, _, cut) {
+    last tracing.chain_of returned traced and traced == previewed.value and cut.chain == traced
+  }
 
   cut_ids = previewed.value.cut_styles().map(style => style.id)
   chain = tracing.chain_of(db.plan(User.of_staff(director)), cut_ids)
