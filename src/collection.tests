@@ -68,10 +68,13 @@ test "a low forecast puts styles at risk without dropping them, and others see i
 
 test "a director loads the sample into an empty plan, and removes it" with scenarios, test_tabs {
   play(() => {
-    expect not joined("ann").open_tab("/").is_visible("Load a sample collection")
+    ann = joined("ann").open_tab("/", browser: "ann")
+    expect not ann.is_visible("Load a sample collection")
     tab = signed_in("director").open_tab("/")
     tab.click("Load a sample collection")
     expect cards(tab).size == 27 and cards(tab).has("Navigli scarf 190 pieces At risk")
+    expect becomes_true(15s, () => ann.has_text(css("main"), "hasn't given you a category"))
+    expect not ann.is_visible("Remove the sample")
     tab.click("Remove the sample")
     tab.click("Remove it all")
     expect tab.is_visible("The rails are empty")

@@ -4,6 +4,7 @@ import widgets/dialog
 import ../../src/account
 import ../../src/collection { Overview, StyleRow }
 import ../../src/sample
+import ../../src/worksheet
 import ./board { Board }
 import ./figures { Stat, euros, meters }
 import ./garment { Garment }
@@ -16,6 +17,7 @@ view CollectionScreen(edit show: Arrangement = :rails) at "/" in Shell {
   live overview = await Server.collection.overview()
   live is_director = await Server.account.is_director()
   live is_sample = await Server.sample.is_loaded()
+  live my_category = await Server.worksheet.mine()
 
   <title>"The collection"</title>
   <header>
@@ -33,6 +35,9 @@ view CollectionScreen(edit show: Arrangement = :rails) at "/" in Shell {
   if @overview.rails.is_empty() {
     <Beginning is_director={@is_director}/>
   } else {
+    if not @is_director and @my_category is none {
+      <p class="alert">"You can look around, but the director hasn't given you a category to edit yet."</p>
+    }
     <Totals rows={@overview.styles}/>
     <ShortFabrics overview={@overview}/>
     match @show {
