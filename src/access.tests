@@ -4,13 +4,13 @@ import server/scenarios { TestClient, anonymous }
 import server/two_worlds
 import ./account { joined, signed_in }
 import ./categories { add_category }
+import ./cuts
 import ./fabrics { FabricDetails }
 import ./main { play }
 import ./people { invited }
+import ./sample
 import ./styles { StyleDetails }
 import ./what_if
-import ./cuts
-import ./sample
 
 // This fails if a merchandiser can change another's styles or use what's only for a director, or if
 // someone who has left can use anything. It finds each export by itself.

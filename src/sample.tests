@@ -1,9 +1,9 @@
 import server/scenarios
 import ./account { joined, signed_in }
+import ./categories
+import ./fabrics
 import ./main { play }
 import ./showroom { open_showroom }
-import ./fabrics
-import ./categories
 
 test "only a director loads the sample, or removes it" with scenarios {
   play(() => {

@@ -1,9 +1,9 @@
 // What every screen has to get right, whatever is on it.
 import test_tabs { css, open_tab }
 import server/scenarios
+import ./cuts
 import ./main { play }
 import ./showroom { open_showroom }
-import ./cuts
 
 test "no screen runs off a phone, even with the longest names" with scenarios, test_tabs {
   set_time_limit(2m)

@@ -16,11 +16,11 @@ import ../share/chain { Chain }
 import ../share/values { MetersEach, Price, Quantity }
 import ./account { signed_in }
 import ./categories { add_category }
+import ./cuts
 import ./fabrics { FabricDetails }
 import ./people { invited }
 import ./styles { StyleDetails }
 import ./what_if
-import ./cuts
 
 // Ann looks after Tailoring, and Bo after Soft. `ids` has each row's id, by its name.
 pub data Showroom { director: TestClient, ann: TestClient, bo: TestClient, ids: Map<Text, Text> }

@@ -36,7 +36,9 @@ view CollectionScreen(edit show: Arrangement = :rails) at "/" in Shell {
     <Beginning is_director={@is_director}/>
   } else {
     if not @is_director and @my_category is none {
-      <p class="alert">"You can look around, but the director hasn't given you a category to edit yet."</p>
+      <p class="alert">
+        "You can look around, but the director hasn't given you a category to edit yet."
+      </p>
     }
     <Totals rows={@overview.styles}/>
     <ShortFabrics overview={@overview}/>

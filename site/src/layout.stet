@@ -5,8 +5,8 @@ import router
 import widgets/dialog
 import widgets/toasts
 import ../../src/account
-import ./sign_in { SignInAgain }
 import ../../src/worksheet
+import ./sign_in { SignInAgain }
 
 // Goes around every screen.
 pub view Layout(children: view()) {

@@ -4,12 +4,12 @@ import avatar { Avatar }
 import icons { Icon }
 import widgets/dialog
 import widgets/toasts
+import ../../src/categories
 import ../../src/people { Person }
 import ../../src/roles { Role }
 import ./category_list { CategoryList }
 import ./form_parts { Field, FormButtons, FormDialog }
 import ./layout { Shell }
-import ../../src/categories
 
 view TeamScreen() at "/team" in Shell {
   live everyone = await Server.people.list()
