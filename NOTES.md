@@ -10,15 +10,16 @@ Who may see and do what:
 - Only people whom a director has invited see anything. Each of them sees the whole plan, and may preview any cut.
 - Only a director sees email addresses, invites people, and changes the categories and the fabrics.
 - A category has at most one merchandiser, and nobody looks after two.
-- Only the person who looks after a category adds or edits its styles and their quantities.
+- Only the person who looks after a category adds or edits its styles and their quantities. Loading the sample is the one exception.
 - Only a director cuts a style or undoes a cut.
 
 What falls:
 - A style falls only when it's cut, its fabric is below the minimum, or its required partner has fallen.
-- No style is left in the plan without its required partner, or on a fabric that a cut has left below its minimum.
+- No style is ever in the plan without its required partner.
+- A cut that takes some of a fabric never leaves a style on it below the minimum.
 - A cut is refused if its consequences have changed since the director previewed it.
 - A style is never deleted, unless the whole sample collection is. One that has fallen can't be edited.
-- The record of a cut is never rewritten. Undoing the cut is added to it.
+- The record of a cut is never rewritten, and goes only with the sample. Undoing the cut is added to it.
 
 ## Other rules
 - A server holds one collection.
@@ -26,8 +27,10 @@ What falls:
 - A fabric's planned length is the sum of quantity × meters per piece, over its styles that haven't fallen. Exactly the minimum is enough.
 - Prices are wholesale, in whole euros. Minimums are in whole meters.
 - Each round has the styles that lost their fabric or their partner in the round before. One that lost both is listed under its fabric.
-- The consequences of a cut are all that its chain shows: the styles, their rounds, quantities and sales, and the fabrics that fall short. A change anywhere else doesn't stop the cut.
-- Cuts can be undone in any order, unless a style would come back without its partner.
+- The consequences of a cut are all that its rounds show: the styles with their names, sketches, quantities and sales, and the fabrics that fall short with their lengths. A change anywhere else, even to a fabric that still holds, doesn't stop the cut.
+- A style is at risk if its fabric is below the minimum, or if it would fall with a style whose fabric is.
+- Cuts can be undone in any order, unless a style would come back without its partner. One that comes back to a short fabric is at risk.
+- The sample's categories have no merchandisers until the director chooses them.
 - No two styles, fabrics or categories have the same name, whatever its case.
 - A fabric or a category can be removed only while no style, even a fallen one, belongs to it.
 - The sample collection can be loaded only into an empty plan. Removing it empties the plan again, along with whatever was added to it.
