@@ -39,9 +39,11 @@ test "an edit that arrives during the preview is pointed out, and stops the next
   play(() => {
     room = open_showroom()
     tab = previewing(room, "Jacket")
-    tab.click("Cut, and drop 5 styles")
+    is_already_confirming = each(false, true)
+    if is_already_confirming { tab.click("Cut, and drop 5 styles") }
     room.set_quantity(room.ann, "Trousers", 200, 100)
     expect becomes_true(15s, () => tab.count(css(".change")) == 1)
+    if not is_already_confirming { tab.click("Cut, and drop 6 styles") }
     tab.click("Drop")
     expect cut_count(room) == 0 and tab.has_text(css("form"), "changed")
     expect tab.has_text(

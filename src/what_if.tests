@@ -38,6 +38,19 @@ test "the preview has each round, its cause and what it costs" with scenarios, t
   })
 }
 
+test "a preview leaves out what has already fallen, and fabrics that it doesn't reach"
+    with scenarios, test_tabs {
+  play(() => {
+    room = open_showroom()
+    _ = room.cut("Vest")
+    tab = room.ann.open_tab("/what-if/{room.id("Dress")}")
+    expect tab.texts(css(".stats > div"))[..2]
+      == ["Styles lost 2 of 5 in the plan", "Sales lost €33,600 of €143,600 expected"]
+    expect tab.texts(css(".tolls li")) == ["Soft bo · 2 of 2 styles €33,600"]
+    expect tab.count(css(".survivors li")) == 0
+  })
+}
+
 test "several styles can be previewed together" with scenarios, test_tabs {
   play(() => {
     room = open_showroom()
