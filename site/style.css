@@ -23,7 +23,14 @@ p.alert { max-width: none }
 .with-aside > aside { display: grid; grid-template-columns: minmax(0, 1fr); align-content: start; gap: 2rem }
 .with-aside small { white-space: normal }
 @media (width >= 60rem) { .with-aside { grid-template-columns: minmax(0, 1fr) 20rem } }
-.change { display: flex; align-items: center; justify-content: space-between; gap: 1rem }
+.list small.success { color: var(--success) }
+.list small.warning { color: var(--warning) }
+
+/* This stays in view, since the button that cuts is further down the page. */
+.change { position: sticky; top: 3.75rem; z-index: 2; display: flex; align-items: center; justify-content: space-between; gap: 1rem }
+.change > p { max-width: none }
+.change > button { flex: none }
+
 .pictured { display: flex; align-items: center; gap: .625rem; padding-block: .125rem }
 .pictured a { color: inherit; font-weight: 600; text-decoration: none }
 .pictured a:hover { text-decoration: underline }
