@@ -40,7 +40,7 @@ test "no season breaks a rule, and undoing its cuts from the last brings every s
   minimums: [Several; 4],
   steps: List<Step>,
 ) {
-  var db = state_of(sketched_plan(sketches, minimums))
+  var db = state_of(sketched_plan(sketches, minimums, []))
   for step in steps {
     var after = copy db, tx = saved_state.fake_tx("dina", Moment.epoch(), Role.director.rank())
     take_step(edit after, step) catch _ { continue }  // A step that's refused saves nothing.

@@ -1,22 +1,30 @@
 // Compares a plan with a slow, plain model, on generated collections.
-import ./state { StyleDetails }
+import ../share/looks { Color, Shape }
+import ./state { Fall, StyleDetails }
 
 // The numbers are small so that fabrics often end at, or just beside, their minimums.
 pub type Few = Int where 0 <= it <= 3
 pub type Several = Int where 0 <= it <= 9
 pub data Sketch { fabric: Few, quantity: Few, half_meters: Few, partner: Several? }
 
+// The positions of the styles that an earlier cut has dropped.
+pub type Dropped = List<Several> where it.size <= 3
+
 // The styles are named s0, s1 and so on, and the fabrics f0 to f3. Their ids are the same.
-pub fn sketched_plan(sketches: [Sketch], minimums: [Several; 4]) -> Plan {
+pub fn sketched_plan(sketches: [Sketch], minimums: [Several; 4], dropped: [Several]) -> Plan {
   var fabrics = Map<Text, Fabric>(), styles = Map<Text, Style>()
   for at, minimum in minimums {
-    fabrics["f{at}"] = Fabric { name: "f{at}", mill: "Biella", color: :gray, minimum }
+    fabrics["f{at}"] = Fabric { name: "f{at}", mill: "Biella", color: Color.all[at], minimum }
   }
 
   for at, sketch in sketches[..min(sketches.size, 10)] {
-    has_partner = sketch.partner is some(partner) and partner < sketches.size and partner != at
+    has_partner = sketch.partner is some(partner)
+      and partner < sketches.size
+      and partner != at
+      and (dropped.has(at) or not dropped.has(partner))
     details = StyleDetails {
       name: "s{at}",
+      shape: Shape.all[at % 3],
       fabric_id: "f{sketch.fabric}",
       meters_each: Meters.units(50 * (sketch.half_meters + 1)),
       price: 10 + at,
@@ -24,7 +32,8 @@ pub fn sketched_plan(sketches: [Sketch], minimums: [Several; 4]) -> Plan {
       partner_id: if has_partner { sketch.partner.map(partner => "s{partner}") } else { none },
     }
 
-    styles["s{at}"] = Style { category_id: "all", details }
+    fall: Fall? = if dropped.has(at) { Fall { cut_id: "earlier", round: 0 } } else { none }
+    styles["s{at}"] = Style { category_id: "all", details, fall }
   }
 
   Plan(
@@ -34,10 +43,14 @@ pub fn sketched_plan(sketches: [Sketch], minimums: [Several; 4]) -> Plan {
   )
 }
 
+fn model_standing(plan: Plan) -> List<Text> {
+  plan.styles.keys().filter(id => plan.style(id).fall is none)
+}
+
 pub fn model_length(plan: Plan, fabric_id: Str, gone: [Text]) -> Meters {
   var length: Meters = 0
   for id, style in plan.styles {
-    if style.details.fabric_id == fabric_id and not gone.has(id) {
+    if style.details.fabric_id == fabric_id and style.fall is none and not gone.has(id) {
       length += style.details.meters_each * style.details.quantity
     }
   }
@@ -47,11 +60,11 @@ pub fn model_length(plan: Plan, fabric_id: Str, gone: [Text]) -> Meters {
 
 // Returns the ids that fall in each round.
 pub fn model_rounds(plan: Plan, cut_ids: [Text]) -> List<List<Text>> {
-  var rounds = List<List<Text>>(), next = plan.styles.keys().filter(id => cut_ids.has(id))
+  var rounds = List<List<Text>>(), next = model_standing(plan).filter(id => cut_ids.has(id))
   while not next.is_empty() {
     rounds.push(next)
     gone = rounds.flat_map(ids => ids)
-    next = plan.styles.keys().filter(id => {
+    next = model_standing(plan).filter(id => {
       details = plan.style(id).details
       is_reached = gone.any(other => plan.style(other).details.fabric_id == details.fabric_id)
       length = model_length(plan, details.fabric_id, gone)
@@ -67,12 +80,30 @@ pub fn model_rounds(plan: Plan, cut_ids: [Text]) -> List<List<Text>> {
 test "each style falls in the round that the model says" (
   sketches: List<Sketch>,
   minimums: [Several; 4],
+  dropped: Dropped,
   first: Few,
   second: Several,
 ) {
-  (plan, cut_ids) = (sketched_plan(sketches, minimums), ["s{first}", "s{second}"])
+  (plan, cut_ids) = (sketched_plan(sketches, minimums, dropped), ["s{first}", "s{second}"])
   (falls, rounds) = (plan.falls(cut_ids), model_rounds(plan, cut_ids))
   for id, _ in plan.styles {
     expect falls.get(id) == rounds.find_where(ids => ids.has(id))
   }
+}
+
+test "the styles at risk are those on a short fabric, and all that would fall with them" (
+  sketches: List<Sketch>,
+  minimums: [Several; 4],
+  dropped: Dropped,
+) {
+  plan = sketched_plan(sketches, minimums, dropped)
+  on_short_fabric = model_standing(plan).filter(id => {
+    fabric_id = plan.style(id).details.fabric_id
+    model_length(plan, fabric_id, []).units < plan.fabric(fabric_id).minimum * 100
+  })
+
+  short_ids = Set.of(on_short_fabric.map(id => plan.style(id).details.fabric_id))
+  expect Set.of(plan.short_fabric_ids()) == short_ids
+  expected = model_rounds(plan, on_short_fabric).flat_map(ids => ids)
+  expect plan.at_risk().keys().sorted() == expected.sorted()
 }

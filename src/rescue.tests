@@ -1,4 +1,4 @@
-import ./plan { Few, Several, Sketch, model_rounds, sketched_plan }
+import ./plan { Dropped, Few, Several, Sketch, model_rounds, sketched_plan }
 
 fn lost(plan: Plan, cut_id: Str) -> List<Text> { model_rounds(plan, [cut_id]).flat_map(ids => ids) }
 
@@ -17,9 +17,10 @@ fn with_more(plan: Plan, style_id: Str, more: Int) -> Plan {
 test "each way to save a fabric keeps what it promises, and any less would not" (
   sketches: List<Sketch>,
   minimums: [Several; 4],
+  dropped: Dropped,
   cut: Few,
 ) {
-  (plan, cut_id) = (sketched_plan(sketches, minimums), "s{cut}")
+  (plan, cut_id) = (sketched_plan(sketches, minimums, dropped), "s{cut}")
   before = lost(plan, cut_id)
   for id, _ in plan.fabrics {
     rescue = rescue_of(plan, [cut_id], id) else {
