@@ -1,9 +1,30 @@
-// Plays generated seasons of edits, cuts and undoing. The rules share no code with the cascade, so
-// this shows that they never refuse a true chain, and that undoing never strands a style.
-import ./plan { Few, Several, Sketch, sketched_plan }
+// Plays generated seasons of edits, cuts and undoing, beside a plain model. The rules share no code
+// with the cascade, so this also shows that they never refuse a fair change.
+import ./plan { Few, Several, Sketch, model_rounds, sketched_plan }
 import ./tracing
 
-type Step = cut(Several) | undo(Few) | forecast(Several, Few)
+type Step =
+  | cut(Several, Several?)
+  | undo(Few)
+  | edit_style(Several, StyleEdit)
+  | add_copy_of(Several)
+  | set_minimum(Few, Several)
+
+type StyleEdit = quantity(Few) | fabric(Few) | partner(Several?)
+
+fn edited(take details: StyleDetails, change: StyleEdit) -> StyleDetails {
+  match change {
+    :quantity(quantity) => details.quantity = quantity
+    :fabric(at) => details.fabric_id = "f{at}"
+    :partner(at) => details.partner_id = at.map(partner => "s{partner}")
+  }
+
+  details
+}
+
+fn ids_of(first: Several, second: Several?) -> List<Text> { ["s{first}", "s{second else first}"] }
+
+// ## The server's side
 
 fn state_of(plan: Plan) -> State {
   var db = State {}
@@ -21,37 +42,118 @@ const by_dina = Act { by: "dina", at: Moment.epoch() }
 
 fn take_step(edit db: State, step: Step) {
   match step {
-    :cut(at) => {
-      chain = tracing.chain_of(plan_of(db), ["s{at}"])
-      if chain.rounds.is_empty() { return }
+    :cut(first, second) => {
+      chain = tracing.chain_of(plan_of(db), ids_of(first, second))
+      if chain.rounds.is_empty() { fail calls.invalid("Nothing was cut.") }
       db.record_cut("c{db.cuts.size()}", Cut { chain, note: "", made: by_dina })
     }
     :undo(at) => db.undo_cut("c{at}", by_dina)
-    :forecast(at, quantity) => {
-      var style = db.style_to_edit("dina", "s{at}")
-      style.details.quantity = quantity
-      db.put_style("s{at}", style)
+    :edit_style(at, change) => {
+      style = db.style_to_edit("dina", "s{at}")
+      db.put_style("s{at}", Style { ..style, details: edited(style.details, change) })
     }
+    :add_copy_of(at) => {
+      var style = db.style_to_edit("dina", "s{at}")
+      id = "s{db.styles.size()}"
+      style.details.name = id
+      db.add_style(id, style)
+    }
+    :set_minimum(at, minimum) =>
+      db.put_fabric("f{at}", Fabric { ..plan_of(db).fabric("f{at}"), minimum })
   }
 }
 
-test "no season breaks a rule, and undoing its cuts from the last brings every style back" (
+fn rule_broken(before: State, after: State) -> Text? {
+  var tx = saved_state.fake_tx("dina", Moment.epoch(), Role.director.rank())
+  saved_state.run_rules(before, after, edit tx)
+  tx.broken_rule.map(rule => "{rule.text()}")
+}
+
+// ## The model
+
+// Returns the plan after a step, or none if the step should be refused. It never reads a recorded
+// chain, but finds a cut's styles by their falls.
+fn model_step(plan: Plan, cuts_made: Int, step: Step) -> Plan? {
+  var fabrics = copy plan.fabrics, styles = copy plan.styles
+  match step {
+    :cut(first, second) => {
+      rounds = model_rounds(plan, ids_of(first, second))
+      if rounds.is_empty() { return none }
+      for round, ids in rounds {
+        for id in ids { styles[id].fall = Fall { cut_id: "c{cuts_made}", round } }
+      }
+    }
+    :undo(at) => {
+      ids = styles.keys().filter(id => styles[id].fall?.cut_id == "c{at}")
+      if ids.is_empty() { return none }
+      for id in ids { styles[id].fall = none }
+    }
+    :edit_style(at, change) => {
+      if not is_in_plan(styles, "s{at}") or change == :partner(at) { return none }
+      styles["s{at}"].details = edited(styles["s{at}"].details, change)
+    }
+    :add_copy_of(at) => {
+      if not is_in_plan(styles, "s{at}") { return none }
+      (id, style) = ("s{styles.size}", plan.style("s{at}"))
+      styles[id] = Style { ..style, details: StyleDetails { ..style.details, name: id } }
+    }
+    :set_minimum(at, minimum) => fabrics["f{at}"].minimum = minimum
+  }
+
+  is_stranded = styles.any((_, style) => {
+    style.fall is none and style.details.partner_id is some(id) and not is_in_plan(styles, id)
+  })
+
+  if is_stranded { none } else { Plan(plan.categories, fabrics, styles) }
+}
+
+fn is_in_plan(styles: Map<Text, Style>, id: Str) -> Bool {
+  styles.get(id) is some(style) and style.fall is none
+}
+
+// ## The seasons
+
+fn play_season(take plan: Plan, steps: [Step]) -> State {
+  var db = state_of(plan)
+  for step in steps {
+    expected = model_step(plan, db.cuts.size(), step)
+    var after = copy db
+    take_step(edit after, step) catch _ {
+      expect expected is none
+      continue  // A step that's refused saves nothing.
+    }
+
+    expect rule_broken(db, after) is none
+    expect expected?.styles == plan_of(after).styles and expected?.fabrics == plan_of(after).fabrics
+    plan = expected else plan
+    db = after
+  }
+
+  db
+}
+
+test "a season goes as the model says, and undoing its cuts from the last brings every style back" (
   sketches: List<Sketch>,
   minimums: [Several; 4],
   steps: List<Step>,
 ) {
-  var db = state_of(sketched_plan(sketches, minimums, []))
-  for step in steps {
-    var after = copy db, tx = saved_state.fake_tx("dina", Moment.epoch(), Role.director.rank())
-    take_step(edit after, step) catch _ { continue }  // A step that's refused saves nothing.
-    saved_state.run_rules(db, after, edit tx)
-    expect tx.broken_rule is none
-    db = after
-  }
-
+  var db = play_season(sketched_plan(sketches, minimums, []), steps)
   for at in reverse 0..db.cuts.size() {
     if db.cuts.get("c{at}")?.undone is none { db.undo_cut("c{at}", by_dina) }
   }
 
   expect db.styles.all().values().all(style => style.fall is none)
+}
+
+// Steps that are drawn freely seldom put much between a cut and its own undoing.
+test "whatever happens between a cut and its undoing, it goes as the model says" (
+  sketches: [Sketch; 10],
+  minimums: [Several; 4],
+  cut: Several,
+  meanwhile: [Step; 6],
+) {
+  var steps: List<Step> = [:cut(cut, none)]
+  steps.extend(meanwhile)
+  steps.extend([:undo(0), :undo(1), :undo(0), :cut(cut, none)])
+  _ = play_season(sketched_plan(sketches, minimums, []), steps)
 }
