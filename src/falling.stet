@@ -15,24 +15,35 @@ fn State.falls_for_a_reason(self, before: State, id: Str, style: Style) -> Bool 
   cut = @cuts.get(fall.cut_id) else return false
   if before.cuts.has(fall.cut_id) { return false }
   if fall.round == 0 { return cut.chain.cut_styles().any(loss => loss.id == id) }
+  @has_reason(style, fall)
+}
 
+fn State.falls_without_delay(self, style: Style) -> Bool {
+  fall = style.fall else return true
+  fall.round == 0 or not @has_reason(style, Fall { ..fall, round: fall.round - 1 })
+}
+
+// Whether the cut's rounds before this one have taken the style's partner, or have taken some of
+// its fabric and left that short.
+fn State.has_reason(self, style: Style, fall: Fall) -> Bool {
   if style.details.partner_id is some(partner_id)
-      and @styles.get(partner_id)?.fall is some(partners_fall)
-      and partners_fall.cut_id == fall.cut_id
-      and partners_fall.round < fall.round {
+      and @styles.get(partner_id) is some(partner)
+      and partner.fell_before(fall) {
     return true
   }
 
   fabric = @fabrics.get(style.details.fabric_id) else return false
-  still_there = @styles
+  users = @styles
     .all_with_key(it => it.fabric, style.details.fabric_id)
     .values()
-    .filter(other => match other.fall {
-      some(its_fall) => its_fall.cut_id == fall.cut_id and its_fall.round >= fall.round
-      none => true
-    })
+    .filter(other => other.fall is none or other.fall?.cut_id == fall.cut_id)
 
-  still_there.sum(other => other.length()) < fabric.least_length()
+  still_there = users.filter(other => not other.fell_before(fall))
+  still_there.size < users.size and still_there.sum(other => other.length()) < fabric.least_length()
+}
+
+fn Style.fell_before(self, other: Fall) -> Bool {
+  @fall is some(own) and own.cut_id == other.cut_id and own.round < other.round
 }
 
 // Whether the mill would supply what's still planned of a fabric, if anything is.

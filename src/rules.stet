@@ -64,6 +64,10 @@ pub State is saved_state.Stored {
       all_new_falls(before, after, (id, style) => after.falls_for_a_reason(before, id, style)),
     )
     tx.guard_rule(
+      "a style falls in the first round in which it has a reason to",
+      all_new_falls(before, after, (_, style) => after.falls_without_delay(style)),
+    )
+    tx.guard_rule(
       "a cut leaves no style on a fabric that it has made short",
       all_new_falls(before, after, (_, style) => after.can_be_supplied(style.details.fabric_id)),
     )

@@ -62,8 +62,11 @@ fn sample_state() -> State {
 
 // Returns the rule that this edit breaks, if any. Dina is the director.
 fn broken_by(user_id: Str, make_edit: fn(edit State)) -> Text? {
+  broken_from(sample_state(), user_id, make_edit)
+}
+
+fn broken_from(before: State, user_id: Str, make_edit: fn(edit State)) -> Text? {
   role: Role = if user_id == "dina" { :director } else { :merchandiser }
-  before = sample_state()
   var after = copy before, tx = saved_state.fake_tx(user_id, Moment.epoch(), role.rank())
   make_edit(edit after)
   saved_state.run_rules(before, after, edit tx)
@@ -138,6 +141,48 @@ test "a style falls only if it's cut, its fabric is short or its partner has fal
   expect broken_by_cut("jacket", [("jacket", 0), ("skirt", 1), ("belt", 2)]) == rule
   expect broken_by_cut("jacket", [("belt", 0)]) == rule
   expect broken_by_cut("jacket", [("belt", 1)]) == rule
+}
+
+test "a fabric that was already short is no reason to fall until the chain reaches it" {
+  var before = sample_state()
+  before.fabrics.insert("silk", Fabric { ..tweed, name: "Silk" })
+  for (id, partner_id) in [("blouse", some("jacket")), ("dress", none)] {
+    var style = tweed_style(id, 10, partner_id: partner_id.map(it => Text(it)))
+    style.details.fabric_id = "silk"
+    before.styles.insert(id, style)
+  }
+
+  rule = "a style falls only if it's cut, its fabric is short or its partner has fallen"
+  expect broken_from(before, "dina", db => {
+    force_cut(edit db, "jacket", [("jacket", 0), ("blouse", 1), ("dress", 2)])
+  }) is none
+
+  // The blouse is the chain's only way to the silk.
+  expect broken_from(before, "dina", db => {
+    force_cut(edit db, "jacket", [("jacket", 0), ("blouse", 1), ("dress", 1)])
+  }) == rule
+
+  expect broken_from(before, "dina", db => {
+    force_cut(edit db, "belt", [("belt", 0), ("blouse", 1), ("dress", 1)])
+  }) == rule
+}
+
+test "a style that an earlier cut dropped doesn't bring the chain to its fabric" {
+  var before = sample_state()
+  before.fabrics.put("tweed", Fabric { ..tweed, minimum: 701 })
+  before.fabrics.insert("silk", Fabric { ..tweed, name: "Silk" })
+  var dress = tweed_style("Dress", 10)
+  dress.details.fabric_id = "silk"
+  before.styles.insert("dress", dress)
+  expect broken_from(before, "dina", db => {
+    force_cut(edit db, "dress", [("dress", 0), ("jacket", 1), ("skirt", 1), ("belt", 1)])
+  }) == "a style falls only if it's cut, its fabric is short or its partner has fallen"
+}
+
+test "a style falls in the first round in which it has a reason to" {
+  (belt_round, jacket_round) = each((2, 1), (1, 2))
+  expect broken_by_cut("skirt", [("skirt", 0), ("belt", belt_round), ("jacket", jacket_round)])
+    == "a style falls in the first round in which it has a reason to"
 }
 
 test "a cut leaves no style on a fabric that it has made short" {
