@@ -38,6 +38,10 @@ pub fn Chain.links(self) -> List<Link> { @rounds.flat_map(links => links) }
 pub fn Chain.losses(self) -> List<Loss> { @links().flat_map(link => link.losses) }
 pub fn Chain.sales(self) -> Int { @losses().sum(loss => loss.sales) }
 
+pub fn Chain.lists(self, round: Int, id: Str) -> Bool {
+  0 <= round < @rounds.size and @rounds[round].any(link => link.losses.any(loss => loss.id == id))
+}
+
 pub fn Chain.cut_styles(self) -> List<Loss> {
   @links().filter(link => link.cause is :cut).flat_map(link => link.losses)
 }

@@ -60,6 +60,11 @@ pub State is saved_state.Stored {
     proved require kept_record
 
     tx.guard_rule(
+      "a style comes back only when its own cut is undone",
+      is_removing or returns_with_own_cut(before, after),
+    )
+
+    tx.guard_rule(
       "a style falls only if it's cut, its fabric is short or its partner has fallen",
       all_new_falls(before, after, (id, style) => after.falls_for_a_reason(before, id, style)),
     )
@@ -78,6 +83,10 @@ pub State is saved_state.Stored {
     checks.guard_rule("a style's category exists", categories_exist(before, after))
     checks.guard_rule("a style's fabric exists", fabrics_exist(before, after))
     checks.guard_rule("a style in the plan has its partner", partners_stand(before, after))
+    checks.guard_rule(
+      "the fallen styles are just those in the chains of the cuts that stand, each in its round",
+      falls_match_record(before, after),
+    )
   }
 }
 

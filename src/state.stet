@@ -3,6 +3,7 @@
 part access
 part changes
 part falling
+part record
 part rules
 
 import calls

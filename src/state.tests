@@ -1,6 +1,6 @@
 // These tests break each rule on purpose. The mutations never do, so nothing else would notice if a
 // rule were weakened or removed.
-import ../share/chain { Link, Loss }
+import ../share/chain { Cause, Link, Loss, Partner }
 
 const tweed = Fabric { name: "Tweed", mill: "Biella", color: :rust, minimum: 500 }
 
@@ -17,8 +17,8 @@ fn tweed_style(name: Str, quantity: Quantity, partner_id: Text? = none) -> Style
   Style { category_id: "tailoring", details }
 }
 
-fn cut_of(id: Str) -> Cut {
-  loss = Loss {
+fn loss_of(id: Str) -> Loss {
+  Loss {
     id,
     name: "",
     shape: :coat,
@@ -28,17 +28,33 @@ fn cut_of(id: Str) -> Cut {
     quantity: 0,
     sales: 0,
   }
+}
 
-  chain = Chain { rounds: [[Link { cause: :cut, losses: [loss] }]] }
+// A cut of one style, whose chain also has those of `falls` that are after round 0.
+fn cut_of(cut_id: Str, falls: [(Str, Size)] = []) -> Cut {
+  var chain = Chain { rounds: [[Link { cause: :cut, losses: [loss_of(cut_id)] }]] }
+  for (id, round) in falls {
+    if round == 0 { continue }
+    while chain.rounds.size <= round { chain.rounds.push([]) }
+    cause: Cause = :partner(Partner { id: cut_id, name: "" })
+    chain.rounds[round].push(Link { cause, losses: [loss_of(id)] })
+  }
+
   Cut { chain, note: "", made: Act { by: "dina", at: Moment.epoch() } }
 }
 
 // Records a cut of one style, and drops whichever it's told to, in the rounds that it's given.
 fn force_cut(edit db: State, cut_id: Str, falls: [(Str, Size)]) {
-  db.cuts.insert("new", cut_of(cut_id))
-  for (id, round) in falls {
-    _ = db.styles.update(id, style => { style.fall = Fall { cut_id: "new", round } })
-  }
+  db.cuts.insert("new", cut_of(cut_id, falls))
+  for (id, round) in falls { set_fall(edit db, id, Fall { cut_id: "new", round }) }
+}
+
+fn set_fall(edit db: State, id: Str, fall: Fall?) {
+  _ = db.styles.update(id, style => { style.fall = fall })
+}
+
+fn mark_undone(edit db: State, id: Str) {
+  _ = db.cuts.update(id, cut => { cut.undone = cut.made })
 }
 
 // Ann looks after the tailoring, and Bo the knits. Of the tweed, whose minimum is 500 m, the jacket
@@ -203,9 +219,74 @@ test "a style in the plan has its partner" {
 test "the record of a cut is never rewritten" {
   rule = "the record of a cut is never rewritten"
   cut = cut_of("cape")
-  expect broken_by("dina", db => db.cuts.put("old", Cut { ..cut, undone: cut.made })) is none
+  expect broken_by("dina", db => db.undo_cut("old", cut.made)) is none
   expect broken_by("dina", db => db.cuts.put("old", Cut { ..cut, note: "Not my idea" })) == rule
   expect broken_by("dina", db => db.cuts.remove("old")) == rule
+}
+
+const record_rule =
+  "the fallen styles are just those in the chains of the cuts that stand, each in its round"
+
+const skirts_falls: List<(Str, Size)> = [("skirt", 0), ("belt", 1), ("jacket", 1)]
+
+test "a cut drops just the styles in its chain, each in its round" {
+  // Each of these is recorded in place of the chain that really falls.
+  recorded: List<(Str, Size)> = match each(0..4) {
+    0 => [("belt", 1)]
+    1 => [("belt", 1), ("jacket", 2)]
+    2 => [("belt", 1), ("jacket", 1), ("jacket", 2)]
+    else => [("belt", 1), ("jacket", 1), (each("cape", "gone"), 1)]
+  }
+
+  expect broken_by("dina", db => {
+    force_cut(edit db, "skirt", skirts_falls)
+    db.cuts.put("new", cut_of("skirt", recorded))
+  }) == record_rule
+}
+
+test "a cut isn't recorded without dropping its styles, or as undone while it drops them" {
+  expect broken_by_cut("jacket", []) == record_rule
+  expect broken_by("dina", db => {
+    force_cut(edit db, "jacket", [("jacket", 0)])
+    mark_undone(edit db, "new")
+  }) == record_rule
+}
+
+test "a style comes back only when its own cut is undone" {
+  rule = "a style comes back only when its own cut is undone"
+  expect broken_by("dina", db => set_fall(edit db, "cape", none)) == rule
+  expect broken_by("dina", db => {
+    mark_undone(edit db, "old")
+    force_cut(edit db, "cape", [("cape", 0)])
+  }) == rule
+
+  var before = sample_state()
+  force_cut(edit before, "jacket", [("jacket", 0)])
+  expect broken_from(before, "dina", db => {
+    mark_undone(edit db, "new")
+    for id in ["jacket", "cape"] { set_fall(edit db, id, none) }
+  }) == rule
+}
+
+test "undoing a cut brings back all of its styles" {
+  var before = sample_state()
+  force_cut(edit before, "skirt", skirts_falls)
+  left_out = each(none, some("belt"), some("jacket"))
+  broken = broken_from(before, "dina", db => {
+    mark_undone(edit db, "new")
+    for (id, _) in skirts_falls {
+      if left_out != id { set_fall(edit db, id, none) }
+    }
+  })
+
+  expect if left_out is none { broken is none } else { broken == record_rule }
+}
+
+test "a cut is only undone once" {
+  var before = sample_state()
+  before.undo_cut("old", Act { by: "dora", at: Moment.epoch() })
+  expect broken_from(before, "dina", db => mark_undone(edit db, "old"))
+    == "the record of a cut is never rewritten"
 }
 
 test "the sample is removed whole, and only by a director" {
