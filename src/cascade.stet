@@ -14,30 +14,30 @@ pub fn Web.is_whole(self) -> Bool {
 // ## The rule
 // These are only for proofs. `falls` is as `Web.falls` returns it.
 
-spec fn gone_before(falls: [Int?], round: Int) -> [Bool] {
+pub spec fn gone_before(falls: [Int?], round: Int) -> [Bool] {
   falls.map(fall => fall is some(fell) and fell < round)
 }
 
-spec fn Web.share(self, is_gone: [Bool], fabric: Int, at: Int) -> Int {
+pub spec fn Web.share(self, is_gone: [Bool], fabric: Int, at: Int) -> Int {
   if @pieces[at].fabric == fabric and not is_gone[at] { @pieces[at].length } else { 0 }
 }
 
-spec fn Web.length_left(self, is_gone: [Bool], fabric: Int) -> Int {
+pub spec fn Web.length_left(self, is_gone: [Bool], fabric: Int) -> Int {
   range_list(0, @pieces.size).sum(at => @share(is_gone, fabric, at))
 }
 
 // A fabric that the chain never reaches is left alone, even if it was short to begin with.
-spec fn Web.is_short(self, is_gone: [Bool], fabric: Int) -> Bool {
+pub spec fn Web.is_short(self, is_gone: [Bool], fabric: Int) -> Bool {
   has_lost_a_style = any at in 0..@pieces.size { @pieces[at].fabric == fabric and is_gone[at] }
   has_lost_a_style and @length_left(is_gone, fabric) < @minimums[fabric]
 }
 
-spec fn Web.has_reason(self, is_gone: [Bool], at: Int) -> Bool {
+pub spec fn Web.has_reason(self, is_gone: [Bool], at: Int) -> Bool {
   (@pieces[at].partner is some(partner) and is_gone[partner])
     or @is_short(is_gone, @pieces[at].fabric)
 }
 
-spec fn Web.follows_rule(self, falls: [Int?], round: Int) -> Bool {
+pub spec fn Web.follows_rule(self, falls: [Int?], round: Int) -> Bool {
   is_gone = gone_before(falls, round)
   every at in 0..falls.size {
     (falls[at] == round) == (not is_gone[at] and @has_reason(is_gone, at))

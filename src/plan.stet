@@ -1,4 +1,7 @@
 // The collection as plain values, which the queries work their answers out from.
+part plan_rule
+part proofs/plan
+
 import ../share/values { Meters }
 import ./cascade { Piece, Web }
 import ./state { Category, Fabric, Style }
@@ -13,6 +16,8 @@ pub type Plan {
   pub readonly standing: List<Entry>,
   web: Web,
 }
+  claim lists_standing(@standing, @styles)
+  claim is_web_of(@web, @standing, @fabrics)
 
 // The round in which each style falls, by its id. Those that stay aren't in it.
 pub type Falls = Map<Text, Int>
@@ -30,6 +35,8 @@ pub fn Plan.new(
   take fabrics: Map<Text, Fabric>,
   take styles: Map<Text, Style>,
 ) -> Plan {
+  claim identical((result.categories, result.fabrics, result.styles), (categories, fabrics, styles))
+
   standing =
     styles.map((id, style) => Entry { id, style }).filter(entry => entry.style.fall is none)
   web = web_of(standing, fabrics)
@@ -38,6 +45,8 @@ pub fn Plan.new(
 
 // Its lengths are in centimeters.
 fn web_of(standing: [Entry], fabrics: Map<Text, Fabric>) -> Web {
+  claim is_web_of(result, standing, fabrics)
+
   (style_at, fabric_at) = (positions(standing.map(entry => entry.id)), positions(fabrics.keys()))
   pieces = standing.map(entry => Piece {
     fabric: fabric_at.get(entry.style.details.fabric_id) else panic("a style's fabric exists"),
@@ -51,6 +60,8 @@ fn web_of(standing: [Entry], fabrics: Map<Text, Fabric>) -> Web {
 }
 
 fn positions(ids: [Text]) -> Map<Text, Size> {
+  claim every id, at in result { at < ids.size and ids[at] == id }
+
   var found = Map<Text, Size>()
   for at, id in ids { found[id] = at }
   found
@@ -83,9 +94,25 @@ pub fn length_of(entries: [Entry]) -> Meters { entries.sum(entry => entry.style.
 
 // What would fall if these styles were cut. An id that isn't in the plan is ignored.
 pub fn Plan.falls(self, cut_ids: [Text]) -> Falls {
+  claim @leads_to(cut_ids, result)
+
+  proof standing_is_listed(self)
+  rounds = @web.falls(@standing.map(entry => cut_ids.has(entry.id)))
   var falls = Map<Text, Int>()
-  for at, fall in @web.falls(@standing.map(entry => cut_ids.has(entry.id))) {
+  for at, fall in rounds {
+    invariant every i, entry in @standing {
+      falls.get(entry.id) == if i < at { rounds[i] } else { none }
+    }
+
+    invariant every id, _ in falls { @is_standing(id) }
+
     if fall is some(round) { falls[@standing[at].id] = round }
+  }
+
+  prove every round: Int {
+    if round > 0 { @follows_rule(falls, round) }
+  } by {
+    same_rule(self, rounds, falls, round)
   }
 
   falls

@@ -1,0 +1,61 @@
+// The brief's rule, said of the styles and fabrics as they're saved. It's only for proofs, and
+// calls none of the code that works out what falls. Lengths are in centimeters.
+part of plan
+
+pub spec fn Plan.is_standing(self, id: Str) -> Bool {
+  @styles.get(id) is some(style) and style.fall is none
+}
+
+pub spec fn is_gone(falls: Falls, round: Int, id: Str) -> Bool {
+  falls.get(id) is some(fell) and fell < round
+}
+
+// How much of a fabric one style still needs, once the rounds before `round` have fallen.
+pub spec fn need(falls: Falls, round: Int, fabric_id: Str, id: Str, style: Style) -> Int {
+  if style.details.fabric_id == fabric_id and style.fall is none and not is_gone(falls, round, id) {
+    style.details.meters_each.units * style.details.quantity
+  } else {
+    0
+  }
+}
+
+pub spec fn Plan.length_left(self, falls: Falls, round: Int, fabric_id: Str) -> Int {
+  @styles.entry_list().sum(row => need(falls, round, fabric_id, row.key, row.value))
+}
+
+pub spec fn Plan.is_reached(self, falls: Falls, round: Int, fabric_id: Str) -> Bool {
+  any id, style in @styles {
+    style.details.fabric_id == fabric_id and is_gone(falls, round, id)
+  }
+}
+
+// A fabric that the chain hasn't reached is left alone, even if it was short to begin with.
+pub spec fn Plan.is_short(self, falls: Falls, round: Int, fabric_id: Str) -> Bool {
+  @is_reached(falls, round, fabric_id)
+    and @fabrics.get(fabric_id) is some(fabric)
+    and @length_left(falls, round, fabric_id) < fabric.minimum * 100
+}
+
+pub spec fn Plan.has_reason(self, falls: Falls, round: Int, style: Style) -> Bool {
+  (style.details.partner_id is some(partner_id) and is_gone(falls, round, partner_id))
+    or @is_short(falls, round, style.details.fabric_id)
+}
+
+// A round after the first has just the styles that are still there, and have a reason to fall.
+pub spec fn Plan.follows_rule(self, falls: Falls, round: Int) -> Bool {
+  every id, style in @styles {
+    (falls.get(id) == round)
+      == (style.fall is none and not is_gone(falls, round, id) and @has_reason(falls, round, style))
+  }
+}
+
+// Whether `falls` is exactly what falls with a cut of these styles.
+pub spec fn Plan.leads_to(self, cut_ids: [Text], falls: Falls) -> Bool {
+  (every id, round in falls { @is_standing(id) and round >= 0 })
+    and (every id, style in @styles {
+      (falls.get(id) == 0) == (style.fall is none and cut_ids.has(id))
+    })
+    and every round: Int {
+      if round > 0 { @follows_rule(falls, round) }
+    }
+}
