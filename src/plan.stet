@@ -81,7 +81,12 @@ pub fn Plan.made_of(self, fabric_id: Str) -> List<Entry> {
   @standing.filter(entry => entry.style.details.fabric_id == fabric_id)
 }
 
-pub fn Plan.planned_length(self, fabric_id: Str) -> Meters { length_of(@made_of(fabric_id)) }
+pub fn Plan.planned_length(self, fabric_id: Str) -> Meters {
+  claim result.units == @length_planned(fabric_id)
+
+  proof planned_of_standing(self, fabric_id)
+  length_of(@made_of(fabric_id))
+}
 
 // This is negative for a fabric that's below its minimum.
 pub fn Plan.spare_length(self, fabric_id: Str) -> Meters {
@@ -90,7 +95,11 @@ pub fn Plan.spare_length(self, fabric_id: Str) -> Meters {
 
 pub fn Plan.sales_of(self, ids: [Text]) -> Int { ids.sum(id => @style(id).sales()) }
 
-pub fn length_of(entries: [Entry]) -> Meters { entries.sum(entry => entry.style.length()) }
+pub fn length_of(entries: [Entry]) -> Meters {
+  claim result.units == entries.sum(entry => centimeters(entry.style))
+
+  entries.sum(entry => entry.style.length())
+}
 
 // What would fall if these styles were cut. An id that isn't in the plan is ignored.
 pub fn Plan.falls(self, cut_ids: [Text]) -> Falls {
@@ -120,11 +129,32 @@ pub fn Plan.falls(self, cut_ids: [Text]) -> Falls {
 
 // A fabric that no style needs isn't short, since none of it has to be ordered.
 pub fn Plan.short_fabric_ids(self) -> List<Text> {
+  claim every id: Text {
+    result.has(id)
+      == (@fabrics.get(id) is some(fabric)
+        and @length_planned(id) < fabric.minimum * 100
+        and any entry in @standing { entry.style.details.fabric_id == id })
+  }
+
   @fabrics.keys().filter(id => not @made_of(id).is_empty() and @spare_length(id) < 0)
 }
 
 pub fn Plan.at_risk(self) -> Falls {
-  @falls(@short_fabric_ids().flat_map(id => @made_of(id).map(entry => entry.id)))
+  claim @leads_to(@styles.keys().filter(id => @is_on_short_fabric(id)), result)
+
+  fabric_ids = @short_fabric_ids()
+  on_short_fabric = @standing.filter(entry => fabric_ids.has(entry.style.details.fabric_id))
+  short_ids = on_short_fabric.map(entry => entry.id)
+  proof standing_is_listed(self)
+  prove every entry in @standing {
+    @is_on_short_fabric(entry.id) == fabric_ids.has(entry.style.details.fabric_id)
+  }
+
+  prove every entry in @standing {
+    short_ids.has(entry.id) == fabric_ids.has(entry.style.details.fabric_id)
+  }
+
+  @falls(short_ids)
 }
 
 pub fn Plan.with_no_minimum(self, fabric_id: Str) -> Plan {

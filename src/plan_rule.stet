@@ -10,10 +10,14 @@ pub spec fn is_gone(falls: Falls, round: Int, id: Str) -> Bool {
   falls.get(id) is some(fell) and fell < round
 }
 
+pub spec fn centimeters(style: Style) -> Int {
+  style.details.meters_each.units * style.details.quantity
+}
+
 // How much of a fabric one style still needs, once the rounds before `round` have fallen.
 pub spec fn need(falls: Falls, round: Int, fabric_id: Str, id: Str, style: Style) -> Int {
   if style.details.fabric_id == fabric_id and style.fall is none and not is_gone(falls, round, id) {
-    style.details.meters_each.units * style.details.quantity
+    centimeters(style)
   } else {
     0
   }
@@ -21,6 +25,13 @@ pub spec fn need(falls: Falls, round: Int, fabric_id: Str, id: Str, style: Style
 
 pub spec fn Plan.length_left(self, falls: Falls, round: Int, fabric_id: Str) -> Int {
   @styles.entry_list().sum(row => need(falls, round, fabric_id, row.key, row.value))
+}
+
+pub spec fn Plan.length_planned(self, fabric_id: Str) -> Int {
+  @styles.entry_list().sum(row => {
+    style = row.value
+    if style.details.fabric_id == fabric_id and style.fall is none { centimeters(style) } else { 0 }
+  })
 }
 
 pub spec fn Plan.is_reached(self, falls: Falls, round: Int, fabric_id: Str) -> Bool {
@@ -58,4 +69,10 @@ pub spec fn Plan.leads_to(self, cut_ids: [Text], falls: Falls) -> Bool {
     and every round: Int {
       if round > 0 { @follows_rule(falls, round) }
     }
+}
+
+spec fn Plan.is_on_short_fabric(self, id: Str) -> Bool {
+  @styles.get(id) is some(style)
+    and @fabrics.get(style.details.fabric_id) is some(fabric)
+    and @length_planned(style.details.fabric_id) < fabric.minimum * 100
 }

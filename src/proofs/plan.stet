@@ -19,7 +19,7 @@ spec fn is_piece_of(
 ) -> Bool {
   piece.fabric < fabrics.size
     and fabrics.key_at(piece.fabric) == style.details.fabric_id
-    and piece.length == style.details.meters_each.units * style.details.quantity
+    and piece.length == centimeters(style)
     and match piece.partner {
       some(at) => at < standing.size and style.details.partner_id == standing[at].id
       none => style.details.partner_id is none
@@ -70,6 +70,21 @@ pub proof fn length_of_standing(plan: Plan, falls: Falls, round: Int, fabric_id:
     entries,
     entry => entry.style.fall is none,
     entry => need(falls, round, fabric_id, entry.id, entry.style),
+  )
+}
+
+proof fn planned_of_standing(plan: Plan, fabric_id: Str) {
+  claim plan.length_planned(fabric_id)
+    == plan.standing
+      .filter(entry => entry.style.details.fabric_id == fabric_id)
+      .sum(entry => centimeters(entry.style))
+
+  length_of_standing(plan, Map(), 0, fabric_id)
+  prove plan.length_planned(fabric_id) == plan.length_left(Map(), 0, fabric_id)
+  filter_sum(
+    plan.standing,
+    entry => entry.style.details.fabric_id == fabric_id,
+    entry => centimeters(entry.style),
   )
 }
 
