@@ -73,7 +73,7 @@ pub proof fn length_of_standing(plan: Plan, falls: Falls, round: Int, fabric_id:
   )
 }
 
-proof fn planned_of_standing(plan: Plan, fabric_id: Str) {
+pub proof fn planned_of_standing(plan: Plan, fabric_id: Str) {
   claim plan.length_planned(fabric_id)
     == plan.standing
       .filter(entry => entry.style.details.fabric_id == fabric_id)
@@ -86,6 +86,15 @@ proof fn planned_of_standing(plan: Plan, fabric_id: Str) {
     entry => entry.style.details.fabric_id == fabric_id,
     entry => centimeters(entry.style),
   )
+}
+
+pub proof fn reached_of_standing(plan: Plan, falls: Falls, round: Int, fabric_id: Str) {
+  require every id, _ in falls { plan.is_standing(id) }
+  claim plan.is_reached(falls, round, fabric_id) == any entry in plan.standing {
+    entry.style.details.fabric_id == fabric_id and is_gone(falls, round, entry.id)
+  }
+
+  standing_is_listed(plan)
 }
 
 proof fn same_length(plan: Plan, rounds: [Int?], falls: Falls, round: Int, fabric: Int) {
