@@ -5,7 +5,22 @@ part of state
 // Everyone who has been invited may see the whole plan. Only the server can make a User, so an
 // export that's open to visitors can't read any of it.
 pub fn State.plan(self, _reader: User) -> Plan {
+  claim @holds(result)
+
   Plan(@categories.all().to_map(), @fabrics.all().to_map(), @styles.all().to_map())
+}
+
+// Whether a Plan has just these rows.
+pub spec fn State.holds(self, plan: Plan) -> Bool {
+  every id: Text {
+    plan.categories.get(id) == @categories.row(id) and plan.fabrics.get(id) == @fabrics.row(id)
+      and plan.styles.get(id) == @styles.row(id)
+  }
+}
+
+// Whether `chain` is just what a cut of these styles would do to the rows as they're saved.
+pub spec fn State.leads_to(self, cut_ids: [Text], chain: Chain) -> Bool {
+  any plan: Plan { @holds(plan) and tracing.is_chain_of(plan, cut_ids, chain) }
 }
 
 pub fn State.fabric(self, _reader: User, id: Str) -> Fabric {

@@ -20,6 +20,11 @@ export mutation make(
     last tracing.chain_of returned traced and traced == previewed.value and cut.chain == traced
   }
 
+  // So a preview that's no longer true of the saved plan is refused.
+  claim if succeeds {
+    (old db).leads_to(previewed.value.cut_styles().map(style => style.id), previewed.value)
+  }
+
   cut_ids = previewed.value.cut_styles().map(style => style.id)
   chain = tracing.chain_of(db.plan(User.of_staff(director)), cut_ids)
   if chain.rounds.is_empty() {

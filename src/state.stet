@@ -17,6 +17,7 @@ import ../share/looks { Color, Shape }
 import ../share/values { Meters, MetersEach, Minimum, Name, Note, Price, Quantity }
 import ./plan { Plan }
 import ./roles { Role }
+import ./tracing
 
 pub type UserName = Text
   where not it.is_blank() and it.char_count() <= 100, "Enter a name of up to 100 characters."

@@ -42,10 +42,14 @@ pub data Preview {
 }
 
 export query chain(user: User, db: State, cut_ids: List<Text>) -> Chain {
+  claim succeeds and db.leads_to(cut_ids, result)
+
   tracing.chain_of(db.plan(user), cut_ids)
 }
 
 export query preview(user: User, db: State, cut_ids: List<Text>) -> Preview {
+  claim succeeds and db.leads_to(cut_ids, result.chain)
+
   plan = db.plan(user)
   (falls, traced) = (plan.falls(cut_ids), tracing.chain_of(plan, cut_ids))
   tolls = plan.categories.keys().map(id => toll_of(db, plan, falls, id))
