@@ -13,7 +13,8 @@ pub fn State.plan(self, _reader: User) -> Plan {
 // Whether a Plan has just these rows.
 pub spec fn State.holds(self, plan: Plan) -> Bool {
   every id: Text {
-    plan.categories.get(id) == @categories.row(id) and plan.fabrics.get(id) == @fabrics.row(id)
+    plan.categories.get(id) == @categories.row(id)
+      and plan.fabrics.get(id) == @fabrics.row(id)
       and plan.styles.get(id) == @styles.row(id)
   }
 }

@@ -96,26 +96,106 @@ fn State.check_partner(self, id: Str, partner_id: Str) {
 
 // Saves a cut, and drops each style in its chain.
 pub fn State.record_cut(edit self, id: Str, take cut: Cut) {
-  for round, links in cut.chain.rounds {
-    for loss in links.flat_map(link => link.losses) {
-      _ = @styles.update(loss.id, style => { style.fall = Fall { cut_id: id, round } })
+  proved require @is_true_chain(cut.chain)
+  claim (old @cuts).row(id) is none
+    and @cuts.row(id) == old cut
+    and @cuts.differs_only_at(old @cuts, id)
+  claim every style_id: Text {
+    every round: Size {
+      if (old cut).chain.lists(round, style_id) {
+        (old @styles).row(style_id) is some(was)
+          and was.fall is none
+          and @styles.row(style_id) == Style { ..was, fall: Fall { cut_id: id, round } }
+      }
     }
+  }
+
+  claim every style_id: Text {
+    @styles.row(style_id) == (old @styles).row(style_id)
+      or (@fall_of(style_id) is some(fall)
+        and fall.cut_id == id
+        and (old cut).chain.lists(fall.round, style_id))
+  }
+
+  proof true_chain_lists_standing(self, cut.chain)
+  for round, links in cut.chain.rounds {
+    invariant every style_id: Text {
+      every earlier in 0..round {
+        if cut.chain.lists(earlier, style_id) {
+          @fall_of(style_id) == Fall { cut_id: id, round: earlier }
+        }
+      }
+    }
+
+    invariant every style_id: Text {
+      @styles.row(style_id) == (old @styles).row(style_id)
+        or ((old @styles).row(style_id) is some(was)
+          and @fall_of(style_id) is some(fall)
+          and fall.cut_id == id
+          and cut.chain.lists(fall.round, style_id)
+          and @styles.row(style_id) == Style { ..was, fall })
+    }
+
+    @set_falls(links.flat_map(link => link.losses), Fall { cut_id: id, round })
   }
 
   @cuts.insert(id, cut)
 }
 
 pub fn State.undo_cut(edit self, id: Str, take undoing: Act) {
+  claim if succeeds and (old self).is_valid() {
+    every style_id: Text {
+      was = (old self).fall_of(style_id)
+      @fall_of(style_id) == if was?.cut_id == id { none } else { was }
+    }
+  }
+
   cut = @cuts.get(id) else fail calls.not_found("There's no such cut.")
   if cut.undone is not none { fail calls.invalid("That cut has already been undone.") }
 
   losses = cut.chain.losses()
-  for loss in losses {
-    _ = @styles.update(loss.id, style => { style.fall = none })
+  prove every loss in losses {
+    any round in 0..cut.chain.rounds.size { cut.chain.lists(round, loss.id) }
   }
 
+  prove every style_id: Text {
+    every round: Int {
+      if cut.chain.lists(round, style_id) {
+        any loss in losses { loss.id == style_id }
+      }
+    }
+  }
+
+  proof chain_has_fallen(self, id, cut)
+  @set_falls(losses, none)
   for loss in losses { @check_has_partner(loss.id) }
   @cuts.put(id, Cut { ..cut, undone: undoing })
+}
+
+fn State.set_falls(edit self, losses: [Loss], fall: Fall?) {
+  claim every id: Text {
+    was = (old @styles).row(id)
+    @styles.row(id)
+      == if any loss in losses { loss.id == id } {
+        was.map(style => Style { ..style, fall })
+      } else {
+        was
+      }
+  }
+
+  for done, loss in losses {
+    invariant every id: Text {
+      was = (old @styles).row(id)
+      @styles.row(id)
+        == if any i in 0..done { losses[i].id == id } {
+          was.map(style => Style { ..style, fall })
+        } else {
+          was
+        }
+    }
+
+    _ = @styles.update(loss.id, style => { style.fall = fall })
+  }
 }
 
 fn State.check_has_partner(self, id: Str) {

@@ -76,6 +76,16 @@ pub State is saved_state.Stored {
       "a cut leaves no style on a fabric that it has made short",
       all_new_falls(before, after, (_, style) => after.can_be_supplied(style.details.fabric_id)),
     )
+
+    // This leaves out the tests that break a rule on purpose. package.stet lets nothing else skip.
+    if not tx.skips_proof {
+      proved require adds_only_true_chains(before, after)
+      proved require if before.is_valid() and not is_loading { after.is_valid() }
+      proved require if before.is_valid() and not is_loading { drops_just_the_chain(before, after) }
+      proved require if before.is_valid() and not is_removing {
+        brings_back_just_the_undone(before, after)
+      }
+    }
   }
 
   // A release also tests these on the rows that it starts with.
@@ -87,6 +97,8 @@ pub State is saved_state.Stored {
       "the fallen styles are just those in the chains of the cuts that stand, each in its round",
       falls_match_record(before, after),
     )
+
+    proved require if before.is_valid() and checks.have_passed() { after.is_valid() }
   }
 }
 

@@ -3,6 +3,8 @@
 part access
 part changes
 part falling
+part promises
+part proofs/state
 part record
 part rules
 
@@ -12,7 +14,7 @@ import server/backend { User }
 import server/members
 import server/saved_state
 import server/store
-import ../share/chain { Chain }
+import ../share/chain { Chain, Loss }
 import ../share/looks { Color, Shape }
 import ../share/values { Meters, MetersEach, Minimum, Name, Note, Price, Quantity }
 import ./plan { Plan }

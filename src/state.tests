@@ -1,6 +1,6 @@
 // These tests break each rule on purpose. The mutations never do, so nothing else would notice if a
 // rule were weakened or removed.
-import ../share/chain { Cause, Link, Loss, Partner }
+import ../share/chain { Cause, Link, Partner }
 
 const tweed = Fabric { name: "Tweed", mill: "Biella", color: :rust, minimum: 500 }
 

@@ -1,0 +1,51 @@
+// What's proved of every change to the falls and the cuts. It speaks of all the rows, so it never
+// runs. falling.stet and record.stet have the checks that do.
+part of state
+
+pub spec fn State.fall_of(self, id: Str) -> Fall? { @styles.row(id)?.fall }
+
+spec fn State.is_on_record(self, id: Str, fall: Fall) -> Bool {
+  @cuts.row(fall.cut_id) is some(cut) and cut.undone is none and cut.chain.lists(fall.round, id)
+}
+
+// The fallen styles are just those in the chains of the cuts that stand, each in its round.
+pub spec fn State.is_valid(self) -> Bool {
+  every id: Text {
+    every fall: Fall { (@fall_of(id) == fall) == @is_on_record(id, fall) }
+  }
+}
+
+pub proof fn new_state_is_valid() { claim State {}.is_valid() }
+
+// Whether a chain is just what some cut would do to these rows.
+spec fn State.is_true_chain(self, chain: Chain) -> Bool {
+  any cut_ids: List<Text> { @leads_to(cut_ids, chain) }
+}
+
+spec fn adds_only_true_chains(before: State, after: State) -> Bool {
+  every id: Text {
+    if before.cuts.row(id) is none and after.cuts.row(id) is some(cut) {
+      cut.undone is none and before.is_true_chain(cut.chain)
+    }
+  }
+}
+
+// The styles that fall in a change are just those in the chain that it records, each in its round.
+spec fn drops_just_the_chain(before: State, after: State) -> Bool {
+  every id: Text {
+    every fall: Fall {
+      (after.fall_of(id) == fall and before.fall_of(id) != fall)
+        == (before.cuts.row(fall.cut_id) is none and after.is_on_record(id, fall))
+    }
+  }
+}
+
+// A fallen style comes back if its own cut is undone, and otherwise stays as it fell.
+spec fn brings_back_just_the_undone(before: State, after: State) -> Bool {
+  every id: Text {
+    if before.fall_of(id) is some(fall) {
+      is_undone = after.cuts.row(fall.cut_id)?.undone is not none
+      after.fall_of(id) == if is_undone { none } else { some(fall) }
+    }
+  }
+}
