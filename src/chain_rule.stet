@@ -80,3 +80,62 @@ spec fn is_true_shortfall(plan: Plan, falls: Falls, round: Int, shortfall: Short
     and shortfall.planned.units == plan.length_planned(shortfall.fabric_id)
     and shortfall.left.units == plan.length_left(falls, round, shortfall.fabric_id)
 }
+
+// ## The harm
+
+pub spec fn is_lost(chain: Chain, id: Str) -> Bool {
+  any round in 0..chain.rounds.size { chain.lists(round, id) }
+}
+
+spec fn stays(chain: Chain, id: Str, style: Style) -> Bool {
+  style.fall is none and not is_lost(chain, id)
+}
+
+pub spec fn leaves_partners(plan: Plan, chain: Chain) -> Bool {
+  every id, style in plan.styles {
+    if stays(chain, id, style) and style.details.partner_id is some(partner_id) {
+      not is_lost(chain, partner_id)
+    }
+  }
+}
+
+spec fn length_kept(plan: Plan, chain: Chain, fabric_id: Str) -> Int {
+  plan.styles.entry_list().sum(row => {
+    style = row.value
+    if style.details.fabric_id == fabric_id and stays(chain, row.key, style) {
+      centimeters(style)
+    } else {
+      0
+    }
+  })
+}
+
+// Nobody is left selling a style whose partner the cut took, or whose fabric it took some of and
+// left below what the mill will supply.
+pub proof fn leaves_a_plan_that_can_be_made(plan: Plan, cut_ids: [Text], chain: Chain) {
+  require is_chain_of(plan, cut_ids, chain)
+  claim leaves_partners(plan, chain)
+  claim leaves_enough_fabric(plan, chain)
+
+  prove every falls: Falls {
+    if plan.leads_to(cut_ids, falls) and tells(plan, falls, chain) {
+      leaves_partners(plan, chain) and leaves_enough_fabric(plan, chain)
+    }
+  } by {
+    nothing_more_falls(plan, cut_ids, falls, chain)
+  }
+}
+
+spec fn leaves_enough_fabric(plan: Plan, chain: Chain) -> Bool {
+  every fabric_id, fabric in plan.fabrics {
+    has_lost = any id, style in plan.styles {
+      style.details.fabric_id == fabric_id and is_lost(chain, id)
+    }
+
+    is_needed = any id, style in plan.styles {
+      style.details.fabric_id == fabric_id and stays(chain, id, style)
+    }
+
+    if has_lost and is_needed { length_kept(plan, chain, fabric_id) >= fabric.minimum * 100 }
+  }
+}

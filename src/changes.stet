@@ -97,6 +97,7 @@ fn State.check_partner(self, id: Str, partner_id: Str) {
 // Saves a cut, and drops each style in its chain.
 pub fn State.record_cut(edit self, id: Str, take cut: Cut) {
   proved require @is_true_chain(cut.chain)
+  claim if (old self).has_partners() { @has_partners() }
   claim (old @cuts).row(id) is none
     and @cuts.row(id) == old cut
     and @cuts.differs_only_at(old @cuts, id)
@@ -118,6 +119,7 @@ pub fn State.record_cut(edit self, id: Str, take cut: Cut) {
   }
 
   proof true_chain_lists_standing(self, cut.chain)
+  proof true_chain_takes_followers(self, cut.chain)
   for round, links in cut.chain.rounds {
     invariant every style_id: Text {
       every earlier in 0..round {
@@ -143,6 +145,7 @@ pub fn State.record_cut(edit self, id: Str, take cut: Cut) {
 }
 
 pub fn State.undo_cut(edit self, id: Str, take undoing: Act) {
+  claim if succeeds and (old self).has_partners() { @has_partners() }
   claim if succeeds and (old self).is_valid() {
     every style_id: Text {
       was = (old self).fall_of(style_id)
@@ -200,7 +203,8 @@ fn State.set_falls(edit self, losses: [Loss], fall: Fall?) {
 
 fn State.check_has_partner(self, id: Str) {
   style = @styles.get(id) else return
-  partner = @styles.get(style.details.partner_id else return) else return
+  partner_id = style.details.partner_id else return
+  partner = @styles.get(partner_id) else panic("styles aren't deleted")
   if partner.fall is not none {
     fail calls.invalid(
       "{style.details.name} needs {partner.details.name}, which a later cut dropped. Undo that cut first."
@@ -220,6 +224,10 @@ pub fn State.load_sample(
   fabrics: Map<Text, Fabric>,
   styles: Map<Text, Style>,
 ) {
+  claim if succeeds {
+    every id: Text { @styles.row(id) == styles.get(id) }
+  }
+
   if @is_sample or not @is_empty() {
     fail calls.invalid("The sample can only be loaded into an empty plan.")
   }

@@ -58,11 +58,12 @@ fn State.is_standing(self, id: Str) -> Bool {
 }
 
 fn partners_stand(before: State, after: State) -> Bool {
-  after.styles.all_changes(before.styles, (id, _, now) => {
-    if now is some(style) and style.fall is none {
-      style.details.partner_id.map(partner_id => after.is_standing(partner_id)) else true
-    } else {
-      after.styles.count_by(it => it.partner, id) == 0
-    }
+  after.styles.all_changes(before.styles, (_, _, now) => {
+    style = now else return true
+    partner_id = style.details.partner_id else return true
+    style.fall is not none or after.is_standing(partner_id)
   })
+    and after.styles.all_changes(before.styles, (id, _, _) => {
+      after.is_standing(id) or after.styles.count_by(it => it.partner, id) == 0
+    })
 }

@@ -9,11 +9,24 @@ spec fn State.is_on_record(self, id: Str, fall: Fall) -> Bool {
 }
 
 // The fallen styles are just those in the chains of the cuts that stand, each in its round.
-pub spec fn State.is_valid(self) -> Bool {
+spec fn State.matches_record(self) -> Bool {
   every id: Text {
     every fall: Fall { (@fall_of(id) == fall) == @is_on_record(id, fall) }
   }
 }
+
+// No style is in the plan without its required partner.
+spec fn State.has_partners(self) -> Bool {
+  every id: Text {
+    if @styles.row(id) is some(style)
+        and style.fall is none
+        and style.details.partner_id is some(partner_id) {
+      @styles.row(partner_id) is some(partner) and partner.fall is none
+    }
+  }
+}
+
+pub spec fn State.is_valid(self) -> Bool { @matches_record() and @has_partners() }
 
 pub proof fn new_state_is_valid() { claim State {}.is_valid() }
 

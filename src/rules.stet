@@ -80,8 +80,8 @@ pub State is saved_state.Stored {
     // This leaves out the tests that break a rule on purpose. package.stet lets nothing else skip.
     if not tx.skips_proof {
       proved require adds_only_true_chains(before, after)
-      proved require if before.is_valid() and not is_loading { after.is_valid() }
-      proved require if before.is_valid() and not is_loading { drops_just_the_chain(before, after) }
+      proved require if before.is_valid() { after.is_valid() }
+      proved require if before.is_valid() { drops_just_the_chain(before, after) }
       proved require if before.is_valid() and not is_removing {
         brings_back_just_the_undone(before, after)
       }
@@ -98,7 +98,9 @@ pub State is saved_state.Stored {
       falls_match_record(before, after),
     )
 
-    proved require if before.is_valid() and checks.have_passed() { after.is_valid() }
+    // So those guards are enough, whichever release saved the rows.
+    proved require if before.is_valid() and checks.have_passed() { after.matches_record() }
+    proved require if before.is_valid() and checks.have_passed() { after.has_partners() }
   }
 }
 

@@ -80,6 +80,11 @@ export mutation load(_: Staff, edit db: State, edit tx: Tx) {
 
   fabrics = Map.of(Cloth.all, cloth => ("{prefix}-{cloth.name}", fabric_of(cloth)))
   styles = Map.of(Model.all, model => ("{prefix}-{model.name}", style_of(prefix, model)))
+  prove every _, style in styles { style.fall is none }
+  prove every _, style in styles {
+    if style.details.partner_id is some(id) { styles.has(id) }
+  }
+
   db.load_sample(categories, fabrics, styles)
 }
 

@@ -1,5 +1,6 @@
 // Turns what falls into a chain that says why each style does.
 part chain_rule
+part proofs/tracing
 
 import ../share/chain { Cause, Chain, Link, Loss, Partner, Shortfall }
 import ./plan {
