@@ -25,6 +25,8 @@ export mutation make(
     (old db).leads_to(previewed.value.cut_styles().map(style => style.id), previewed.value)
   }
 
+  claim if succeeds { db.recorded_chain(result) == previewed.value }
+
   cut_ids = previewed.value.cut_styles().map(style => style.id)
   chain = tracing.chain_of(db.plan(User.of_staff(director)), cut_ids)
   if chain.rounds.is_empty() {

@@ -1,6 +1,7 @@
 import calls { Edit }
 import tasks
 import server/scenarios { kill, start }
+import ./fabrics { FabricDetails }
 import ./main { play }
 import ./people { invited }
 import ./showroom { Showroom, open_showroom }
@@ -42,7 +43,29 @@ test "a merchandiser can't cut, even a style of their own" with scenarios {
   })
 }
 
-type Meanwhile = longer_chain | shorter_chain | other_sales | new_follower | other_cut
+type Meanwhile =
+  | longer_chain
+  | shorter_chain
+  | other_sales
+  | new_follower
+  | other_cut
+  | other_minimum
+  | other_fabric
+  | other_partner
+  | other_name
+
+fn change_vest(room: Showroom, change: fn(edit StyleDetails)) {
+  was = room.details("Vest", "Flannel", 50, 1, 100, needs: "Dress")
+  var now = copy was
+  change(edit now)
+  _ = room.bo.send(Server.styles.update(room.id("Vest"), Edit.of(was, now)))
+}
+
+fn set_minimum(room: Showroom, fabric: Str, was: Int, now: Int) {
+  details = FabricDetails { name: fabric, mill: "Biella", minimum: was }
+  change = Edit.of(details, FabricDetails { ..details, minimum: now })
+  _ = room.director.send(Server.fabrics.update(room.id(fabric), change))
+}
 
 test "a cut is refused if its consequences have changed since the preview" with scenarios {
   play(() => {
@@ -55,6 +78,10 @@ test "a cut is refused if its consequences have changed since the preview" with 
       :new_follower =>
         room.add_style("Soft", room.details("Tie", "Flannel", 0, 1, 0, needs: "Vest"))
       :other_cut => _ = room.cut("Vest")
+      :other_minimum => set_minimum(room, "Silk", 250, 251)  // The same styles would still fall.
+      :other_fabric => change_vest(room, vest => { vest.fabric_id = room.id("Tweed") })
+      :other_partner => change_vest(room, vest => { vest.partner_id = room.id("Blouse") })
+      :other_name => change_vest(room, vest => { vest.name = "Waistcoat" })
     }
 
     before = standing(room)
@@ -69,6 +96,7 @@ test "a change that makes no difference to the chain doesn't stop the cut" with 
     room = open_showroom()
     previewed = Seen.of(room.preview("Jacket"))
     room.set_quantity(room.ann, "Trousers", 200, 300)
+    set_minimum(room, "Flannel", 250, 375)
     _ = room.director.send(Server.cuts.make(previewed, ""))
     expect standing(room) == "Trousers"
   })
@@ -168,5 +196,23 @@ test "a cut isn't undone while a later one has taken a partner that it needs" wi
     expect standing(room) == "Jacket, Skirt, Trousers, Blouse, Dress"
     room.director.send(Server.cuts.undo(first))
     expect standing(room) == all_six
+  })
+}
+
+test "when an undo races the cut of a partner that it needs, exactly one is saved" with scenarios {
+  play(() => {
+    room = open_showroom()
+    (dina, _) = invited("dina", :director)
+    undoing = Server.cuts.undo(room.cut("Vest"))
+    cutting = Server.cuts.make(Seen.of(room.preview("Dress")), "")
+    simulate(only: [], () => {
+      is_saved = tasks.map_index(2, i => {
+        reply = if i == 0 { room.director.post_call(undoing) } else { dina.post_call(cutting) }
+        reply.status() == 200
+      })
+
+      expect is_saved[0] != is_saved[1]
+      expect standing(room) == if is_saved[0] { all_six } else { "Jacket, Skirt, Trousers" }
+    })
   })
 }

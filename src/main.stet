@@ -11,9 +11,13 @@ import server/config
 import server/earlier_pages
 import server/http
 import server/saved_state
+import ./cuts
 import ./people
 import ./routes
 import ./state { database }
+
+// No other route records a cut, so none skips the comparison with the director's preview.
+claim never uses state.State.record_cut except [cuts.make]
 
 fn main() {
   system.private_file_modes()  // so that this machine's other users can't read what it saves

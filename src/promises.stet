@@ -4,6 +4,8 @@ part of state
 
 pub spec fn State.fall_of(self, id: Str) -> Fall? { @styles.row(id)?.fall }
 
+pub spec fn State.recorded_chain(self, cut_id: Str) -> Chain? { @cuts.row(cut_id)?.chain }
+
 spec fn State.is_on_record(self, id: Str, fall: Fall) -> Bool {
   @cuts.row(fall.cut_id) is some(cut) and cut.undone is none and cut.chain.lists(fall.round, id)
 }
