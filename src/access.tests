@@ -1,13 +1,14 @@
 import calls { Edit, Seen }
 import server/access_test { Customer }
-import server/scenarios { TestClient, anonymous }
+import server/scenarios { Reply, TestClient, anonymous, as_user, checkpoint }
 import server/two_worlds
-import ./account { joined, signed_in }
+import ./account { joined, mailed_code, signed_in }
 import ./categories { add_category }
 import ./cuts
 import ./fabrics { FabricDetails }
 import ./main { play }
 import ./people { invited }
+import ./reset
 import ./sample
 import ./styles { StyleDetails }
 import ./what_if
@@ -44,13 +45,56 @@ test "only a director can tell what someone's email address is" with scenarios {
   })
 }
 
+// Here Ann looks after a category and signs a cut, so she appears wherever a person can. The scene
+// has her password, which outsiders would try too, so signing in is left to the test above.
+test "someone's work in the plan doesn't give away their email address" with scenarios {
+  set_time_limit(5m)
+  two_worlds.run(
+    play,
+    worlds => {
+      (director, (bo, _)) = (signed_in("director"), invited("bo"))
+      login = worlds.secretly_either(
+        owner: director,
+        outsiders: [bo, anonymous()],
+        () => admit_ann(director, "ann"),
+        () => admit_ann(director, "amy"),
+      )
+
+      ann = as_user("ann").with_login(login)
+      ann_id = director.send(Server.people.list()).first_where(it => it.name == "Ann")?.id
+      add_rows("her", ann, ann_id else panic("Ann was invited"), ann)
+      for outsider in [copy bo, anonymous()] { try_the_sample(outsider) }
+    },
+    except: ["POST /_calls/account/sign_in"],
+  )
+}
+
+// Makes Ann a director, whose address begins with `mailbox`. Returns the reply to her signing in.
+fn admit_ann(director: TestClient, mailbox: Str) -> Reply {
+  since = checkpoint()
+  director.send(Server.people.invite("Ann", "{mailbox}@example.com", :director))
+  anonymous().send(Server.reset.set_password(mailed_code(mailbox, since), "a-password"))
+  anonymous().post_call(Server.account.sign_in("{mailbox}@example.com", "a-password"))
+}
+
+// The starter's tests follow share/joining.stet, so they'd pass even if it let anyone in.
+test "nobody joins without an invitation" with scenarios {
+  play(() => {
+    code: Text? = each(none, some("123456"))
+    expect anonymous()
+        .send(Server.account.join("Eve", "eve@example.com", "a-password", code)) fails e
+      and e.message == "You need an invitation to join."
+    expect signed_in("director").send(Server.people.list()).size == 1
+  })
+}
+
 test "a visitor can't tell what's in the plan" with scenarios {
   set_time_limit(5m)
   two_worlds.run(play, worlds => {
     (director, (ann, ann_id)) = (signed_in("director"), invited("ann"))
     _ = worlds.secretly(owner: ann, outsiders: [anonymous()], () => {
       add_rows("ann", ann, ann_id, director)
-      ann.post_call(Server.fabrics.list())
+      ann.post_call(Server.account.rename(Edit.of("ann", "Anna")))
     })
 
     try_the_sample(anonymous())
