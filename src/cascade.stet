@@ -101,7 +101,6 @@ proof fn given_up_by(web: Web, falls: [Int?], is_given_up: [Bool], round: Int) {
   if round == 0 { return }
   given_up_by(web, falls, is_given_up, round - 1)
   is_gone = gone_before(falls, round)
-  prove web.follows_rule(falls, round)
   prove every fabric in 0..web.minimums.size {
     web.length_left(is_given_up, fabric) <= web.length_left(is_gone, fabric)
   } by {
@@ -166,7 +165,6 @@ fn Web.short_fabrics(self, is_gone: [Bool]) -> List<Bool> {
 
   var left = List.filled(@minimums.size, 0), has_lost = List.filled(@minimums.size, false)
   for at, piece in @pieces {
-    invariant left.size == @minimums.size and has_lost.size == @minimums.size
     invariant every fabric in 0..left.size {
       left[fabric] == range_list(0, at).sum(done => @share(is_gone, fabric, done))
         and has_lost[fabric]

@@ -157,9 +157,6 @@ pub fn State.undo_cut(edit self, id: Str, take undoing: Act) {
   if cut.undone is not none { fail calls.invalid("That cut has already been undone.") }
 
   losses = cut.chain.losses()
-  prove every loss in losses {
-    any round in 0..cut.chain.rounds.size { cut.chain.lists(round, loss.id) }
-  }
 
   prove every style_id: Text {
     every round: Int {

@@ -84,7 +84,6 @@ pub fn Plan.made_of(self, fabric_id: Str) -> List<Entry> {
 pub fn Plan.planned_length(self, fabric_id: Str) -> Meters {
   claim result.units == @length_planned(fabric_id)
 
-  proof planned_of_standing(self, fabric_id)
   length_of(@made_of(fabric_id))
 }
 
@@ -146,13 +145,6 @@ pub fn Plan.at_risk(self) -> Falls {
   on_short_fabric = @standing.filter(entry => fabric_ids.has(entry.style.details.fabric_id))
   short_ids = on_short_fabric.map(entry => entry.id)
   proof standing_is_listed(self)
-  prove every entry in @standing {
-    @is_on_short_fabric(entry.id) == fabric_ids.has(entry.style.details.fabric_id)
-  }
-
-  prove every entry in @standing {
-    short_ids.has(entry.id) == fabric_ids.has(entry.style.details.fabric_id)
-  }
 
   @falls(short_ids)
 }

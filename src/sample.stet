@@ -80,6 +80,8 @@ export mutation load(_: Staff, edit db: State, edit tx: Tx) {
 
   fabrics = Map.of(Cloth.all, cloth => ("{prefix}-{cloth.name}", fabric_of(cloth)))
   styles = Map.of(Model.all, model => ("{prefix}-{model.name}", style_of(prefix, model)))
+
+  // The proofs in rules.stet cover the sample too, and need these two facts.
   prove every _, style in styles { style.fall is none }
   prove every _, style in styles {
     if style.details.partner_id is some(id) { styles.has(id) }

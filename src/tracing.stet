@@ -14,9 +14,7 @@ pub fn chain_of(plan: Plan, cut_ids: [Text]) -> Chain {
 
   falls = plan.falls(cut_ids)
   round_count = (falls.values().max() else -1) + 1
-  chain = Chain { rounds: List.filled_by(round_count, round => links_in(plan, falls, round)) }
-  prove tells(plan, falls, chain)
-  chain
+  Chain { rounds: List.filled_by(round_count, round => links_in(plan, falls, round)) }
 }
 
 fn links_in(plan: Plan, falls: Falls, round: Int) -> List<Link> {

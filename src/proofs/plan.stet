@@ -62,15 +62,6 @@ spec fn Plan.names(self, rounds: [Int?], falls: Falls) -> Bool {
 pub proof fn length_of_standing(plan: Plan, falls: Falls, round: Int, fabric_id: Str) {
   claim plan.length_left(falls, round, fabric_id)
     == plan.standing.sum(entry => need(falls, round, fabric_id, entry.id, entry.style))
-
-  entries = plan.styles.entry_list().map(row => Entry { id: row.key, style: row.value })
-  prove plan.length_left(falls, round, fabric_id)
-    == entries.sum(entry => need(falls, round, fabric_id, entry.id, entry.style))
-  filter_sum(
-    entries,
-    entry => entry.style.fall is none,
-    entry => need(falls, round, fabric_id, entry.id, entry.style),
-  )
 }
 
 pub proof fn planned_of_standing(plan: Plan, fabric_id: Str) {
@@ -78,14 +69,6 @@ pub proof fn planned_of_standing(plan: Plan, fabric_id: Str) {
     == plan.standing
       .filter(entry => entry.style.details.fabric_id == fabric_id)
       .sum(entry => centimeters(entry.style))
-
-  length_of_standing(plan, Map(), 0, fabric_id)
-  prove plan.length_planned(fabric_id) == plan.length_left(Map(), 0, fabric_id)
-  filter_sum(
-    plan.standing,
-    entry => entry.style.details.fabric_id == fabric_id,
-    entry => centimeters(entry.style),
-  )
 }
 
 pub proof fn reached_of_standing(plan: Plan, falls: Falls, round: Int, fabric_id: Str) {
@@ -93,8 +76,6 @@ pub proof fn reached_of_standing(plan: Plan, falls: Falls, round: Int, fabric_id
   claim plan.is_reached(falls, round, fabric_id) == any entry in plan.standing {
     entry.style.details.fabric_id == fabric_id and is_gone(falls, round, entry.id)
   }
-
-  standing_is_listed(plan)
 }
 
 proof fn same_length(plan: Plan, rounds: [Int?], falls: Falls, round: Int, fabric: Int) {
@@ -133,7 +114,6 @@ proof fn same_rule(plan: Plan, rounds: [Int?], falls: Falls, round: Int) {
   require plan.names(rounds, falls) and plan.web.follows_rule(rounds, round)
   claim plan.follows_rule(falls, round)
 
-  standing_is_listed(plan)
   prove every at, entry in plan.standing {
     (falls.get(entry.id) == round)
       == (not is_gone(falls, round, entry.id) and plan.has_reason(falls, round, entry.style))

@@ -11,6 +11,8 @@ proof fn nothing_more_falls(plan: Plan, cut_ids: [Text], falls: Falls, chain: Ch
   lost_is_gone(plan, cut_ids, falls, chain)
   if end == 0 { return }
   prove plan.follows_rule(falls, end)
+
+  // This is why the plan is sound: a style that had a reason would be in that round.
   prove every id, style in plan.styles {
     if stays(chain, id, style) { not plan.has_reason(falls, end, style) }
   }
