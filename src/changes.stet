@@ -98,45 +98,14 @@ fn State.check_partner(self, id: Str, partner_id: Str) {
 pub fn State.record_cut(edit self, id: Str, take cut: Cut) {
   proved require @is_true_chain(cut.chain)
   claim if (old self).has_partners() { @has_partners() }
-  claim (old @cuts).row(id) is none
-    and @cuts.row(id) == old cut
-    and @cuts.differs_only_at(old @cuts, id)
-  claim every style_id: Text {
-    every round: Size {
-      if (old cut).chain.lists(round, style_id) {
-        (old @styles).row(style_id) is some(was)
-          and was.fall is none
-          and @styles.row(style_id) == Style { ..was, fall: Fall { cut_id: id, round } }
-      }
-    }
-  }
-
-  claim every style_id: Text {
-    @styles.row(style_id) == (old @styles).row(style_id)
-      or (@fall_of(style_id) is some(fall)
-        and fall.cut_id == id
-        and (old cut).chain.lists(fall.round, style_id))
-  }
+  claim (old @cuts).row(id) is none and @cuts.row(id) == old cut
+  claim @cuts.differs_only_at(old @cuts, id)
+  claim @has_dropped(old self, id, old cut.chain, old cut.chain.rounds.size)
 
   proof true_chain_lists_standing(self, cut.chain)
   proof true_chain_takes_followers(self, cut.chain)
   for round, links in cut.chain.rounds {
-    invariant every style_id: Text {
-      every earlier in 0..round {
-        if cut.chain.lists(earlier, style_id) {
-          @fall_of(style_id) == Fall { cut_id: id, round: earlier }
-        }
-      }
-    }
-
-    invariant every style_id: Text {
-      @styles.row(style_id) == (old @styles).row(style_id)
-        or ((old @styles).row(style_id) is some(was)
-          and @fall_of(style_id) is some(fall)
-          and fall.cut_id == id
-          and cut.chain.lists(fall.round, style_id)
-          and @styles.row(style_id) == Style { ..was, fall })
-    }
+    invariant @has_dropped(old self, id, cut.chain, round)
 
     @set_falls(links.flat_map(link => link.losses), Fall { cut_id: id, round })
   }
@@ -157,42 +126,23 @@ pub fn State.undo_cut(edit self, id: Str, take undoing: Act) {
   if cut.undone is not none { fail calls.invalid("That cut has already been undone.") }
 
   losses = cut.chain.losses()
-
+  proof chain_has_fallen(self, id, cut)
   prove every style_id: Text {
-    every round: Int {
-      if cut.chain.lists(round, style_id) {
-        any loss in losses { loss.id == style_id }
-      }
+    if tracing.is_lost(cut.chain, style_id) {
+      any loss in losses { loss.id == style_id }
     }
   }
 
-  proof chain_has_fallen(self, id, cut)
   @set_falls(losses, none)
   for loss in losses { @check_has_partner(loss.id) }
   @cuts.put(id, Cut { ..cut, undone: undoing })
 }
 
 fn State.set_falls(edit self, losses: [Loss], fall: Fall?) {
-  claim every id: Text {
-    was = (old @styles).row(id)
-    @styles.row(id)
-      == if any loss in losses { loss.id == id } {
-        was.map(style => Style { ..style, fall })
-      } else {
-        was
-      }
-  }
+  claim @has_set_falls(old self, losses, fall)
 
   for done, loss in losses {
-    invariant every id: Text {
-      was = (old @styles).row(id)
-      @styles.row(id)
-        == if any i in 0..done { losses[i].id == id } {
-          was.map(style => Style { ..style, fall })
-        } else {
-          was
-        }
-    }
+    invariant @has_set_falls(old self, losses[..done], fall)
 
     _ = @styles.update(loss.id, style => { style.fall = fall })
   }

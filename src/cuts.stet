@@ -20,7 +20,7 @@ export mutation make(
     last tracing.chain_of returned traced and traced == previewed.value and cut.chain == traced
   }
 
-  // So a preview that's no longer true of the saved plan is refused.
+  // A preview that's no longer true of the saved plan is refused.
   claim if succeeds {
     (old db).leads_to(previewed.value.cut_styles().map(style => style.id), previewed.value)
   }

@@ -141,12 +141,10 @@ pub fn Plan.short_fabric_ids(self) -> List<Text> {
 pub fn Plan.at_risk(self) -> Falls {
   claim @leads_to(@styles.keys().filter(id => @is_on_short_fabric(id)), result)
 
+  proof standing_is_listed(self)
   fabric_ids = @short_fabric_ids()
   on_short_fabric = @standing.filter(entry => fabric_ids.has(entry.style.details.fabric_id))
-  short_ids = on_short_fabric.map(entry => entry.id)
-  proof standing_is_listed(self)
-
-  @falls(short_ids)
+  @falls(on_short_fabric.map(entry => entry.id))
 }
 
 pub fn Plan.with_no_minimum(self, fabric_id: Str) -> Plan {

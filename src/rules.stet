@@ -77,7 +77,8 @@ pub State is saved_state.Stored {
       all_new_falls(before, after, (_, style) => after.can_be_supplied(style.details.fabric_id)),
     )
 
-    // This leaves out the tests that break a rule on purpose. package.stet lets nothing else skip.
+    // These are in promises.stet. The `if` leaves out the tests that break a rule on purpose, and
+    // package.stet lets nothing else skip them.
     if not tx.skips_proof {
       proved require adds_only_true_chains(before, after)
       proved require if before.is_valid() { after.is_valid() }
@@ -98,7 +99,7 @@ pub State is saved_state.Stored {
       falls_match_record(before, after),
     )
 
-    // So those guards are enough, whichever release saved the rows.
+    // Those guards are enough for the proofs above, whichever release saved the rows.
     proved require if before.is_valid() and checks.have_passed() { after.matches_record() }
     proved require if before.is_valid() and checks.have_passed() { after.has_partners() }
   }

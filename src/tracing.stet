@@ -71,16 +71,18 @@ fn shortfall_of(plan: Plan, falls: Falls, fabric_id: Str, round: Int) -> Shortfa
   (fabric, users) = (plan.fabric(fabric_id), plan.made_of(fabric_id))
   remaining = users.filter(entry => (falls.get(entry.id) else round) >= round)
   (minimum, planned, left) = (fabric.least_length(), length_of(users), length_of(remaining))
+  is_reached = users.any(entry => falls.get(entry.id) is some(fell) and fell < round)
+
   proof standing_is_listed(plan)
   proof planned_of_standing(plan, fabric_id)
   proof length_of_standing(plan, falls, round, fabric_id)
   prove left.units == plan.length_left(falls, round, fabric_id)
-  is_reached = users.any(entry => falls.get(entry.id) is some(fell) and fell < round)
   prove is_reached == any entry in plan.standing {
     entry.style.details.fabric_id == fabric_id and is_gone(falls, round, entry.id)
   }
 
   proof reached_of_standing(plan, falls, round, fabric_id)
+
   if not is_reached or left >= minimum { return none }
   Shortfall { fabric_id, name: fabric.name, color: fabric.color, minimum, planned, left }
 }

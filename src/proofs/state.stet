@@ -1,5 +1,33 @@
-// What the proofs about saving need to know of a true chain.
+// The steps behind promises.stet: what a cut does to the rows, and what a true chain is like.
 part of state
+
+// Whether the styles in `losses` have been given this fall, and no other style has changed.
+spec fn State.has_set_falls(self, before: State, losses: [Loss], fall: Fall?) -> Bool {
+  every id: Text {
+    was = before.styles.row(id)
+    is_listed = any loss in losses { loss.id == id }
+    @styles.row(id) == if is_listed { was.map(style => Style { ..style, fall }) } else { was }
+  }
+}
+
+// Whether the styles in the chain's first `rounds` rounds have fallen, and all that has changed is
+// that standing styles of the chain have fallen.
+pub spec fn State.has_dropped(self, before: State, cut_id: Str, chain: Chain, rounds: Int) -> Bool {
+  (every id: Text {
+    every round: Size {
+      if round < rounds and chain.lists(round, id) { @fall_of(id) == Fall { cut_id, round } }
+    }
+  })
+    and every id: Text {
+      @styles.row(id) == before.styles.row(id)
+        or (before.styles.row(id) is some(was)
+          and was.fall is none
+          and @fall_of(id) is some(fall)
+          and fall.cut_id == cut_id
+          and chain.lists(fall.round, id)
+          and @styles.row(id) == Style { ..was, fall })
+    }
+}
 
 proof fn true_chain_lists_standing(db: State, chain: Chain) {
   require db.is_true_chain(chain)
