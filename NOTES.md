@@ -19,6 +19,7 @@ What falls:
 - A cut that takes some of a fabric never leaves a style on it below the minimum.
 - A cut is refused if its consequences have changed since the director previewed it.
 - A style is never deleted, unless the whole sample collection is. One that has fallen can't be edited.
+- A cut drops exactly the styles in its recorded chain, each in its round. Undoing it brings back all of those and no others, and nothing else brings a style back.
 - The record of a cut is never rewritten, and goes only with the sample. Undoing the cut is added to it.
 
 ## Other rules
@@ -28,7 +29,7 @@ What falls:
 - Prices are wholesale, in whole euros. Minimums are in whole meters.
 - Each round has the styles that lost their fabric or their partner in the round before. One that lost both is listed under its fabric.
 - The consequences of a cut are all that its rounds show: the styles with their names, sketches, quantities and sales, and the fabrics that fall short with their lengths. A change anywhere else, even to a fabric that still holds, doesn't stop the cut.
-- A style is at risk if its fabric is below the minimum, or if it would fall with a style whose fabric is.
+- A style is at risk if its fabric is below the minimum, or if it would fall were all such styles cut together.
 - Cuts can be undone in any order, unless a style would come back without its partner. One that comes back to a short fabric is at risk.
 - The sample's categories have no merchandisers until the director chooses them.
 - No two styles, fabrics or categories have the same name, whatever its case.
