@@ -85,3 +85,24 @@ test "a merchandiser adds a style that needs another's, and later frees it"
     expect lines(tab)[0] == "Cape Silk 2.75 m each · 77.5 m to spare In the plan €600 €6,000 Edit"
   })
 }
+
+// Bo's category has his three styles, and this many scarves.
+fn long_worksheet(scarves: Int) -> BrowserTab {
+  var room = open_showroom()
+  for at in 0..scarves {
+    room.add_style("Soft", room.details("Scarf {at}", "Silk", at, 1, at))
+  }
+
+  room.bo.open_tab("/categories/{room.id("Soft")}")
+}
+
+test "a quantity that isn't saved yet lasts through sorting a long category"
+    with scenarios, test_tabs {
+  play(() => {
+    tab = long_worksheet(30)
+    tab.type("Quantity of Dress", "70")
+    tab.click("Style")
+    tab.click("Style")
+    expect tab.value("Quantity of Dress") == "70"
+  })
+}
