@@ -106,3 +106,25 @@ test "a quantity that isn't saved yet lasts through sorting a long category"
     expect tab.value("Quantity of Dress") == "70"
   })
 }
+
+// A typed quantity is kept by its row, so this fails for anything that stops drawing a row.
+test "however long a category is, and however its rows move, every typed quantity stays"
+    with scenarios, test_tabs {
+  set_time_limit(2m)
+  play(() => {
+    scarves = each(2, 23, 110)
+    tab = long_worksheet(scarves)
+    names: List<Text> = ["Blouse", "Dress", "Scarf 0", "Scarf {scarves - 1}"]
+    for at, name in names { tab.type("Quantity of {name}", "{700 + at}") }
+
+    for heading in ["Style", "Fabric", "Status", "Price", "Sales", "Quantity", "Quantity"] {
+      tab.click(heading)
+      expect names.map(name => tab.value("Quantity of {name}")) == ["700", "701", "702", "703"]
+    }
+
+    // The largest quantity comes first now, so saving this one moves its row past all the others.
+    tab.click("Save Scarf 0")
+    expect lines(tab)[0].starts_with("Scarf 0 ") and lines(tab).size == scarves + 3
+    expect names.map(name => tab.value("Quantity of {name}")) == ["700", "701", "702", "703"]
+  })
+}
