@@ -1,7 +1,7 @@
 // One category's styles. Its merchandiser enters quantities here, and anyone else can look.
 import icons { Icon }
 import locale
-import extra/data_table { actions_column, column }
+import extra/data_table { Query, actions_column, column }
 import ../../src/worksheet { Line, Worksheet }
 import ./figures { Stat, euros }
 import ./garment { Garment }
@@ -53,6 +53,7 @@ view Totals(lines: [Line]) {
 }
 
 view Lines(sheet: Worksheet, on.open: Text) {
+  var sort = ""
   live columns = [
     column("details.name", "Style", cell_class: "wrap"),
     column("fabric", "Fabric", cell_class: "wrap"),
@@ -62,8 +63,16 @@ view Lines(sheet: Worksheet, on.open: Text) {
     column("sales", "Sales"),
     actions_column("Edit", width: 72),
   ]
-  live table =
-    data_table.table(sheet.lines, line => line.id, @columns, default_sort: "details.name")
+
+  // A row keeps the quantity that's being typed in it, so they're all drawn, on one page.
+  live table = data_table.table(
+    sheet.lines,
+    line => line.id,
+    @columns,
+    query: Query { sort: @sort, page_size: max(sheet.lines.size, 1) },
+    default_sort: "details.name",
+    on.query: @sort = value.sort,
+  )
 
   <data_table.Table table={@table} label="Styles" empty="There are no styles in this category yet.">
     view cell(line, field) {
@@ -87,7 +96,6 @@ view Lines(sheet: Worksheet, on.open: Text) {
       }
     }
   </data_table.Table>
-  if @table.page_count > 1 { <data_table.Footer table={@table}/> }
 }
 
 fn may_edit(sheet: Worksheet, line: Line) -> Bool { sheet.may_edit and line.status is not :dropped }
