@@ -1,5 +1,5 @@
 // The director's decisions, through the page.
-import test_tabs { BrowserTab, becomes_true, css, wait }
+import test_tabs { BrowserTab, becomes_true, css, role, wait }
 import server/scenarios
 import ./cuts
 import ./main { play }
@@ -96,5 +96,21 @@ test "the director undoes a cut, and its styles are back on the board" with scen
     expect tab.is_visible("This cut was undone by Director, Mar 1, 2027, 9:00 AM.")
     tab.click("Collection")
     expect tab.count(css(".dropped")) == 0
+  })
+}
+
+// ## The note
+
+fn also_drop(tab: BrowserTab, style: Str) {
+  tab.type("Styles to drop", style)
+  tab.click(role(:option, style))
+}
+
+test "the director's note stays when another style is added to the cut" with scenarios, test_tabs {
+  play(() => {
+    tab = previewing(open_showroom(), "Jacket")
+    tab.type("Note for the team", "Too close to last year's.")
+    also_drop(tab, "Trousers")
+    expect tab.value("Note for the team") == "Too close to last year's."
   })
 }
