@@ -114,3 +114,57 @@ test "the director's note stays when another style is added to the cut" with sce
     expect tab.value("Note for the team") == "Too close to last year's."
   })
 }
+
+type Hesitation = add_style | remove_style | reload | look_at_fabrics | write_more | others_edit
+
+test "whatever the director does while deciding, the cut is recorded with the note as it was typed"
+    with scenarios, test_tabs {
+  set_time_limit(2m)
+  play(() => {
+    room = open_showroom()
+    ids = ["Jacket", "Skirt", "Blouse"].map(name => room.id(name))
+    tab = room.director.open_tab("/what-if/{ids.join(",")}")
+    var note: Text = "Too close to last year's.", trousers = 200
+    tab.type("Note for the team", note)
+    for at, step in [each(Hesitation.all), each(Hesitation.all)] {
+      match step {
+        :add_style => also_drop(tab, ["Dress", "Vest"][at])
+        :remove_style => tab.click("Remove: {["Skirt", "Blouse"][at]}")
+        :reload => tab.reload()
+        :look_at_fabrics => {
+          tab.click("Fabrics")
+          tab.back()
+        }
+        :write_more => {
+          note += " Sorry."
+          tab.type("Note for the team", note)
+        }
+        :others_edit => {
+          room.set_quantity(room.ann, "Trousers", trousers, trousers + 1)
+          trousers += 1
+          wait(15s)
+        }
+      }
+    }
+
+    tab.click("Cut, and drop 5 styles")
+    tab.click("Drop")
+    expect room.ann.send(Server.cuts.history()).map(it => it.note) == [note]
+  })
+}
+
+test "a note doesn't follow the director to an unrelated cut" with scenarios, test_tabs {
+  play(() => {
+    tab = previewing(open_showroom(), "Jacket")
+    tab.type("Note for the team", "Too close to last year's.")
+    also_drop(tab, "Trousers")
+    if each(false, true) {
+      tab.click("Collection")
+    } else {
+      for style in ["Trousers", "Jacket"] { tab.click("Remove: {style}") }
+    }
+
+    tab.click(css("a.style", showing: "Vest"))
+    expect tab.value("Note for the team") == ""
+  })
+}
