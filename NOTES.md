@@ -29,6 +29,7 @@ What falls:
 - Prices are wholesale, in whole euros. Minimums are in whole meters.
 - Each round has the styles that lost their fabric or their partner in the round before. One that lost both is listed under its fabric.
 - The consequences of a cut are all that its rounds show: the styles with their names, sketches, quantities and sales, and the fabrics that fall short with their lengths. A change anywhere else, even to a fabric that still holds, doesn't stop the cut.
+- The director's note stays as styles are added to a cut or taken out of it. Taking out the last one ends the preview, and the note with it.
 - A style is at risk if its fabric is below the minimum, or if it would fall were all such styles cut together.
 - Cuts can be undone in any order, unless a style would come back without its partner. One that comes back to a short fabric is at risk.
 - The sample's categories have no merchandisers until the director chooses them.

@@ -153,17 +153,23 @@ test "whatever the director does while deciding, the cut is recorded with the no
   })
 }
 
+type Leaving = after_choosing | while_it_loads | with_no_style
+
 test "a note doesn't follow the director to an unrelated cut" with scenarios, test_tabs {
   play(() => {
     tab = previewing(open_showroom(), "Jacket")
     tab.type("Note for the team", "Too close to last year's.")
-    also_drop(tab, "Trousers")
-    if each(false, true) {
-      tab.click("Collection")
-    } else {
-      for style in ["Trousers", "Jacket"] { tab.click("Remove: {style}") }
+    match each(Leaving.all) {
+      :after_choosing => also_drop(tab, "Trousers")
+      :while_it_loads => {
+        tab.set_network(:late_reply(5s), only: "/_calls/what_if/preview")
+        also_drop(tab, "Trousers")
+      }
+      :with_no_style => tab.click("Remove: Jacket")
     }
 
+    tab.click("Collection")
+    wait(10s)
     tab.click(css("a.style", showing: "Vest"))
     expect tab.value("Note for the team") == ""
   })

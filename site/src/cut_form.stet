@@ -1,5 +1,6 @@
 // Where the director makes the cut that's being previewed.
 import calls
+import form_state
 import icons { Icon }
 import locale
 import router
@@ -11,9 +12,14 @@ import ./figures { euros }
 
 // The preview follows other people's edits. `deciding_on` stops the next press after one that
 // changes this chain, and the server refuses a chain that the page hasn't caught up with.
-pub view CutForm(chain: Chain) {
+pub view CutForm(chain: Chain, edit written: Text) {
   live decision = calls.deciding_on(chain)
   live count = figures.styles(chain.losses().size)
+
+  // A note that's already written is entered as if it were typed, so it lasts through a reload.
+  task enter_note {
+    if not @written.is_empty() { await form_state.enter("cut", "note", @written) }
+  }
 
   fn cut(note: Note) {
     detail =
@@ -29,12 +35,17 @@ pub view CutForm(chain: Chain) {
     }
   }
 
-  <form class="card" on.submit={await cut(form)}>
+  <form id="cut" class="card" key={1} on.submit={await cut(form)}>
     <h2>"Your decision"</h2>
     <div>
       <label>
         "Note for the team"
-        <textarea name="note" rows="2" placeholder="Optional"></textarea>
+        <textarea
+          name="note"
+          rows="2"
+          placeholder="Optional"
+          on.input={@written = value}
+        ></textarea>
       </label>
     </div>
     <button class="primary"><Icon name={icons.scissors}/>"Cut, and drop {@count}"</button>

@@ -17,12 +17,29 @@ pub fn what_if_address(style_ids: [Text]) -> Href {
   if style_ids.is_empty() { "/" } else { "/what-if/{style_ids.join(",")}" }
 }
 
+// The director's note, on its way to the preview of the styles that were just chosen.
+data CarriedNote { ids: Text, text: Text }
+
+var carried_note: CarriedNote? = none
+
 // The styles are in the path, so choosing others starts a new preview, and isn't taken for a change
 // to this one.
 view WhatIfScreen(ids: Text) at "/what-if/{ids}" in Shell {
   live preview = await Server.what_if.preview(ids.split(',').list().map(id => Text(id)))
   live is_director = await Server.account.is_director()
   live chain = @preview.chain
+  var note: Text = if @carried_note is some(carried) and carried.ids == ids {
+    carried.text
+  } else {
+    ""
+  }
+
+  fn choose(style_ids: [Text]) {
+    @carried_note = CarriedNote { ids: style_ids.join(","), text: @note }
+    router.replace(what_if_address(style_ids))
+  }
+
+  task forget_carried_note { @carried_note = none }
 
   if @chain.rounds.is_empty() {
     <title>"No longer in the plan"</title>
@@ -35,7 +52,7 @@ view WhatIfScreen(ids: Text) at "/what-if/{ids}" in Shell {
         <h1>"If we drop " <em>{cut_names(@chain)}</em></h1>
         <p>{summary(@chain)}</p>
       </hgroup>
-      <StylePicker preview={@preview}/>
+      <StylePicker preview={@preview} on.choose={choose(value)}/>
     </header>
     <ChangeNotice chain={@chain}/>
     <Losses preview={@preview}/>
@@ -44,7 +61,7 @@ view WhatIfScreen(ids: Text) at "/what-if/{ids}" in Shell {
       <section><h2>"Round by round"</h2><Rounds chain={@chain}/></section>
       <aside>
         if @is_director {
-          <CutForm chain={@chain}/>
+          <CutForm chain={@chain} written={edit @note}/>
         } else {
           <p class="alert">"This is only a preview. The director decides what to drop."</p>
         }
@@ -68,7 +85,7 @@ fn summary(chain: Chain) -> Text {
   "{others.with_noun("other style", "other styles")} would fall, in {rounds}."
 }
 
-view StylePicker(preview: Preview) {
+view StylePicker(preview: Preview, on.choose: List<Text>) {
   var search = ""
   live chosen =
     preview.chain.cut_styles().map(style => Option { value: style.id, label: style.name })
@@ -83,7 +100,7 @@ view StylePicker(preview: Preview) {
       chosen={@chosen}
       options={@offered[..min(@offered.size, 100)]}
       on.search={@search = value}
-      on.change={router.replace(what_if_address(value.map(option => option.value)))}
+      on.change={on.choose(value.map(option => option.value))}
     />
   </div>
 }
