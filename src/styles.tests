@@ -52,6 +52,15 @@ test "a style needs a name of its own, a real fabric, and a partner that isn't i
   })
 }
 
+test "a second space doesn't make a name new" with scenarios {
+  play(() => {
+    var room = open_showroom()
+    room.add_style("Tailoring", room.details("Brera jacket", "Tweed", 100, 2, 500))
+    expect room.add_style("Soft", room.details("Brera  jacket", "Tweed", 100, 2, 500)) fails e
+      and e.message == "There's already a style with that name."
+  })
+}
+
 test "a quantity lasts through a restart, and isn't overwritten from an old screen" with scenarios {
   play(() => {
     room = open_showroom()
