@@ -157,3 +157,57 @@ test "whatever happens between a cut and its undoing, it goes as the model says"
   steps.extend([:undo(0), :undo(1), :undo(0), :cut(cut, none)])
   _ = play_season(sketched_plan(sketches, minimums, []), steps)
 }
+
+// ## Names
+
+type Named = style | fabric | category
+
+fn give_name(edit db: State, kind: Named, id: Str, name: Name) {
+  match kind {
+    :style => {
+      details = StyleDetails { name, fabric_id: "f0", meters_each: 1, price: 1, quantity: 1 }
+      db.put_style(id, Style { category_id: "all", details })
+    }
+    :fabric => db.put_fabric(id, Fabric { name, mill: "Biella", color: :rust, minimum: 1 })
+    :category => db.put_category(id, Category { name, merchandiser_id: none })
+  }
+}
+
+// Ways to type a word of a name, none of which makes it another word to a reader.
+type Gap = Int where 0 <= it <= 6
+data Spelling { is_upper: Bool, is_decomposed: Bool, invisible: Few, gap: Gap }
+
+const invisibles: List<Text> = ["", "\u{ad}", "\u{200b}", "\u{200e}"]
+const gaps: List<Text> = [" ", "  ", "\t", "\n", "\u{a0}", " \u{2009}", " \u{feff} "]
+
+fn spelled(words: [Str], spellings: [Spelling; 3]) -> Text {
+  var name = ""
+  for at, word in words {
+    Spelling { is_upper, is_decomposed, invisible, gap } = spellings[at]
+    cased = if is_upper { unicode.upper(word) } else { Text(word) }
+    letters = if is_decomposed { unicode.nfd(cased) } else { cased }
+    name += "{letters[..1]}{invisibles[invisible]}{letters[1..]}{gaps[gap]}"
+  }
+
+  name
+}
+
+test "a name is refused just if another row's reads the same, however either was typed" (
+  kind: Named,
+  first: [Spelling; 3],
+  second: [Spelling; 3],
+  is_renaming: Bool,
+) {
+  var db = state_of(sketched_plan([], [0; 4], []))
+  give_name(edit db, kind, "first", spelled(["Silk", "crêpe", "no.1"], first))
+  if is_renaming { give_name(edit db, kind, "second", "Other") }
+
+  namesake = spelled(["Silk", "crêpe", "no.1"], second)
+  expect give_name(edit db, kind, "second", namesake) fails e
+    and e.message == "There's already a {kind.name} with that name."
+
+  give_name(edit db, kind, "first", namesake)  // A row may respell its own name.
+  give_name(edit db, kind, "second", spelled(["Silk", "crêpe", "no.2"], second))
+  give_name(edit db, kind, "third", spelled(["Silk", "crepe", "no.1"], second))
+  give_name(edit db, kind, "fourth", spelled(["Silkcrêpe", "no.1"], second))
+}
