@@ -33,6 +33,6 @@ What falls:
 - A style is at risk if its fabric is below the minimum, or if it would fall were all such styles cut together.
 - Cuts can be undone in any order, unless a style would come back without its partner. One that comes back to a short fabric is at risk.
 - The sample's categories have no merchandisers until the director chooses them.
-- No two styles, fabrics or categories have the same name, whatever its case.
+- A style, fabric or category can't be given another's name, whatever its case, its spacing or the invisible characters in it. People's names may be the same.
 - A fabric or a category can be removed only while no style, even a fallen one, belongs to it.
 - The sample collection can be loaded only into an empty plan. Removing it empties the plan again, along with whatever was added to it.

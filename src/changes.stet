@@ -5,8 +5,8 @@ part of state
 // ## Categories
 
 pub fn State.put_category(edit self, id: Str, take category: Category) {
-  namesake = @categories.find(it => it.name, unicode.name_key(category.name))
-  if namesake is some((other_id, _)) and other_id != id {
+  alike = @categories.all_with_key(it => it.name, as_read(category.name)).keys()
+  if @categories.get(id)?.name != category.name and alike.any(other_id => other_id != id) {
     fail calls.invalid("There's already a category with that name.", field: "name")
   }
 
@@ -41,8 +41,8 @@ pub fn State.remove_person(edit self, user_id: Str) {
 // ## Fabrics
 
 pub fn State.put_fabric(edit self, id: Str, take fabric: Fabric) {
-  namesake = @fabrics.find(it => it.name, unicode.name_key(fabric.name))
-  if namesake is some((other_id, _)) and other_id != id {
+  alike = @fabrics.all_with_key(it => it.name, as_read(fabric.name)).keys()
+  if @fabrics.get(id)?.name != fabric.name and alike.any(other_id => other_id != id) {
     fail calls.invalid("There's already a fabric with that name.", field: "name")
   }
 
@@ -70,8 +70,8 @@ pub fn State.put_style(edit self, id: Str, take style: Style) {
 }
 
 fn State.check_style(self, id: Str, style: Style) {
-  namesake = @styles.find(it => it.name, unicode.name_key(style.details.name))
-  if namesake is some((other_id, _)) and other_id != id {
+  alike = @styles.all_with_key(it => it.name, as_read(style.details.name)).keys()
+  if @styles.get(id)?.details.name != style.details.name and alike.any(other_id => other_id != id) {
     fail calls.invalid("There's already a style with that name.", field: "name")
   }
 

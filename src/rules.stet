@@ -15,6 +15,11 @@ pub State is saved_state.Stored {
     only_own_name = names.all_changes(before.names, (member_id, _, _) => member_id == tx.user_id)
     tx.guard_rule("only a director sets someone else's name", is_director or only_own_name)
 
+    tx.guard_rule(
+      "a style, fabric or category isn't given a name that reads like another's",
+      new_names_differ(before, after),
+    )
+
     same_categories = categories.all_changes(before.categories, (_, _, _) => false)
     kept_categories =
       tx.keeps_rule("only a director changes the categories", is_director or same_categories)
@@ -103,6 +108,25 @@ pub State is saved_state.Stored {
     proved require if before.is_valid() and checks.have_passed() { after.matches_record() }
     proved require if before.is_valid() and checks.have_passed() { after.has_partners() }
   }
+}
+
+fn new_names_differ(before: State, after: State) -> Bool {
+  State { categories, fabrics, styles, .. } = after
+  categories.all_new_values(
+    before.categories,
+    it => it.name,
+    name => categories.count_by(it => it.name, as_read(name)) == 1,
+  )
+    and fabrics.all_new_values(
+      before.fabrics,
+      it => it.name,
+      name => fabrics.count_by(it => it.name, as_read(name)) == 1,
+    )
+    and styles.all_new_values(
+      before.styles,
+      it => it.details.name,
+      name => styles.count_by(it => it.name, as_read(name)) == 1,
+    )
 }
 
 fn edits_only_own_styles(before: State, after: State, user_id: Str) -> Bool {

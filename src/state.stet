@@ -24,6 +24,17 @@ import ./tracing
 pub type UserName = Text
   where not it.is_blank() and it.char_count() <= 100, "Enter a name of up to 100 characters."
 
+// Two names are alike if they differ only in case, in spacing or in characters that can't be seen.
+// Rows that an earlier release saved may be alike, so the indexes of names aren't unique.
+fn as_read(name: Str) -> Text {
+  var visible = ""
+  for char in name.chars {
+    if not unicode.is_default_ignorable(char) { visible.push_char(char) }
+  }
+
+  unicode.name_key(unicode.words(visible).join(" "))
+}
+
 pub data Fabric { name: Name, mill: Name, color: Color, minimum: Minimum }
 
 pub fn Fabric.least_length(self) -> Meters { Meters.units(@minimum * 100) }
@@ -31,9 +42,7 @@ pub fn Fabric.least_length(self) -> Meters { Meters.units(@minimum * 100) }
 pub data FabricIndexes { name: store.Index<Text> }
 
 pub FabricIndexes is store.Indexes<Text, Fabric> {
-  fn add_keys(edit self, _id: Text, fabric: Fabric) {
-    @name.add_unique(unicode.name_key(fabric.name))
-  }
+  fn add_keys(edit self, _id: Text, fabric: Fabric) { @name.add(as_read(fabric.name)) }
 }
 
 pub data Category { name: Name, merchandiser_id: Text? }
@@ -42,7 +51,7 @@ pub data CategoryIndexes { name: store.Index<Text>, merchandiser: store.Index<Te
 
 pub CategoryIndexes is store.Indexes<Text, Category> {
   fn add_keys(edit self, _id: Text, category: Category) {
-    @name.add_unique(unicode.name_key(category.name))
+    @name.add(as_read(category.name))
     if category.merchandiser_id is some(user_id) { @merchandiser.add_unique(user_id) }
   }
 }
@@ -75,7 +84,7 @@ pub data StyleIndexes {
 
 pub StyleIndexes is store.Indexes<Text, Style> {
   fn add_keys(edit self, _id: Text, style: Style) {
-    @name.add_unique(unicode.name_key(style.details.name))
+    @name.add(as_read(style.details.name))
     @category.add(style.category_id)
     @fabric.add(style.details.fabric_id)
     if style.fall is none and style.details.partner_id is some(partner_id) {

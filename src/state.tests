@@ -95,6 +95,22 @@ test "only a director sets someone else's name" {
     == "only a director sets someone else's name"
 }
 
+test "a style, fabric or category isn't given a name that reads like another's" {
+  rule = "a style, fabric or category isn't given a name that reads like another's"
+  tailoring = Category { name: "Tailor\u{ad}ing", merchandiser_id: none }
+  expect broken_by("dina", db => db.categories.put(each("knits", "new"), tailoring)) == rule
+  expect broken_by("dina", db => db.fabrics.put("new", Fabric { ..tweed, name: "TWEED " })) == rule
+  expect broken_by("ann", db => db.styles.put("jacket", tweed_style("skirt", 100))) == rule
+}
+
+test "styles that an earlier release saved with names alike can still be edited, and told apart" {
+  var before = sample_state()
+  before.styles.insert("twin", tweed_style("Jack\u{200b}et", 1))
+  edited = tweed_style(each("Jack\u{200b}et", "Short jacket"), 2)
+  expect broken_from(before, "ann", db => db.put_style("twin", edited)) is none
+  expect before.put_style("twin", tweed_style("Jacket", 2)) fails e and e.field == "name"
+}
+
 test "only a director changes the categories" {
   coats = Category { name: "Coats", merchandiser_id: none }
   expect broken_by("dina", db => db.categories.put("coats", coats)) is none
