@@ -60,3 +60,18 @@ test "a director adds a category, hands it to someone, and removes it" with scen
     expect tab.count(css(".categories li")) == 0
   })
 }
+
+test "the director can tell two people of the same name apart when handing out a category"
+    with scenarios, test_tabs {
+  play(() => {
+    director = signed_in("director")
+    for mailbox in ["conti", "ferri"] {
+      director.send(Server.people.invite("Giulia", "{mailbox}@example.com", :merchandiser))
+    }
+
+    tab = director.open_tab("/team")
+    tab.click("Add a category")
+    options = tab.texts(css("dialog option"))
+    expect options.size == 4 and Set.of(options).size == 4
+  })
+}
