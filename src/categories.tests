@@ -75,3 +75,23 @@ test "the director can tell two people of the same name apart when handing out a
     expect options.size == 4 and Set.of(options).size == 4
   })
 }
+
+// People choose their own names, and a long option is cut short, so the address has to come first.
+test "whatever people call themselves, a category goes to the address that the director chose"
+    with scenarios, test_tabs {
+  play(() => {
+    (director, _, (bo, _)) = (signed_in("director"), invited("ann"), invited("bo"))
+    disguise: Text = each("ann", "ann\u{200b}", "Director", "ann@example.com (ann)")
+    _ = bo.send(Server.account.rename(Edit.of("bo", disguise)))
+
+    (tab, chosen) = (director.open_tab("/team"), each("ann", "bo"))
+    tab.click("Add a category")
+    tab.type("Name", "Coats")
+    options = tab.texts(css("dialog option")).filter(it => it.starts_with("{chosen}@example.com"))
+    expect options.size == 1
+    tab.type("Looked after by", options[0])
+    tab.click("Add")
+    expect director.send(Server.categories.list())[0].details.merchandiser_id
+      == id_of(director, chosen)
+  })
+}
