@@ -9,7 +9,7 @@
 
 h1 { font-size: 2.4rem; font-weight: 400; line-height: 1.1 }
 h2 { font: 400 1.45rem/1.2 var(--font-heading) }
-main { overflow-wrap: anywhere }
+main, dialog { overflow-wrap: anywhere }
 .stats dd:first-of-type { font-weight: 400 }
 main > .stats { margin-block: 1.75rem }
 p.alert { max-width: none }

@@ -51,7 +51,7 @@ test "a director adds a category, hands it to someone, and removes it" with scen
     expect tab.texts(css(".categories li > div")) == ["Coats Nobody looks after this yet"]
 
     tab.click("Edit Coats")
-    tab.type("Looked after by", "ann")
+    tab.type("Looked after by", "ann@example.com (ann)")
     tab.click("Save")
     expect tab.texts(css(".categories li > div")) == ["Coats ann"]
 

@@ -103,9 +103,10 @@ view CategoryFields(edit draft: Draft<CategoryDetails>, everyone: [Person]) {
       "Looked after by"
       <select value={edit @draft.merchandiser_id}>
         <option value="">"Nobody yet"</option>
+        // People choose their own names, so only the address says who someone is.
         for person in everyone {
           <option value={person.id}>
-            {person.name}
+            "{person.email} ({person.name})"
             if person.is_disabled { " (disabled)" }
           </option>
         }

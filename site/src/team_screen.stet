@@ -78,7 +78,7 @@ view PersonButtons(person: Person) {
 
 fn give_role(person: Person, role: Role) {
   if role is :director {
-    question = "Make {person.name} a director?"
+    question = "Make {person.email} ({person.name}) a director?"
     if not await dialog.confirm(question, detail: directors_powers, accept: "Make director") {
       return
     }
