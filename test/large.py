@@ -63,11 +63,23 @@ def enter_collection():
     return category_id, style_ids
 
 
+def check_padded_preview(cut_ids):
+    start = time.monotonic()
+    plain = call("what_if/preview", cut_ids=cut_ids)
+    limit = 5 * (time.monotonic() - start) + 1
+    start = time.monotonic()
+    assert call("what_if/preview", cut_ids=["0" * 32] * 25_000 + cut_ids) == plain
+    took = time.monotonic() - start
+    assert took < limit, f"a padded preview took {took:.1f} s, and may take {limit:.1f} s"
+
+
 def check():
     sign_in()
     category_id, style_ids = enter_collection()
     assert timed("collection/overview")["styles"][0]["also_lost"] == 999
     assert len(timed("worksheet/of_category", id=category_id)["lines"]) == 1000
+
+    check_padded_preview(style_ids[:1])
 
     chain = timed("what_if/preview", cut_ids=style_ids[:1])["chain"]
     assert len(chain["rounds"]) == 200
