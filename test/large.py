@@ -28,10 +28,15 @@ def call(name, **arguments):
     return json.loads(body)
 
 
-def timed(name, **arguments):
+def seconds_and_result(name, **arguments):
     start = time.monotonic()
     result = call(name, **arguments)
-    print(f"{name}: {time.monotonic() - start:.2f} s")
+    return time.monotonic() - start, result
+
+
+def timed(name, **arguments):
+    seconds, result = seconds_and_result(name, **arguments)
+    print(f"{name}: {seconds:.2f} s")
     return result
 
 
@@ -63,14 +68,22 @@ def enter_collection():
     return category_id, style_ids
 
 
-def check_padded_preview(cut_ids):
-    start = time.monotonic()
-    plain = call("what_if/preview", cut_ids=cut_ids)
-    limit = 5 * (time.monotonic() - start) + 1
-    start = time.monotonic()
-    assert call("what_if/preview", cut_ids=["0" * 32] * 25_000 + cut_ids) == plain
-    took = time.monotonic() - start
-    assert took < limit, f"a padded preview took {took:.1f} s, and may take {limit:.1f} s"
+def check_padding(cut_id):
+    """Ids that add nothing to a cut mustn't change its answer, or multiply the work.
+
+    Each list is nearly the 1 MB that a request may be.
+    """
+    paddings = {
+        "one unknown id": ["0" * 32] * 25_000,
+        "many unknown ids": [f"{number:x}" for number in range(100_000)],
+        "the same style": [cut_id] * 25_000,
+    }
+    for name in ["what_if/chain", "what_if/preview"]:
+        plain_seconds, plain = seconds_and_result(name, cut_ids=[cut_id])
+        for kind, padding in paddings.items():
+            seconds, padded = seconds_and_result(name, cut_ids=padding + [cut_id])
+            assert padded == plain, (name, kind)
+            assert seconds < 5 * plain_seconds + 2, f"{name} with {kind} took {seconds:.1f} s"
 
 
 def check():
@@ -79,7 +92,7 @@ def check():
     assert timed("collection/overview")["styles"][0]["also_lost"] == 999
     assert len(timed("worksheet/of_category", id=category_id)["lines"]) == 1000
 
-    check_padded_preview(style_ids[:1])
+    check_padding(style_ids[0])
 
     chain = timed("what_if/preview", cut_ids=style_ids[:1])["chain"]
     assert len(chain["rounds"]) == 200
