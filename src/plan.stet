@@ -105,7 +105,8 @@ pub fn Plan.falls(self, cut_ids: [Text]) -> Falls {
   claim @leads_to(cut_ids, result)
 
   proof standing_is_listed(self)
-  rounds = @web.falls(@standing.map(entry => cut_ids.has(entry.id)))
+  chosen = Set.of(cut_ids)
+  rounds = @web.falls(@standing.map(entry => chosen.has(entry.id)))
   var falls = Map<Text, Int>()
   for at, fall in rounds {
     invariant every i, entry in @standing {

@@ -53,9 +53,12 @@ export query preview(user: User, db: State, cut_ids: List<Text>) -> Preview {
   plan = db.plan(user)
   (falls, traced) = (plan.falls(cut_ids), tracing.chain_of(plan, cut_ids))
   tolls = plan.categories.keys().map(id => toll_of(db, plan, falls, id))
+
+  // Each rescue follows the cut again, so it gets the ids without whatever else the caller sent.
+  chosen_ids = traced.cut_styles().map(style => style.id)
   Preview {
     chain: traced,
-    rescues: traced.shortfalls().filter_map(it => rescue_of(plan, cut_ids, it.fabric_id)),
+    rescues: traced.shortfalls().filter_map(it => rescue_of(plan, chosen_ids, it.fabric_id)),
     tolls: tolls.filter(toll => toll.lost > 0).sorted_by(toll => -toll.sales_lost),
     survivors: plan.fabrics.keys().filter_map(id => survivor_of(plan, falls, id)),
     standing: plan.standing.map(entry => Choice { id: entry.id, name: entry.style.details.name }),
