@@ -2,8 +2,15 @@
 
 ## Open questions
 - **Does a style fall the moment a forecast leaves its fabric short?** The brief says when a style may fall, and that the director decides what to drop. Every fabric is short while its first styles are being entered, and one merchandiser's typo shouldn't drop another's styles. So such styles are marked *at risk*, and nothing falls until the director makes a cut.
-- **Does a cut sweep up a fabric that was already short?** Only if the chain takes one of that fabric's styles. Dropping a jacket never costs a style that has nothing to do with it.
+- **Does a cut sweep up a fabric that was already short?** Only if the chain takes one of that fabric's styles. Dropping a jacket never costs a style that has nothing to do with it. But any of the fabric's styles will do, even one with a quantity of 0, and the preview then says that the fabric was already short.
 - **May the director edit a style?** The brief gives that to merchandisers, so only in a category that the director looks after in person.
+- **Should undoing an older cut be refused, or reconsider the later ones?** It does neither. Cut a coat, cut a jacket that then takes its tweed down, and undo the first cut. The coat may be back on too little tweed, where it's at risk. Or the tweed may now be enough, while the skirt that fell for lack of it stays dropped until the second cut is undone too.
+- **Should a cut be refused when a fabric that holds has less to spare than the preview said?** It isn't, even if the margin has gone from hundreds of meters to none, since the same styles fall.
+- **Should a preview list a fabric whose styles are all chosen to be cut?** Nothing falls because of it, so it's listed neither as short nor as holding, though its whole order goes.
+- **Should a cut keep the name that its director had then?** It keeps their account, and shows their present name. People choose their own names, so a director who takes a colleague's makes their cuts read as the colleague's.
+- **Should removing the sample be refused once people have added to it?** It deletes their styles too, for good. The question before it says so, but not how many there are, or that some have just been added.
+- **Should a style that was entered by mistake be removable?** It can only be edited or cut. Once it has fallen it keeps its name, so no new style can have that.
+- **How large can a collection or a cut be?** A preview's address has each chosen style, so with more than about 115 it can't be reloaded or shared. The first screen traces every style's cut: that takes under a second for 1,000 styles in a chain of 200 rounds, and about 15 seconds for 3,000 in one of 600.
 
 ## Rules that always hold
 Who may see and do what:
