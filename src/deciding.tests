@@ -1,6 +1,7 @@
 // The director's decisions, through the page.
 import test_tabs { BrowserTab, becomes_true, css, role, wait }
-import server/scenarios
+import server/scenarios { TestClient }
+import ./account { sign_in_by_form }
 import ./cuts
 import ./main { play }
 import ./showroom { Showroom, open_showroom }
@@ -96,6 +97,44 @@ test "the director undoes a cut, and its styles are back on the board" with scen
     expect tab.is_visible("This cut was undone by Director, Mar 1, 2027, 9:00 AM.")
     tab.click("Collection")
     expect tab.count(css(".dropped")) == 0
+  })
+}
+
+// ## Signing in again
+
+fn end_session(person: TestClient, tab: BrowserTab) {
+  expect person.post("/_calls/sign_out", "").status() == 204
+  expect becomes_true(1m, () => tab.is_visible(role(:button, "Sign in")))
+}
+
+// Says yes to the question, after asking for it if it isn't open yet.
+fn drop(tab: BrowserTab) {
+  if not tab.is_visible(role(:button, "Drop")) { tab.click(css("#cut button")) }
+  tab.click("Drop")
+}
+
+// The styles and the sales that each cut has dropped.
+fn dropped(room: Showroom) -> List<(Int, Int)> {
+  room.ann.send(Server.cuts.history()).map(it => (Int(it.chain.losses().size), it.chain.sales()))
+}
+
+test "after signing in again, the first press is refused just if the chain has changed"
+    with scenarios, test_tabs {
+  play(() => {
+    room = open_showroom()
+    tab = previewing(room, "Jacket")
+    expect tab.has_text(css(".stats"), "€118,600") and tab.is_visible("Cut, and drop 5 styles")
+    end_session(room.director, tab)
+    is_changed = each(false, true)
+    if is_changed { room.set_quantity(room.ann, "Trousers", 200, 100) }
+    sign_in_by_form(tab, "director", "a-password")
+    drop(tab)
+    if is_changed {
+      expect dropped(room) == [] and tab.has_text(css("#cut"), "consequences have changed")
+      drop(tab)
+    }
+
+    expect dropped(room) == [if is_changed { (6, 133_600) } else { (5, 118_600) }]
   })
 }
 
