@@ -1,9 +1,10 @@
 // The director's decisions, through the page.
-import test_tabs { BrowserTab, becomes_true, css, role, wait }
+import test_tabs { BrowserTab, becomes_true, css, open_tab, role, wait }
 import server/scenarios { TestClient }
 import ./account { sign_in_by_form }
 import ./cuts
 import ./main { play }
+import ./people { invited }
 import ./showroom { Showroom, open_showroom }
 import ./what_if { rounds }
 
@@ -71,6 +72,10 @@ test "an edit that overtakes the cut gets it refused, and the new chain is shown
     expect cut_count(room) == 0 and tab.has_text(css("form"), "Nothing was cut")
     expect tab.has_text(css(".change"), "It no longer takes Dress and Vest.")
     expect rounds(tab).size == 3
+
+    tab.set_network(:ok)
+    drop(tab)
+    expect dropped(room) == [(3, 89_600)]
   })
 }
 
@@ -135,6 +140,133 @@ test "after signing in again, the first press is refused just if the chain has c
     }
 
     expect dropped(room) == [if is_changed { (6, 133_600) } else { (5, 118_600) }]
+  })
+}
+
+// What may happen to the director's session between the preview and the answer.
+type Interruption =
+  | nothing
+  | ends
+  | ends_twice
+  | ends_behind_question
+  | ends_and_resumes_in_other_tab
+  | ends_and_page_is_reloaded
+  | signs_out_in_other_tab
+  | loses_role
+
+// When a colleague changes the chain, if they do.
+type Timing = not_at_all | beforehand | meanwhile
+
+test "whatever happens to the director's session, a cut is refused once just if it has changed"
+    with scenarios, test_tabs {
+  set_time_limit(3m)
+  play(() => {
+    room = open_showroom()
+    (dina, dina_id) = invited("dina", :director)
+    tab = dina.open_tab("/what-if/{room.id("Jacket")}", browser: "dina")
+    (interruption, timing) = (each(Interruption.all), each(Timing.all))
+    if interruption is :ends_behind_question { tab.click("Cut, and drop 5 styles") }
+    if timing is :beforehand { room.set_quantity(room.ann, "Trousers", 200, 100) }
+    wait(15s)
+
+    match interruption {
+      :nothing => {}
+      :loses_role => room.director.send(Server.people.set_role(dina_id, :merchandiser))
+      :signs_out_in_other_tab => open_tab("/", browser: "dina").click("Sign out")
+      else => end_session(dina, tab)
+    }
+
+    // More trousers make no difference to the chain.
+    if timing is :not_at_all { room.set_quantity(room.ann, "Trousers", 200, 300) }
+    if timing is :meanwhile { room.set_quantity(room.ann, "Trousers", 200, 100) }
+    wait(15s)
+
+    match interruption {
+      :nothing => {}
+      :loses_role => room.director.send(Server.people.set_role(dina_id, :director))
+      :ends_and_resumes_in_other_tab => {
+        sign_in_by_form(open_tab("/", browser: "dina"), "dina", "a-password")
+        wait(1m)
+
+        // In Chromium, opening that tab has loaded this one afresh, as a visitor's.
+        if tab.is_visible(role(:button, "Sign in")) { tab.reload() }
+      }
+      :ends_and_page_is_reloaded => {
+        tab.reload()
+        sign_in_by_form(tab, "dina", "a-password")
+      }
+      else => sign_in_by_form(tab, "dina", "a-password")
+    }
+
+    if interruption is :ends_twice {
+      for is_disabled in [true, false] {
+        room.director.send(Server.people.set_disabled(dina_id, is_disabled))
+        wait(1m)
+      }
+
+      sign_in_by_form(tab, "dina", "a-password")
+    }
+
+    wait(1m)
+    drop(tab)
+    if timing is not :not_at_all {
+      expect dropped(room) == [] and tab.has_text(css("#cut"), "changed")
+      drop(tab)
+    }
+
+    expect dropped(room) == [if timing is :not_at_all { (5, 118_600) } else { (6, 133_600) }]
+  })
+}
+
+test "an answer that found the session ended doesn't count as the press that's refused"
+    with scenarios, test_tabs {
+  play(() => {
+    room = open_showroom()
+    tab = previewing(room, "Jacket")
+    tab.set_network(:late_request(2s))
+    drop(tab)
+    end_session(room.director, tab)
+    room.set_quantity(room.ann, "Trousers", 200, 100)
+    wait(15s)
+    tab.set_network(:ok)
+    sign_in_by_form(tab, "director", "a-password")
+    drop(tab)
+    expect dropped(room) == []
+    drop(tab)
+    expect dropped(room) == [(6, 133_600)]
+  })
+}
+
+test "each further change stops one more press, even if it's changed back"
+    with scenarios, test_tabs {
+  play(() => {
+    room = open_showroom()
+    tab = previewing(room, "Jacket")
+    for quantities in [[200, 100, 200], [200, 150, 100]] {
+      for at in 1..quantities.size {
+        room.set_quantity(room.ann, "Trousers", quantities[at - 1], quantities[at])
+        wait(15s)
+      }
+
+      drop(tab)
+      expect dropped(room) == []
+    }
+
+    drop(tab)
+    expect dropped(room) == [(6, 133_600)]
+  })
+}
+
+test "a director who loads the preview again starts from the chain as it is then"
+    with scenarios, test_tabs {
+  play(() => {
+    room = open_showroom()
+    tab = previewing(room, "Jacket")
+    room.set_quantity(room.ann, "Trousers", 200, 100)
+    wait(15s)
+    tab.reload()
+    drop(tab)
+    expect dropped(room) == [(6, 133_600)]
   })
 }
 
