@@ -24,7 +24,7 @@ What falls:
 - A style falls only when it's cut, its fabric is below the minimum, or its required partner has fallen.
 - No style is ever in the plan without its required partner.
 - A cut that takes some of a fabric never leaves a style on it below the minimum.
-- A cut is refused if its consequences have changed since the director previewed it.
+- A cut is refused if its consequences have changed since the director previewed it, whatever happened to their session in between.
 - A style is never deleted, unless the whole sample collection is. One that has fallen can't be edited.
 - A cut drops exactly the styles in its recorded chain, each in its round. Undoing it brings back all of those and no others, and nothing else brings a style back.
 - The record of a cut is never rewritten, and goes only with the sample. Undoing the cut is added to it.
@@ -36,6 +36,7 @@ What falls:
 - Prices are wholesale, in whole euros. Minimums are in whole meters.
 - Each round has the styles that lost their fabric or their partner in the round before. One that lost both is listed under its fabric.
 - The consequences of a cut are all that its rounds show: the styles with their names, sketches, quantities and sales, and the fabrics that fall short with their lengths. A change anywhere else, even to a fabric that still holds, doesn't stop the cut.
+- A change to the chain stops one press, even if it was changed back, and the next press cuts the chain that's then shown. Opening or reloading a preview begins a new one, unless the director has to sign in at its address first: then the one that the tab had there goes on.
 - The director's note stays as styles are added to a cut or taken out of it. Taking out the last one ends the preview, and the note with it.
 - A style is at risk if its fabric is below the minimum, or if it would fall were all such styles cut together.
 - Cuts can be undone in any order, unless a style would come back without its partner. One that comes back to a short fabric is at risk.

@@ -34,6 +34,8 @@ pub data Link { cause: Cause, losses: List<Loss> }
 // Round 0 is the cut itself.
 pub data Chain { rounds: List<List<Link>> }
 
+pub const has_changed = "Nothing was cut, because the consequences have changed since you previewed them. Look at the new chain, and then decide again."
+
 pub fn Chain.links(self) -> List<Link> { @rounds.flat_map(links => links) }
 pub fn Chain.losses(self) -> List<Loss> { @links().flat_map(link => link.losses) }
 pub fn Chain.sales(self) -> Int { @losses().sum(loss => loss.sales) }

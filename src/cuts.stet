@@ -1,7 +1,7 @@
 // The director's decisions.
 import calls { Seen }
 import server/backend { Staff, Tx, User }
-import ../share/chain { Chain }
+import ../share/chain { Chain, has_changed }
 import ../share/values { Note }
 import ./account
 import ./state { Act, Cut, State }
@@ -38,8 +38,6 @@ export mutation make(
   db.record_cut(id, Cut { chain, note, made: Act { by: tx.user_id, at: tx.now } })
   id
 }
-
-const has_changed = "Nothing was cut, because the consequences have changed since you previewed them. Look at the new chain, and then decide again."
 
 // Brings back every style that a cut dropped.
 export mutation undo(_: Staff, edit db: State, edit tx: Tx, id: Text) {

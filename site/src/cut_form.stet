@@ -1,5 +1,4 @@
 // Where the director makes the cut that's being previewed.
-import calls
 import form_state
 import icons { Icon }
 import locale
@@ -9,11 +8,9 @@ import ../../share/chain { Chain }
 import ../../share/values { Note }
 import ../../src/cuts
 import ./figures { euros }
+import ./previewing { deciding_on_cut }
 
-// The preview follows other people's edits. `deciding_on` stops the next press after one that
-// changes this chain, and the server refuses a chain that the page hasn't caught up with.
-pub view CutForm(chain: Chain, edit written: Text) {
-  live decision = calls.deciding_on(chain)
+pub view CutForm(chain: Chain, decision: deciding_on_cut, edit written: Text) {
   live count = figures.styles(chain.losses().size)
 
   // A note that's already written is entered as if it were typed, so it lasts through a reload.
@@ -30,7 +27,11 @@ pub view CutForm(chain: Chain, edit written: Text) {
       accept: "Drop",
       is_destructive: true,
     ) {
-      id = await Server.cuts.make(@decision.seen, note)
+      id = await Server.cuts.make(decision.seen(), note) catch error {
+        if error.code == "changed_elsewhere" { decision.start_again() }
+        fail error
+      }
+
       router.replace("/decisions/{id}")
     }
   }

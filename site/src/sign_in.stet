@@ -4,9 +4,12 @@ import ../../share/joining { anyone_may_join }
 import ../../src/account
 import ./form_parts { Field }
 import ./garment { Garment }
+import ./previewing
 
 // What a visitor sees, whichever screen they asked for.
 pub view Welcome() {
+  task interrupt_preview { previewing.interrupt() }
+
   <div class="welcome">
     <div class="row">
       <Garment shape={:jacket} color={:rust}/>

@@ -9,6 +9,7 @@ import ../../src/what_if { Preview }
 import ./cut_form { ChangeNotice, CutForm }
 import ./figures { Stat, euros, pieces }
 import ./layout { Shell }
+import ./previewing
 import ./rounds { Rounds }
 import ./threads { Threads }
 import ./what_if_aside { Rescues, Survivors, Tolls }
@@ -28,6 +29,7 @@ view WhatIfScreen(ids: Text) at "/what-if/{ids}" in Shell {
   live preview = await Server.what_if.preview(ids.split(',').list().map(id => Text(id)))
   live is_director = await Server.account.is_director()
   live chain = @preview.chain
+  live decision = previewing.deciding_on_cut(@chain)
   var note: Text = if @carried_note is some(carried) and carried.ids == ids {
     carried.text
   } else {
@@ -61,7 +63,7 @@ view WhatIfScreen(ids: Text) at "/what-if/{ids}" in Shell {
       <section><h2>"Round by round"</h2><Rounds chain={@chain}/></section>
       <aside>
         if @is_director {
-          <CutForm chain={@chain} written={edit @note}/>
+          <CutForm chain={@chain} decision={@decision} written={edit @note}/>
         } else {
           <p class="alert">"This is only a preview. The director decides what to drop."</p>
         }
