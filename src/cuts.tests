@@ -1,6 +1,7 @@
 import calls { Edit }
 import tasks
 import server/scenarios { kill, start }
+import ./collection
 import ./fabrics { FabricDetails }
 import ./main { play }
 import ./people { invited }
@@ -196,6 +197,50 @@ test "a cut isn't undone while a later one has taken a partner that it needs" wi
     expect standing(room) == "Jacket, Skirt, Trousers, Blouse, Dress"
     room.director.send(Server.cuts.undo(first))
     expect standing(room) == all_six
+  })
+}
+
+// Adds a coat of 200 m of Tweed, and cuts it. Returns the cut's id.
+fn cut_a_coat(edit room: Showroom) -> Text {
+  room.add_style("Tailoring", room.details("Coat", "Tweed", 100, 2, 600))
+  expect names_by_round(room.preview("Coat")) == ["Coat"]
+  room.cut("Coat")
+}
+
+test "a cut isn't undone while a later one lists its fabric as falling short" with scenarios {
+  play(() => {
+    var room = open_showroom()
+    (coat, jacket) = (cut_a_coat(edit room), room.cut("Jacket"))
+    expect room.director.send(Server.cuts.undo(coat)) fails e
+      and e.message == "Tweed fell short in the later cut of Jacket. Undo that cut first."
+    expect standing(room) == "Trousers"
+
+    for id in [jacket, coat] { room.director.send(Server.cuts.undo(id)) }
+    expect standing(room) == "{all_six}, Coat"
+    expect names_by_round(room.preview("Jacket")) == ["Jacket"]
+  })
+}
+
+test "a later cut that lists another fabric doesn't stop an undo" with scenarios {
+  play(() => {
+    var room = open_showroom()
+    coat = cut_a_coat(edit room)
+    _ = room.cut("Dress")
+    room.director.send(Server.cuts.undo(coat))
+    expect standing(room) == "Jacket, Skirt, Trousers, Coat"
+  })
+}
+
+test "nor does one that chose all of the fabric's styles, so the coat comes back at risk"
+    with scenarios {
+  play(() => {
+    var room = open_showroom()
+    coat = cut_a_coat(edit room)
+    expect room.preview_all(["Jacket", "Skirt"]).shortfalls().map(it => it.name) == ["Silk"]
+    _ = room.cut_all(["Jacket", "Skirt"])
+    room.director.send(Server.cuts.undo(coat))
+    styles = room.ann.send(Server.collection.overview()).styles
+    expect styles.filter(it => it.status is :at_risk).map(it => it.name) == ["Coat"]
   })
 }
 

@@ -71,11 +71,15 @@ pub fn Showroom.set_quantity(self, by: TestClient, style: Str, was: Quantity, no
   _ = by.send(Server.styles.set_quantity(@id(style), Edit.of(was, now)))
 }
 
-pub fn Showroom.preview(self, style: Str) -> Chain {
-  @director.send(Server.what_if.preview([@id(style)])).chain
+pub fn Showroom.preview(self, style: Str) -> Chain { @preview_all([style]) }
+
+pub fn Showroom.preview_all(self, styles: [Str]) -> Chain {
+  @director.send(Server.what_if.preview(styles.map(style => @id(style)))).chain
 }
 
-// Returns the cut's id.
-pub fn Showroom.cut(self, style: Str) -> Text {
-  @director.send(Server.cuts.make(Seen.of(@preview(style)), ""))
+// These return the cut's id.
+pub fn Showroom.cut(self, style: Str) -> Text { @cut_all([style]) }
+
+pub fn Showroom.cut_all(self, styles: [Str]) -> Text {
+  @director.send(Server.cuts.make(Seen.of(@preview_all(styles)), ""))
 }
