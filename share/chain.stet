@@ -52,6 +52,12 @@ pub fn Chain.shortfalls(self) -> List<Shortfall> {
   @links().filter_map(link => if link.cause is :fabric(shortfall) { some(shortfall) } else { none })
 }
 
+pub fn Chain.lists_as_short(self, fabric_id: Str) -> Bool {
+  @rounds.any(links => {
+    links.any(link => link.cause is :fabric(shortfall) and shortfall.fabric_id == fabric_id)
+  })
+}
+
 // The styles that fall without having been chosen.
 pub fn Chain.knock_on(self) -> List<Loss> {
   @links().filter(link => link.cause is not :cut).flat_map(link => link.losses)

@@ -1,6 +1,6 @@
 // Plays generated seasons of edits, cuts and undoing, beside a plain model. The rules share no code
 // with the cascade, so this also shows that they never refuse a fair change.
-import ./plan { Few, Several, Sketch, model_rounds, sketched_plan }
+import ./plan { Few, Several, Sketch, model_length, model_rounds, sketched_plan }
 import ./tracing
 
 type Step =
@@ -24,6 +24,9 @@ fn edited(take details: StyleDetails, change: StyleEdit) -> StyleDetails {
 
 fn ids_of(first: Several, second: Several?) -> List<Text> { ["s{first}", "s{second else first}"] }
 
+// A later cut's id sorts after an earlier one's, as the server's do.
+fn cut_id(at: Int) -> Text { "c{at.zero_pad(6)}" }
+
 // ## The server's side
 
 fn state_of(plan: Plan) -> State {
@@ -45,9 +48,9 @@ fn take_step(edit db: State, step: Step) {
     :cut(first, second) => {
       chain = tracing.chain_of(plan_of(db), ids_of(first, second))
       if chain.rounds.is_empty() { fail calls.invalid("Nothing was cut.") }
-      db.record_cut("c{db.cuts.size()}", Cut { chain, note: "", made: by_dina })
+      db.record_cut(cut_id(db.cuts.size()), Cut { chain, note: "", made: by_dina })
     }
-    :undo(at) => db.undo_cut("c{at}", by_dina)
+    :undo(at) => db.undo_cut(cut_id(at), by_dina)
     :edit_style(at, change) => {
       style = db.style_to_edit("dina", "s{at}")
       db.put_style("s{at}", Style { ..style, details: edited(style.details, change) })
@@ -71,22 +74,32 @@ fn rule_broken(before: State, after: State) -> Text? {
 
 // ## The model
 
-// Returns the plan after a step, or none if the step should be refused. It never reads a recorded
+// `short` has a list for each cut, of the fabrics that fell short in it. Undoing the cut empties
+// it.
+data Season { plan: Plan, short: List<List<Text>> = [] }
+
+// Returns the season after a step, or none if the step should be refused. It never reads a recorded
 // chain, but finds a cut's styles by their falls.
-fn model_step(plan: Plan, cuts_made: Int, step: Step) -> Plan? {
-  var fabrics = copy plan.fabrics, styles = copy plan.styles
+fn model_step(season: Season, step: Step) -> Season? {
+  plan = season.plan
+  var fabrics = copy plan.fabrics, styles = copy plan.styles, short = copy season.short
   match step {
     :cut(first, second) => {
       rounds = model_rounds(plan, ids_of(first, second))
       if rounds.is_empty() { return none }
       for round, ids in rounds {
-        for id in ids { styles[id].fall = Fall { cut_id: "c{cuts_made}", round } }
+        for id in ids { styles[id].fall = Fall { cut_id: cut_id(short.size), round } }
       }
+
+      short.push(model_short_fabrics(plan, rounds))
     }
     :undo(at) => {
-      ids = styles.keys().filter(id => styles[id].fall?.cut_id == "c{at}")
+      ids = styles.keys().filter(id => styles[id].fall?.cut_id == cut_id(at))
       if ids.is_empty() { return none }
+      short_later = short[at + 1..].flat_map(fabric_ids => fabric_ids)
+      if ids.any(id => short_later.has(styles[id].details.fabric_id)) { return none }
       for id in ids { styles[id].fall = none }
+      short[at].clear()
     }
     :edit_style(at, change) => {
       if not is_in_plan(styles, "s{at}") or change == :partner(at) { return none }
@@ -104,7 +117,27 @@ fn model_step(plan: Plan, cuts_made: Int, step: Step) -> Plan? {
     style.fall is none and style.details.partner_id is some(id) and not is_in_plan(styles, id)
   })
 
-  if is_stranded { none } else { Plan(plan.categories, fabrics, styles) }
+  if is_stranded {
+    none
+  } else {
+    Season { plan: Plan(plan.categories, fabrics, styles), short }
+  }
+}
+
+// The fabrics that still had a style to lose when the earlier rounds had left them short.
+fn model_short_fabrics(plan: Plan, rounds: [List<Text>]) -> List<Text> {
+  var gone = List<Text>(), found = List<Text>()
+  for ids in rounds {
+    for fabric_id in ids.map(id => plan.style(id).details.fabric_id) {
+      is_reached = gone.any(id => plan.style(id).details.fabric_id == fabric_id)
+      is_short = model_length(plan, fabric_id, gone).units < plan.fabric(fabric_id).minimum * 100
+      if is_reached and is_short { found.push(fabric_id) }
+    }
+
+    gone.extend(ids)
+  }
+
+  found
 }
 
 fn is_in_plan(styles: Map<Text, Style>, id: Str) -> Bool {
@@ -114,9 +147,9 @@ fn is_in_plan(styles: Map<Text, Style>, id: Str) -> Bool {
 // ## The seasons
 
 fn play_season(take plan: Plan, steps: [Step]) -> State {
-  var db = state_of(plan)
+  var db = state_of(plan), season = Season { plan }
   for step in steps {
-    expected = model_step(plan, db.cuts.size(), step)
+    expected = model_step(season, step)
     var after = copy db
     take_step(edit after, step) catch _ {
       expect expected is none
@@ -124,12 +157,21 @@ fn play_season(take plan: Plan, steps: [Step]) -> State {
     }
 
     expect rule_broken(db, after) is none
-    expect expected?.styles == plan_of(after).styles and expected?.fabrics == plan_of(after).fabrics
-    plan = expected else plan
+    expect expected?.plan.styles == plan_of(after).styles
+    expect expected?.plan.fabrics == plan_of(after).fabrics
+    season = expected else season
     db = after
   }
 
   db
+}
+
+fn undo_from_newest(take db: State) {
+  for at in reverse 0..db.cuts.size() {
+    if db.cuts.get(cut_id(at))?.undone is none { db.undo_cut(cut_id(at), by_dina) }
+  }
+
+  expect db.styles.all().values().all(style => style.fall is none)
 }
 
 test "a season goes as the model says, and undoing its cuts from the last brings every style back" (
@@ -137,12 +179,7 @@ test "a season goes as the model says, and undoing its cuts from the last brings
   minimums: [Several; 4],
   steps: List<Step>,
 ) {
-  var db = play_season(sketched_plan(sketches, minimums, []), steps)
-  for at in reverse 0..db.cuts.size() {
-    if db.cuts.get("c{at}")?.undone is none { db.undo_cut("c{at}", by_dina) }
-  }
-
-  expect db.styles.all().values().all(style => style.fall is none)
+  undo_from_newest(play_season(sketched_plan(sketches, minimums, []), steps))
 }
 
 // Steps that are drawn freely seldom put much between a cut and its own undoing.
@@ -156,6 +193,20 @@ test "whatever happens between a cut and its undoing, it goes as the model says"
   steps.extend(meanwhile)
   steps.extend([:undo(0), :undo(1), :undo(0), :cut(cut, none)])
   _ = play_season(sketched_plan(sketches, minimums, []), steps)
+}
+
+// Nor do they often undo one cut from under others.
+test "cuts that are undone in any order go as the model says, and the newest can always be undone" (
+  sketches: [Sketch; 10],
+  minimums: [Several; 4],
+  cuts: [Several; 4],
+  meanwhile: [Step; 2],
+  undos: [Few; 4],
+) {
+  var steps = cuts.map(at => Step.cut(at, none))
+  steps.extend(meanwhile)
+  steps.extend(undos.map(at => Step.undo(at)))
+  undo_from_newest(play_season(sketched_plan(sketches, minimums, []), steps))
 }
 
 // ## Names

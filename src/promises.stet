@@ -55,6 +55,23 @@ spec fn drops_just_the_chain(before: State, after: State) -> Bool {
   }
 }
 
+// No style comes back onto a fabric that a later cut, still standing, lists as falling short. Ids
+// sort in the order that they were made.
+spec fn respects_later_cuts(before: State, after: State) -> Bool {
+  every id: Text {
+    every later_id: Text {
+      if before.fall_of(id) is some(fall)
+          and after.styles.row(id) is some(style)
+          and style.fall is none
+          and later_id > fall.cut_id
+          and after.cuts.row(later_id) is some(later)
+          and later.undone is none {
+        not later.chain.lists_as_short(style.details.fabric_id)
+      }
+    }
+  }
+}
+
 // A fallen style comes back if its own cut is undone, and otherwise stays as it fell.
 spec fn brings_back_just_the_undone(before: State, after: State) -> Bool {
   every id: Text {

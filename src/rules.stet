@@ -91,6 +91,8 @@ pub State is saved_state.Stored {
       proved require if before.is_valid() and not is_removing {
         brings_back_just_the_undone(before, after)
       }
+
+      proved require if before.is_valid() { respects_later_cuts(before, after) }
     }
   }
 
