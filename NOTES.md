@@ -4,7 +4,6 @@
 - **Does a style fall the moment a forecast leaves its fabric short?** The brief says when a style may fall, and that the director decides what to drop. Every fabric is short while its first styles are being entered, and one merchandiser's typo shouldn't drop another's styles. So such styles are marked *at risk*, and nothing falls until the director makes a cut.
 - **Does a cut sweep up a fabric that was already short?** Only if the chain takes one of that fabric's styles. Dropping a jacket never costs a style that has nothing to do with it. But any of the fabric's styles will do, even one with a quantity of 0, and the preview then says that the fabric was already short.
 - **May the director edit a style?** The brief gives that to merchandisers, so only in a category that the director looks after in person.
-- **Should undoing an older cut be refused, or reconsider the later ones?** It does neither. Cut a coat, cut a jacket that then takes its tweed down, and undo the first cut. The coat may be back on too little tweed, where it's at risk. Or the tweed may now be enough, while the skirt that fell for lack of it stays dropped until the second cut is undone too.
 - **Should a cut be refused when a fabric that holds has less to spare than the preview said?** It isn't, even if the margin has gone from hundreds of meters to none, since the same styles fall.
 - **Should a preview list a fabric whose styles are all chosen to be cut?** Nothing falls because of it, so it's listed neither as short nor as holding, though its whole order goes.
 - **Should a cut keep the name that its director had then?** It keeps their account, and shows their present name. People choose their own names, so a director who takes a colleague's makes their cuts read as the colleague's.
@@ -27,6 +26,7 @@ What falls:
 - A cut is refused if its consequences have changed since the director previewed it, whatever happened to their session in between.
 - A style is never deleted, unless the whole sample collection is. One that has fallen can't be edited.
 - A cut drops exactly the styles in its recorded chain, each in its round. Undoing it brings back all of those and no others, and nothing else brings a style back.
+- An undo never brings a style back onto a fabric that a later cut, still standing, lists as falling short. The newest cut that stands can always be undone.
 - The record of a cut is never rewritten, and goes only with the sample. Undoing the cut is added to it.
 
 ## Other rules
@@ -39,7 +39,8 @@ What falls:
 - A change to the chain stops one press, even if it was changed back, and the next press cuts the chain that's then shown. Opening or reloading a preview begins a new one, unless the director has to sign in at its address first: then the one that the tab had there goes on.
 - The director's note stays as styles are added to a cut or taken out of it. Taking out the last one ends the preview, and the note with it.
 - A style is at risk if its fabric is below the minimum, or if it would fall were all such styles cut together.
-- Cuts can be undone in any order, unless a style would come back without its partner. One that comes back to a short fabric is at risk.
+- Cuts can be undone in any order, unless a style would come back without its partner, or onto a fabric that a later cut lists as falling short, whatever the quantities are now. That refusal names the fabric as it's called now, and the newest such cut. If a partner is missing too, the refusal is about the partner.
+- A style that comes back to a fabric that's short for any other reason is at risk.
 - The sample's categories have no merchandisers until the director chooses them.
 - A style, fabric or category can't be given another's name, whatever its case, its spacing or the invisible characters in it. People's names may be the same.
 - A fabric or a category can be removed only while no style, even a fallen one, belongs to it.

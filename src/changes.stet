@@ -135,6 +135,7 @@ pub fn State.undo_cut(edit self, id: Str, take undoing: Act) {
 
   @set_falls(losses, none)
   for loss in losses { @check_has_partner(loss.id) }
+  @check_later_cuts(id, losses.filter_map(loss => @styles.get(loss.id)?.details.fabric_id))
   @cuts.put(id, Cut { ..cut, undone: undoing })
 }
 
@@ -156,6 +157,37 @@ fn State.check_has_partner(self, id: Str) {
     fail calls.invalid(
       "{style.details.name} needs {partner.details.name}, which a later cut dropped. Undo that cut first."
     )
+  }
+}
+
+// A later cut that found one of these fabrics short might have gone otherwise with more of it.
+fn State.check_later_cuts(self, id: Str, fabric_ids: [Text]) {
+  claim succeeds == every later_id: Text {
+    if later_id > id and @cuts.row(later_id) is some(later) and later.undone is none {
+      every fabric_id in fabric_ids { not later.chain.lists_as_short(fabric_id) }
+    }
+  }
+
+  later_cuts = @cuts.all().after(id).values()
+  newest = later_cuts.last_where(later => {
+    later.undone is none and fabric_ids.any(it => later.chain.lists_as_short(it))
+  }) else return
+
+  fabric_id = fabric_ids.first_where(it => newest.chain.lists_as_short(it))
+    else panic("that cut lists one of them")
+  fabric = @fabrics.get(fabric_id) else panic("a style's fabric exists")
+  fail calls.invalid(
+    "{fabric.name} fell short in the later cut of {chosen_in(newest.chain)}. Undo that cut first."
+  )
+}
+
+// Up to three styles are named, as they are in the list of decisions.
+fn chosen_in(chain: Chain) -> Text {
+  names = chain.cut_styles().map(style => style.name)
+  match names {
+    [first, second, third] => "{first}, {second} and {third}"
+    [first, _, _, _, ..] => "{names.size} styles, including {first}"
+    else => names.join(" and ")
   }
 }
 

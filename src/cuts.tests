@@ -221,6 +221,49 @@ test "a cut isn't undone while a later one lists its fabric as falling short" wi
   })
 }
 
+test "the refusal names the newest cut in the way, whatever the quantities are by then"
+    with scenarios {
+  play(() => {
+    var room = open_showroom()
+    coat = cut_a_coat(edit room)
+    jacket = room.cut("Jacket")
+    (chosen, named): (List<Str>, Str) = match each(0..3) {
+      0 => (["Cape", "Cap"], "Cape and Cap")
+      1 => (["Cape", "Cap", "Tie"], "Cape, Cap and Tie")
+      else => (["Cape", "Cap", "Tie", "Bag"], "4 styles, including Cape")
+    }
+
+    for name in chosen + ["Belt"] { room.add_style("Soft", room.details(name, "Tweed", 1, 1, 1)) }
+    newest = room.cut_all(chosen)
+    set_minimum(room, "Tweed", 400, 0)
+    for (in_the_way, name) in [(newest, named), (jacket, "Jacket")] {
+      expect room.director.send(Server.cuts.undo(coat)) fails e
+        and e.message == "Tweed fell short in the later cut of {name}. Undo that cut first."
+      room.director.send(Server.cuts.undo(in_the_way))
+    }
+
+    room.director.send(Server.cuts.undo(coat))
+  })
+}
+
+test "when an undo races a cut that leaves its fabric short, exactly one is saved" with scenarios {
+  play(() => {
+    var room = open_showroom()
+    (dina, _) = invited("dina", :director)
+    undoing = Server.cuts.undo(cut_a_coat(edit room))
+    cutting = Server.cuts.make(Seen.of(room.preview("Jacket")), "")
+    simulate(only: [], () => {
+      is_saved = tasks.map_index(2, i => {
+        reply = if i == 0 { room.director.post_call(undoing) } else { dina.post_call(cutting) }
+        reply.status() == 200
+      })
+
+      expect is_saved[0] != is_saved[1]
+      expect standing(room) == if is_saved[0] { "{all_six}, Coat" } else { "Trousers" }
+    })
+  })
+}
+
 test "a later cut that lists another fabric doesn't stop an undo" with scenarios {
   play(() => {
     var room = open_showroom()

@@ -105,6 +105,19 @@ test "the director undoes a cut, and its styles are back on the board" with scen
   })
 }
 
+test "an undo that's refused says which cut to undo first" with scenarios, test_tabs {
+  play(() => {
+    var room = open_showroom()
+    room.add_style("Tailoring", room.details("Coat", "Tweed", 100, 2, 600))
+    (coat, _) = (room.cut("Coat"), room.cut("Jacket"))
+    tab = room.director.open_tab("/decisions/{coat}")
+    tab.click("Undo this cut")
+    tab.click("Undo")
+    expect tab.is_visible("Tweed fell short in the later cut of Jacket. Undo that cut first.")
+    expect tab.is_visible("Undo this cut")
+  })
+}
+
 // ## Signing in again
 
 fn end_session(person: TestClient, tab: BrowserTab) {

@@ -51,7 +51,8 @@ view DecisionScreen(id: Text) at "/decisions/{id}" in Shell {
   live count = figures.styles(@chain.losses().size)
 
   fn undo() {
-    detail = "That brings back {@count}. If a later cut has left a fabric short, its styles will be marked at risk."
+    detail =
+      "That brings back {@count}. Any that comes back to a short fabric will be marked at risk."
     if await dialog.confirm("Undo this cut?", detail: detail, accept: "Undo") {
       await Server.cuts.undo(id)
     }
