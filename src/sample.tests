@@ -1,5 +1,5 @@
 import calls { Edit }
-import test_tabs { BrowserTab, css }
+import test_tabs { BrowserTab, css, wait }
 import server/scenarios
 import ./account { joined, signed_in }
 import ./categories { CategoryDetails }
@@ -8,6 +8,8 @@ import ./fabrics
 import ./main { play }
 import ./people { invited }
 import ./showroom { Showroom, open_showroom }
+import ./styles
+import ./worksheet
 
 test "only a director loads the sample, or removes it" with scenarios {
   play(() => {
@@ -95,5 +97,58 @@ test "the form for a new style warns about the sample, just while that's loaded"
     tab.click("My styles")
     tab.click("Add a style")
     expect tab.has_text(css("dialog"), sample_warning) == is_sample
+  })
+}
+
+// What others may do between the question and its answer.
+type Meanwhile = nothing | add | add_and_cut | edit_and_cut | load_again_and_add_as_many
+
+test "the answer removes the sample just if its question counted every added style"
+    with scenarios, test_tabs {
+  set_time_limit(2m)
+  play(() => {
+    var room = open_sample()
+    (added, meanwhile) = (each(0..3), each(Meanwhile.all))
+    for at in 0..added { add_jacket(edit room, "Blazer {at}") }
+    if added == 2 { _ = room.cut("Blazer 0") }
+
+    // Renaming one of the sample's styles, or taking its name, has no effect on which were added.
+    line = copy room.bo.send(Server.worksheet.of_category(room.id("Jackets"))).lines
+        .first_where(it => it.details.name == "Brera jacket")
+      else panic("it's in the sample")
+    var renamed = copy line.details
+    renamed.name = "Our jacket"
+    _ = room.bo.send(Server.styles.update(line.id, Edit.of(line.details, renamed)))
+    room.ids["Our jacket"] = line.id
+
+    tab = room.director.open_tab("/")
+    ask(tab, ["Nobody has added any styles", "added 1 style ", "added 2 styles"][added])
+    match meanwhile {
+      :nothing => {}
+      :add | :add_and_cut => {
+        add_jacket(edit room, "Brera jacket")
+        if meanwhile is :add_and_cut { _ = room.cut("Brera jacket") }
+      }
+      :edit_and_cut => {
+        room.set_quantity(room.bo, "Our jacket", 220, 200)
+        _ = room.cut("Our jacket")
+      }
+      :load_again_and_add_as_many => {
+        tab.set_network(:offline)  // If the page saw the sample go, the question would go too.
+        other = room.director.open_tab("/", browser: "other")
+        other.click("Remove the sample")
+        other.click("Remove it all")
+        load_for_bo(edit room)
+        for at in 0..added { add_jacket(edit room, "Blazer {at}") }
+        tab.set_network(:ok)
+      }
+    }
+
+    wait(15s)  // The page catches up, behind the question.
+    before = style_count(room)
+    tab.click("Remove it all")
+    has_uncounted =
+      meanwhile is :add | :add_and_cut or (meanwhile is :load_again_and_add_as_many and added > 0)
+    expect style_count(room) == if has_uncounted { before } else { 0 }
   })
 }
