@@ -7,7 +7,6 @@
 - **Should a cut be refused when a fabric that holds has less to spare than the preview said?** It isn't, even if the margin has gone from hundreds of meters to none, since the same styles fall.
 - **Should a preview list a fabric whose styles are all chosen to be cut?** Nothing falls because of it, so it's listed neither as short nor as holding, though its whole order goes.
 - **Should a cut keep the name that its director had then?** It keeps their account, and shows their present name. People choose their own names, so a director who takes a colleague's makes their cuts read as the colleague's.
-- **Should removing the sample be refused once people have added to it?** It deletes their styles too, for good. The question before it says so, but not how many there are, or that some have just been added.
 - **Should a style that was entered by mistake be removable?** It can only be edited or cut. Once it has fallen it keeps its name, so no new style can have that.
 - **How large can a collection or a cut be?** A preview's address has each chosen style, so with more than about 115 it can't be reloaded or shared. The first screen traces every style's cut: that takes under a second for 1,000 styles in a chain of 200 rounds, and about 15 seconds for 3,000 in one of 600.
 
@@ -25,6 +24,7 @@ What falls:
 - A cut that takes some of a fabric never leaves a style on it below the minimum.
 - A cut is refused if its consequences have changed since the director previewed it, whatever happened to their session in between.
 - A style is never deleted, unless the whole sample collection is. One that has fallen can't be edited.
+- Removing the sample never deletes an added style that its question didn't count.
 - A cut drops exactly the styles in its recorded chain, each in its round. Undoing it brings back all of those and no others, and nothing else brings a style back.
 - An undo never brings a style back onto a fabric that a later cut, still standing, lists as falling short. The newest cut that stands can always be undone.
 - The record of a cut is never rewritten, and goes only with the sample. Undoing the cut is added to it.
@@ -45,3 +45,5 @@ What falls:
 - A style, fabric or category can't be given another's name, whatever its case, its spacing or the invisible characters in it. People's names may be the same.
 - A fabric or a category can be removed only while no style, even a fallen one, belongs to it.
 - The sample collection can be loaded only into an empty plan. Removing it empties the plan again, along with whatever was added to it.
+- The question before that says how many styles people have added, fallen ones included, or that there are none. An edited sample style isn't an added one. If a style is added before the answer, nothing is removed, and the director is told why.
+- While the sample is loaded, the form for a new style says that the style will go with it.

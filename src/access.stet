@@ -37,6 +37,11 @@ pub fn State.category(self, _reader: User, id: Str) -> Category {
     else fail calls.not_found("There's no such category. It may have been removed.")
 }
 
+// The styles that people have added, as against the sample's own, whether or not they've fallen.
+pub fn State.added_style_ids(self, _reader: User) -> List<Text> {
+  @styles.all().keys().filter(id => is_added(id))
+}
+
 pub fn State.all_cuts(self, _reader: User) -> Map<Text, Cut> { @cuts.all().to_map() }
 
 pub fn State.cut(self, _reader: User, id: Str) -> Cut {

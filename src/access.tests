@@ -103,7 +103,7 @@ test "a visitor can't tell what's in the plan" with scenarios {
 
 fn try_the_sample(outsider: TestClient) {
   _ = outsider.post_call(Server.sample.load())
-  _ = outsider.post_call(Server.sample.remove())
+  _ = outsider.post_call(Server.sample.remove([]))
 }
 
 // This is called for each of two users, on one server. If the test can't make an export work, it

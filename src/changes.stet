@@ -217,9 +217,24 @@ pub fn State.load_sample(
   @is_sample = true
 }
 
-pub fn State.remove_sample(edit self) {
+// The sample's own ids have a hyphen, whichever release loaded it. Any other is all hex digits.
+fn is_added(style_id: Str) -> Bool { not style_id.has('-') }
+
+// `counted` has the ids of the added styles that the director was asked about.
+pub fn State.remove_sample(edit self, counted: Set<Text>) {
+  claim succeeds
+    == (old @is_sample and every id: Text {
+      if (old @styles).row(id) is not none and is_added(id) { counted.has(id) }
+    })
+
   if not @is_sample {
     fail calls.invalid("This isn't the sample, so nothing was removed.")
+  }
+
+  if @styles.all().keys().any(id => is_added(id) and not counted.has(id)) {
+    fail calls.invalid(
+      "Nothing was removed, because a style has been added since the question. Press Remove the sample again to see how many would go."
+    )
   }
 
   @categories.clear()

@@ -71,6 +71,7 @@ export query is_loaded(_: User, db: State) -> Bool { db.is_sample }
 
 export mutation load(_: Staff, edit db: State, edit tx: Tx) {
   // The ids are new each time, so a call that was meant for an earlier sample finds nothing.
+  // Their hyphen tells the sample's styles from those that people add.
   prefix = tx.new_id()
   var categories = Map<Text, Category>()
   for shape in Shape.all {
@@ -90,7 +91,15 @@ export mutation load(_: Staff, edit db: State, edit tx: Tx) {
   db.load_sample(categories, fabrics, styles)
 }
 
-export mutation remove(_: Staff, edit db: State) { db.remove_sample() }
+export query added_styles(director: Staff, db: State) -> List<Text> {
+  db.added_style_ids(User.of_staff(director))
+}
+
+// `counted` is what `added_styles` gave for the question. A number wouldn't do, since another
+// director may have loaded the sample again meanwhile.
+export mutation remove(_: Staff, edit db: State, counted: List<Text>) {
+  db.remove_sample(Set.of(counted))
+}
 
 fn category_id(prefix: Str, shape: Shape) -> Text {
   "{prefix}-{category_of(shape).lower_ascii().replace(" ", "_")}"

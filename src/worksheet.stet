@@ -29,6 +29,7 @@ pub data Worksheet {
   name: Text,
   merchandiser: Text?,
   may_edit: Bool,
+  is_sample: Bool,
   lines: List<Line>,
   fabrics: List<Choice>,
   partners: List<Choice>,
@@ -47,6 +48,7 @@ export query of_category(user: User, db: State, id: Text) -> Worksheet {
     name: category.name,
     merchandiser: account.merchandiser_of(db, category),
     may_edit: db.looks_after(user.id, id),
+    is_sample: db.is_sample,
     lines: own_ids.map(style_id => line_of(plan, at_risk, style_id, plan.style(style_id))),
     fabrics: plan.fabrics.map((fabric_id, fabric) => Choice { id: fabric_id, name: fabric.name }),
     partners: plan.standing.map(entry => Choice { id: entry.id, name: entry.style.details.name }),

@@ -110,14 +110,21 @@ view Beginning(is_director: Bool) {
 
 view SampleNotice(is_director: Bool) {
   fn remove() {
-    detail = "This empties the plan. Every category, fabric, style and cut goes, including any that people have added. Accounts stay."
+    counted = await Server.sample.added_styles()
+    additions = if counted.is_empty() {
+      "Nobody has added any styles to the sample."
+    } else {
+      "People have added {figures.styles(counted.size)} to the sample."
+    }
+
+    detail = "{additions} Removing it empties the plan: every category, fabric, style and cut goes, including any that people have added. Accounts stay."
     if await dialog.confirm(
       "Remove the sample?",
       detail: detail,
       accept: "Remove it all",
       is_destructive: true,
     ) {
-      await Server.sample.remove()
+      await Server.sample.remove(counted)
     }
   }
 

@@ -21,6 +21,9 @@ pub view NewStyle(category_id: Text, sheet: Worksheet, on.close) {
         on.close()
       }
     >
+      if sheet.is_sample {
+        <p class="alert warning">"This style will go when the sample is removed."</p>
+      }
       <StyleFields draft={edit @draft} fabrics={sheet.fabrics}/>
       <PartnerField partner_id={edit @draft.partner_id} choices={sheet.partners}/>
       <FormButtons submit="Add" on.cancel={on.close()}/>
