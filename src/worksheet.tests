@@ -1,5 +1,6 @@
 import test_tabs { BrowserTab, becomes_true, css, role }
 import server/scenarios
+import ./fabrics
 import ./main { play }
 import ./showroom { open_showroom }
 
@@ -83,6 +84,22 @@ test "a merchandiser adds a style that needs another's, and later frees it"
     tab.type("Fabric", "Silk")
     tab.click("Save")
     expect lines(tab)[0] == "Cape Silk 2.75 m each · 77.5 m to spare In the plan €600 €6,000 Edit"
+  })
+}
+
+test "meters per piece may be written with a comma, within the same limits"
+    with scenarios, test_tabs {
+  play(() => {
+    room = open_showroom()
+    tab = room.ann.open_tab("/categories/{room.id("Tailoring")}")
+    typed = each("2,25", "2.25", "2,255", "2,2,5", "50,01")
+    is_fair = typed is "2,25" | "2.25"
+    tab.click("Edit Jacket")
+    tab.type("Meters per piece", typed)
+    tab.click("Save")
+    expect tab.count(css(".field-error")) == if is_fair { 0 } else { 1 }
+    tweed = room.ann.send(Server.fabrics.list()).first_where(it => it.fabric.id == room.id("Tweed"))
+    expect tweed?.planned == if is_fair { Meters.units(450_00) } else { Meters.units(425_00) }
   })
 }
 
