@@ -1,5 +1,6 @@
-import test_tabs { BrowserTab, becomes_true, css, role }
+import test_tabs { BrowserTab, becomes_true, css, open_blank_tab, role }
 import server/scenarios
+import ./account { sign_in_by_form }
 import ./fabrics
 import ./main { play }
 import ./showroom { open_showroom }
@@ -63,10 +64,11 @@ test "a merchandiser adds a style that needs another's, and later frees it"
     room = open_showroom()
     tab = room.ann.open_tab("/categories/{room.id("Tailoring")}")
     tab.click("Add a style")
+    expect tab.attribute("Meters per piece", "inputmode") == "decimal"  // A phone's keypad
     tab.type("Name", "Dress")
     tab.click("Coat")
     tab.type("Fabric", "Tweed")
-    tab.type("Meters per piece", "2.75")
+    tab.type("Meters per piece", each("2.75", "2,75"))
     tab.type("Wholesale price (€)", "600")
     tab.type("Expected quantity", "10")
     tab.type("Sold only with", "blo")
@@ -100,6 +102,37 @@ test "meters per piece may be written with a comma, within the same limits"
     expect tab.count(css(".field-error")) == if is_fair { 0 } else { 1 }
     tweed = room.ann.send(Server.fabrics.list()).first_where(it => it.fabric.id == room.id("Tweed"))
     expect tweed?.planned == if is_fair { Meters.units(450_00) } else { Meters.units(425_00) }
+  })
+}
+
+// What may be typed, with _ for the decimal mark, and the centimeters that it means if it's
+// allowed.
+const lengths: List<(Text, Int?)> = [
+  ("0_01", 1), ("1_5", 150), ("_5", 50), ("3_", 300), (" 12_75 ", 1275), ("50_00", 5000),
+  ("0_00", none), ("50_01", none), ("-1_5", none), ("1_000", none), ("0_025", none),
+  ("1_2_5", none), ("1.2_5", none), ("1,2_5", none), ("_", none),
+]
+
+test "in any language, a comma in a length counts just as a point does" with scenarios, test_tabs {
+  set_time_limit(2m)
+  play(() => {
+    room = open_showroom()
+    tab = open_blank_tab()
+    tab.set_language(each("en-US", "it-IT", "de-CH"))
+    tab.visit("/categories/{room.id("Tailoring")}")
+    sign_in_by_form(tab, "ann", "a-password")
+    mark = each(".", ",")
+    var saved = 200
+    for (written, centimeters) in lengths {
+      tab.click("Edit Jacket")
+      tab.type("Meters per piece", written.replace("_", mark))
+      tab.click("Save")
+      expect (tab.count(css(".field-error")) == 1) == (centimeters is none)
+      if centimeters is none { tab.click("Cancel") }
+      saved = centimeters else saved
+      jacket = copy room.ann.send(Server.worksheet.of_category(room.id("Tailoring"))).lines[0]
+      expect jacket.details.meters_each.units == saved
+    }
   })
 }
 
