@@ -34,6 +34,7 @@ What falls:
 - A style has one fabric and at most one required partner, which may be in any category. The need goes one way, so two pieces that only sell together each name the other.
 - A fabric's planned length is the sum of quantity × meters per piece, over its styles that haven't fallen. Exactly the minimum is enough.
 - Prices are wholesale, in whole euros. Minimums are in whole meters.
+- Meters per piece go from 0.01 to 50, with at most two decimals. A comma there counts just as a point does, in any language, so neither marks thousands.
 - Each round has the styles that lost their fabric or their partner in the round before. One that lost both is listed under its fabric.
 - The consequences of a cut are all that its rounds show: the styles with their names, sketches, quantities and sales, and the fabrics that fall short with their lengths. A change anywhere else, even to a fabric that still holds, doesn't stop the cut.
 - A change to the chain stops one press, even if it was changed back, and the next press cuts the chain that's then shown. Opening or reloading a preview begins a new one, unless the director has to sign in at its address first: then the one that the tab had there goes on.

@@ -79,13 +79,16 @@ view StyleFields(edit draft: Draft<StyleDetails>, fabrics: [Choice]) {
         </select>
       </label>
     </div>
-    // A number field lets the browser read a decimal comma, which is all that an Italian keypad
-    // has.
+    // Left to itself, the field would read a comma or a point by the browser's language.
     <Field
       label="Meters per piece"
-      type="number"
-      step="0.01"
+      inputmode="decimal"
       value={edit @draft.meters_each}
+      on.input={editing.enter(
+        edit @draft.meters_each,
+        value.trim().replace(",", "."),
+        shown: value,
+      )}
       required
     />
     <Field label="Wholesale price (€)" inputmode="numeric" value={edit @draft.price} required/>
