@@ -1,21 +1,11 @@
 # Notes
 
-## Open questions
-- **Does a style fall the moment a forecast leaves its fabric short?** The brief says when a style may fall, and that the director decides what to drop. Every fabric is short while its first styles are being entered, and one merchandiser's typo shouldn't drop another's styles. So such styles are marked *at risk*, and nothing falls until the director makes a cut.
-- **Does a cut sweep up a fabric that was already short?** Only if the chain takes one of that fabric's styles. Dropping a jacket never costs a style that has nothing to do with it. But any of the fabric's styles will do, even one with a quantity of 0, and the preview then says that the fabric was already short.
-- **May the director edit a style?** The brief gives that to merchandisers, so only in a category that the director looks after in person.
-- **Should a cut be refused when a fabric that holds has less to spare than the preview said?** It isn't, even if the margin has gone from hundreds of meters to none, since the same styles fall.
-- **Should a preview list a fabric whose styles are all chosen to be cut?** Nothing falls because of it, so it's listed neither as short nor as holding, though its whole order goes.
-- **Should a cut keep the name that its director had then?** It keeps their account, and shows their present name. People choose their own names, so a director who takes a colleague's makes their cuts read as the colleague's.
-- **Should a style that was entered by mistake be removable?** It can only be edited or cut. Once it has fallen it keeps its name, so no new style can have that.
-- **How large can a collection or a cut be?** A preview's address has each chosen style, so with more than about 115 it can't be reloaded or shared. The first screen traces every style's cut: that takes under a second for 1,000 styles in a chain of 200 rounds, and about 15 seconds for 3,000 in one of 600.
-
 ## Rules that always hold
 Who may see and do what:
 - Only people whom a director has invited see anything. Each of them sees the whole plan, and may preview any cut.
 - Only a director sees email addresses, invites people, and changes the categories and the fabrics.
 - A category has at most one merchandiser, and nobody looks after two.
-- Only the person who looks after a category adds or edits its styles and their quantities. Loading the sample is the one exception.
+- Only the person who looks after a category adds or edits its styles and their quantities. That goes for a director too. Loading the sample is the one exception.
 - Only a director cuts a style or undoes a cut.
 
 What falls:
@@ -23,7 +13,7 @@ What falls:
 - No style is ever in the plan without its required partner.
 - A cut that takes some of a fabric never leaves a style on it below the minimum.
 - A cut is refused if its consequences have changed since the director previewed it, whatever happened to their session in between.
-- A style is never deleted, unless the whole sample collection is. One that has fallen can't be edited.
+- A style is never deleted, even if it was entered by mistake, unless the whole sample collection is. One that has fallen can't be edited, and keeps its name.
 - Removing the sample never deletes an added style that its question didn't count.
 - A cut drops exactly the styles in its recorded chain, each in its round. Undoing it brings back all of those and no others, and nothing else brings a style back.
 - An undo never brings a style back onto a fabric that a later cut, still standing, lists as falling short. The newest cut that stands can always be undone.
@@ -35,13 +25,17 @@ What falls:
 - A fabric's planned length is the sum of quantity × meters per piece, over its styles that haven't fallen. Exactly the minimum is enough.
 - Prices are wholesale, in whole euros. Minimums are in whole meters.
 - Meters per piece go from 0.01 to 50, with at most two decimals. A comma there counts just as a point does, in any language, so neither marks thousands.
+- A forecast that leaves a fabric short only marks styles at risk. Nothing falls until the director makes a cut.
+- A fabric that was already short falls only if the chain takes one of its styles, even one with a quantity of 0. The preview then says that it was already short.
+- A fabric whose styles are all chosen to be cut is listed neither as short nor as holding.
 - Each round has the styles that lost their fabric or their partner in the round before. One that lost both is listed under its fabric.
-- The consequences of a cut are all that its rounds show: the styles with their names, sketches, quantities and sales, and the fabrics that fall short with their lengths. A change anywhere else, even to a fabric that still holds, doesn't stop the cut.
+- The consequences of a cut are all that its rounds show: the styles with their names, sketches, quantities and sales, and the fabrics that fall short with their lengths. A change anywhere else doesn't stop the cut, even if it leaves a fabric that holds with nothing to spare.
 - A change to the chain stops one press, even if it was changed back, and the next press cuts the chain that's then shown. Opening or reloading a preview begins a new one, unless the director has to sign in at its address first: then the one that the tab had there goes on.
 - The director's note stays as styles are added to a cut or taken out of it. Taking out the last one ends the preview, and the note with it.
 - A style is at risk if its fabric is below the minimum, or if it would fall were all such styles cut together.
 - Cuts can be undone in any order, unless a style would come back without its partner, or onto a fabric that a later cut lists as falling short, whatever the quantities are now. That refusal names the fabric as it's called now, and the newest such cut. If a partner is missing too, the refusal is about the partner.
 - A style that comes back to a fabric that's short for any other reason is at risk.
+- A cut shows its director's present name, and not the one that they had then.
 - The sample's categories have no merchandisers until the director chooses them.
 - A style, fabric or category can't be given another's name, whatever its case, its spacing or the invisible characters in it. People's names may be the same.
 - A fabric or a category can be removed only while no style, even a fallen one, belongs to it.
