@@ -16,13 +16,13 @@ EMAIL, PASSWORD = "director@example.com", "a-long-password"
 session = {}
 
 
-def call(name, **arguments):
+def call(name, status=200, **arguments):
     connection = http.client.HTTPConnection("127.0.0.1", PORT, timeout=60)
     headers = {"content-type": "application/json", "idempotency-key": uuid.uuid4().hex, **session}
     connection.request("POST", f"/_calls/{name}", json.dumps(arguments), headers)
     reply = connection.getresponse()
     body = reply.read()
-    assert reply.status == 200, (name, reply.status, body[:300])
+    assert reply.status == status, (name, reply.status, body[:300])
     if cookie := reply.getheader("set-cookie"):
         session["cookie"] = cookie.split(";")[0]
     return json.loads(body)
@@ -86,8 +86,29 @@ def check_padding(cut_id):
             assert seconds < 5 * plain_seconds + 2, f"{name} with {kind} took {seconds:.1f} s"
 
 
+def check_sample():
+    call("sample/load")
+    _, style_ids = enter_collection()
+    assert timed("sample/added_styles") == style_ids
+    assert "Nothing was removed" in str(call("sample/remove", status=400, counted=style_ids[:-1]))
+    timed("sample/remove", counted=style_ids)
+
+
+def cut(style_id):
+    return call("cuts/make", previewed=call("what_if/chain", cut_ids=[style_id]), note="")
+
+
+def check_older_undo(category_id, first_id):
+    """An extra style on the last fabric can't come back from under the longest chain."""
+    last = call("worksheet/of_category", id=category_id)["lines"][-1]["details"]
+    older_id = cut(call("styles/add", category_id=category_id, details={**last, "name": "Extra"}))
+    cut(first_id)
+    assert "F99 fell short in the later cut of S0-0" in str(timed("cuts/undo", status=400, id=older_id))
+
+
 def check():
     sign_in()
+    check_sample()
     category_id, style_ids = enter_collection()
     assert timed("collection/overview")["styles"][0]["also_lost"] == 999
     assert len(timed("worksheet/of_category", id=category_id)["lines"]) == 1000
@@ -100,6 +121,7 @@ def check():
     assert {style["status"] for style in call("collection/overview")["styles"]} == {"dropped"}
     timed("cuts/undo", id=cut_id)
     assert {style["status"] for style in call("collection/overview")["styles"]} == {"in_plan"}
+    check_older_undo(category_id, style_ids[0])
 
 
 settings = {**os.environ, "ADMIN_EMAIL": EMAIL, "ADMIN_PASSWORD": PASSWORD}
