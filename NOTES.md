@@ -1,38 +1,59 @@
 # Notes
 
+## Open questions
+- Should a fabric be offered if buying it only keeps a style together with another fabric? For now it is, and the offer says so. Otherwise two pieces that need each other, on two short fabrics, could never be saved.
+- Should a fabric that has approvals, but no styles, be removable? For now it is, as before, and its approvals go with it. A cut's record still shows what it bought.
+
 ## Rules that always hold
 Who may see and do what:
 - Only people whom a director has invited see anything. Each of them sees the whole plan, and may preview any cut.
 - Only a director sees email addresses, invites people, and changes the categories and the fabrics.
 - A category has at most one merchandiser, and nobody looks after two.
 - Only the person who looks after a category adds or edits its styles and their quantities. That goes for a director too. Loading the sample is the one exception.
-- Only a director cuts a style or undoes a cut.
+- Only a director cuts a style, undoes a cut, sets a price, or approves or withdraws surplus.
 
 What falls:
-- A style falls only when it's cut, its fabric is below the minimum, or its required partner has fallen.
+- A fabric is short only if its planned length plus its approved surplus is below the minimum. With no approvals, the planned length alone decides.
+- A style falls only when it's cut, its fabric is short, or its required partner has fallen.
 - No style is ever in the plan without its required partner.
-- A cut that takes some of a fabric never leaves a style on it below the minimum.
+- A cut that takes some of a fabric never leaves it short with a style on it.
 - A cut is refused if its consequences have changed since the director previewed it, whatever happened to their session in between.
 - A style is never deleted, even if it was entered by mistake, unless the whole sample collection is. One that has fallen can't be edited, and keeps its name.
 - Removing the sample never deletes an added style that its question didn't count.
 - A cut drops exactly the styles in its recorded chain, each in its round. Undoing it brings back all of those and no others, and nothing else brings a style back.
-- An undo never brings a style back onto a fabric that a later cut, still standing, lists as falling short. The newest cut that stands can always be undone.
+- An undo never brings a style back onto a fabric that a later cut, still standing, lists as falling short. One that the later cut bought up isn't listed so. The newest cut that stands can always be undone.
 - The record of a cut is never rewritten, and goes only with the sample. Undoing the cut is added to it.
+
+What's bought:
+- No order is below its mill's minimum, or has more surplus than directors have approved and not withdrawn.
+- A cut approves exactly the surplus that its director previewed, at that cost, or is refused. The cut and its approvals are saved together or not at all.
+- An approval is of exactly what its fabric lacks, at the fabric's price, and only for one that keeps a style in the plan. Without a cut, it's refused if the meters or the price have changed since the question.
+- Undoing a cut withdraws that cut's approvals and no others. Withdrawing drops nothing.
+- An approval is never rewritten, and is withdrawn at most once.
 
 ## Other rules
 - A server holds one collection.
 - A style has one fabric and at most one required partner, which may be in any category. The need goes one way, so two pieces that only sell together each name the other.
-- A fabric's planned length is the sum of quantity × meters per piece, over its styles that haven't fallen. Exactly the minimum is enough.
-- Prices are wholesale, in whole euros. Minimums are in whole meters.
+- A fabric's planned length is the sum of quantity × meters per piece, over its styles that haven't fallen. Its approved surplus is the sum of its approvals that haven't been withdrawn. Exactly the minimum is enough, and the minimum is always shown as the mill's own.
+- A style's price is wholesale, in whole euros. Minimums are in whole meters.
+- A fabric may have a price per meter, from €0.01 to €10,000, with at most two decimals. A comma counts as a point. Changing or clearing it leaves the approvals as they were given.
+- Each cost is rounded to the cent, half up, and totals add the rounded costs. Cents are shown only if there are some.
 - Meters per piece go from 0.01 to 50, with at most two decimals. A comma there counts just as a point does, in any language, so neither marks thousands.
 - A forecast that leaves a fabric short only marks styles at risk. Nothing falls until the director makes a cut.
 - A fabric that was already short falls only if the chain takes one of its styles, even one with a quantity of 0. The preview then says that it was already short.
 - A fabric whose styles are all chosen to be cut is listed neither as short nor as holding.
 - Each round has the styles that lost their fabric or their partner in the round before. One that lost both is listed under its fabric.
-- The consequences of a cut are all that its rounds show: the styles with their names, sketches, quantities and sales, and the fabrics that fall short with their lengths. A change anywhere else doesn't stop the cut, even if it leaves a fabric that holds with nothing to spare.
+- The consequences of a cut are all that its rounds show: the styles with their names, sketches, quantities and sales, and the fabrics that fall short with their lengths and approved surplus. So are the fabrics that it buys, with their meters, prices and costs. A change anywhere else doesn't stop the cut, even if it leaves a fabric that holds with nothing to spare.
 - A change to the chain stops one press, even if it was changed back, and the next press cuts the chain that's then shown. Opening or reloading a preview begins a new one, unless the director has to sign in at its address first: then the one that the tab had there goes on.
-- The director's note stays as styles are added to a cut or taken out of it. Taking out the last one ends the preview, and the note with it.
-- A style is at risk if its fabric is below the minimum, or if it would fall were all such styles cut together.
+- A preview offers to buy each short fabric that buying could save, given the choices so far. The meters are what it would still lack once the whole chain has run. Without a price, it asks for one.
+- Anyone may choose offers or take them back, and each such step begins a new preview. The choices are in its address. One buys nothing if the chain doesn't need it, it keeps no style, or its fabric has no price.
+- The director's note and the choices stay as styles are added to a cut or taken out of it, and the note stays as the choices change. Taking out the last style ends the preview, and both with it.
+- Everyone sees a fabric's approvals, with who gave each, when and at what price. Those that were withdrawn stay in view, with who withdrew them. A director may withdraw any, even a cut's, and that cut's record doesn't change.
+- Orders has each fabric with a style in the plan, by mill, at its present price. The order is the planned length or the minimum, whichever is more. A short fabric is listed apart with what it lacks, and isn't ordered.
+- A fabric with no price is ordered, and each total of costs says that it leaves it out. An order that includes styles at risk names them.
+- Mills whose names read alike are one, spelled as on the oldest of their fabrics under Orders.
+- A mill's file is a CSV of its ordered fabrics, with their meters, prices and costs, and no total. Where the browser's language has a decimal comma, so has the file, with semicolons between its cells.
+- A style is at risk if its fabric is short, or if it would fall were all such styles cut together.
 - Cuts can be undone in any order, unless a style would come back without its partner, or onto a fabric that a later cut lists as falling short, whatever the quantities are now. That refusal names the fabric as it's called now, and the newest such cut. If a partner is missing too, the refusal is about the partner.
 - A style that comes back to a fabric that's short for any other reason is at risk.
 - A cut shows its director's present name, and not the one that they had then.
