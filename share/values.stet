@@ -10,4 +10,7 @@ pub type MetersEach = Meters where 0.01 <= it <= 50, "Enter a length from 0.01 t
 pub type Price = Int where 0 <= it <= 100_000, "Enter whole euros, from 0 to 100,000."
 pub type Quantity = Int where 0 <= it <= 100_000, "Enter a whole number, from 0 to 100,000."
 
+pub type Euros = Decimal(2)
+pub type MeterPrice = Euros where 0.01 <= it <= 10_000, "Enter a price from 0.01 to 10,000 euros."
+
 pub type Note = Text where it.char_count() <= 500, "Keep the note to 500 characters."

@@ -2,11 +2,18 @@
 import calls { Edit, Seen }
 import server/backend { Staff, Tx, User }
 import ../share/looks { Color, Shape }
-import ../share/values { Meters, Minimum, Name }
+import ../share/values { MeterPrice, Meters, Minimum, Name }
 import ./plan { Plan }
 import ./state { Fabric, State }
 
-pub data FabricDetails { name: Name, mill: Name, color: Color = :camel, minimum: Minimum }
+pub data FabricDetails {
+  name: Name,
+  mill: Name,
+  color: Color = :camel,
+  minimum: Minimum,
+  price: MeterPrice? = none,
+}
+
 pub data SavedFabric { key id: Text, details: FabricDetails }
 
 // A style in the plan, and how much of the fabric it takes.
@@ -26,11 +33,13 @@ fn details_of(fabric: Fabric) -> FabricDetails {
     mill: fabric.mill,
     color: fabric.color,
     minimum: fabric.minimum,
+    price: fabric.price,
   }
 }
 
 fn to_fabric(details: FabricDetails) -> Fabric {
-  Fabric { name: details.name, mill: details.mill, color: details.color, minimum: details.minimum }
+  FabricDetails { name, mill, color, minimum, price } = details
+  Fabric { name, mill, color, minimum, price }
 }
 
 // Those with the least to spare come first, and those that no style needs come last.

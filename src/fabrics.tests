@@ -1,6 +1,6 @@
-import test_tabs { BrowserTab, css }
+import test_tabs { BrowserTab, css, open_blank_tab }
 import server/scenarios
-import ./account { joined, signed_in }
+import ./account { joined, sign_in_by_form, signed_in }
 import ./main { play }
 import ./showroom { open_showroom }
 
@@ -72,6 +72,55 @@ test "a fabric can be removed only if no style has it, even a fallen one"
     for it in room.director.send(Server.fabrics.list()) {
       expect room.director.send(Server.fabrics.remove(Seen.of(it.fabric))) fails e
         and e.message == "That fabric has styles, so it can't be removed."
+    }
+  })
+}
+
+// ## Prices
+
+// What's typed, with _ for the decimal mark, and the cents that it stands for.
+const prices: List<(Text, Int?)> = [
+  ("0", none), ("18_305", none), ("10000_01", none), ("-1", none), ("1_000", none),
+  ("1.2_5", none), ("18_30", 1_830), ("0_01", 1), (" 10000 ", 1_000_000),
+]
+
+test "a price is from a cent to 10,000 euros, and a comma counts as a point in any language"
+    with scenarios, test_tabs {
+  set_time_limit(2m)
+  play(() => {
+    director = signed_in("director")
+    _ = director.send(Server.fabrics.add(tweed))
+    tab = open_blank_tab()
+    tab.set_language(each("en-US", "it-IT"))
+    tab.visit("/fabrics")
+    sign_in_by_form(tab, "director", "a-password")
+    mark = each(".", ",")
+    for (written, cents) in prices {
+      tab.click("Edit Tweed")
+      tab.type("Price per meter (€)", written.replace("_", mark))
+      tab.click("Save")
+      expect (tab.count(css(".field-error")) == 1) == (cents is none)
+      if cents is none { tab.click("Cancel") }
+      expect director.send(Server.fabrics.list())[0].fabric.details.price?.units == cents
+    }
+  })
+}
+
+test "a price shows on its card, lasts through another edit, and can be cleared"
+    with scenarios, test_tabs {
+  play(() => {
+    director = signed_in("director")
+    _ = director.send(Server.fabrics.add(FabricDetails { ..tweed, price: 32.5 }))
+    tab = director.open_tab("/fabrics")
+    for (field, text, shown) in [
+      ("Mill", "Como", "Como · €32.50 a meter"),
+      ("Price per meter (€)", "40", "Como · €40 a meter"),
+      ("Price per meter (€)", "", "Como"),
+    ] {
+      tab.click("Edit Tweed")
+      tab.type(field, text)
+      tab.click("Save")
+      expect tab.texts(css("article hgroup p")) == [shown]
     }
   })
 }

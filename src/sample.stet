@@ -1,19 +1,19 @@
 // A sample autumn collection, for a director who wants to try the app before entering their own.
 import server/backend { Staff, Tx, User }
 import ../share/looks { Color, Shape }
-import ../share/values { MetersEach, Minimum, Name, Price, Quantity }
+import ../share/values { MeterPrice, MetersEach, Minimum, Name, Price, Quantity }
 import ./state { Category, Fabric, State, Style, StyleDetails }
 
-table Cloth | label: Name         | mill: Name            | color: Color | minimum: Minimum {
-  tweed     | "Herringbone tweed" | "Lanificio del Cervo" | :rust        | 900
-  crepe     | "Silk crêpe"        | "Setificio Lariano"   | :ivory       | 800
-  velvet    | "Cotton velvet"     | "Velluti Olona"       | :bordeaux    | 450
-  cashmere  | "Cashmere jersey"   | "Filati Sesia"        | :camel       | 500
-  flannel   | "Worsted flannel"   | "Lanificio del Cervo" | :gray        | 1_200
-  poplin    | "Cotton poplin"     | "Cotonificio Serio"   | :sky         | 1_000
-  melton    | "Double-face wool"  | "Tessuti Bisenzio"    | :navy        | 600
-  merino    | "Merino rib"        | "Filati Sesia"        | :forest      | 400
-  corduroy  | "Wide corduroy"     | "Velluti Olona"       | :saffron     | 500
+table Cloth | label: Name         | mill: Name            | color: Color | minimum: Minimum | price: MeterPrice {
+  tweed     | "Herringbone tweed" | "Lanificio del Cervo" | :rust        | 900              | 38
+  crepe     | "Silk crêpe"        | "Setificio Lariano"   | :ivory       | 800              | 29.5
+  velvet    | "Cotton velvet"     | "Velluti Olona"       | :bordeaux    | 450              | 24
+  cashmere  | "Cashmere jersey"   | "Filati Sesia"        | :camel       | 500              | 62
+  flannel   | "Worsted flannel"   | "Lanificio del Cervo" | :gray        | 1_200            | 31
+  poplin    | "Cotton poplin"     | "Cotonificio Serio"   | :sky         | 1_000            | 9.8
+  melton    | "Double-face wool"  | "Tessuti Bisenzio"    | :navy        | 600              | 54
+  merino    | "Merino rib"        | "Filati Sesia"        | :forest      | 400              | 27.5
+  corduroy  | "Wide corduroy"     | "Velluti Olona"       | :saffron     | 500              | 14.6
 }
 
 table Model | label: Name | shape: Shape | cloth: Cloth | meters: MetersEach | price: Price
@@ -106,7 +106,13 @@ fn category_id(prefix: Str, shape: Shape) -> Text {
 }
 
 fn fabric_of(cloth: Cloth) -> Fabric {
-  Fabric { name: cloth.label, mill: cloth.mill, color: cloth.color, minimum: cloth.minimum }
+  Fabric {
+    name: cloth.label,
+    mill: cloth.mill,
+    color: cloth.color,
+    minimum: cloth.minimum,
+    price: cloth.price,
+  }
 }
 
 fn style_of(prefix: Str, model: Model) -> Style {

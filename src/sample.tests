@@ -18,6 +18,7 @@ test "only a director loads the sample, or removes it" with scenarios {
     director.send(Server.sample.load())
     expect ann.send(Server.fabrics.list()).size == 9
       and ann.send(Server.categories.list()).size == 6
+    expect ann.send(Server.fabrics.list()).all(it => it.fabric.details.price is not none)
 
     expect ann.send(Server.sample.remove([])) fails e and e.kind is :forbidden
     director.send(Server.sample.remove([]))

@@ -16,7 +16,7 @@ import server/saved_state
 import server/store
 import ../share/chain { Chain, Loss }
 import ../share/looks { Color, Shape }
-import ../share/values { Meters, MetersEach, Minimum, Name, Note, Price, Quantity }
+import ../share/values { MeterPrice, Meters, MetersEach, Minimum, Name, Note, Price, Quantity }
 import ./plan { Plan }
 import ./roles { Role }
 import ./tracing
@@ -35,7 +35,7 @@ fn as_read(name: Str) -> Text {
   unicode.name_key(unicode.words(visible).join(" "))
 }
 
-pub data Fabric { name: Name, mill: Name, color: Color, minimum: Minimum }
+pub data Fabric { name: Name, mill: Name, color: Color, minimum: Minimum, price: MeterPrice? = none }
 
 pub fn Fabric.least_length(self) -> Meters { Meters.units(@minimum * 100) }
 

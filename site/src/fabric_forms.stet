@@ -46,6 +46,14 @@ view FabricFields(edit draft: Draft<FabricDetails>) {
   <div class="pair">
     <Field label="Mill" value={edit @draft.mill} required/>
     <Field label="Minimum (meters)" inputmode="numeric" value={edit @draft.minimum} required/>
+    // Left to itself, the field would read a comma or a point by the browser's language.
+    <Field
+      label="Price per meter (€)"
+      inputmode="decimal"
+      placeholder="Optional"
+      value={edit @draft.price}
+      on.input={editing.enter(edit @draft.price, value.trim().replace(",", "."), shown: value)}
+    />
   </div>
   <fieldset class="tiles">
     <legend>"Color"</legend>

@@ -5,7 +5,7 @@ import widgets/dialog
 import ../../src/account
 import ../../src/fabrics { ListedFabric }
 import ./fabric_forms { FabricEditor, NewFabric }
-import ./figures { margin, meters }
+import ./figures { margin, meters, money }
 import ./garment { Garment, Swatch }
 import ./gauge { Gauge }
 import ./layout { Shell }
@@ -48,7 +48,13 @@ view FabricCard(listed: ListedFabric, is_director: Bool) {
   <article class="card" class.short={@is_short}>
     <div class="title">
       <Swatch color={@details.color}/>
-      <hgroup><h2>{@details.name}</h2><p>{@details.mill}</p></hgroup>
+      <hgroup>
+        <h2>{@details.name}</h2>
+        <p>
+          {@details.mill}
+          if @details.price is some(price) { " · {money(price)} a meter" }
+        </p>
+      </hgroup>
       if is_director { <FabricButtons listed={listed}/> }
     </div>
     <Supply listed={listed}/>

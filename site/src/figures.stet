@@ -1,8 +1,13 @@
 // How amounts are written.
 import locale
-import ../../share/values { Meters }
+import ../../share/values { Euros, Meters }
 
 pub fn euros(amount: Int) -> Text { locale.money(amount, "EUR", decimals: 0) }
+
+// A price or a cost has its cents, if there are any.
+pub fn money(amount: Euros) -> Text {
+  locale.money(amount, "EUR", decimals: if amount.units % 100 == 0 { 0 } else { 2 })
+}
 
 // A length keeps its centimeters, so that one just below a minimum never reads as reaching it.
 pub fn meters(length: Meters) -> Text { "{locale.number(length, max_decimals: 2)} m" }
