@@ -14,8 +14,8 @@ pub data Loss {
   sales: Int,
 }
 
-// A fabric that's below its minimum. It had `planned` before the cut, and has `left` once the
-// earlier rounds have fallen.
+// A fabric that's below its minimum, even with the `surplus` that's approved. It had `planned`
+// before the cut, and has `left` once the earlier rounds have fallen.
 pub data Shortfall {
   fabric_id: Text,
   name: Text,
@@ -23,7 +23,10 @@ pub data Shortfall {
   minimum: Meters,
   planned: Meters,
   left: Meters,
+  surplus: Meters = 0,
 }
+
+pub fn Shortfall.short_by(self) -> Meters { @minimum - @left - @surplus }
 
 pub data Partner { id: Text, name: Text }
 pub type Cause = cut | fabric(Shortfall) | partner(Partner)

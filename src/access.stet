@@ -7,12 +7,17 @@ part of state
 pub fn State.plan(self, _reader: User) -> Plan {
   claim @holds(result)
 
-  Plan(@categories.all().to_map(), @fabrics.all().to_map(), @styles.all().to_map())
+  Plan(
+    @categories.all().to_map(),
+    @fabrics.all().to_map(),
+    @styles.all().to_map(),
+    @approvals.all().to_map(),
+  )
 }
 
 // Whether a Plan has just these rows.
 pub spec fn State.holds(self, plan: Plan) -> Bool {
-  every id: Text {
+  (every key: ApprovalKey { plan.approvals.get(key) == @approvals.row(key) }) and every id: Text {
     plan.categories.get(id) == @categories.row(id)
       and plan.fabrics.get(id) == @fabrics.row(id)
       and plan.styles.get(id) == @styles.row(id)

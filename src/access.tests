@@ -2,6 +2,7 @@ import calls { Edit, Seen }
 import server/access_test { Customer }
 import server/scenarios { Reply, TestClient, anonymous, as_user, checkpoint }
 import server/two_worlds
+import ../share/cost { Lot }
 import ./account { joined, mailed_code, signed_in }
 import ./categories { add_category }
 import ./cuts
@@ -11,6 +12,7 @@ import ./people { invited }
 import ./reset
 import ./sample
 import ./styles { StyleDetails }
+import ./surplus
 import ./what_if
 
 // This fails if a merchandiser can change another's styles or use what's only for a director, or if
@@ -118,7 +120,7 @@ fn set_up_users(name: Str) -> Customer {
     people: [user],
     staff: [copy director],
     staff_only: [
-      "/_calls/people/*",
+      "/_calls/people/* /_calls/surplus/*",
       "/_calls/categories/* except /_calls/categories/list",
       "/_calls/cuts/* except /_calls/cuts/history /_calls/cuts/one",
       "/_calls/sample/* except /_calls/sample/is_loaded",
@@ -130,10 +132,11 @@ fn set_up_users(name: Str) -> Customer {
 }
 
 // Gives a merchandiser a category, in which they add two styles and edit one. The other is cut.
+// Their fabric is then short, and the director approves what it lacks.
 fn add_rows(name: Str, user: TestClient, user_id: Str, director: TestClient) {
   _ = add_category(director, "{name} hats")
   category_id = add_category(director, "{name} coats", Text(user_id))
-  fabric = FabricDetails { name: "{name} tweed", mill: "{name} mill", minimum: 10 }
+  fabric = FabricDetails { name: "{name} tweed", mill: "{name} mill", minimum: 10, price: 5 }
   fabric_id = director.send(Server.fabrics.add(fabric))
   coat = StyleDetails { name: "{name} coat", fabric_id, meters_each: 2, price: 300, quantity: 20 }
   coat_id = user.send(Server.styles.add(category_id, coat))
@@ -143,4 +146,6 @@ fn add_rows(name: Str, user: TestClient, user_id: Str, director: TestClient) {
   _ = user.send(Server.styles.set_quantity(coat_id, Edit.of(20, 30)))
   chain = director.send(Server.what_if.preview([belt_id])).chain
   _ = director.send(Server.cuts.make(Seen.of(chain), "{name} note"))
+  _ = user.send(Server.styles.set_quantity(coat_id, Edit.of(30, 4)))
+  _ = director.send(Server.surplus.approve(fabric_id, Seen.of(Lot { length: 2, price: 5 })))
 }

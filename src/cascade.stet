@@ -4,8 +4,8 @@
 // A style that's in the plan. `length` is how much of its fabric it takes in all.
 pub data Piece { fabric: Size, length: Size, partner: Size? }
 
-// `minimums` has each fabric's, in the same unit as the pieces' lengths.
-pub data Web { pieces: List<Piece>, minimums: List<Size> }
+// `minimums` has the least that each fabric's pieces have to take, in the unit of their lengths.
+pub data Web { pieces: List<Piece>, minimums: List<Int> }
 
 pub fn Web.is_whole(self) -> Bool {
   @pieces.all(piece => piece.fabric < @minimums.size and (piece.partner else 0) < @pieces.size)

@@ -79,6 +79,7 @@ spec fn is_true_shortfall(plan: Plan, falls: Falls, round: Int, shortfall: Short
     and shortfall.minimum.units == fabric.minimum * 100
     and shortfall.planned.units == plan.length_planned(shortfall.fabric_id)
     and shortfall.left.units == plan.length_left(falls, round, shortfall.fabric_id)
+    and shortfall.surplus.units == plan.length_of_surplus(shortfall.fabric_id)
 }
 
 // ## The harm
@@ -111,7 +112,7 @@ spec fn length_kept(plan: Plan, chain: Chain, fabric_id: Str) -> Int {
 }
 
 // Nobody is left selling a style whose partner the cut took, or whose fabric it took some of and
-// left below what the mill will supply.
+// left below what the mill will supply, even with its surplus.
 pub proof fn leaves_a_plan_that_can_be_made(plan: Plan, cut_ids: [Text], chain: Chain) {
   require is_chain_of(plan, cut_ids, chain)
   claim leaves_partners(plan, chain)
@@ -136,6 +137,9 @@ spec fn leaves_enough_fabric(plan: Plan, chain: Chain) -> Bool {
       style.details.fabric_id == fabric_id and stays(chain, id, style)
     }
 
-    if has_lost and is_needed { length_kept(plan, chain, fabric_id) >= fabric.minimum * 100 }
+    if has_lost and is_needed {
+      length_kept(plan, chain, fabric_id) + plan.length_of_surplus(fabric_id)
+        >= fabric.minimum * 100
+    }
   }
 }

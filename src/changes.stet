@@ -55,6 +55,24 @@ pub fn State.remove_fabric(edit self, id: Str) {
   }
 
   @fabrics.remove(id)
+  for key in @approvals.all().keys() {
+    if key.0 == id { @approvals.remove(key) }
+  }
+}
+
+// ## Surplus
+
+pub fn State.approve(edit self, take key: ApprovalKey, lot: Lot, take given: Act) {
+  @approvals.insert(key, Approval { lot, given })
+}
+
+pub fn State.withdraw(edit self, key: ApprovalKey, take withdrawal: Act) {
+  approval = @approvals.get(key) else fail calls.not_found("There's no such approval.")
+  if approval.withdrawn is not none {
+    fail calls.invalid("That approval has already been withdrawn.")
+  }
+
+  @approvals.put(key, Approval { ..approval, withdrawn: withdrawal })
 }
 
 // ## Styles
@@ -194,7 +212,11 @@ fn chosen_in(chain: Chain) -> Text {
 // ## The sample
 
 fn State.is_empty(self) -> Bool {
-  @categories.size() == 0 and @fabrics.size() == 0 and @styles.size() == 0 and @cuts.size() == 0
+  @categories.size() == 0
+    and @fabrics.size() == 0
+    and @styles.size() == 0
+    and @cuts.size() == 0
+    and @approvals.size() == 0
 }
 
 pub fn State.load_sample(
@@ -241,5 +263,6 @@ pub fn State.remove_sample(edit self, counted: Set<Text>) {
   @fabrics.clear()
   @styles.clear()
   @cuts.clear()
+  @approvals.clear()
   @is_sample = false
 }

@@ -1,6 +1,7 @@
-// Plays generated seasons of edits, cuts and undoing, beside a plain model. The rules share no code
-// with the cascade, so this also shows that they never refuse a fair change.
-import ./plan { Few, Several, Sketch, model_length, model_rounds, sketched_plan }
+// Plays generated seasons of edits, cuts, approvals and undoing, beside a plain model. The rules
+// share no code with the cascade, so this also shows that they never refuse a fair change.
+import ./plan { Few, Several, Sketch, by_dina, model_lack, model_rounds, sketched_plan }
+import ./surplus
 import ./tracing
 
 type Step =
@@ -9,6 +10,8 @@ type Step =
   | edit_style(Several, StyleEdit)
   | add_copy_of(Several)
   | set_minimum(Few, Several)
+  | approve(Few)
+  | withdraw(Few)
 
 type StyleEdit = quantity(Few) | fabric(Few) | partner(Several?)
 
@@ -38,10 +41,13 @@ fn state_of(plan: Plan) -> State {
 }
 
 fn plan_of(db: State) -> Plan {
-  Plan(db.categories.all().to_map(), db.fabrics.all().to_map(), db.styles.all().to_map())
+  Plan(
+    db.categories.all().to_map(),
+    db.fabrics.all().to_map(),
+    db.styles.all().to_map(),
+    db.approvals.all().to_map(),
+  )
 }
-
-const by_dina = Act { by: "dina", at: Moment.epoch() }
 
 fn take_step(edit db: State, step: Step) {
   match step {
@@ -63,6 +69,11 @@ fn take_step(edit db: State, step: Step) {
     }
     :set_minimum(at, minimum) =>
       db.put_fabric("f{at}", Fabric { ..plan_of(db).fabric("f{at}"), minimum })
+    :approve(at) => {
+      lot = surplus.lot_lacking(plan_of(db), "f{at}")
+      db.approve(("f{at}", "a{db.approvals.size()}"), lot, by_dina)
+    }
+    :withdraw(at) => db.withdraw(db.approvals.all().keys().get(at) else ("f0", "none"), by_dina)
   }
 }
 
@@ -83,6 +94,7 @@ data Season { plan: Plan, short: List<List<Text>> = [] }
 fn model_step(season: Season, step: Step) -> Season? {
   plan = season.plan
   var fabrics = copy plan.fabrics, styles = copy plan.styles, short = copy season.short
+  var approvals = copy plan.approvals
   match step {
     :cut(first, second) => {
       rounds = model_rounds(plan, ids_of(first, second))
@@ -111,6 +123,19 @@ fn model_step(season: Season, step: Step) -> Season? {
       styles[id] = Style { ..style, details: StyleDetails { ..style.details, name: id } }
     }
     :set_minimum(at, minimum) => fabrics["f{at}"].minimum = minimum
+    :approve(at) => {
+      is_needed =
+        styles.any((_, style) => style.fall is none and style.details.fabric_id == "f{at}")
+      lack = model_lack(plan, "f{at}", [])
+      if not is_needed or lack <= 0 { return none }
+      lot = Lot { length: lack, price: try plan.fabric("f{at}").price }
+      approvals[("f{at}", "a{approvals.size}")] = Approval { lot, given: by_dina }
+    }
+    :withdraw(at) => {
+      key = copy try approvals.keys().sorted().get(at)
+      if approvals[key].withdrawn is not none { return none }
+      approvals[key].withdrawn = by_dina
+    }
   }
 
   is_stranded = styles.any((_, style) => {
@@ -120,7 +145,7 @@ fn model_step(season: Season, step: Step) -> Season? {
   if is_stranded {
     none
   } else {
-    Season { plan: Plan(plan.categories, fabrics, styles), short }
+    Season { plan: Plan(plan.categories, fabrics, styles, approvals), short }
   }
 }
 
@@ -130,8 +155,7 @@ fn model_short_fabrics(plan: Plan, rounds: [List<Text>]) -> List<Text> {
   for ids in rounds {
     for fabric_id in ids.map(id => plan.style(id).details.fabric_id) {
       is_reached = gone.any(id => plan.style(id).details.fabric_id == fabric_id)
-      is_short = model_length(plan, fabric_id, gone).units < plan.fabric(fabric_id).minimum * 100
-      if is_reached and is_short { found.push(fabric_id) }
+      if is_reached and model_lack(plan, fabric_id, gone) > 0 { found.push(fabric_id) }
     }
 
     gone.extend(ids)
@@ -159,6 +183,7 @@ fn play_season(take plan: Plan, steps: [Step]) -> State {
     expect rule_broken(db, after) is none
     expect expected?.plan.styles == plan_of(after).styles
     expect expected?.plan.fabrics == plan_of(after).fabrics
+    expect expected?.plan.approvals == plan_of(after).approvals
     season = expected else season
     db = after
   }

@@ -39,7 +39,8 @@ fn State.has_reason(self, style: Style, fall: Fall) -> Bool {
     .filter(other => other.fall is none or other.fall?.cut_id == fall.cut_id)
 
   still_there = users.filter(other => not other.fell_before(fall))
-  still_there.size < users.size and still_there.sum(other => other.length()) < fabric.least_length()
+  still_there.size < users.size
+    and @with_surplus(style.details.fabric_id, still_there) < fabric.least_length()
 }
 
 fn Style.fell_before(self, other: Fall) -> Bool {
@@ -50,7 +51,27 @@ fn Style.fell_before(self, other: Fall) -> Bool {
 fn State.can_be_supplied(self, fabric_id: Str) -> Bool {
   fabric = @fabrics.get(fabric_id) else return false
   users = @styles.all_with_key(it => it.fabric, fabric_id).values().filter(it => it.fall is none)
-  users.is_empty() or users.sum(style => style.length()) >= fabric.least_length()
+  users.is_empty() or @with_surplus(fabric_id, users) >= fabric.least_length()
+}
+
+// What these styles take of a fabric, and the surplus that's approved for it.
+fn State.with_surplus(self, fabric_id: Str, users: [Style]) -> Meters {
+  standing = @approvals.all().under(fabric_id).values().filter(it => it.withdrawn is none)
+  users.sum(style => style.length()) + standing.sum(approval => Meters(approval.lot.length))
+}
+
+// A new approval brings a fabric that's still needed to exactly its minimum, at its price.
+fn approves_what_is_lacking(before: State, after: State) -> Bool {
+  after.approvals.all_changes(before.approvals, (key, was, now) => {
+    if was is not none { return true }
+    approval = now else return true
+    fabric = after.fabrics.get(key.0) else return false
+    users = after.styles.all_with_key(it => it.fabric, key.0).values().filter(it => it.fall is none)
+    approval.withdrawn is none
+      and fabric.price == approval.lot.price
+      and not users.is_empty()
+      and after.with_surplus(key.0, users) == fabric.least_length()
+  })
 }
 
 fn State.is_standing(self, id: Str) -> Bool {

@@ -4,8 +4,9 @@ part proofs/plan
 
 import ../share/values { Meters }
 import ./cascade { Piece, Web }
-import ./state { Category, Fabric, Style }
+import ./state { Approval, ApprovalKey, Category, Fabric, Style }
 
+pub type Approvals = Map<ApprovalKey, Approval>
 pub data Entry { id: Text, style: Style }
 
 // `standing` has the styles that are in the plan, in the same order as the web's pieces.
@@ -13,17 +14,17 @@ pub type Plan {
   pub readonly categories: Map<Text, Category>,
   pub readonly fabrics: Map<Text, Fabric>,
   pub readonly styles: Map<Text, Style>,
+  pub readonly approvals: Approvals,
   pub readonly standing: List<Entry>,
   web: Web,
 }
   claim lists_standing(@standing, @styles)
-  claim is_web_of(@web, @standing, @fabrics)
+  claim is_web_of(@web, @standing, @fabrics, @approvals)
 
 // The round in which each style falls, by its id. Those that stay aren't in it.
 pub type Falls = Map<Text, Int>
 
-// A style is at risk if its fabric is below the minimum, or if it would fall with one whose fabric
-// is.
+// A style is at risk if its fabric is short, or if it would fall with one whose fabric is.
 pub type Status = in_plan | at_risk | dropped
 
 pub fn Status.of(style: Style, is_at_risk: Bool = false) -> Status {
@@ -34,18 +35,20 @@ pub fn Plan.new(
   take categories: Map<Text, Category>,
   take fabrics: Map<Text, Fabric>,
   take styles: Map<Text, Style>,
+  take approvals: Approvals,
 ) -> Plan {
   claim identical((result.categories, result.fabrics, result.styles), (categories, fabrics, styles))
+  claim identical(result.approvals, approvals)
 
   standing =
     styles.map((id, style) => Entry { id, style }).filter(entry => entry.style.fall is none)
-  web = web_of(standing, fabrics)
-  Plan { categories, fabrics, styles, standing, web }
+  web = web_of(standing, fabrics, approvals)
+  Plan { categories, fabrics, styles, approvals, standing, web }
 }
 
-// Its lengths are in centimeters.
-fn web_of(standing: [Entry], fabrics: Map<Text, Fabric>) -> Web {
-  claim is_web_of(result, standing, fabrics)
+// Its lengths are in centimeters. A fabric's styles only have to take what its surplus leaves.
+fn web_of(standing: [Entry], fabrics: Map<Text, Fabric>, approvals: Approvals) -> Web {
+  claim is_web_of(result, standing, fabrics, approvals)
 
   (style_at, fabric_at) = (positions(standing.map(entry => entry.id)), positions(fabrics.keys()))
   pieces = standing.map(entry => Piece {
@@ -56,7 +59,18 @@ fn web_of(standing: [Entry], fabrics: Map<Text, Fabric>) -> Web {
     }),
   })
 
-  Web { pieces, minimums: fabrics.map((_, fabric) => fabric.least_length().units) }
+  minimums = fabrics.map((id, fabric) => (fabric.least_length() - surplus_in(approvals, id)).units)
+  Web { pieces, minimums }
+}
+
+fn surplus_in(approvals: Approvals, fabric_id: Str) -> Meters {
+  claim result.units == length_approved(approvals, fabric_id)
+
+  lengths = approvals.map((key, approval) => {
+    if key.0 == fabric_id and approval.withdrawn is none { approval.lot.length.units } else { 0 }
+  })
+
+  Meters.units(lengths.sum())
 }
 
 fn positions(ids: [Text]) -> Map<Text, Size> {
@@ -87,9 +101,15 @@ pub fn Plan.planned_length(self, fabric_id: Str) -> Meters {
   length_of(@made_of(fabric_id))
 }
 
-// This is negative for a fabric that's below its minimum.
+pub fn Plan.surplus(self, fabric_id: Str) -> Meters {
+  claim result.units == @length_of_surplus(fabric_id)
+
+  surplus_in(@approvals, fabric_id)
+}
+
+// This is negative for a fabric that's below its minimum, even with its surplus.
 pub fn Plan.spare_length(self, fabric_id: Str) -> Meters {
-  @planned_length(fabric_id) - @fabric(fabric_id).least_length()
+  @planned_length(fabric_id) + @surplus(fabric_id) - @fabric(fabric_id).least_length()
 }
 
 pub fn Plan.sales_of(self, ids: [Text]) -> Int { ids.sum(id => @style(id).sales()) }
@@ -132,7 +152,7 @@ pub fn Plan.short_fabric_ids(self) -> List<Text> {
   claim every id: Text {
     result.has(id)
       == (@fabrics.get(id) is some(fabric)
-        and @length_planned(id) < fabric.minimum * 100
+        and @length_planned(id) + @length_of_surplus(id) < fabric.minimum * 100
         and any entry in @standing { entry.style.details.fabric_id == id })
   }
 
@@ -151,5 +171,5 @@ pub fn Plan.at_risk(self) -> Falls {
 pub fn Plan.with_no_minimum(self, fabric_id: Str) -> Plan {
   var fabrics = copy @fabrics
   fabrics[fabric_id] = Fabric { ..@fabric(fabric_id), minimum: 0 }
-  Plan(@categories, fabrics, @styles)
+  Plan(@categories, fabrics, @styles, @approvals)
 }

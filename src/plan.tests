@@ -1,6 +1,8 @@
 // Compares a plan with a slow, plain model, on generated collections.
 import ../share/looks { Color, Shape }
-import ./state { Fall, StyleDetails }
+import ../share/values { Euros, MeterPrice }
+import ../share/cost { Lot }
+import ./state { Act, Fall, StyleDetails }
 
 // The numbers are small so that fabrics often end at, or just beside, their minimums.
 pub type Few = Int where 0 <= it <= 3
@@ -10,11 +12,29 @@ pub data Sketch { fabric: Few, quantity: Few, half_meters: Few, partner: Several
 // The positions of the styles that an earlier cut has dropped.
 pub type Dropped = List<Several> where it.size <= 3
 
+pub data Grant { fabric: Few, half_meters: Few, is_withdrawn: Bool }
+pub type Grants = List<Grant> where it.size <= 4
+
+pub const by_dina = Act { by: "dina", at: Moment.epoch() }
+
 // The styles are named s0, s1 and so on, and the fabrics f0 to f3. Their ids are the same.
-pub fn sketched_plan(sketches: [Sketch], minimums: [Several; 4], dropped: [Several]) -> Plan {
+// The last fabric has no price.
+pub fn sketched_plan(
+  sketches: [Sketch],
+  minimums: [Several; 4],
+  dropped: [Several],
+  grants: [Grant] = [],
+) -> Plan {
   var fabrics = Map<Text, Fabric>(), styles = Map<Text, Style>()
   for at, minimum in minimums {
-    fabrics["f{at}"] = Fabric { name: "f{at}", mill: "Biella", color: Color.all[at], minimum }
+    price: MeterPrice? = if at < 3 { Euros.units(101 + 950 * at) } else { none }
+    fabrics["f{at}"] = Fabric {
+      name: "f{at}",
+      mill: "Biella",
+      color: Color.all[at],
+      minimum,
+      price,
+    }
   }
 
   for at, sketch in sketches[..min(sketches.size, 10)] {
@@ -36,10 +56,18 @@ pub fn sketched_plan(sketches: [Sketch], minimums: [Several; 4], dropped: [Sever
     styles["s{at}"] = Style { category_id: "all", details, fall }
   }
 
+  var approvals = Approvals()
+  for at, grant in grants {
+    lot = Lot { length: Meters.units(50 * (grant.half_meters + 1)), price: 1 }
+    withdrawn: Act? = if grant.is_withdrawn { by_dina } else { none }
+    approvals[("f{grant.fabric}", "g{at}")] = Approval { lot, given: by_dina, withdrawn }
+  }
+
   Plan(
     Map.of(["all"], id => (Text(id), Category { name: "All", merchandiser_id: none })),
     fabrics,
     styles,
+    approvals,
   )
 }
 
@@ -58,6 +86,22 @@ pub fn model_length(plan: Plan, fabric_id: Str, gone: [Text]) -> Meters {
   length
 }
 
+pub fn model_surplus(plan: Plan, fabric_id: Str) -> Meters {
+  var length: Meters = 0
+  for key, approval in plan.approvals {
+    if key.0 == fabric_id and approval.withdrawn is none { length += approval.lot.length }
+  }
+
+  length
+}
+
+// How far a fabric is below its minimum without the styles that have gone. It's short if this is
+// above 0.
+pub fn model_lack(plan: Plan, fabric_id: Str, gone: [Text]) -> Meters {
+  covered = model_length(plan, fabric_id, gone) + model_surplus(plan, fabric_id)
+  Meters.units(plan.fabric(fabric_id).minimum * 100) - covered
+}
+
 // Returns the ids that fall in each round.
 pub fn model_rounds(plan: Plan, cut_ids: [Text]) -> List<List<Text>> {
   var rounds = List<List<Text>>(), next = model_standing(plan).filter(id => cut_ids.has(id))
@@ -67,8 +111,7 @@ pub fn model_rounds(plan: Plan, cut_ids: [Text]) -> List<List<Text>> {
     next = model_standing(plan).filter(id => {
       details = plan.style(id).details
       is_reached = gone.any(other => plan.style(other).details.fabric_id == details.fabric_id)
-      length = model_length(plan, details.fabric_id, gone)
-      is_short = length.units < plan.fabric(details.fabric_id).minimum * 100
+      is_short = model_lack(plan, details.fabric_id, gone) > 0
       is_alone = details.partner_id is some(partner_id) and gone.has(partner_id)
       not gone.has(id) and (is_alone or (is_reached and is_short))
     })
@@ -81,10 +124,11 @@ test "each style falls in the round that the model says" (
   sketches: List<Sketch>,
   minimums: [Several; 4],
   dropped: Dropped,
+  grants: Grants,
   first: Few,
   second: Several,
 ) {
-  (plan, cut_ids) = (sketched_plan(sketches, minimums, dropped), ["s{first}", "s{second}"])
+  (plan, cut_ids) = (sketched_plan(sketches, minimums, dropped, grants), ["s{first}", "s{second}"])
   (falls, rounds) = (plan.falls(cut_ids), model_rounds(plan, cut_ids))
   for id, _ in plan.styles {
     expect falls.get(id) == rounds.find_where(ids => ids.has(id))
@@ -95,12 +139,11 @@ test "the styles at risk are those on a short fabric, and all that would fall wi
   sketches: List<Sketch>,
   minimums: [Several; 4],
   dropped: Dropped,
+  grants: Grants,
 ) {
-  plan = sketched_plan(sketches, minimums, dropped)
-  on_short_fabric = model_standing(plan).filter(id => {
-    fabric_id = plan.style(id).details.fabric_id
-    model_length(plan, fabric_id, []).units < plan.fabric(fabric_id).minimum * 100
-  })
+  plan = sketched_plan(sketches, minimums, dropped, grants)
+  on_short_fabric = model_standing(plan)
+    .filter(id => { model_lack(plan, plan.style(id).details.fabric_id, []) > 0 })
 
   short_ids = Set.of(on_short_fabric.map(id => plan.style(id).details.fabric_id))
   expect Set.of(plan.short_fabric_ids()) == short_ids

@@ -34,6 +34,20 @@ pub spec fn Plan.length_planned(self, fabric_id: Str) -> Int {
   })
 }
 
+pub spec fn length_approved(approvals: Approvals, fabric_id: Str) -> Int {
+  approvals.entry_list().sum(row => {
+    if row.key.0 == fabric_id and row.value.withdrawn is none {
+      row.value.lot.length.units
+    } else {
+      0
+    }
+  })
+}
+
+pub spec fn Plan.length_of_surplus(self, fabric_id: Str) -> Int {
+  length_approved(@approvals, fabric_id)
+}
+
 pub spec fn Plan.is_reached(self, falls: Falls, round: Int, fabric_id: Str) -> Bool {
   any id, style in @styles {
     style.details.fabric_id == fabric_id and is_gone(falls, round, id)
@@ -44,7 +58,7 @@ pub spec fn Plan.is_reached(self, falls: Falls, round: Int, fabric_id: Str) -> B
 pub spec fn Plan.is_short(self, falls: Falls, round: Int, fabric_id: Str) -> Bool {
   @is_reached(falls, round, fabric_id)
     and @fabrics.get(fabric_id) is some(fabric)
-    and @length_left(falls, round, fabric_id) < fabric.minimum * 100
+    and @length_left(falls, round, fabric_id) + @length_of_surplus(fabric_id) < fabric.minimum * 100
 }
 
 pub spec fn Plan.has_reason(self, falls: Falls, round: Int, style: Style) -> Bool {
@@ -74,5 +88,6 @@ pub spec fn Plan.leads_to(self, cut_ids: [Text], falls: Falls) -> Bool {
 spec fn Plan.is_on_short_fabric(self, id: Str) -> Bool {
   @styles.get(id) is some(style)
     and @fabrics.get(style.details.fabric_id) is some(fabric)
-    and @length_planned(style.details.fabric_id) < fabric.minimum * 100
+    and @length_planned(style.details.fabric_id) + @length_of_surplus(style.details.fabric_id)
+      < fabric.minimum * 100
 }

@@ -27,12 +27,13 @@ pub fn rescue_of(plan: Plan, cut_ids: [Text], fabric_id: Str) -> Rescue? {
   // The style that takes the most fabric has to grow by the smallest share.
   kept = plan.made_of(fabric_id).filter(entry => not fewer_falls.has(entry.id))
   biggest = copy (try kept.max_by(entry => entry.style.length())).style.details
-  gap: Meters = fabric.least_length() - length_of(kept)
+  covered = length_of(kept) + plan.surplus(fabric_id)
+  gap: Meters = fabric.least_length() - covered
   Rescue {
     fabric_id,
     fabric: fabric.name,
     mill: fabric.mill,
-    lower_minimum: length_of(kept).to_int(:down),
+    lower_minimum: covered.to_int(:down),
     style: biggest.name,
     more: gap.units.ceil_div(biggest.meters_each.units),
     styles_kept: falls.size - fewer_falls.size,

@@ -1,26 +1,27 @@
-import ./plan { Dropped, Few, Several, Sketch, model_rounds, sketched_plan }
+import ./plan { Dropped, Few, Grants, Several, Sketch, model_rounds, sketched_plan }
 
 fn lost(plan: Plan, cut_id: Str) -> List<Text> { model_rounds(plan, [cut_id]).flat_map(ids => ids) }
 
 fn with_minimum(plan: Plan, fabric_id: Str, minimum: Int) -> Plan {
   var fabrics = copy plan.fabrics
   if edit fabrics.get(fabric_id) is some(fabric) { fabric.minimum = minimum }
-  Plan(plan.categories, fabrics, plan.styles)
+  Plan(plan.categories, fabrics, plan.styles, plan.approvals)
 }
 
 fn with_more(plan: Plan, style_id: Str, more: Int) -> Plan {
   var styles = copy plan.styles
   if edit styles.get(style_id) is some(style) { style.details.quantity += more }
-  Plan(plan.categories, plan.fabrics, styles)
+  Plan(plan.categories, plan.fabrics, styles, plan.approvals)
 }
 
 test "each way to save a fabric keeps what it promises, and any less would not" (
   sketches: List<Sketch>,
   minimums: [Several; 4],
   dropped: Dropped,
+  grants: Grants,
   cut: Few,
 ) {
-  (plan, cut_id) = (sketched_plan(sketches, minimums, dropped), "s{cut}")
+  (plan, cut_id) = (sketched_plan(sketches, minimums, dropped, grants), "s{cut}")
   before = lost(plan, cut_id)
   for id, _ in plan.fabrics {
     rescue = rescue_of(plan, [cut_id], id) else {

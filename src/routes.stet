@@ -12,6 +12,7 @@ import ./reset
 import ./sample
 import ./state { database }
 import ./styles
+import ./surplus
 import ./what_if
 import ./worksheet
 
@@ -33,6 +34,7 @@ pub fn add(edit router: backend.Router) {
   reset.add_routes(edit router)
   sample.add_routes(edit router)
   styles.add_routes(edit router)
+  surplus.add_routes(edit router)
   what_if.add_routes(edit router)
   worksheet.add_routes(edit router)
   backend.add_sign_out(edit router, database)

@@ -9,7 +9,7 @@ pub State is saved_state.Stored {
 
   fn rules(before: State, after: State, edit tx: saved_state.Tx) {
     // A new table won't compile until it's listed here.
-    State { names, categories, fabrics, styles, cuts, is_sample } = after
+    State { names, categories, fabrics, styles, cuts, approvals, is_sample } = after
     is_director = tx.role >= Role.director.rank()
 
     only_own_name = names.all_changes(before.names, (member_id, _, _) => member_id == tx.user_id)
@@ -37,6 +37,13 @@ pub State is saved_state.Stored {
     )
     proved require kept_cuts
 
+    same_approvals = approvals.all_changes(before.approvals, (_, _, _) => false)
+    kept_approvals = tx.keeps_rule(
+      "only a director approves surplus or withdraws it",
+      is_director or same_approvals,
+    )
+    proved require kept_approvals
+
     // The sample is the one exception to the rules about styles, so it has to be a narrow one.
     (is_loading, is_removing) =
       (is_sample and not before.is_sample, before.is_sample and not is_sample)
@@ -63,6 +70,15 @@ pub State is saved_state.Stored {
     record_stays = is_removing or keeps_record(before, after)
     kept_record = tx.keeps_rule("the record of a cut is never rewritten", record_stays)
     proved require kept_record
+
+    approvals_stay = is_removing or keeps_approvals(before, after)
+    kept_approved = tx.keeps_rule("an approval is never rewritten", approvals_stay)
+    proved require kept_approved
+
+    tx.guard_rule(
+      "an approval is of just what its fabric lacks, at its price",
+      approves_what_is_lacking(before, after),
+    )
 
     tx.guard_rule(
       "a style comes back only when its own cut is undone",
@@ -154,6 +170,15 @@ fn keeps_record(before: State, after: State) -> Bool {
   after.cuts.all_changes(before.cuts, (_, was, now) => {
     recorded = was else return true
     recorded.undone is none and now == Cut { ..recorded, undone: now?.undone }
+  })
+}
+
+// An approval can be withdrawn once, and goes only with its fabric.
+fn keeps_approvals(before: State, after: State) -> Bool {
+  after.approvals.all_changes(before.approvals, (key, was, now) => {
+    given = was else return true
+    approval = now else return not after.fabrics.has(key.0)
+    given.withdrawn is none and approval == Approval { ..given, withdrawn: approval.withdrawn }
   })
 }
 

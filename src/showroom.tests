@@ -13,13 +13,17 @@
 import calls { Edit, Seen }
 import server/scenarios { TestClient }
 import ../share/chain { Chain }
-import ../share/values { MetersEach, Price, Quantity }
+import ../share/cost { Lacking, Lot }
+import ../share/values { MeterPrice, MetersEach, Price, Quantity }
 import ./account { signed_in }
 import ./categories { add_category }
+import ./collection
 import ./cuts
 import ./fabrics { FabricDetails }
 import ./people { invited }
+import ./plan { Status }
 import ./styles { StyleDetails }
+import ./surplus
 import ./what_if
 
 // Ann looks after Tailoring, and Bo after Soft. `ids` has each row's id, by its name.
@@ -42,11 +46,31 @@ pub fn open_showroom() -> Showroom {
   room
 }
 
+// The same, but Tweed is €40 a meter, and Silk comes from Como at €32.50. Flannel has no price.
+pub fn open_priced_showroom() -> Showroom {
+  room = open_showroom()
+  room.set_price("Tweed", 40)
+  room.set_price("Silk", 32.5)
+  room.edit_fabric("Silk", silk => { silk.mill = "Como" })
+  room
+}
+
 pub fn Showroom.id(self, name: Str) -> Text { @ids.get(name) else panic("there's no {name}") }
 
 pub fn Showroom.add_fabric(edit self, name: Str, minimum: Int) {
   details = FabricDetails { name, mill: "Biella", minimum }
   @ids[name] = @director.send(Server.fabrics.add(details))
+}
+
+pub fn Showroom.edit_fabric(self, name: Str, change: fn(edit FabricDetails)) {
+  listed = @director.send(Server.fabrics.list()).filter(it => it.fabric.id == @id(name))
+  var details = copy listed[0].fabric.details
+  change(edit details)
+  _ = @director.send(Server.fabrics.update(@id(name), Edit.of(listed[0].fabric.details, details)))
+}
+
+pub fn Showroom.set_price(self, fabric: Str, price: MeterPrice?) {
+  @edit_fabric(fabric, details => { details.price = price })
 }
 
 pub fn Showroom.details(
@@ -75,6 +99,16 @@ pub fn Showroom.preview(self, style: Str) -> Chain { @preview_all([style]) }
 
 pub fn Showroom.preview_all(self, styles: [Str]) -> Chain {
   @director.send(Server.what_if.preview(styles.map(style => @id(style)))).chain
+}
+
+pub fn Showroom.styles_that_are(self, status: Status) -> Text {
+  styles = @ann.send(Server.collection.overview()).styles
+  styles.filter(style => style.status == status).map(style => style.name).join(", ")
+}
+
+// Returns the approval's id.
+pub fn Showroom.approve(self, fabric: Str, length: Lacking, price: MeterPrice) -> Text {
+  @director.send(Server.surplus.approve(@id(fabric), Seen.of(Lot { length, price })))
 }
 
 // These return the cut's id.

@@ -15,6 +15,7 @@ import server/members
 import server/saved_state
 import server/store
 import ../share/chain { Chain, Loss }
+import ../share/cost { Lot }
 import ../share/looks { Color, Shape }
 import ../share/values { MeterPrice, Meters, MetersEach, Minimum, Name, Note, Price, Quantity }
 import ./plan { Plan }
@@ -35,7 +36,13 @@ fn as_read(name: Str) -> Text {
   unicode.name_key(unicode.words(visible).join(" "))
 }
 
-pub data Fabric { name: Name, mill: Name, color: Color, minimum: Minimum, price: MeterPrice? = none }
+pub data Fabric {
+  name: Name,
+  mill: Name,
+  color: Color,
+  minimum: Minimum,
+  price: MeterPrice? = none,
+}
 
 pub fn Fabric.least_length(self) -> Meters { Meters.units(@minimum * 100) }
 
@@ -99,6 +106,12 @@ pub data Act { by: Text, at: Moment }
 // A cut keeps its chain as the director saw it, whatever happens to the styles later.
 pub data Cut { chain: Chain, note: Note, made: Act, undone: Act? = none }
 
+// A director's leave to order more of a fabric than is planned.
+pub data Approval { lot: Lot, given: Act, withdrawn: Act? = none }
+
+// The fabric's id, and then the approval's. One that came with a cut has that cut's id.
+pub type ApprovalKey = (Text, Text)
+
 // Each table is by id. The plan's tables are private, so they're only read through access.stet.
 pub type State {
   pub names: store.Table<Text, UserName> = store.Table(),  // Show these, and not email addresses.
@@ -106,6 +119,7 @@ pub type State {
   fabrics: store.Table<Text, Fabric, store.InMemory, FabricIndexes> = store.Table(),
   styles: store.Table<Text, Style, store.InMemory, StyleIndexes> = store.Table(),
   cuts: store.Table<Text, Cut> = store.Table(),
+  approvals: store.Table<ApprovalKey, Approval> = store.Table(),
   pub readonly is_sample: Bool = false,
 }
 

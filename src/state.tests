@@ -1,8 +1,9 @@
 // These tests break each rule on purpose. The mutations never do, so nothing else would notice if a
 // rule were weakened or removed.
 import ../share/chain { Cause, Link, Partner }
+import ../share/cost { Lacking }
 
-const tweed = Fabric { name: "Tweed", mill: "Biella", color: :rust, minimum: 500 }
+const tweed = Fabric { name: "Tweed", mill: "Biella", color: :rust, minimum: 500, price: 40 }
 
 fn tweed_style(name: Str, quantity: Quantity, partner_id: Text? = none) -> Style {
   details = StyleDetails {
@@ -304,6 +305,87 @@ test "a cut is only undone once" {
   expect broken_from(before, "dina", db => mark_undone(edit db, "old"))
     == "the record of a cut is never rewritten"
 }
+
+// ## Surplus
+
+fn approval_of(length: Lacking) -> Approval {
+  Approval { lot: Lot { length, price: 40 }, given: Act { by: "dina", at: Moment.epoch() } }
+}
+
+// The tweed is 100 m short.
+fn short_state() -> State {
+  var db = sample_state()
+  db.fabrics.put("tweed", Fabric { ..tweed, minimum: 800 })
+  db
+}
+
+fn approved_state() -> State {
+  var db = short_state()
+  db.approvals.insert(("tweed", "first"), approval_of(100))
+  db
+}
+
+test "only a director approves surplus or withdraws it" {
+  (user_id, approval) = (each("ann", "dina"), approval_of(100))
+  broken = if each(false, true) {
+    broken_from(short_state(), user_id, db => db.approvals.put(("tweed", "new"), approval))
+  } else {
+    broken_from(approved_state(), user_id, db => db.withdraw(("tweed", "first"), approval.given))
+  }
+
+  rule = "only a director approves surplus or withdraws it"
+  expect if user_id == "dina" { broken is none } else { broken == rule }
+}
+
+test "an approval is of just what its fabric lacks, at its price" {
+  var before = short_state(), approval = approval_of(100), fabric_id: Text = "tweed"
+  match each(0..6) {
+    0 => approval.lot.length = 99.99
+    1 => approval.lot.length = 100.01
+    2 => approval.lot.price = 41
+    3 => before = approved_state()
+    4 => before.fabrics.put("tweed", Fabric { ..tweed, minimum: 800, price: none })
+    else => {
+      before.fabrics.put("unused", Fabric { ..tweed, name: "Unused", minimum: 100 })
+      fabric_id = each("unused", "gone")
+    }
+  }
+
+  expect broken_from(before, "dina", db => db.approvals.put((fabric_id, "new"), approval))
+    == "an approval is of just what its fabric lacks, at its price"
+}
+
+test "an approval is never rewritten" {
+  rule = "an approval is never rewritten"
+  key: ApprovalKey = ("tweed", "first")
+  var before = approved_state()
+  expect broken_from(before, "dina", db => db.approvals.put(key, approval_of(200))) == rule
+  expect broken_from(before, "dina", db => db.approvals.remove(key)) == rule
+  before.withdraw(key, approval_of(100).given)
+  expect broken_from(before, "dina", db => db.approvals.put(key, approval_of(100))) == rule
+}
+
+test "approved surplus is no less part of a fabric to the rules about what falls" {
+  var before = sample_state()
+  before.approvals.insert(("tweed", "first"), approval_of(300))
+  expect broken_from(before, "dina", db => force_cut(edit db, "skirt", skirts_falls[..2])) is none
+  expect broken_from(before, "dina", db => force_cut(edit db, "skirt", skirts_falls))
+    == "a style falls only if it's cut, its fabric is short or its partner has fallen"
+
+  before.withdraw(("tweed", "first"), approval_of(300).given)
+  expect broken_from(before, "dina", db => force_cut(edit db, "skirt", skirts_falls)) is none
+}
+
+test "a fabric's approvals go with it, and no other's do" {
+  var before = approved_state()
+  before.fabrics.put("silk", Fabric { ..tweed, name: "Silk" })
+  before.approvals.insert(("silk", "second"), approval_of(1))
+  expect broken_from(before, "dina", db => db.remove_fabric("silk")) is none
+  before.remove_fabric("silk")
+  expect before.approvals.all().keys() == [("tweed", "first")]
+}
+
+// ## The sample
 
 test "the sample is removed whole, and only by a director" {
   var before = sample_state()

@@ -60,7 +60,7 @@ fn cause_of(plan: Plan, falls: Falls, style: Style, round: Int) -> Cause {
   :partner(Partner { id, name: plan.style(id).details.name })
 }
 
-// Returns none unless the earlier rounds have reached this fabric and left it below its minimum.
+// Returns none unless the earlier rounds have reached this fabric and left it short.
 fn shortfall_of(plan: Plan, falls: Falls, fabric_id: Str, round: Int) -> Shortfall? {
   proved require every id, _ in falls { plan.is_standing(id) }
   claim (result is not none) == plan.is_short(falls, round, fabric_id)
@@ -83,8 +83,9 @@ fn shortfall_of(plan: Plan, falls: Falls, fabric_id: Str, round: Int) -> Shortfa
 
   proof reached_of_standing(plan, falls, round, fabric_id)
 
-  if not is_reached or left >= minimum { return none }
-  Shortfall { fabric_id, name: fabric.name, color: fabric.color, minimum, planned, left }
+  surplus = plan.surplus(fabric_id)
+  if not is_reached or left + surplus >= minimum { return none }
+  Shortfall { fabric_id, name: fabric.name, color: fabric.color, minimum, planned, left, surplus }
 }
 
 fn loss_of(plan: Plan, entry: Entry) -> Loss {

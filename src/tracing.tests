@@ -1,13 +1,16 @@
-import ./plan { Dropped, Few, Several, Sketch, model_length, model_rounds, sketched_plan }
+import ./plan {
+  Dropped, Few, Grants, Several, Sketch, model_length, model_rounds, model_surplus, sketched_plan,
+}
 
 test "a chain lists each loss once, in its round, with a cause that's true" (
   sketches: List<Sketch>,
   minimums: [Several; 4],
   dropped: Dropped,
+  grants: Grants,
   first: Few,
   second: Several,
 ) {
-  (plan, cut_ids) = (sketched_plan(sketches, minimums, dropped), ["s{first}", "s{second}"])
+  (plan, cut_ids) = (sketched_plan(sketches, minimums, dropped, grants), ["s{first}", "s{second}"])
   (chain, expected) = (chain_of(plan, cut_ids), model_rounds(plan, cut_ids))
   expect chain.rounds.size == expected.size
 
@@ -45,7 +48,8 @@ fn check_cause(plan: Plan, link: Link, gone: [Text]) {
       expect shortfall.planned == model_length(plan, shortfall.fabric_id, [])
       expect shortfall.left == model_length(plan, shortfall.fabric_id, gone)
       expect shortfall.minimum.units == plan.fabric(shortfall.fabric_id).minimum * 100
-      expect shortfall.left < shortfall.minimum
+      expect shortfall.surplus == model_surplus(plan, shortfall.fabric_id)
+      expect shortfall.left + shortfall.surplus < shortfall.minimum
     }
   }
 }

@@ -26,13 +26,20 @@ spec fn is_piece_of(
     }
 }
 
-spec fn is_web_of(web: Web, standing: [Entry], fabrics: Map<Text, Fabric>) -> Bool {
+spec fn is_web_of(
+  web: Web,
+  standing: [Entry],
+  fabrics: Map<Text, Fabric>,
+  approvals: Approvals,
+) -> Bool {
   web.pieces.size == standing.size
     and web.minimums.size == fabrics.size
     and (every at, piece in web.pieces {
       is_piece_of(piece, standing[at].style, standing, fabrics)
     })
-    and every at, minimum in web.minimums { minimum == fabrics.value_at(at).minimum * 100 }
+    and every at, minimum in web.minimums {
+      minimum == fabrics.value_at(at).minimum * 100 - length_approved(approvals, fabrics.key_at(at))
+    }
 }
 
 pub proof fn standing_is_listed(plan: Plan) {
