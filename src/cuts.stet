@@ -59,6 +59,6 @@ fn decision(db: State, id: Str, cut: Cut) -> Decision {
   Decision { id, chain: cut.chain, note: cut.note, made, undone }
 }
 
-fn signature(db: State, act: Act) -> Signature {
+pub fn signature(db: State, act: Act) -> Signature {
   Signature { name: account.name_of(db, act.by), at: act.at }
 }

@@ -1,8 +1,10 @@
 // The fabrics, and the least of each that its mill will supply.
 import calls { Edit, Seen }
 import server/backend { Staff, Tx, User }
+import ../share/cost { Lot }
 import ../share/looks { Color, Shape }
 import ../share/values { MeterPrice, Meters, Minimum, Name }
+import ./cuts { Signature, signature }
 import ./plan { Plan }
 import ./state { Fabric, State }
 
@@ -19,11 +21,17 @@ pub data SavedFabric { key id: Text, details: FabricDetails }
 // A style in the plan, and how much of the fabric it takes.
 pub data Use { key id: Text, name: Text, shape: Shape, length: Meters }
 
+pub data ListedApproval { key id: Text, lot: Lot, given: Signature, withdrawn: Signature? }
+
+// `spare` counts the approved `surplus`, and is negative if the fabric is short.
 pub data ListedFabric {
   fabric: SavedFabric,
   minimum: Meters,
   planned: Meters,
+  surplus: Meters,
+  spare: Meters,
   styles: List<Use>,
+  approvals: List<ListedApproval>,
   may_remove: Bool,
 }
 
@@ -46,11 +54,11 @@ fn to_fabric(details: FabricDetails) -> Fabric {
 export query list(user: User, db: State) -> List<ListedFabric> {
   plan = db.plan(user)
   plan.fabrics
-    .map((id, fabric) => listed(plan, id, fabric))
-    .sorted_by(it => (it.styles.is_empty(), (it.planned - it.minimum).units))
+    .map((id, fabric) => listed(db, plan, id, fabric))
+    .sorted_by(it => (it.styles.is_empty(), it.spare.units))
 }
 
-fn listed(plan: Plan, id: Text, fabric: Fabric) -> ListedFabric {
+fn listed(db: State, plan: Plan, id: Text, fabric: Fabric) -> ListedFabric {
   styles = plan.made_of(id).map(entry => {
     details = entry.style.details
     Use { id: entry.id, name: details.name, shape: details.shape, length: entry.style.length() }
@@ -60,9 +68,24 @@ fn listed(plan: Plan, id: Text, fabric: Fabric) -> ListedFabric {
     fabric: SavedFabric { id, details: details_of(fabric) },
     minimum: fabric.least_length(),
     planned: plan.planned_length(id),
+    surplus: plan.surplus(id),
+    spare: plan.spare_length(id),
     styles: styles.sorted_by(style => -style.length.units),
+    approvals: approvals_of(db, plan, id),
     may_remove: not plan.styles.any((_, style) => style.details.fabric_id == id),
   }
+}
+
+fn approvals_of(db: State, plan: Plan, fabric_id: Str) -> List<ListedApproval> {
+  var found = List<ListedApproval>()
+  for key, approval in plan.approvals {
+    if key.0 != fabric_id { continue }
+    (given, withdrawn) =
+      (signature(db, approval.given), approval.withdrawn.map(act => signature(db, act)))
+    found.push(ListedApproval { id: key.1, lot: approval.lot, given, withdrawn })
+  }
+
+  found
 }
 
 export mutation add(_: Staff, edit db: State, edit tx: Tx, details: FabricDetails) -> Text {

@@ -43,7 +43,7 @@ test "each fabric shows what its standing styles take, with the tightest first"
     tab.type("Minimum (meters)", "301")
     tab.click("Save")
     expect cards(tab) == [
-      "Silk Biella 300 m planned 1 m short The minimum is 301 m. Dress 180 m Blouse 120 m What if we give this fabric up?",
+      "Silk Biella 300 m planned 1 m short The minimum is 301 m. To approve what it lacks, give it a price. Dress 180 m Blouse 120 m What if we give this fabric up?",
       "Flannel Biella 250 m planned 0 m to spare The minimum is 250 m. Trousers 250 m",
       "Tweed Biella 425 m planned 25 m to spare The minimum is 400 m. Skirt 225 m Jacket 200 m",
     ]

@@ -19,7 +19,7 @@ pub data Toll {
   sales_lost: Int,
 }
 
-// A fabric that would lose some styles, and still reach its minimum.
+// A fabric that would lose some styles, and still reach its minimum, counting its `surplus`.
 pub data Survivor {
   key id: Text,
   name: Text,
@@ -27,6 +27,7 @@ pub data Survivor {
   minimum: Meters,
   planned: Meters,
   left: Meters,
+  surplus: Meters,
 }
 
 pub data Choice { key id: Text, name: Text }
@@ -91,5 +92,6 @@ fn survivor_of(plan: Plan, falls: Falls, id: Text) -> Survivor? {
     minimum: fabric.least_length(),
     planned: length_of(users),
     left: length_of(remaining),
+    surplus: plan.surplus(id),
   }
 }

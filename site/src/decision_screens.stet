@@ -1,9 +1,8 @@
 // The record of the director's cuts, and of any that were undone.
-import locale
 import widgets/dialog
 import ../../src/account
-import ../../src/cuts { Decision, Signature }
-import ./figures { euros }
+import ../../src/cuts { Decision }
+import ./figures { euros, signed }
 import ./garment { Garment }
 import ./layout { Shell }
 import ./rounds { Rounds }
@@ -41,8 +40,6 @@ view DecisionRow(decision: Decision) {
     </span>
   </li>
 }
-
-fn signed(signature: Signature) -> Text { "{signature.name}, {locale.date_time(signature.at)}" }
 
 view DecisionScreen(id: Text) at "/decisions/{id}" in Shell {
   live decision = await Server.cuts.one(id)

@@ -5,7 +5,7 @@
 .title hgroup { flex: 1; min-width: 0; margin-inline-start: .5rem; gap: 0 }
 .title h2 { font-size: 1.25rem }
 .supply p { display: flex; justify-content: space-between; gap: 1rem }
-.supply strong { font-weight: 600 }
+.supply strong { flex: none; font-weight: 600 }
 .card > * { margin-block: 0 }
 ul { --garment-size: 1.75rem; padding: 0; list-style: none }
 li { display: flex; align-items: center; gap: .5rem; margin: 0; padding-block: .125rem }

@@ -4,8 +4,9 @@ import icons { Icon }
 import widgets/dialog
 import ../../src/account
 import ../../src/fabrics { ListedFabric }
+import ./approvals { Approvals }
 import ./fabric_forms { FabricEditor, NewFabric }
-import ./figures { margin, meters, money }
+import ./figures { margin, meters, money, plus_surplus }
 import ./garment { Garment, Swatch }
 import ./gauge { Gauge }
 import ./layout { Shell }
@@ -43,7 +44,7 @@ view FabricsScreen() at "/fabrics" in Shell {
 
 view FabricCard(listed: ListedFabric, is_director: Bool) {
   live details = listed.fabric.details
-  live is_short = not listed.styles.is_empty() and listed.planned < listed.minimum
+  live is_short = not listed.styles.is_empty() and listed.spare < 0
 
   <article class="card" class.short={@is_short}>
     <div class="title">
@@ -58,6 +59,7 @@ view FabricCard(listed: ListedFabric, is_director: Bool) {
       if is_director { <FabricButtons listed={listed}/> }
     </div>
     <Supply listed={listed}/>
+    <Approvals listed={listed} is_short={@is_short} is_director={is_director}/>
     <ul>
       for style in listed.styles {
         <li>
@@ -76,17 +78,17 @@ view FabricCard(listed: ListedFabric, is_director: Bool) {
 }
 
 view Supply(listed: ListedFabric) {
-  ListedFabric { planned, minimum, styles, .. } = listed
+  ListedFabric { planned, surplus, spare, minimum, styles, .. } = listed
 
   <div class="supply">
     if styles.is_empty() {
       <p class="muted">"No style in the plan needs it. The minimum is {meters(minimum)}."</p>
     } else {
       <p>
-        <span>"{meters(planned)} planned"</span>
-        <strong class.danger={planned < minimum}>{margin(planned - minimum)}</strong>
+        <span>"{meters(planned)} planned{plus_surplus(surplus)}"</span>
+        <strong class.danger={spare < 0}>{margin(spare)}</strong>
       </p>
-      <Gauge left={planned} minimum={minimum}/>
+      <Gauge left={planned} surplus={surplus} minimum={minimum}/>
       <small class="muted">"The minimum is {meters(minimum)}."</small>
     }
   </div>

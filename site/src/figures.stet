@@ -1,6 +1,8 @@
-// How amounts are written.
+// How amounts and signatures are written.
 import locale
+import ../../share/cost { Lot }
 import ../../share/values { Euros, Meters }
+import ../../src/cuts { Signature }
 
 pub fn euros(amount: Int) -> Text { locale.money(amount, "EUR", decimals: 0) }
 
@@ -16,6 +18,17 @@ pub fn meters(length: Meters) -> Text { "{locale.number(length, max_decimals: 2)
 pub fn margin(spare: Meters) -> Text {
   if spare < 0 { "{meters(-spare)} short" } else { "{meters(spare)} to spare" }
 }
+
+pub fn priced(lot: Lot) -> Text {
+  "{meters(lot.length)} for {money(lot.cost())}, at {money(lot.price)} a meter"
+}
+
+// This follows a fabric's planned length.
+pub fn plus_surplus(surplus: Meters) -> Text {
+  if surplus == 0 { "" } else { ", plus {meters(surplus)} of surplus" }
+}
+
+pub fn signed(signature: Signature) -> Text { "{signature.name}, {locale.date_time(signature.at)}" }
 
 pub fn pieces(count: Int) -> Text {
   "{locale.number(count)} {if count == 1 { "piece" } else { "pieces" }}"

@@ -1,7 +1,7 @@
 // A chain in words and figures, round by round.
 import icons { Icon }
 import ../../share/chain { Cause, Chain, Link, Loss, Shortfall }
-import ./figures { euros, meters, pieces }
+import ./figures { euros, meters, pieces, plus_surplus }
 import ./garment { Garment, Swatch }
 import ./gauge { Gauge }
 
@@ -38,16 +38,16 @@ view LinkRow(link: Link) {
 }
 
 view ShortFabric(shortfall: Shortfall) {
-  Shortfall { name, color, minimum, planned, left, .. } = shortfall
+  Shortfall { name, color, minimum, planned, left, surplus, .. } = shortfall
 
   <p>
     <Swatch color={color}/>
-    <span><strong>{name}</strong> " is {meters(minimum - left)} short"</span>
+    <span><strong>{name}</strong> " is {meters(shortfall.short_by())} short"</span>
   </p>
-  <Gauge left={left} lost={planned - left} minimum={minimum}/>
+  <Gauge left={left} surplus={surplus} lost={planned - left} minimum={minimum}/>
   <small>
-    "From {meters(planned)} to {meters(left)}. The minimum is {meters(minimum)}"
-    if planned < minimum { ", so it was already short" }
+    "From {meters(planned)} to {meters(left)}{plus_surplus(surplus)}. The minimum is {meters(minimum)}"
+    if planned + surplus < minimum { ", so it was already short" }
     "."
   </small>
 }

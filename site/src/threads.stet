@@ -49,7 +49,7 @@ view FabricMark(node: FabricNode) {
   <g class="fabric" transform="translate({node.at.x} {node.at.y})">
     <Patch color={node.shortfall.color}/>
     <text y="32">{shortened(node.shortfall.name)}</text>
-    <text class="short" y="46">"{meters(node.shortfall.minimum - node.shortfall.left)} short"</text>
+    <text class="short" y="46">"{meters(node.shortfall.short_by())} short"</text>
   </g>
 }
 

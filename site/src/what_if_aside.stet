@@ -2,7 +2,7 @@
 import locale
 import ../../src/rescue { Rescue }
 import ../../src/what_if { Survivor, Toll }
-import ./figures { euros, meters }
+import ./figures { euros, meters, plus_surplus }
 import ./gauge { Gauge }
 
 pub view Rescues(rescues: [Rescue]) {
@@ -51,12 +51,13 @@ pub view Survivors(fabrics: [Survivor]) {
     <h2>"Fabrics that would hold"</h2>
     <ul class="list survivors">
       for fabric in fabrics {
+        Survivor { minimum, planned, left, surplus, .. } = fabric
         <li>
           <div>
             {fabric.name}
-            <Gauge left={fabric.left} lost={fabric.planned - fabric.left} minimum={fabric.minimum}/>
+            <Gauge left={left} surplus={surplus} lost={planned - left} minimum={minimum}/>
             <small>
-              "From {meters(fabric.planned)} to {meters(fabric.left)}, with {meters(fabric.left - fabric.minimum)} to spare."
+              "From {meters(planned)} to {meters(left)}{plus_surplus(surplus)}, with {meters(left + surplus - minimum)} to spare."
             </small>
           </div>
         </li>

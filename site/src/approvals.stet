@@ -1,0 +1,72 @@
+// The surplus that's approved for a fabric, and the director's buttons to change it.
+import calls { Seen }
+import widgets/dialog
+import ../../share/cost { Lot }
+import ../../src/fabrics { ListedApproval, ListedFabric }
+import ../../src/surplus
+import ./figures { meters, money, priced, signed }
+
+pub view Approvals(listed: ListedFabric, is_short: Bool, is_director: Bool) {
+  live fabric = listed.fabric
+  live lacking: Lot? = if is_short and @fabric.details.price is some(price) {
+    Lot { length: -listed.spare, price }
+  } else {
+    none
+  }
+
+  fn approve(lot: Lot) {
+    if await dialog.confirm(
+      "Approve surplus of {@fabric.details.name}?",
+      detail: "That's {priced(lot)}. You can withdraw it later.",
+      accept: "Approve",
+    ) {
+      // allow(unchecked-edit): these are the question's figures, whatever the card has by now.
+      _ = await Server.surplus.approve(@fabric.id, Seen.of(lot))
+    }
+  }
+
+  fn withdraw(take approval: ListedApproval) {
+    if await dialog.confirm(
+      "Withdraw {meters(approval.lot.length)} of {@fabric.details.name}?",
+      detail: "That drops nothing, but it may put styles at risk.",
+      accept: "Withdraw",
+      is_destructive: true,
+    ) {
+      await Server.surplus.withdraw(@fabric.id, approval.id)
+    }
+  }
+
+  if is_director {
+    // If this button went, its open question would go too, with no word of why.
+    <button hidden={@lacking is none} on.click={await approve(@lacking else return)}>
+      if @lacking is some(lot) { "Approve {meters(lot.length)} for {money(lot.cost())}" }
+    </button>
+    if is_short and @lacking is none {
+      <p class="muted">"To approve what it lacks, give it a price."</p>
+    }
+  }
+  if not listed.approvals.is_empty() {
+    <ul class="list approvals" aria-label="Approvals of {@fabric.details.name}">
+      for approval in listed.approvals.sorted_by(it => it.withdrawn is not none) {
+        <li>
+          <div>
+            <span class.struck={approval.withdrawn is not none}>{priced(approval.lot)}</span>
+            <small>"Approved by {signed(approval.given)}"</small>
+            if approval.withdrawn is some(withdrawal) {
+              <small>"Withdrawn by {signed(withdrawal)}"</small>
+            }
+          </div>
+          if is_director and approval.withdrawn is none {
+            <button
+              class="ghost small"
+              aria-label="Withdraw {meters(approval.lot.length)} of {@fabric.details.name}"
+              on.click={await withdraw(approval)}
+            >
+              "Withdraw"
+            </button>
+          }
+        </li>
+      }
+    </ul>
+  }
+}
