@@ -1,6 +1,7 @@
 // The consequences of a cut, as the director previews them and as they're recorded.
+import ./cost { Lot }
 import ./looks { Color, Shape }
-import ./values { Meters }
+import ./values { Euros, Meters }
 
 // A style that falls. `sales` is in euros.
 pub data Loss {
@@ -34,14 +35,18 @@ pub type Cause = cut | fabric(Shortfall) | partner(Partner)
 // The styles that fall in one round, for one cause.
 pub data Link { cause: Cause, losses: List<Loss> }
 
-// Round 0 is the cut itself.
-pub data Chain { rounds: List<List<Link>> }
+// Surplus that's approved with a cut, to bring a fabric up to its minimum.
+pub data Purchase { key fabric_id: Text, name: Text, lot: Lot }
+
+// Round 0 is the cut itself. The rounds are what falls once the `purchases` are counted.
+pub data Chain { rounds: List<List<Link>>, purchases: List<Purchase> = [] }
 
 pub const has_changed = "Nothing was cut, because the consequences have changed since you previewed them. Look at the new chain, and then decide again."
 
 pub fn Chain.links(self) -> List<Link> { @rounds.flat_map(links => links) }
 pub fn Chain.losses(self) -> List<Loss> { @links().flat_map(link => link.losses) }
 pub fn Chain.sales(self) -> Int { @losses().sum(loss => loss.sales) }
+pub fn Chain.cost(self) -> Euros { @purchases.sum(purchase => purchase.lot.cost()) }
 
 pub fn Chain.lists(self, round: Int, id: Str) -> Bool {
   0 <= round < @rounds.size and @rounds[round].any(link => link.losses.any(loss => loss.id == id))

@@ -5,7 +5,7 @@ part of state
 // Everyone who has been invited may see the whole plan. Only the server can make a User, so an
 // export that's open to visitors can't read any of it.
 pub fn State.plan(self, _reader: User) -> Plan {
-  claim @holds(result)
+  claim @holds(result) and result.purchases.is_empty()
 
   Plan(
     @categories.all().to_map(),
@@ -15,7 +15,7 @@ pub fn State.plan(self, _reader: User) -> Plan {
   )
 }
 
-// Whether a Plan has just these rows.
+// Whether a Plan has just these rows. It may have purchases too, since those aren't saved yet.
 pub spec fn State.holds(self, plan: Plan) -> Bool {
   (every key: ApprovalKey { plan.approvals.get(key) == @approvals.row(key) }) and every id: Text {
     plan.categories.get(id) == @categories.row(id)

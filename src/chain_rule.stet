@@ -1,9 +1,10 @@
 // What it takes for a chain to be true of a plan. This is only for proofs.
 part of tracing
 
-// Whether `chain` is just what a cut of these styles would do.
+// Whether `chain` is just what a cut of these styles would do, with the surplus that it buys.
 pub spec fn is_chain_of(plan: Plan, cut_ids: [Text], chain: Chain) -> Bool {
-  any falls: Falls { plan.leads_to(cut_ids, falls) and tells(plan, falls, chain) }
+  chain.purchases == plan.purchases
+    and any falls: Falls { plan.leads_to(cut_ids, falls) and tells(plan, falls, chain) }
 }
 
 pub spec fn tells(plan: Plan, falls: Falls, chain: Chain) -> Bool {

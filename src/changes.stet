@@ -112,7 +112,7 @@ fn State.check_partner(self, id: Str, partner_id: Str) {
 
 // ## Cuts
 
-// Saves a cut, and drops each style in its chain.
+// Saves a cut, drops each style in its chain, and approves what it buys.
 pub fn State.record_cut(edit self, id: Str, take cut: Cut) {
   proved require @is_true_chain(cut.chain)
   claim if (old self).has_partners() { @has_partners() }
@@ -127,6 +127,8 @@ pub fn State.record_cut(edit self, id: Str, take cut: Cut) {
 
     @set_falls(links.flat_map(link => link.losses), Fall { cut_id: id, round })
   }
+
+  for purchase in cut.chain.purchases { @approve((purchase.fabric_id, id), purchase.lot, cut.made) }
 
   @cuts.insert(id, cut)
 }
@@ -154,7 +156,16 @@ pub fn State.undo_cut(edit self, id: Str, take undoing: Act) {
   @set_falls(losses, none)
   for loss in losses { @check_has_partner(loss.id) }
   @check_later_cuts(id, losses.filter_map(loss => @styles.get(loss.id)?.details.fabric_id))
+  @withdraw_all(id, undoing)
   @cuts.put(id, Cut { ..cut, undone: undoing })
+}
+
+fn State.withdraw_all(edit self, cut_id: Str, withdrawal: Act) {
+  for key in @approvals.all().keys() {
+    if key.1 == cut_id and @approvals.get(key) is some(approval) and approval.withdrawn is none {
+      @approvals.put(key, Approval { ..approval, withdrawn: withdrawal })
+    }
+  }
 }
 
 fn State.set_falls(edit self, losses: [Loss], fall: Fall?) {

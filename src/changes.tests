@@ -1,11 +1,15 @@
 // Plays generated seasons of edits, cuts, approvals and undoing, beside a plain model. The rules
 // share no code with the cascade, so this also shows that they never refuse a fair change.
-import ./plan { Few, Several, Sketch, by_dina, model_lack, model_rounds, sketched_plan }
+import ./buying
+import ./plan {
+  Chosen, Few, Several, Sketch, by_dina, model_approving, model_lack, model_lots, model_rounds,
+  sketched_plan,
+}
 import ./surplus
 import ./tracing
 
 type Step =
-  | cut(Several, Several?)
+  | cut(Several, Several?, Chosen)
   | undo(Few)
   | edit_style(Several, StyleEdit)
   | add_copy_of(Several)
@@ -51,8 +55,9 @@ fn plan_of(db: State) -> Plan {
 
 fn take_step(edit db: State, step: Step) {
   match step {
-    :cut(first, second) => {
-      chain = tracing.chain_of(plan_of(db), ids_of(first, second))
+    :cut(first, second, chosen) => {
+      plan = buying.with_choices(plan_of(db), ids_of(first, second), chosen.map(at => "f{at}"))
+      chain = tracing.chain_of(plan, ids_of(first, second))
       if chain.rounds.is_empty() { fail calls.invalid("Nothing was cut.") }
       db.record_cut(cut_id(db.cuts.size()), Cut { chain, note: "", made: by_dina })
     }
@@ -96,14 +101,17 @@ fn model_step(season: Season, step: Step) -> Season? {
   var fabrics = copy plan.fabrics, styles = copy plan.styles, short = copy season.short
   var approvals = copy plan.approvals
   match step {
-    :cut(first, second) => {
-      rounds = model_rounds(plan, ids_of(first, second))
+    :cut(first, second, chosen) => {
+      lots = model_lots(plan, ids_of(first, second), chosen)
+      bought = model_approving(plan, lots, cut_id(short.size))
+      rounds = model_rounds(bought, ids_of(first, second))
       if rounds.is_empty() { return none }
       for round, ids in rounds {
         for id in ids { styles[id].fall = Fall { cut_id: cut_id(short.size), round } }
       }
 
-      short.push(model_short_fabrics(plan, rounds))
+      approvals = bought.approvals
+      short.push(model_short_fabrics(bought, rounds))
     }
     :undo(at) => {
       ids = styles.keys().filter(id => styles[id].fall?.cut_id == cut_id(at))
@@ -112,6 +120,9 @@ fn model_step(season: Season, step: Step) -> Season? {
       if ids.any(id => short_later.has(styles[id].details.fabric_id)) { return none }
       for id in ids { styles[id].fall = none }
       short[at].clear()
+      for key in approvals.keys().filter(key => key.1 == cut_id(at)) {
+        approvals[key].withdrawn = by_dina
+      }
     }
     :edit_style(at, change) => {
       if not is_in_plan(styles, "s{at}") or change == :partner(at) { return none }
@@ -212,11 +223,12 @@ test "whatever happens between a cut and its undoing, it goes as the model says"
   sketches: [Sketch; 10],
   minimums: [Several; 4],
   cut: Several,
+  chosen: Chosen,
   meanwhile: [Step; 6],
 ) {
-  var steps: List<Step> = [:cut(cut, none)]
+  var steps: List<Step> = [:cut(cut, none, chosen)]
   steps.extend(meanwhile)
-  steps.extend([:undo(0), :undo(1), :undo(0), :cut(cut, none)])
+  steps.extend([:undo(0), :undo(1), :undo(0), :cut(cut, none, chosen)])
   _ = play_season(sketched_plan(sketches, minimums, []), steps)
 }
 
@@ -224,11 +236,11 @@ test "whatever happens between a cut and its undoing, it goes as the model says"
 test "cuts that are undone in any order go as the model says, and the newest can always be undone" (
   sketches: [Sketch; 10],
   minimums: [Several; 4],
-  cuts: [Several; 4],
+  cuts: [(Several, Chosen); 4],
   meanwhile: [Step; 2],
   undos: [Few; 4],
 ) {
-  var steps = cuts.map(at => Step.cut(at, none))
+  var steps = cuts.map(((at, chosen)) => Step.cut(at, none, chosen))
   steps.extend(meanwhile)
   steps.extend(undos.map(at => Step.undo(at)))
   undo_from_newest(play_season(sketched_plan(sketches, minimums, []), steps))

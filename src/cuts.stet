@@ -4,11 +4,13 @@ import server/backend { Staff, Tx, User }
 import ../share/chain { Chain, has_changed }
 import ../share/values { Note }
 import ./account
+import ./buying
 import ./state { Act, Cut, State }
 import ./tracing
 
-// `previewed` comes from the browser, so all that's taken from it is which styles to cut. The chain
-// is traced again from the plan as it's saved now, in the same transaction that drops it.
+// `previewed` comes from the browser, so all that's taken from it is which styles to cut and which
+// fabrics to buy. The chain is traced again from the plan as it's saved now, in the same
+// transaction that drops it and approves its surplus.
 export mutation make(
   director: Staff,
   edit db: State,
@@ -28,7 +30,9 @@ export mutation make(
   claim if succeeds { db.recorded_chain(result) == previewed.value }
 
   cut_ids = previewed.value.cut_styles().map(style => style.id)
-  chain = tracing.chain_of(db.plan(User.of_staff(director)), cut_ids)
+  bought_ids = previewed.value.purchases.map(purchase => purchase.fabric_id)
+  plan = buying.with_choices(db.plan(User.of_staff(director)), cut_ids, bought_ids)
+  chain = tracing.chain_of(plan, cut_ids)
   if chain.rounds.is_empty() {
     fail calls.invalid("Nothing was cut, since none of those styles is still in the plan.")
   }
@@ -39,7 +43,7 @@ export mutation make(
   id
 }
 
-// Brings back every style that a cut dropped.
+// Brings back every style that a cut dropped, and withdraws the surplus that it approved.
 export mutation undo(_: Staff, edit db: State, edit tx: Tx, id: Text) {
   db.undo_cut(id, Act { by: tx.user_id, at: tx.now })
 }

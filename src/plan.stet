@@ -2,6 +2,7 @@
 part plan_rule
 part proofs/plan
 
+import ../share/chain { Purchase }
 import ../share/values { Meters }
 import ./cascade { Piece, Web }
 import ./state { Approval, ApprovalKey, Category, Fabric, Style }
@@ -10,16 +11,18 @@ pub type Approvals = Map<ApprovalKey, Approval>
 pub data Entry { id: Text, style: Style }
 
 // `standing` has the styles that are in the plan, in the same order as the web's pieces.
+// `purchases` has the surplus that a cut would approve, which counts here as if it had been.
 pub type Plan {
   pub readonly categories: Map<Text, Category>,
   pub readonly fabrics: Map<Text, Fabric>,
   pub readonly styles: Map<Text, Style>,
   pub readonly approvals: Approvals,
+  pub readonly purchases: List<Purchase>,
   pub readonly standing: List<Entry>,
   web: Web,
 }
   claim lists_standing(@standing, @styles)
-  claim is_web_of(@web, @standing, @fabrics, @approvals)
+  claim is_web_of(@web, @standing, @fabrics, @approvals, @purchases)
 
 // The round in which each style falls, by its id. Those that stay aren't in it.
 pub type Falls = Map<Text, Int>
@@ -36,19 +39,25 @@ pub fn Plan.new(
   take fabrics: Map<Text, Fabric>,
   take styles: Map<Text, Style>,
   take approvals: Approvals,
+  take purchases: List<Purchase> = [],
 ) -> Plan {
   claim identical((result.categories, result.fabrics, result.styles), (categories, fabrics, styles))
-  claim identical(result.approvals, approvals)
+  claim identical((result.approvals, result.purchases), (approvals, purchases))
 
   standing =
     styles.map((id, style) => Entry { id, style }).filter(entry => entry.style.fall is none)
-  web = web_of(standing, fabrics, approvals)
-  Plan { categories, fabrics, styles, approvals, standing, web }
+  web = web_of(standing, fabrics, approvals, purchases)
+  Plan { categories, fabrics, styles, approvals, purchases, standing, web }
 }
 
 // Its lengths are in centimeters. A fabric's styles only have to take what its surplus leaves.
-fn web_of(standing: [Entry], fabrics: Map<Text, Fabric>, approvals: Approvals) -> Web {
-  claim is_web_of(result, standing, fabrics, approvals)
+fn web_of(
+  standing: [Entry],
+  fabrics: Map<Text, Fabric>,
+  approvals: Approvals,
+  purchases: [Purchase],
+) -> Web {
+  claim is_web_of(result, standing, fabrics, approvals, purchases)
 
   (style_at, fabric_at) = (positions(standing.map(entry => entry.id)), positions(fabrics.keys()))
   pieces = standing.map(entry => Piece {
@@ -59,18 +68,21 @@ fn web_of(standing: [Entry], fabrics: Map<Text, Fabric>, approvals: Approvals) -
     }),
   })
 
-  minimums = fabrics.map((id, fabric) => (fabric.least_length() - surplus_in(approvals, id)).units)
+  minimums = fabrics.map(
+    (id, fabric) => (fabric.least_length() - surplus_in(approvals, purchases, id)).units
+  )
   Web { pieces, minimums }
 }
 
-fn surplus_in(approvals: Approvals, fabric_id: Str) -> Meters {
-  claim result.units == length_approved(approvals, fabric_id)
+fn surplus_in(approvals: Approvals, purchases: [Purchase], fabric_id: Str) -> Meters {
+  claim result.units == length_approved(approvals, fabric_id) + length_bought(purchases, fabric_id)
 
   lengths = approvals.map((key, approval) => {
     if key.0 == fabric_id and approval.withdrawn is none { approval.lot.length.units } else { 0 }
   })
 
-  Meters.units(lengths.sum())
+  bought = purchases.sum(it => if it.fabric_id == fabric_id { it.lot.length.units } else { 0 })
+  Meters.units(lengths.sum() + bought)
 }
 
 fn positions(ids: [Text]) -> Map<Text, Size> {
@@ -104,7 +116,7 @@ pub fn Plan.planned_length(self, fabric_id: Str) -> Meters {
 pub fn Plan.surplus(self, fabric_id: Str) -> Meters {
   claim result.units == @length_of_surplus(fabric_id)
 
-  surplus_in(@approvals, fabric_id)
+  surplus_in(@approvals, @purchases, fabric_id)
 }
 
 // This is negative for a fabric that's below its minimum, even with its surplus.
@@ -168,8 +180,8 @@ pub fn Plan.at_risk(self) -> Falls {
   @falls(on_short_fabric.map(entry => entry.id))
 }
 
-pub fn Plan.with_no_minimum(self, fabric_id: Str) -> Plan {
+pub fn Plan.with_no_minimum(self, fabric_ids: [Text]) -> Plan {
   var fabrics = copy @fabrics
-  fabrics[fabric_id] = Fabric { ..@fabric(fabric_id), minimum: 0 }
-  Plan(@categories, fabrics, @styles, @approvals)
+  for id in fabric_ids { fabrics[id] = Fabric { ..@fabric(id), minimum: 0 } }
+  Plan(@categories, fabrics, @styles, @approvals, @purchases)
 }

@@ -13,6 +13,7 @@ pub data Sketch { fabric: Few, quantity: Few, half_meters: Few, partner: Several
 pub type Dropped = List<Several> where it.size <= 3
 
 pub data Grant { fabric: Few, half_meters: Few, is_withdrawn: Bool }
+pub type Chosen = List<Few> where it.size <= 4
 pub type Grants = List<Grant> where it.size <= 4
 
 pub const by_dina = Act { by: "dina", at: Moment.epoch() }
@@ -118,6 +119,49 @@ pub fn model_rounds(plan: Plan, cut_ids: [Text]) -> List<List<Text>> {
   }
 
   rounds
+}
+
+pub fn model_approving(plan: Plan, lots: [(Text, Lot)], id: Str) -> Plan {
+  var approvals = copy plan.approvals
+  for (fabric_id, lot) in lots {
+    approvals[(fabric_id, id)] = Approval { lot, given: by_dina }
+  }
+
+  Plan(plan.categories, plan.fabrics, plan.styles, approvals)
+}
+
+// What a cut buys of the chosen fabrics. It starts with more than enough of each, and then finds
+// the least of each that loses no further style. The sketches' lengths are all in half meters.
+pub fn model_lots(plan: Plan, cut_ids: [Text], chosen: [Few]) -> List<(Text, Lot)> {
+  var lots = List<(Text, Lot)>()
+  for at, id in plan.fabrics.keys() {
+    if chosen.has(at) and plan.fabric(id).price is some(price) {
+      lots.push((id, Lot { length: 10, price }))
+    }
+  }
+
+  fewest = model_lost(model_approving(plan, lots, "trial"), cut_ids).size
+  for at in reverse 0..lots.size {
+    for half_meters in 0..20 {
+      var trial = copy lots
+      if half_meters == 0 {
+        _ = trial.remove(at)
+      } else {
+        trial[at].1.length = Meters.units(50 * half_meters)
+      }
+
+      if model_lost(model_approving(plan, trial, "trial"), cut_ids).size == fewest {
+        lots = trial
+        break
+      }
+    }
+  }
+
+  lots
+}
+
+pub fn model_lost(plan: Plan, cut_ids: [Text]) -> List<Text> {
+  model_rounds(plan, cut_ids).flat_map(ids => ids)
 }
 
 test "each style falls in the round that the model says" (

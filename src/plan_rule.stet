@@ -44,8 +44,16 @@ pub spec fn length_approved(approvals: Approvals, fabric_id: Str) -> Int {
   })
 }
 
+pub spec fn length_bought(purchases: [Purchase], fabric_id: Str) -> Int {
+  purchases.sum(purchase => if purchase.fabric_id == fabric_id {
+    purchase.lot.length.units
+  } else {
+    0
+  })
+}
+
 pub spec fn Plan.length_of_surplus(self, fabric_id: Str) -> Int {
-  length_approved(@approvals, fabric_id)
+  length_approved(@approvals, fabric_id) + length_bought(@purchases, fabric_id)
 }
 
 pub spec fn Plan.is_reached(self, falls: Falls, round: Int, fabric_id: Str) -> Bool {

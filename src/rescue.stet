@@ -21,7 +21,7 @@ pub data Rescue {
 // more of the fabric. So this follows the chain to its end as if the fabric had no minimum.
 pub fn rescue_of(plan: Plan, cut_ids: [Text], fabric_id: Str) -> Rescue? {
   fabric = plan.fabric(fabric_id)
-  (falls, fewer_falls) = (plan.falls(cut_ids), plan.with_no_minimum(fabric_id).falls(cut_ids))
+  (falls, fewer_falls) = (plan.falls(cut_ids), plan.with_no_minimum([fabric_id]).falls(cut_ids))
   if fewer_falls.size == falls.size { return none }
 
   // The style that takes the most fabric has to grow by the smallest share.

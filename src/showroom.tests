@@ -95,10 +95,13 @@ pub fn Showroom.set_quantity(self, by: TestClient, style: Str, was: Quantity, no
   _ = by.send(Server.styles.set_quantity(@id(style), Edit.of(was, now)))
 }
 
-pub fn Showroom.preview(self, style: Str) -> Chain { @preview_all([style]) }
+pub fn Showroom.preview(self, style: Str, buying: [Str] = []) -> Chain {
+  @preview_all([style], buying)
+}
 
-pub fn Showroom.preview_all(self, styles: [Str]) -> Chain {
-  @director.send(Server.what_if.preview(styles.map(style => @id(style)))).chain
+pub fn Showroom.preview_all(self, styles: [Str], buying: [Str] = []) -> Chain {
+  (cut_ids, buy_ids) = (styles.map(style => @id(style)), buying.map(fabric => @id(fabric)))
+  @director.send(Server.what_if.preview(cut_ids, buy_ids)).chain
 }
 
 pub fn Showroom.styles_that_are(self, status: Status) -> Text {
@@ -112,8 +115,8 @@ pub fn Showroom.approve(self, fabric: Str, length: Lacking, price: MeterPrice) -
 }
 
 // These return the cut's id.
-pub fn Showroom.cut(self, style: Str) -> Text { @cut_all([style]) }
+pub fn Showroom.cut(self, style: Str, buying: [Str] = []) -> Text { @cut_all([style], buying) }
 
-pub fn Showroom.cut_all(self, styles: [Str]) -> Text {
-  @director.send(Server.cuts.make(Seen.of(@preview_all(styles)), ""))
+pub fn Showroom.cut_all(self, styles: [Str], buying: [Str] = []) -> Text {
+  @director.send(Server.cuts.make(Seen.of(@preview_all(styles, buying)), ""))
 }

@@ -14,7 +14,8 @@ pub fn chain_of(plan: Plan, cut_ids: [Text]) -> Chain {
 
   falls = plan.falls(cut_ids)
   round_count = (falls.values().max() else -1) + 1
-  Chain { rounds: List.filled_by(round_count, round => links_in(plan, falls, round)) }
+  rounds = List.filled_by(round_count, round => links_in(plan, falls, round))
+  Chain { rounds, purchases: plan.purchases }
 }
 
 fn links_in(plan: Plan, falls: Falls, round: Int) -> List<Link> {

@@ -4,6 +4,7 @@ import ../share/chain { Chain }
 import ../share/looks { Color }
 import ../share/values { Meters }
 import ./account
+import ./buying
 import ./plan { Falls, Plan, length_of }
 import ./rescue { Rescue, rescue_of }
 import ./state { State }
@@ -48,18 +49,26 @@ export query chain(user: User, db: State, cut_ids: List<Text>) -> Chain {
   tracing.chain_of(db.plan(user), cut_ids)
 }
 
-export query preview(user: User, db: State, cut_ids: List<Text>) -> Preview {
+// `buy_ids` has the fabrics that were chosen to be bought up to their minimums.
+export query preview(
+  user: User,
+  db: State,
+  cut_ids: List<Text>,
+  buy_ids: List<Text> = [],
+) -> Preview {
   claim succeeds and db.leads_to(cut_ids, result.chain)
 
-  plan = db.plan(user)
+  saved = db.plan(user)
+  plan = buying.with_choices(saved, cut_ids, buy_ids)
   (falls, traced) = (plan.falls(cut_ids), tracing.chain_of(plan, cut_ids))
   tolls = plan.categories.keys().map(id => toll_of(db, plan, falls, id))
 
   // Each rescue follows the cut again, so it gets the ids without whatever else the caller sent.
   chosen_ids = traced.cut_styles().map(style => style.id)
+  so_far = saved.with_no_minimum(buying.priced_among(saved, buy_ids))
   Preview {
     chain: traced,
-    rescues: traced.shortfalls().filter_map(it => rescue_of(plan, chosen_ids, it.fabric_id)),
+    rescues: traced.shortfalls().filter_map(it => rescue_of(so_far, chosen_ids, it.fabric_id)),
     tolls: tolls.filter(toll => toll.lost > 0).sorted_by(toll => -toll.sales_lost),
     survivors: plan.fabrics.keys().filter_map(id => survivor_of(plan, falls, id)),
     standing: plan.standing.map(entry => Choice { id: entry.id, name: entry.style.details.name }),

@@ -31,6 +31,7 @@ spec fn is_web_of(
   standing: [Entry],
   fabrics: Map<Text, Fabric>,
   approvals: Approvals,
+  purchases: [Purchase],
 ) -> Bool {
   web.pieces.size == standing.size
     and web.minimums.size == fabrics.size
@@ -38,7 +39,10 @@ spec fn is_web_of(
       is_piece_of(piece, standing[at].style, standing, fabrics)
     })
     and every at, minimum in web.minimums {
-      minimum == fabrics.value_at(at).minimum * 100 - length_approved(approvals, fabrics.key_at(at))
+      minimum
+        == fabrics.value_at(at).minimum * 100
+          - length_approved(approvals, fabrics.key_at(at))
+          - length_bought(purchases, fabrics.key_at(at))
     }
 }
 

@@ -1,0 +1,32 @@
+// Works out the surplus that a cut buys, from the fabrics that were chosen in its preview.
+import ../share/chain { Purchase }
+import ../share/cost { Lot }
+import ./plan { Falls, Plan, length_of }
+
+// The chosen fabrics that can be bought. Any other id is ignored.
+pub fn priced_among(plan: Plan, chosen_ids: [Text]) -> List<Text> {
+  chosen = Set.of(chosen_ids)
+  plan.fabrics.keys().filter(id => chosen.has(id) and plan.fabric(id).price is not none)
+}
+
+// Returns the plan with what this cut would buy.
+//
+// A later round may take more of a fabric, and buying one may leave another with no need. So this
+// follows the chain to its end as if none of the chosen had a minimum, and buys what they lack
+// then.
+pub fn with_choices(take plan: Plan, cut_ids: [Text], chosen_ids: [Text]) -> Plan {
+  fabric_ids = priced_among(plan, chosen_ids)
+  if fabric_ids.is_empty() { return plan }
+  falls = plan.with_no_minimum(fabric_ids).falls(cut_ids)
+  purchases = fabric_ids.filter_map(id => purchase_of(plan, falls, id))
+  Plan(plan.categories, plan.fabrics, plan.styles, plan.approvals, purchases)
+}
+
+// Returns none if the chain doesn't reach the fabric, leaves enough of it, or takes all its styles.
+fn purchase_of(plan: Plan, falls: Falls, fabric_id: Text) -> Purchase? {
+  (fabric, users) = (plan.fabric(fabric_id), plan.made_of(fabric_id))
+  kept = users.filter(entry => not falls.has(entry.id))
+  lacking = fabric.least_length() - length_of(kept) - plan.surplus(fabric_id)
+  if kept.size == users.size or lacking <= 0 or kept.is_empty() { return none }
+  Purchase { fabric_id, name: fabric.name, lot: Lot { length: lacking, price: try fabric.price } }
+}
