@@ -8,7 +8,7 @@ import ./people { invited }
 import ./showroom { Showroom, open_showroom }
 import ./what_if { rounds }
 
-fn previewing(room: Showroom, style: Str) -> BrowserTab {
+pub fn previewing(room: Showroom, style: Str) -> BrowserTab {
   room.director.open_tab("/what-if/{room.id(style)}")
 }
 
@@ -120,13 +120,13 @@ test "an undo that's refused says which cut to undo first" with scenarios, test_
 
 // ## Signing in again
 
-fn end_session(person: TestClient, tab: BrowserTab) {
+pub fn end_session(person: TestClient, tab: BrowserTab) {
   expect person.post("/_calls/sign_out", "").status() == 204
   expect becomes_true(1m, () => tab.is_visible(role(:button, "Sign in")))
 }
 
 // Says yes to the question, after asking for it if it isn't open yet.
-fn drop(tab: BrowserTab) {
+pub fn drop(tab: BrowserTab) {
   if not tab.is_visible(role(:button, "Drop")) { tab.click(css("#cut button")) }
   tab.click("Drop")
 }
@@ -285,7 +285,7 @@ test "a director who loads the preview again starts from the chain as it is then
 
 // ## The note
 
-fn also_drop(tab: BrowserTab, style: Str) {
+pub fn also_drop(tab: BrowserTab, style: Str) {
   tab.type("Styles to drop", style)
   tab.click(role(:option, style))
 }

@@ -35,7 +35,7 @@ pub data ListedFabric {
   may_remove: Bool,
 }
 
-fn details_of(fabric: Fabric) -> FabricDetails {
+pub fn details_of(fabric: Fabric) -> FabricDetails {
   FabricDetails {
     name: fabric.name,
     mill: fabric.mill,

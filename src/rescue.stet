@@ -1,13 +1,15 @@
 // Finds what it would take to save a fabric from a cut, and so break the chain there.
 import ../share/values { Meters }
+import ./fabrics { FabricDetails, details_of }
 import ./plan { Plan, length_of }
 
-// Either the mill lowers its minimum to `lower_minimum` meters, or `style` sells `more` pieces.
-// Each alone keeps `styles_kept` styles that would otherwise fall, and `sales_kept` euros.
+// The director buys what's `lacking`, the mill lowers its minimum to `lower_minimum` meters, or
+// `style` sells `more` pieces. Each alone keeps `styles_kept` styles that would otherwise fall, and
+// `sales_kept` euros.
 pub data Rescue {
   key fabric_id: Text,
-  fabric: Text,
-  mill: Text,
+  fabric: FabricDetails,
+  lacking: Meters,
   lower_minimum: Int,
   style: Text,
   more: Int,
@@ -31,8 +33,8 @@ pub fn rescue_of(plan: Plan, cut_ids: [Text], fabric_id: Str) -> Rescue? {
   gap: Meters = fabric.least_length() - covered
   Rescue {
     fabric_id,
-    fabric: fabric.name,
-    mill: fabric.mill,
+    fabric: details_of(fabric),
+    lacking: gap,
     lower_minimum: covered.to_int(:down),
     style: biggest.name,
     more: gap.units.ceil_div(biggest.meters_each.units),

@@ -1,4 +1,7 @@
-import ./plan { Dropped, Few, Grants, Several, Sketch, model_rounds, sketched_plan }
+import ../share/cost { Lot }
+import ./plan {
+  Dropped, Few, Grants, Several, Sketch, model_approving, model_rounds, sketched_plan,
+}
 
 fn lost(plan: Plan, cut_id: Str) -> List<Text> { model_rounds(plan, [cut_id]).flat_map(ids => ids) }
 
@@ -12,6 +15,10 @@ fn with_more(plan: Plan, style_id: Str, more: Int) -> Plan {
   var styles = copy plan.styles
   if edit styles.get(style_id) is some(style) { style.details.quantity += more }
   Plan(plan.categories, plan.fabrics, styles, plan.approvals)
+}
+
+fn with_surplus(plan: Plan, fabric_id: Str, length: Meters) -> Plan {
+  model_approving(plan, [(fabric_id, Lot { length, price: 1 })], "more")
 }
 
 test "each way to save a fabric keeps what it promises, and any less would not" (
@@ -33,8 +40,10 @@ test "each way to save a fabric keeps what it promises, and any less would not" 
     expect rescue.styles_kept == before.size - after.size
     expect rescue.sales_kept == plan.sales_of(before.filter(style_id => not after.has(style_id)))
     expect lost(with_more(plan, rescue.style, rescue.more), cut_id) == after
+    expect lost(with_surplus(plan, id, rescue.lacking), cut_id) == after
 
     expect lost(with_minimum(plan, id, rescue.lower_minimum + 1), cut_id).size > after.size
     expect lost(with_more(plan, rescue.style, rescue.more - 1), cut_id).size > after.size
+    expect lost(with_surplus(plan, id, rescue.lacking - 0.01), cut_id).size > after.size
   }
 }

@@ -33,9 +33,11 @@ pub data Survivor {
 
 pub data Choice { key id: Text, name: Text }
 
-// `standing` and `planned_sales` describe the plan before the cut.
+// `chosen_fabrics` has those that were chosen to be bought, even if they buy nothing. `standing`
+// and `planned_sales` describe the plan before the cut.
 pub data Preview {
   chain: Chain,
+  chosen_fabrics: List<Choice>,
   rescues: List<Rescue>,
   tolls: List<Toll>,
   survivors: List<Survivor>,
@@ -65,9 +67,13 @@ export query preview(
 
   // Each rescue follows the cut again, so it gets the ids without whatever else the caller sent.
   chosen_ids = traced.cut_styles().map(style => style.id)
+  to_buy = Set.of(buy_ids)
   so_far = saved.with_no_minimum(buying.priced_among(saved, buy_ids))
   Preview {
     chain: traced,
+    chosen_fabrics: plan.fabrics.keys()
+      .filter(id => to_buy.has(id))
+      .map(id => Choice { id, name: plan.fabric(id).name }),
     rescues: traced.shortfalls().filter_map(it => rescue_of(so_far, chosen_ids, it.fabric_id)),
     tolls: tolls.filter(toll => toll.lost > 0).sorted_by(toll => -toll.sales_lost),
     survivors: plan.fabrics.keys().filter_map(id => survivor_of(plan, falls, id)),

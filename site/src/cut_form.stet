@@ -7,8 +7,9 @@ import widgets/dialog
 import ../../share/chain { Chain }
 import ../../share/values { Note }
 import ../../src/cuts
-import ./figures { euros }
+import ./figures { euros, money }
 import ./previewing { deciding_on_cut }
+import ./rounds { purchases_of }
 
 pub view CutForm(chain: Chain, decision: deciding_on_cut, edit written: Text) {
   live count = figures.styles(chain.losses().size)
@@ -19,8 +20,13 @@ pub view CutForm(chain: Chain, decision: deciding_on_cut, edit written: Text) {
   }
 
   fn cut(note: Note) {
-    detail =
-      "That takes {euros(chain.sales())} of expected sales out of the plan. You can undo it later."
+    buying = if chain.purchases.is_empty() {
+      ""
+    } else {
+      " It approves surplus: {purchases_of(chain)}"
+    }
+
+    detail = "That takes {euros(chain.sales())} of expected sales out of the plan.{buying} You can undo it later."
     if await dialog.confirm(
       "Drop {@count}?",
       detail: detail,
@@ -76,6 +82,12 @@ fn difference(before: Chain, now: Chain) -> Text {
   if not spared.is_empty() { sentences.push("It no longer takes {locale.list(spared)}.") }
   if now.sales() != before.sales() {
     sentences.push("The sales lost went from {euros(before.sales())} to {euros(now.sales())}.")
+  }
+
+  if now.cost() != before.cost() {
+    sentences.push(
+      "The cost of its surplus went from {money(before.cost())} to {money(now.cost())}."
+    )
   }
 
   if sentences.is_empty() {

@@ -2,10 +2,10 @@
 import widgets/dialog
 import ../../src/account
 import ../../src/cuts { Decision }
-import ./figures { euros, signed }
+import ./figures { euros, money, signed }
 import ./garment { Garment }
 import ./layout { Shell }
-import ./rounds { Rounds }
+import ./rounds { Rounds, purchases_of }
 import ./threads { Threads }
 import ./what_if_screen { cut_names }
 
@@ -28,6 +28,9 @@ view DecisionRow(decision: Decision) {
       <a href="/decisions/{decision.id}">{cut_names(decision.chain)}</a>
       if decision.undone is not none { " " <span class="badge">"Undone"</span> }
       <small>{signed(decision.made)}</small>
+      if not decision.chain.purchases.is_empty() {
+        <small>"With {money(decision.chain.cost())} of surplus"</small>
+      }
       if not decision.note.is_blank() { <q>{decision.note}</q> }
     </div>
     <span class="sketches wide-only">
@@ -48,8 +51,8 @@ view DecisionScreen(id: Text) at "/decisions/{id}" in Shell {
   live count = figures.styles(@chain.losses().size)
 
   fn undo() {
-    detail =
-      "That brings back {@count}. Any that comes back to a short fabric will be marked at risk."
+    withdrawing = if @chain.purchases.is_empty() { "" } else { ", and withdraws the cut's surplus" }
+    detail = "That brings back {@count}{withdrawing}. Any that comes back to a short fabric will be marked at risk."
     if await dialog.confirm("Undo this cut?", detail: detail, accept: "Undo") {
       await Server.cuts.undo(id)
     }
@@ -69,6 +72,9 @@ view DecisionScreen(id: Text) at "/decisions/{id}" in Shell {
   </header>
   if @decision.undone is some(undoing) {
     <p class="alert success">"This cut was undone by {signed(undoing)}."</p>
+  }
+  if not @chain.purchases.is_empty() {
+    <p class="alert purchases">"This cut approved surplus: {purchases_of(@chain)}"</p>
   }
   if not @decision.note.is_blank() { <blockquote>{@decision.note}</blockquote> }
   if @chain.rounds.size > 1 { <Threads chain={@chain}/> }

@@ -1,7 +1,7 @@
 // A chain in words and figures, round by round.
 import icons { Icon }
 import ../../share/chain { Cause, Chain, Link, Loss, Shortfall }
-import ./figures { euros, meters, pieces, plus_surplus }
+import ./figures { euros, meters, money, pieces, plus_surplus, priced }
 import ./garment { Garment, Swatch }
 import ./gauge { Gauge }
 
@@ -18,6 +18,13 @@ pub view Rounds(chain: Chain) {
       </li>
     }
   </ol>
+}
+
+// What a cut buys, if it buys anything.
+pub fn purchases_of(chain: Chain) -> Text {
+  lots = chain.purchases.map(purchase => "{purchase.name}, {priced(purchase.lot)}")
+  total = if lots.size > 1 { " That's {money(chain.cost())} in all." } else { "" }
+  "{lots.join("; ")}.{total}"
 }
 
 view LinkRow(link: Link) {

@@ -1,30 +1,7 @@
 // What stands beside a preview's rounds.
-import locale
-import ../../src/rescue { Rescue }
 import ../../src/what_if { Survivor, Toll }
 import ./figures { euros, meters, plus_surplus }
 import ./gauge { Gauge }
-
-pub view Rescues(rescues: [Rescue]) {
-  <section>
-    <h2>"Ways to break the chain"</h2>
-    <ul class="list rescues">
-      for rescue in rescues {
-        <li>
-          <div>
-            "Save {rescue.fabric}"
-            <small>
-              "Ask {rescue.mill} to accept {locale.number(rescue.lower_minimum)} m, or sell {locale.number(rescue.more)} more of {rescue.style}."
-            </small>
-            <small class="success">
-              "Keeps {figures.styles(rescue.styles_kept)} and {euros(rescue.sales_kept)}"
-            </small>
-          </div>
-        </li>
-      }
-    </ul>
-  </section>
-}
 
 pub view Tolls(tolls: [Toll]) {
   <section>

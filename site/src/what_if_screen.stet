@@ -10,23 +10,39 @@ import ./cut_form { ChangeNotice, CutForm }
 import ./figures { Stat, euros, pieces }
 import ./layout { Shell }
 import ./previewing
-import ./rounds { Rounds }
+import ./rescues { Rescues }
+import ./rounds { Rounds, purchases_of }
 import ./threads { Threads }
-import ./what_if_aside { Rescues, Survivors, Tolls }
+import ./what_if_aside { Survivors, Tolls }
 
-pub fn what_if_address(style_ids: [Text]) -> Href {
-  if style_ids.is_empty() { "/" } else { "/what-if/{style_ids.join(",")}" }
+pub fn what_if_address(style_ids: [Text], buy_ids: [Text] = []) -> Href {
+  if style_ids.is_empty() { "/" } else { "/what-if/{joined(style_ids, buy_ids)}" }
 }
 
-// The director's note, on its way to the preview of the styles that were just chosen.
+// An address has the styles to drop, and then the fabrics to buy, each of which has this mark.
+const buy_mark = "buy-"
+
+fn joined(style_ids: [Text], buy_ids: [Text]) -> Text {
+  (style_ids + buy_ids.map(id => "{buy_mark}{id}")).join(",")
+}
+
+fn styles_in(ids: Str) -> List<Text> {
+  ids.split(',').list().filter(id => not id.starts_with(buy_mark)).map(id => Text(id))
+}
+
+fn fabrics_in(ids: Str) -> List<Text> {
+  ids.split(',').list().filter_map(id => id.strip_prefix(buy_mark).map(rest => Text(rest)))
+}
+
+// The director's note, on its way to the preview of what was just chosen.
 data CarriedNote { ids: Text, text: Text }
 
 var carried_note: CarriedNote? = none
 
-// The styles are in the path, so choosing others starts a new preview, and isn't taken for a change
-// to this one.
+// The styles and fabrics are in the path, so choosing others starts a new preview, and isn't taken
+// for a change to this one.
 view WhatIfScreen(ids: Text) at "/what-if/{ids}" in Shell {
-  live preview = await Server.what_if.preview(ids.split(',').list().map(id => Text(id)))
+  live preview = await Server.what_if.preview(styles_in(ids), fabrics_in(ids))
   live is_director = await Server.account.is_director()
   live chain = @preview.chain
   live decision = previewing.deciding_on_cut(@chain)
@@ -36,9 +52,9 @@ view WhatIfScreen(ids: Text) at "/what-if/{ids}" in Shell {
     ""
   }
 
-  fn choose(style_ids: [Text]) {
-    @carried_note = CarriedNote { ids: style_ids.join(","), text: @note }
-    router.replace(what_if_address(style_ids))
+  fn choose(style_ids: [Text], buy_ids: [Text]) {
+    @carried_note = CarriedNote { ids: joined(style_ids, buy_ids), text: @note }
+    router.replace(what_if_address(style_ids, buy_ids))
   }
 
   task forget_carried_note { @carried_note = none }
@@ -54,10 +70,13 @@ view WhatIfScreen(ids: Text) at "/what-if/{ids}" in Shell {
         <h1>"If we drop " <em>{cut_names(@chain)}</em></h1>
         <p>{summary(@chain)}</p>
       </hgroup>
-      <StylePicker preview={@preview} on.choose={choose(value)}/>
+      <StylePicker preview={@preview} on.choose={choose(value, fabrics_in(ids))}/>
     </header>
     <ChangeNotice chain={@chain}/>
     <Losses preview={@preview}/>
+    if not @chain.purchases.is_empty() {
+      <p class="alert purchases">"This cut would approve surplus: {purchases_of(@chain)}"</p>
+    }
     if @chain.rounds.size > 1 { <Threads chain={@chain}/> }
     <div class="with-aside">
       <section><h2>"Round by round"</h2><Rounds chain={@chain}/></section>
@@ -67,7 +86,13 @@ view WhatIfScreen(ids: Text) at "/what-if/{ids}" in Shell {
         } else {
           <p class="alert">"This is only a preview. The director decides what to drop."</p>
         }
-        if not @preview.rescues.is_empty() { <Rescues rescues={@preview.rescues}/> }
+        if not @preview.rescues.is_empty() or not @preview.chosen_fabrics.is_empty() {
+          <Rescues
+            preview={@preview}
+            is_director={@is_director}
+            on.choose={choose(styles_in(ids), value)}
+          />
+        }
         <Tolls tolls={@preview.tolls}/>
         if not @preview.survivors.is_empty() { <Survivors fabrics={@preview.survivors}/> }
       </aside>

@@ -1,0 +1,3 @@
+.choices:empty { display: none }
+.choices button { flex: none }
+.rescues button { margin-block-start: .5rem }

@@ -1,0 +1,106 @@
+// The ways to break a preview's chain, and the fabrics that have been chosen to be bought.
+import locale
+import ../../share/chain { Chain }
+import ../../share/cost { Lot }
+import ../../src/fabrics { SavedFabric }
+import ../../src/rescue { Rescue }
+import ../../src/what_if { Choice, Preview }
+import ./fabric_forms { FabricEditor }
+import ./figures { euros, meters, priced }
+
+// `on.choose` gets the ids of all the fabrics that are then chosen.
+pub view Rescues(preview: Preview, is_director: Bool, on.choose: List<Text>) {
+  live chosen_ids = preview.chosen_fabrics.map(fabric => fabric.id)
+
+  <section>
+    <h2>"Ways to break the chain"</h2>
+    <ul class="list choices">
+      for fabric in preview.chosen_fabrics {
+        <li>
+          <ChosenFabric fabric={fabric} chain={preview.chain}/>
+          <button
+            class="small"
+            aria-label="Take back {fabric.name}"
+            on.click={on.choose(@chosen_ids.filter(id => id != fabric.id))}
+          >
+            "Take back"
+          </button>
+        </li>
+      }
+    </ul>
+    <ul class="list rescues">
+      for rescue in preview.rescues {
+        <RescueRow
+          rescue={rescue}
+          is_chosen={@chosen_ids.has(rescue.fabric_id)}
+          is_director={is_director}
+          on.buy={on.choose(@chosen_ids + [rescue.fabric_id])}
+        />
+      }
+    </ul>
+  </section>
+}
+
+view ChosenFabric(fabric: Choice, chain: Chain) {
+  <div>
+    if chain.purchases.first_where(it => it.fabric_id == fabric.id) is some(purchase) {
+      "Buying {fabric.name}" <small>{priced(purchase.lot)}</small>
+    } else {
+      "{fabric.name} buys nothing"
+      <small>
+        if chain.lists_as_short(fabric.id) {
+          "As things are, choosing it keeps no style."
+        } else {
+          "The chain doesn't need it."
+        }
+      </small>
+    }
+  </div>
+}
+
+view RescueRow(rescue: Rescue, is_chosen: Bool, is_director: Bool, on.buy) {
+  live fabric = rescue.fabric
+  var is_pricing = false
+
+  <li>
+    <div>
+      "Save {@fabric.name}"
+      <small>
+        "Ask {@fabric.mill} to accept {locale.number(rescue.lower_minimum)} m, or sell {locale.number(rescue.more)} more of {rescue.style}."
+      </small>
+      if @fabric.price is some(price) {
+        <small>"Or buy {priced(Lot { length: rescue.lacking, price })}."</small>
+      } else {
+        <small>
+          "To buy the {meters(rescue.lacking)} that it lacks, a director has to give it a price."
+        </small>
+      }
+      <small class="success">
+        "Keeps {figures.styles(rescue.styles_kept)} and {euros(rescue.sales_kept)}"
+      </small>
+      if @fabric.price is not none and not is_chosen {
+        <button
+          class="small"
+          aria-label="Buy up to the minimum of {@fabric.name}"
+          on.click={on.buy()}
+        >
+          "Buy up to the minimum"
+        </button>
+      } else if @fabric.price is none and is_director {
+        <button
+          class="small"
+          aria-label="Set a price for {@fabric.name}"
+          on.click={@is_pricing = true}
+        >
+          "Set a price"
+        </button>
+      }
+    </div>
+    if @is_pricing {
+      <FabricEditor
+        fabric={SavedFabric { id: rescue.fabric_id, details: @fabric }}
+        on.close={@is_pricing = false}
+      />
+    }
+  </li>
+}
