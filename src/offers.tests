@@ -1,4 +1,5 @@
 // Buying up to a minimum with a cut, through the page.
+import calls { Edit }
 import test_tabs { BrowserTab, css, wait }
 import server/scenarios
 import ./account { sign_in_by_form, signed_in }
@@ -7,6 +8,7 @@ import ./deciding { also_drop, drop, end_session, previewing }
 import ./main { play }
 import ./people { invited }
 import ./showroom { open_priced_showroom }
+import ./styles { StyleDetails }
 import ./what_if { rounds }
 
 pub fn buy(tab: BrowserTab, fabric: Str) { tab.click("Buy up to the minimum of {fabric}") }
@@ -173,6 +175,39 @@ test "a choice that keeps no style buys nothing" with scenarios, test_tabs {
       == ["Silk buys nothing As things are, choosing it keeps no style. Take back"]
     drop(tab)
     expect approved(room) == [] and room.styles_that_are(:in_plan) == "Trousers"
+  })
+}
+
+test "two fabrics that only keep a style together are both offered" with scenarios, test_tabs {
+  play(() => {
+    room = open_priced_showroom()
+    skirt = room.details("Skirt", "Tweed", 150, 1.5, 200)
+    change = Edit.of(skirt, StyleDetails { ..skirt, partner_id: room.id("Blouse") })
+    _ = room.ann.send(Server.styles.update(room.id("Skirt"), change))
+    tab = room.director.open_tab("/what-if/{room.id("Jacket")},{room.id("Dress")}")
+    kept = "Keeps 2 styles and €39,600"
+    expect offers(tab) == [
+      "175 m for €7,000, at €40 a meter. {kept}, but only if another fabric is saved too Buy up to the minimum",
+      "130 m for €4,225, at €32.50 a meter. {kept}, but only if another fabric is saved too Buy up to the minimum",
+    ]
+
+    buy(tab, "Tweed")
+    expect choices(tab)[0].starts_with("Tweed buys nothing")
+    expect offers(tab)[1] == "130 m for €4,225, at €32.50 a meter. {kept} Buy up to the minimum"
+    buy(tab, "Silk")
+    drop(tab)
+    expect approved(room) == ["Silk 130.00 for 4225.00", "Tweed 175.00 for 7000.00"]
+    expect room.styles_that_are(:in_plan) == "Skirt, Trousers, Blouse"
+  })
+}
+
+test "a fabric whose styles would fall anyway isn't offered" with scenarios, test_tabs {
+  play(() => {
+    room = open_priced_showroom()
+    tab = room.director.open_tab("/what-if/{room.id("Skirt")},{room.id("Dress")}")
+    expect tab.texts(css(".threads .fabric text")).has("Silk")
+    expect offers(tab)
+      == ["200 m for €8,000, at €40 a meter. Keeps 1 style and €50,000 Buy up to the minimum"]
   })
 }
 

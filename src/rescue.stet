@@ -15,6 +15,7 @@ pub data Rescue {
   more: Int,
   styles_kept: Int,
   sales_kept: Int,
+  needs_others: Bool = false,  // It only keeps them if other fabrics are saved too.
 }
 
 // Returns none if the fabric holds, or if all its styles would fall even with no minimum.
@@ -41,4 +42,11 @@ pub fn rescue_of(plan: Plan, cut_ids: [Text], fabric_id: Str) -> Rescue? {
     styles_kept: falls.size - fewer_falls.size,
     sales_kept: plan.sales_of(falls.keys()) - plan.sales_of(fewer_falls.keys()),
   }
+}
+
+// Two pieces that need each other may be on two short fabrics, so that saving either alone keeps
+// nothing. Returns none if even saving every other fabric wouldn't make this one worth saving.
+pub fn joint_rescue_of(plan: Plan, cut_ids: [Text], fabric_id: Str) -> Rescue? {
+  others = plan.fabrics.keys().filter(id => id != fabric_id)
+  Rescue { ..try rescue_of(plan.with_no_minimum(others), cut_ids, fabric_id), needs_others: true }
 }

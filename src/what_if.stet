@@ -6,7 +6,7 @@ import ../share/values { Meters }
 import ./account
 import ./buying
 import ./plan { Falls, Plan, length_of }
-import ./rescue { Rescue, rescue_of }
+import ./rescue { Rescue, joint_rescue_of, rescue_of }
 import ./state { State }
 import ./tracing
 
@@ -69,12 +69,16 @@ export query preview(
   chosen_ids = traced.cut_styles().map(style => style.id)
   to_buy = Set.of(buy_ids)
   so_far = saved.with_no_minimum(buying.priced_among(saved, buy_ids))
+  rescues = traced.shortfalls().filter_map(it => {
+    rescue_of(so_far, chosen_ids, it.fabric_id) else joint_rescue_of(saved, chosen_ids, it.fabric_id)
+  })
+
   Preview {
     chain: traced,
     chosen_fabrics: plan.fabrics.keys()
       .filter(id => to_buy.has(id))
       .map(id => Choice { id, name: plan.fabric(id).name }),
-    rescues: traced.shortfalls().filter_map(it => rescue_of(so_far, chosen_ids, it.fabric_id)),
+    rescues,
     tolls: tolls.filter(toll => toll.lost > 0).sorted_by(toll => -toll.sales_lost),
     survivors: plan.fabrics.keys().filter_map(id => survivor_of(plan, falls, id)),
     standing: plan.standing.map(entry => Choice { id: entry.id, name: entry.style.details.name }),
