@@ -24,7 +24,7 @@ test "each route keeps users apart" with scenarios {
     :shared("/_calls/reset/*"),
     :shared("/_calls/categories/list /_calls/fabrics/list /_calls/what_if/*"),
     :shared("/_calls/cuts/history /_calls/cuts/one /_calls/sample/is_loaded"),
-    :shared("/_calls/collection/overview /_calls/worksheet/of_category"),
+    :shared("/_calls/collection/overview /_calls/worksheet/of_category /_calls/orders/by_mill"),
     :shared_input("/_calls/styles/*", "fabric_id"),
     :shared_input("/_calls/styles/*", "partner_id"),
   ])

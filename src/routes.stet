@@ -7,6 +7,7 @@ import ./categories
 import ./collection
 import ./cuts
 import ./fabrics
+import ./orders
 import ./people
 import ./reset
 import ./sample
@@ -30,6 +31,7 @@ pub fn add(edit router: backend.Router) {
   collection.add_routes(edit router)
   cuts.add_routes(edit router)
   fabrics.add_routes(edit router)
+  orders.add_routes(edit router)
   people.add_routes(edit router)
   reset.add_routes(edit router)
   sample.add_routes(edit router)

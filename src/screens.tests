@@ -13,14 +13,28 @@ test "no screen runs off a phone, even with the longest names" with scenarios, t
     room.add_fabric(cloth, 1_000_000)
     room.add_style("Tailoring", room.details(coat, cloth, 100_000, 50, 100_000, needs: "Jacket"))
     room.add_style("Soft", room.details("Belt", cloth, 1, 0.01, 1, needs: coat))
+    room.edit_fabric(cloth, it => { (it.mill, it.price) = ("L".repeat(60), 9_999.99) })
     cut_id = room.cut(coat)
     room.director.send(Server.cuts.undo(cut_id))
+    room.add_style("Soft", room.details("Cap", cloth, 1, 0.01, 1))
+    buying_id = room.cut(coat, buying: [cloth])
+    room.director.send(Server.cuts.undo(buying_id))
 
     tab = room.director.open_tab("/")
     tab.resize(390, 800)
     addresses: List<Text> = [
-      "/", "/?show=list", "/fabrics", "/team", "/account", "/decisions", "/decisions/{cut_id}",
-      "/what-if/{room.id("Jacket")}", "/categories/{room.id("Tailoring")}",
+      "/",
+      "/?show=list",
+      "/fabrics",
+      "/orders",
+      "/team",
+      "/account",
+      "/decisions",
+      "/decisions/{cut_id}",
+      "/what-if/{room.id("Jacket")}",
+      "/categories/{room.id("Tailoring")}",
+      "/what-if/{room.id(coat)},buy-{room.id(cloth)}",
+      "/decisions/{buying_id}",
     ]
     too_wide = addresses.filter(address => {
       tab.visit(address)
@@ -39,7 +53,7 @@ test "a visitor is asked to sign in, and a merchandiser is kept off the team's s
     expect visitor.is_visible("Sign in") and not visitor.screen().contains("Tweed")
 
     tab = room.ann.open_tab("/")
-    expect tab.texts(css("nav a")) == ["Collection", "My styles", "Fabrics", "Decisions"]
+    expect tab.texts(css("nav a")) == ["Collection", "My styles", "Fabrics", "Orders", "Decisions"]
     tab.visit("/team")
     expect tab.is_visible("Go to the collection") and not tab.screen().contains("@example.com")
   })

@@ -46,6 +46,9 @@ pub data Fabric {
 
 pub fn Fabric.least_length(self) -> Meters { Meters.units(@minimum * 100) }
 
+// Mills whose names read alike are one.
+pub fn Fabric.mill_key(self) -> Text { as_read(@mill) }
+
 pub data FabricIndexes { name: store.Index<Text> }
 
 pub FabricIndexes is store.Indexes<Text, Fabric> {

@@ -70,7 +70,8 @@ export query preview(
   to_buy = Set.of(buy_ids)
   so_far = saved.with_no_minimum(buying.priced_among(saved, buy_ids))
   rescues = traced.shortfalls().filter_map(it => {
-    rescue_of(so_far, chosen_ids, it.fabric_id) else joint_rescue_of(saved, chosen_ids, it.fabric_id)
+    rescue_of(so_far, chosen_ids, it.fabric_id)
+      else joint_rescue_of(saved, chosen_ids, it.fabric_id)
   })
 
   Preview {

@@ -8,6 +8,7 @@ import ./category_screen
 import ./collection_screen
 import ./decision_screens
 import ./fabrics_screen
+import ./orders_screen
 import ./reset_screens
 import ./sign_in { Welcome }
 import ./team_screen

@@ -69,6 +69,9 @@ view Navigation(is_director: Bool, my_category: Text?) {
     <NavLink href="/fabrics" icon={icons.layers} is_current={@section == "fabrics"}>
       "Fabrics"
     </NavLink>
+    <NavLink href="/orders" icon={icons.package} is_current={@section == "orders"}>
+      "Orders"
+    </NavLink>
     <NavLink href="/decisions" icon={icons.scissors} is_current={@section == "decisions"}>
       "Decisions"
     </NavLink>

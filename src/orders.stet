@@ -1,0 +1,86 @@
+// What to order from each mill, as the plan stands.
+import fields
+import server/backend { User }
+import ../share/cost { cost_of }
+import ../share/looks { Color }
+import ../share/values { Euros, MeterPrice, Meters }
+import ./collection { ShortFabric }
+import ./plan { Falls, Plan }
+import ./state { State }
+
+// `length` is what to order, of which `surplus` isn't planned. `at_risk` names the fabric's styles
+// that are.
+pub data Order {
+  key id: Text,
+  name: Text,
+  color: Color,
+  planned: Meters,
+  surplus: Meters,
+  length: Meters,
+  price: MeterPrice?,
+  cost: Euros?,
+  at_risk: List<Text>,
+}
+
+pub Order is fields.Fields
+
+// `unpriced` names the ordered fabrics that `cost` leaves out.
+pub data Total {
+  planned: Meters,
+  surplus: Meters,
+  length: Meters,
+  cost: Euros,
+  unpriced: List<Text>,
+}
+
+pub data Mill { key name: Text, orders: List<Order>, short: List<ShortFabric>, total: Total }
+pub data OrderBook { mills: List<Mill>, total: Total }
+
+export query by_mill(user: User, db: State) -> OrderBook { order_book(db.plan(user)) }
+
+fn order_book(plan: Plan) -> OrderBook {
+  at_risk = plan.at_risk()
+  var ids_by_mill = Map<Text, List<Text>>()
+  for id, fabric in plan.fabrics {
+    if not plan.made_of(id).is_empty() { ids_by_mill.get_or_insert(fabric.mill_key(), []).push(id) }
+  }
+
+  mills = ids_by_mill.keys().sorted().map(key => mill_of(plan, at_risk, ids_by_mill[key]))
+  OrderBook { mills, total: total_of(mills.flat_map(mill => mill.orders)) }
+}
+
+fn mill_of(plan: Plan, at_risk: Falls, fabric_ids: [Text]) -> Mill {
+  orders = fabric_ids.filter_map(id => order_of(plan, at_risk, id))
+  short = fabric_ids
+    .filter(id => plan.spare_length(id) < 0)
+    .map(id => ShortFabric { id, name: plan.fabric(id).name, short_by: -plan.spare_length(id) })
+  Mill { name: plan.fabric(fabric_ids[0]).mill, orders, short, total: total_of(orders) }
+}
+
+// Returns none if the fabric is short.
+fn order_of(plan: Plan, at_risk: Falls, id: Text) -> Order? {
+  if plan.spare_length(id) < 0 { return none }
+  (fabric, planned) = (plan.fabric(id), plan.planned_length(id))
+  length = max(planned, fabric.least_length())
+  Order {
+    id,
+    name: fabric.name,
+    color: fabric.color,
+    planned,
+    surplus: length - planned,
+    length,
+    price: fabric.price,
+    cost: fabric.price.map(price => cost_of(length, price)),
+    at_risk: plan.made_of(id).filter(it => at_risk.has(it.id)).map(it => it.style.details.name),
+  }
+}
+
+fn total_of(orders: [Order]) -> Total {
+  Total {
+    planned: orders.sum(order => order.planned),
+    surplus: orders.sum(order => order.surplus),
+    length: orders.sum(order => order.length),
+    cost: orders.filter_map(order => order.cost).sum(cost => cost),
+    unpriced: orders.filter(order => order.cost is none).map(order => order.name),
+  }
+}
