@@ -3,6 +3,7 @@
 ## Open questions
 - Should a fabric be offered if buying it only keeps a style together with another fabric? For now it is, and the offer says so. Otherwise two pieces that need each other, on two short fabrics, could never be saved.
 - Should a fabric that has approvals, but no styles, be removable? For now it is, as before, and its approvals go with it. A cut's record still shows what it bought.
+- Should a mill's file have semicolons and decimal commas? For now it's a standard CSV, which an Excel that's set to Italian has to import, and not just open.
 
 ## Rules that always hold
 Who may see and do what:
@@ -52,7 +53,7 @@ What's bought:
 - Orders has each fabric with a style in the plan, by mill, at its present price. The order is the planned length or the minimum, whichever is more. A short fabric is listed apart with what it lacks, and isn't ordered.
 - A fabric with no price is ordered, and each total of costs says that it leaves it out. An order that includes styles at risk names them.
 - Mills whose names read alike are one, spelled as on the oldest of their fabrics under Orders.
-- A mill's file is a CSV of its ordered fabrics, with their meters, prices and costs, and no total. Where the browser's language has a decimal comma, so has the file, with semicolons between its cells.
+- A mill's file is a CSV of its ordered fabrics, with their meters, prices and costs, and no total. It has decimal points, as the screens do, and commas between its cells.
 - A style is at risk if its fabric is short, or if it would fall were all such styles cut together.
 - Cuts can be undone in any order, unless a style would come back without its partner, or onto a fabric that a later cut lists as falling short, whatever the quantities are now. That refusal names the fabric as it's called now, and the newest such cut. If a partner is missing too, the refusal is about the partner.
 - A style that comes back to a fabric that's short for any other reason is at risk.

@@ -1,3 +1,4 @@
+import csv
 import test_tabs { BrowserTab, css, wait }
 import server/scenarios
 import ./account { joined }
@@ -173,5 +174,42 @@ test "an empty plan has nothing to order" with scenarios, test_tabs {
   play(() => {
     tab = joined("ann").open_tab("/orders")
     expect tab.is_visible("There's nothing to order, since no style is in the plan.")
+  })
+}
+
+// ## Files
+
+// Returns the file's rows, after its heading.
+fn download(tab: BrowserTab, mill: Str) -> List<Text> {
+  tab.click("Download the order for {mill}")
+  file = tab.downloads().last() else panic("nothing was downloaded")
+  expect file.name == "Order for {mill}.csv" and file.body.starts_with("\u{feff}")
+  lines = csv.rows(file.text(), ',').map(cells => cells.join(" | "))
+  expect lines[0].ends_with("Fabric | Meters | Price per meter (EUR) | Cost (EUR)")
+  lines[1..]
+}
+
+test "a mill's file has only its own fabrics, and none that's short" with scenarios, test_tabs {
+  play(() => {
+    room = after_the_cut()
+    tab = room.ann.open_tab("/orders")
+    flannel: Text = "Flannel | 300.00 |  | "
+    expect download(tab, "Biella") == ["Tweed | 400.00 | 40.00 | 16000.00", flannel]
+    expect download(tab, "Como") == ["Silk | 300.00 | 32.50 | 9750.00"]
+
+    room.set_quantity(room.ann, "Skirt", 150, 140)
+    room.set_quantity(room.bo, "Dress", 60, 1)
+    wait(15s)
+    expect download(tab, "Biella") == [flannel]
+    expect tab.is_visible("Como") and not tab.is_visible("Download the order for Como")
+  })
+}
+
+test "a fabric's name stays in its cell, and can't run as a formula" with scenarios, test_tabs {
+  play(() => {
+    room = open_priced_showroom()
+    room.edit_fabric("Silk", it => { it.name = `=Crêpe "no.1", light` })
+    tab = room.ann.open_tab("/orders")
+    expect download(tab, "Como") == [`'=Crêpe "no.1", light | 300.00 | 32.50 | 9750.00`]
   })
 }

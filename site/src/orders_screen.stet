@@ -1,10 +1,12 @@
 // What to order from each mill, and what it costs.
+import icons { Icon }
 import locale
 import extra/data_table { Query, column }
 import ../../src/orders { Mill, Order, Total }
 import ./figures { Stat, meters, money }
 import ./garment { Swatch }
 import ./layout { Shell }
+import ./order_file { download_order }
 
 view OrdersScreen() at "/orders" in Shell {
   live book = await Server.orders.by_mill()
@@ -39,7 +41,14 @@ view MillOrder(mill: Mill) {
   Total { planned, surplus, length, cost, .. } = mill.total
 
   <section aria-label={mill.name}>
-    <header><h2>{mill.name}</h2></header>
+    <header>
+      <h2>{mill.name}</h2>
+      if not mill.orders.is_empty() {
+        <button class="small" aria-label="Download the order for {mill.name}" on.click={download_order(mill)}>
+          <Icon name={icons.download}/>"Download"
+        </button>
+      }
+    </header>
     if not mill.orders.is_empty() {
       <OrderTable mill={mill}/>
       <p class="total">
