@@ -38,6 +38,14 @@ test "the preview has each round, its cause and what it costs" with scenarios, t
   })
 }
 
+test "the ways to break a chain come before the cut button" with scenarios, test_tabs {
+  play(() => {
+    room = open_showroom()
+    tab = room.director.open_tab("/what-if/{room.id("Jacket")}")
+    expect tab.texts(css("aside h2"))[..2] == ["Ways to break the chain", "Your decision"]
+  })
+}
+
 test "a preview leaves out what has already fallen, and fabrics that it doesn't reach"
     with scenarios, test_tabs {
   play(() => {

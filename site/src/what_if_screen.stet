@@ -81,17 +81,17 @@ view WhatIfScreen(ids: Text) at "/what-if/{ids}" in Shell {
     <div class="with-aside">
       <section><h2>"Round by round"</h2><Rounds chain={@chain}/></section>
       <aside>
-        if @is_director {
-          <CutForm chain={@chain} decision={@decision} written={edit @note}/>
-        } else {
-          <p class="alert">"This is only a preview. The director decides what to drop."</p>
-        }
         if not @preview.rescues.is_empty() or not @preview.chosen_fabrics.is_empty() {
           <Rescues
             preview={@preview}
             is_director={@is_director}
             on.choose={choose(styles_in(ids), value)}
           />
+        }
+        if @is_director {
+          <CutForm chain={@chain} decision={@decision} written={edit @note}/>
+        } else {
+          <p class="alert">"This is only a preview. The director decides what to drop."</p>
         }
         <Tolls tolls={@preview.tolls}/>
         if not @preview.survivors.is_empty() { <Survivors fabrics={@preview.survivors}/> }
