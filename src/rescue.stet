@@ -4,14 +4,15 @@ import ./fabrics { FabricDetails, details_of }
 import ./plan { Plan, length_of }
 
 // The director buys what's `lacking`, the mill lowers its minimum to `lower_minimum` meters, or
-// `style` sells `more` pieces. Each alone keeps `styles_kept` styles that would otherwise fall, and
-// `sales_kept` euros.
+// `style` sells `more` pieces than its `quantity`. Each alone keeps `styles_kept` styles that would
+// otherwise fall, and `sales_kept` euros.
 pub data Rescue {
   key fabric_id: Text,
   fabric: FabricDetails,
   lacking: Meters,
   lower_minimum: Int,
   style: Text,
+  quantity: Int,
   more: Int,
   styles_kept: Int,
   sales_kept: Int,
@@ -38,6 +39,7 @@ pub fn rescue_of(plan: Plan, cut_ids: [Text], fabric_id: Str) -> Rescue? {
     lacking: gap,
     lower_minimum: covered.to_int(:down),
     style: biggest.name,
+    quantity: biggest.quantity,
     more: gap.units.ceil_div(biggest.meters_each.units),
     styles_kept: falls.size - fewer_falls.size,
     sales_kept: plan.sales_of(falls.keys()) - plan.sales_of(fewer_falls.keys()),

@@ -27,8 +27,8 @@ test "the preview has each round, its cause and what it costs" with scenarios, t
     expect tab.texts(css(".threads .style text")) == ["Jacket", "Skirt", "Blouse", "Dress", "Vest"]
     expect tab.texts(css(".threads .fabric text")) == ["Tweed", "175 m short", "Silk", "70 m short"]
     expect tab.texts(css(".rescues li")) == [
-      "Save Tweed Ask Biella to accept 225 m, or sell 117 more of Skirt. To buy the 175 m that it lacks, a director has to give it a price. Keeps 4 styles and €68,600",
-      "Save Silk Ask Biella to accept 180 m, or sell 24 more of Dress. To buy the 70 m that it lacks, a director has to give it a price. Keeps 2 styles and €29,000",
+      "Save Tweed Ask Biella to accept 225 m, or sell 117 more of Skirt, which is now at 150 pieces. To buy the 175 m that it lacks, a director has to give it a price. Keeps 4 styles and €68,600",
+      "Save Silk Ask Biella to accept 180 m, or sell 24 more of Dress, which is now at 60 pieces. To buy the 70 m that it lacks, a director has to give it a price. Keeps 2 styles and €29,000",
     ]
     expect tab.texts(css(".tolls li"))
       == ["Tailoring ann · 2 of 3 styles €80,000", "Soft bo · 3 of 3 styles €38,600"]

@@ -6,7 +6,7 @@ import ../../src/fabrics { SavedFabric }
 import ../../src/rescue { Rescue }
 import ../../src/what_if { Choice, Preview }
 import ./fabric_forms { FabricEditor }
-import ./figures { euros, meters, priced }
+import ./figures { euros, meters, pieces, priced }
 
 // `on.choose` gets the ids of all the fabrics that are then chosen.
 pub view Rescues(preview: Preview, is_director: Bool, on.choose: List<Text>) {
@@ -66,7 +66,7 @@ view RescueRow(rescue: Rescue, is_chosen: Bool, is_director: Bool, on.buy) {
     <div>
       "Save {@fabric.name}"
       <small>
-        "Ask {@fabric.mill} to accept {locale.number(rescue.lower_minimum)} m, or sell {locale.number(rescue.more)} more of {rescue.style}."
+        "Ask {@fabric.mill} to accept {locale.number(rescue.lower_minimum)} m, or sell {locale.number(rescue.more)} more of {rescue.style}, which is now at {pieces(rescue.quantity)}."
       </small>
       if @fabric.price is some(price) {
         <small>"Or buy {priced(Lot { length: rescue.lacking, price })}."</small>
