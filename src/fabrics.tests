@@ -44,11 +44,12 @@ test "each fabric shows what its standing styles take, with the tightest first"
     tab.click("Save")
     expect cards(tab) == [
       "Silk Biella 300 m planned 1 m short The minimum is 301 m. To approve what it lacks, give it a price. Dress 180 m Blouse 120 m What if we give this fabric up?",
-      "Flannel Biella 250 m planned 0 m to spare The minimum is 250 m. Trousers 250 m",
-      "Tweed Biella 425 m planned 25 m to spare The minimum is 400 m. Skirt 225 m Jacket 200 m",
+      "Flannel Biella 250 m planned 0 m to spare The minimum is 250 m. Trousers 250 m What if we give this fabric up?",
+      "Tweed Biella 425 m planned 25 m to spare The minimum is 400 m. Skirt 225 m Jacket 200 m What if we give this fabric up?",
     ]
-    tab.click("What if we give this fabric up?")
-    expect tab.is_visible("If we drop Blouse and Dress")
+    (card, styles) = each((1, "Blouse and Dress"), (3, "Jacket and Skirt"))
+    tab.click(css("article:nth-child({card}) > a", text: "What if we give this fabric up?"))
+    expect tab.is_visible("If we drop {styles}")
   })
 }
 

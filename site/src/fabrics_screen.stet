@@ -69,7 +69,7 @@ view FabricCard(listed: ListedFabric, is_director: Bool) {
         </li>
       }
     </ul>
-    if @is_short {
+    if not listed.styles.is_empty() {
       <a href={what_if_address(listed.styles.map(style => style.id))}>
         "What if we give this fabric up?"
       </a>
