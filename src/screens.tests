@@ -45,6 +45,24 @@ test "no screen runs off a phone, even with the longest names" with scenarios, t
   })
 }
 
+test "on a phone, a chain's drawing starts large enough to read, with the cut in view"
+    with scenarios, test_tabs {
+  set_time_limit(2m)
+  play(() => {
+    room = open_showroom()
+    tab = room.director.open_tab("/")
+    tab.resize(each(320, 390, 1280), 800)
+    tab.visit("/what-if/{room.id("Jacket")}")
+    frame = tab.bounding_box(css(".zoomable-frame"))
+    for text in ["The cut", "Jacket", "175 m short"] {
+      words = tab.bounding_box(css(".threads text", text: text))
+      expect 11.0 <= words.height <= 22.0
+      expect frame.x <= words.x and words.x + words.width <= frame.x + frame.width
+      expect frame.y <= words.y and words.y + words.height <= frame.y + frame.height
+    }
+  })
+}
+
 test "a visitor is asked to sign in, and a merchandiser is kept off the team's screen"
     with scenarios, test_tabs {
   play(() => {

@@ -3,6 +3,10 @@ figure :global(.zoomable-frame) { background: none }
 
 /* The padding leaves room for the buttons that zoom. */
 .threads { display: block; width: 100%; margin-inline: auto; padding-block-end: 2.5rem }
+
+/* The picture starts zoomed in here, so it's kept in the middle of a frame that's tall enough. */
+@media (width < 48rem) { .threads { min-height: min(var(--full-height) + 4rem, 65vh); padding-block: 2rem } }
+
 text { fill: var(--foreground); font-size: 12px; text-anchor: middle; paint-order: stroke; stroke: var(--card); stroke-width: 4 }
 .round { fill: var(--muted-foreground); font-size: 11px; font-weight: 600; letter-spacing: .08em; text-transform: uppercase }
 .short { fill: var(--destructive) }

@@ -1,20 +1,36 @@
 // A chain as one picture. The list of rounds says the same in words.
-import extra/zoomable { Zoomable }
+import page { Window }
+import extra/zoomable { Zoom, Zoomable }
 import ../../share/chain { Chain }
 import ./figures { meters }
 import ./garment { Flat, Patch }
 import ./rounds { round_name }
 import ./thread_layout { FabricNode, StyleNode, Thread, column_width, column_x, lay_out }
 
+// These follow threads.css: the window that counts as narrow, and what's beside the picture in it.
+const narrow_window = 768
+const side_room = 66
+
+// In a narrow window the whole of a long chain is too small to read. So it starts at its full size
+// there, with the cut in view.
+fn first_zoom(drawing_width: Int, window_width: Int) -> Zoom {
+  if window_width >= narrow_window { return Zoom.new() }
+  scale = F64(drawing_width) / F64(max(window_width - side_room, 1))
+  if scale <= 1.0 { Zoom.new() } else { Zoom.new(scale: scale, x: 0.5 / scale) }
+}
+
 pub view Threads(chain: Chain) {
   live drawing = lay_out(chain)
+  var zoom = first_zoom(@drawing.width, Window.size().0)
+  var most_zoom = max(8.0, @zoom.scale * 2.0)
 
   <figure>
-    <Zoomable label="The chain">
+    <Zoomable label="The chain" zoom={edit @zoom} most={@most_zoom}>
       <svg
         class="threads"
         viewBox="0 0 {@drawing.width} {@drawing.height}"
         style.max-width="{@drawing.width}px"
+        style.--full-height="{@drawing.height}px"
         role="img"
         aria-label="A picture of the rounds that are listed below"
       >
