@@ -1,9 +1,9 @@
 // What every screen has to get right, whatever is on it.
-import test_tabs { css, open_tab }
+import test_tabs { css, open_tab, wait }
 import server/scenarios
 import ./cuts
 import ./main { play }
-import ./showroom { open_showroom }
+import ./showroom { open_priced_showroom, open_showroom }
 
 test "no screen runs off a phone, even with the longest names" with scenarios, test_tabs {
   set_time_limit(2m)
@@ -59,6 +59,21 @@ test "on a phone, a chain's drawing starts large enough to read, with the cut in
       expect 11.0 <= words.height <= 22.0
       expect frame.x <= words.x and words.x + words.width <= frame.x + frame.width
       expect frame.y <= words.y and words.y + words.height <= frame.y + frame.height
+    }
+  })
+}
+
+test "on a phone, the ways to break a chain stay in view as they're chosen"
+    with scenarios, test_tabs {
+  set_time_limit(2m)
+  play(() => {
+    room = open_priced_showroom()
+    tab = room.director.open_tab("/what-if/{room.id("Jacket")}")
+    tab.resize(390, 800)
+    for button in ["Buy up to the minimum of Tweed", "Take back Tweed"] {
+      tab.click(button)
+      wait(1s)
+      expect tab.is_focused(css("#ways")) and 52.0 <= tab.bounding_box(css("#ways")).y <= 700.0
     }
   })
 }

@@ -1,4 +1,5 @@
-// A mill's order as a spreadsheet file. It's meant for the mill, so it has nothing else of the plan.
+// A mill's order as a spreadsheet file. It's meant for the mill, so it has nothing else of the
+// plan.
 import csv
 import ../../share/values { Euros }
 import ../../src/orders { Mill }

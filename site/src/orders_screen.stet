@@ -44,7 +44,11 @@ view MillOrder(mill: Mill) {
     <header>
       <h2>{mill.name}</h2>
       if not mill.orders.is_empty() {
-        <button class="small" aria-label="Download the order for {mill.name}" on.click={download_order(mill)}>
+        <button
+          class="small"
+          aria-label="Download the order for {mill.name}"
+          on.click={download_order(mill)}
+        >
           <Icon name={icons.download}/>"Download"
         </button>
       }

@@ -13,7 +13,7 @@ pub view Rescues(preview: Preview, is_director: Bool, on.choose: List<Text>) {
   live chosen_ids = preview.chosen_fabrics.map(fabric => fabric.id)
 
   <section>
-    <h2>"Ways to break the chain"</h2>
+    <h2 id="ways" tabindex="-1">"Ways to break the chain"</h2>
     <ul class="list choices">
       for fabric in preview.chosen_fabrics {
         <li>

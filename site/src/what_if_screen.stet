@@ -1,5 +1,6 @@
 // The preview of a cut: what would fall, why, and who would feel it.
 import locale
+import page { Window }
 import router
 import text_search
 import widgets/combobox { Option }
@@ -35,7 +36,7 @@ fn fabrics_in(ids: Str) -> List<Text> {
 }
 
 // The director's note, on its way to the preview of what was just chosen.
-data CarriedNote { ids: Text, text: Text }
+data CarriedNote { ids: Text, text: Text, is_from_ways: Bool }
 
 var carried_note: CarriedNote? = none
 
@@ -52,12 +53,22 @@ view WhatIfScreen(ids: Text) at "/what-if/{ids}" in Shell {
     ""
   }
 
-  fn choose(style_ids: [Text], buy_ids: [Text]) {
-    @carried_note = CarriedNote { ids: joined(style_ids, buy_ids), text: @note }
+  fn choose(style_ids: [Text], buy_ids: [Text], is_from_ways: Bool = false) {
+    @carried_note = CarriedNote { ids: joined(style_ids, buy_ids), text: @note, is_from_ways }
     router.replace(what_if_address(style_ids, buy_ids))
   }
 
-  task forget_carried_note { @carried_note = none }
+  task arrive {
+    is_from_ways = @carried_note is some(carried) and carried.ids == ids and carried.is_from_ways
+    @carried_note = none
+
+    // The rounds may have another height now, and on a phone they're above the ways to break them.
+    if is_from_ways {
+      _ = await Window.next_frame()
+      Window.focus("ways")
+      Window.scroll_into_view("ways")
+    }
+  }
 
   if @chain.rounds.is_empty() {
     <title>"No longer in the plan"</title>
@@ -85,7 +96,7 @@ view WhatIfScreen(ids: Text) at "/what-if/{ids}" in Shell {
           <Rescues
             preview={@preview}
             is_director={@is_director}
-            on.choose={choose(styles_in(ids), value)}
+            on.choose={choose(styles_in(ids), value, is_from_ways: true)}
           />
         }
         if @is_director {
