@@ -54,7 +54,8 @@ def enter_collection():
     category_id = call("categories/add", details={"name": "All", "merchandiser_id": director_id})
     style_ids = []
     for fabric in range(100):
-        fabric_id = call("fabrics/add", details={"name": f"F{fabric}", "mill": "M", "minimum": 1000})
+        cloth = {"name": f"F{fabric}", "mill": f"M{fabric % 7}", "minimum": 1000, "price": 12.5}
+        fabric_id = call("fabrics/add", details=cloth)
         for style in range(10):
             details = {
                 "name": f"S{fabric}-{style}",
@@ -86,6 +87,27 @@ def check_padding(cut_id):
             assert seconds < 5 * plain_seconds + 2, f"{name} with {kind} took {seconds:.1f} s"
 
 
+def check_buying(style_ids):
+    """One style of each fabric is cut, and all 100 fabrics are bought up."""
+    fabric_ids = [listed["fabric"]["id"] for listed in call("fabrics/list")]
+    padded = fabric_ids + [f"{number:x}" for number in range(100_000)]
+    cut_ids = style_ids[5::10]
+    assert len(timed("what_if/preview", cut_ids=cut_ids)["rescues"]) == 100
+    preview = timed("what_if/preview", cut_ids=cut_ids, buy_ids=fabric_ids)
+    assert timed("what_if/preview", cut_ids=cut_ids, buy_ids=padded) == preview
+    assert len(preview["chain"]["rounds"]) == 1 and len(preview["chain"]["purchases"]) == 100
+
+    cut_id = timed("cuts/make", previewed=preview["chain"], note="")
+    total = timed("orders/by_mill")["total"]
+    assert (total["length"], total["surplus"], total["cost"]) == (100_000, 10_000, 1_250_000)
+    timed("surplus/withdraw", fabric_id=fabric_ids[0], id=cut_id)
+    assert timed("orders/by_mill")["total"]["length"] == 99_000
+    own_id = timed("surplus/approve", fabric_id=fabric_ids[0], shown={"length": 100, "price": 12.5})
+    timed("cuts/undo", id=cut_id)
+    assert sum(listed["surplus"] for listed in timed("fabrics/list")) == 100
+    call("surplus/withdraw", fabric_id=fabric_ids[0], id=own_id)
+
+
 def check_sample():
     call("sample/load")
     _, style_ids = enter_collection()
@@ -114,6 +136,7 @@ def check():
     assert len(timed("worksheet/of_category", id=category_id)["lines"]) == 1000
 
     check_padding(style_ids[0])
+    check_buying(style_ids)
 
     chain = timed("what_if/preview", cut_ids=style_ids[:1])["chain"]
     assert len(chain["rounds"]) == 200
