@@ -29,6 +29,8 @@ pub spec fn State.leads_to(self, cut_ids: [Text], chain: Chain) -> Bool {
   any plan: Plan { @holds(plan) and tracing.is_chain_of(plan, cut_ids, chain) }
 }
 
+pub spec fn State.price_of(self, fabric_id: Str) -> MeterPrice? { @fabrics.row(fabric_id)?.price }
+
 pub fn State.fabric(self, _reader: User, id: Str) -> Fabric {
   @fabrics.get(id) else fail calls.not_found("There's no such fabric. It may have been removed.")
 }

@@ -5,8 +5,10 @@ import ./plan { Falls, Plan, length_of }
 
 // The chosen fabrics that can be bought. Any other id is ignored.
 pub fn priced_among(plan: Plan, chosen_ids: [Text]) -> List<Text> {
+  claim every id in result { chosen_ids.has(id) }
+
   chosen = Set.of(chosen_ids)
-  plan.fabrics.keys().filter(id => chosen.has(id) and plan.fabric(id).price is not none)
+  plan.fabrics.keys().filter(id => chosen.has(id) and plan.fabrics.get(id)?.price is not none)
 }
 
 // Returns the plan with what this cut would buy.
@@ -15,6 +17,17 @@ pub fn priced_among(plan: Plan, chosen_ids: [Text]) -> List<Text> {
 // follows the chain to its end as if none of the chosen had a minimum, and buys what they lack
 // then.
 pub fn with_choices(take plan: Plan, cut_ids: [Text], chosen_ids: [Text]) -> Plan {
+  require plan.purchases.is_empty()
+  claim identical(
+    (result.categories, result.fabrics, result.styles, result.approvals),
+    (old plan.categories, old plan.fabrics, old plan.styles, old plan.approvals),
+  )
+
+  claim every purchase in result.purchases {
+    chosen_ids.has(purchase.fabric_id)
+      and result.fabrics.get(purchase.fabric_id)?.price == purchase.lot.price
+  }
+
   fabric_ids = priced_among(plan, chosen_ids)
   if fabric_ids.is_empty() { return plan }
   falls = plan.with_no_minimum(fabric_ids).falls(cut_ids)
@@ -24,6 +37,10 @@ pub fn with_choices(take plan: Plan, cut_ids: [Text], chosen_ids: [Text]) -> Pla
 
 // Returns none if the chain doesn't reach the fabric, leaves enough of it, or takes all its styles.
 fn purchase_of(plan: Plan, falls: Falls, fabric_id: Text) -> Purchase? {
+  claim if result is some(purchase) {
+    purchase.fabric_id == fabric_id and plan.fabrics.get(fabric_id)?.price == purchase.lot.price
+  }
+
   (fabric, users) = (plan.fabric(fabric_id), plan.made_of(fabric_id))
   kept = users.filter(entry => not falls.has(entry.id))
   lacking = fabric.least_length() - length_of(kept) - plan.surplus(fabric_id)

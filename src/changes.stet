@@ -119,6 +119,7 @@ pub fn State.record_cut(edit self, id: Str, take cut: Cut) {
   claim (old @cuts).row(id) is none and @cuts.row(id) == old cut
   claim @cuts.differs_only_at(old @cuts, id)
   claim @has_dropped(old self, id, old cut.chain, old cut.chain.rounds.size)
+  claim @has_approved(old self, id, old cut.chain.purchases, old cut.made)
 
   proof true_chain_lists_standing(self, cut.chain)
   proof true_chain_takes_followers(self, cut.chain)
@@ -128,7 +129,11 @@ pub fn State.record_cut(edit self, id: Str, take cut: Cut) {
     @set_falls(links.flat_map(link => link.losses), Fall { cut_id: id, round })
   }
 
-  for purchase in cut.chain.purchases { @approve((purchase.fabric_id, id), purchase.lot, cut.made) }
+  for done, purchase in cut.chain.purchases {
+    invariant @has_approved(old self, id, cut.chain.purchases[..done], cut.made)
+
+    @approve((purchase.fabric_id, id), purchase.lot, cut.made)
+  }
 
   @cuts.insert(id, cut)
 }
@@ -141,6 +146,8 @@ pub fn State.undo_cut(edit self, id: Str, take undoing: Act) {
       @fall_of(style_id) == if was?.cut_id == id { none } else { was }
     }
   }
+
+  claim if succeeds { @has_withdrawn(old self, id, old undoing) }
 
   cut = @cuts.get(id) else fail calls.not_found("There's no such cut.")
   if cut.undone is not none { fail calls.invalid("That cut has already been undone.") }
@@ -161,6 +168,8 @@ pub fn State.undo_cut(edit self, id: Str, take undoing: Act) {
 }
 
 fn State.withdraw_all(edit self, cut_id: Str, withdrawal: Act) {
+  claim @has_withdrawn(old self, cut_id, withdrawal)
+
   for key in @approvals.all().keys() {
     if key.1 == cut_id and @approvals.get(key) is some(approval) and approval.withdrawn is none {
       @approvals.put(key, Approval { ..approval, withdrawn: withdrawal })

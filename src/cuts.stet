@@ -29,6 +29,14 @@ export mutation make(
 
   claim if succeeds { db.recorded_chain(result) == previewed.value }
 
+  // The director approves what was previewed, and never at a price that the fabric no longer has.
+  claim if succeeds {
+    db.has_approved(old db, result, previewed.value.purchases, Act { by: tx.user_id, at: tx.now })
+      and every purchase in previewed.value.purchases {
+        (old db).price_of(purchase.fabric_id) == purchase.lot.price
+      }
+  }
+
   cut_ids = previewed.value.cut_styles().map(style => style.id)
   bought_ids = previewed.value.purchases.map(purchase => purchase.fabric_id)
   plan = buying.with_choices(db.plan(User.of_staff(director)), cut_ids, bought_ids)

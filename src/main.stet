@@ -15,9 +15,13 @@ import ./cuts
 import ./people
 import ./routes
 import ./state { database }
+import ./surplus
 
 // No other route records a cut, so none skips the comparison with the director's preview.
 claim never uses state.State.record_cut except [cuts.make]
+
+// Nor does any other approve surplus.
+claim never uses state.State.approve except [cuts.make, surplus.approve]
 
 fn main() {
   system.private_file_modes()  // so that this machine's other users can't read what it saves

@@ -5,7 +5,7 @@ import ../share/cost { cost_of }
 import ../share/looks { Color }
 import ../share/values { Euros, MeterPrice, Meters }
 import ./collection { ShortFabric }
-import ./plan { Falls, Plan }
+import ./plan { Falls, Plan, length_approved }
 import ./state { State }
 
 // `length` is what to order, of which `surplus` isn't planned. `at_risk` names the fabric's styles
@@ -36,9 +36,44 @@ pub data Total {
 pub data Mill { key name: Text, orders: List<Order>, short: List<ShortFabric>, total: Total }
 pub data OrderBook { mills: List<Mill>, total: Total }
 
-export query by_mill(user: User, db: State) -> OrderBook { order_book(db.plan(user)) }
+// ## The rule
+
+// An order is of the planned length or the minimum, whichever is more, at the fabric's price.
+spec fn follows_rule(plan: Plan, order: Order) -> Bool {
+  plan.fabrics.get(order.id) is some(fabric)
+    and order.planned.units == plan.length_planned(order.id)
+    and order.length.units == max(order.planned.units, fabric.minimum * 100)
+    and order.surplus.units == order.length.units - order.planned.units
+    and order.price == fabric.price
+}
+
+// No mill is asked for less than it will supply, and nothing is bought that nobody planned or
+// approved.
+spec fn does_no_harm(plan: Plan, order: Order) -> Bool {
+  plan.fabrics.get(order.id) is some(fabric)
+    and order.length.units >= fabric.minimum * 100
+    and order.length.units
+      <= plan.length_planned(order.id) + length_approved(plan.approvals, order.id)
+}
+
+spec fn has_sound_orders(plan: Plan, mill: Mill) -> Bool {
+  every order in mill.orders { follows_rule(plan, order) and does_no_harm(plan, order) }
+}
+
+// ## The code
+
+export query by_mill(user: User, db: State) -> OrderBook {
+  claim succeeds and any plan: Plan {
+    db.holds(plan) and every mill in result.mills { has_sound_orders(plan, mill) }
+  }
+
+  order_book(db.plan(user))
+}
 
 fn order_book(plan: Plan) -> OrderBook {
+  proved require plan.purchases.is_empty()
+  claim every mill in result.mills { has_sound_orders(plan, mill) }
+
   at_risk = plan.at_risk()
   var ids_by_mill = Map<Text, List<Text>>()
   for id, fabric in plan.fabrics {
@@ -50,6 +85,9 @@ fn order_book(plan: Plan) -> OrderBook {
 }
 
 fn mill_of(plan: Plan, at_risk: Falls, fabric_ids: [Text]) -> Mill {
+  proved require plan.purchases.is_empty()
+  claim has_sound_orders(plan, result)
+
   orders = fabric_ids.filter_map(id => order_of(plan, at_risk, id))
   short = fabric_ids
     .filter(id => plan.spare_length(id) < 0)
@@ -59,6 +97,12 @@ fn mill_of(plan: Plan, at_risk: Falls, fabric_ids: [Text]) -> Mill {
 
 // Returns none if the fabric is short.
 fn order_of(plan: Plan, at_risk: Falls, id: Text) -> Order? {
+  proved require plan.purchases.is_empty()
+  claim if result is some(order) { follows_rule(plan, order) and does_no_harm(plan, order) }
+  claim plan.fabrics.get(id) is some(saved)
+    and (result is none)
+      == (plan.length_planned(id) + plan.length_of_surplus(id) < saved.minimum * 100)
+
   if plan.spare_length(id) < 0 { return none }
   (fabric, planned) = (plan.fabric(id), plan.planned_length(id))
   length = max(planned, fabric.least_length())

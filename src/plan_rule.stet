@@ -69,6 +69,15 @@ pub spec fn Plan.is_short(self, falls: Falls, round: Int, fabric_id: Str) -> Boo
     and @length_left(falls, round, fabric_id) + @length_of_surplus(fabric_id) < fabric.minimum * 100
 }
 
+// With nothing approved or bought, the planned length alone decides.
+pub proof fn is_short_without_surplus(plan: Plan, falls: Falls, round: Int, fabric_id: Str) {
+  require plan.purchases.is_empty() and every _, it in plan.approvals { it.withdrawn is not none }
+  claim plan.is_short(falls, round, fabric_id)
+    == (plan.is_reached(falls, round, fabric_id)
+      and plan.fabrics.get(fabric_id) is some(fabric)
+      and plan.length_left(falls, round, fabric_id) < fabric.minimum * 100)
+}
+
 pub spec fn Plan.has_reason(self, falls: Falls, round: Int, style: Style) -> Bool {
   (style.details.partner_id is some(partner_id) and is_gone(falls, round, partner_id))
     or @is_short(falls, round, style.details.fabric_id)

@@ -1,5 +1,5 @@
-// What's proved of every change to the falls and the cuts. It speaks of all the rows, so it never
-// runs. falling.stet and record.stet have the checks that do.
+// What's proved of every change to the falls, the cuts and the approvals. It speaks of all the
+// rows, so it never runs. falling.stet and record.stet have the checks that do.
 part of state
 
 pub spec fn State.fall_of(self, id: Str) -> Fall? { @styles.row(id)?.fall }
@@ -78,6 +78,50 @@ spec fn brings_back_just_the_undone(before: State, after: State) -> Bool {
     if before.fall_of(id) is some(fall) {
       is_undone = after.cuts.row(fall.cut_id)?.undone is not none
       after.fall_of(id) == if is_undone { none } else { some(fall) }
+    }
+  }
+}
+
+// Whether these purchases have been approved for a cut, and no other approval has changed.
+pub spec fn State.has_approved(
+  self,
+  before: State,
+  cut_id: Text,
+  purchases: [Purchase],
+  given: Act,
+) -> Bool {
+  (every purchase in purchases {
+    before.approvals.row((purchase.fabric_id, cut_id)) is none
+      and @approvals.row((purchase.fabric_id, cut_id)) == Approval { lot: purchase.lot, given }
+  })
+    and every key: ApprovalKey {
+      @approvals.row(key) == before.approvals.row(key)
+        or (key.1 == cut_id and any purchase in purchases { purchase.fabric_id == key.0 })
+    }
+}
+
+// A change that records a cut approves just what its chain buys, at those prices.
+spec fn approves_just_the_chain(before: State, after: State) -> Bool {
+  every id: Text {
+    if before.cuts.row(id) is none and after.cuts.row(id) is some(cut) {
+      after.has_approved(before, id, cut.chain.purchases, cut.made)
+    }
+  }
+}
+
+// A change that undoes a cut leaves none of that cut's approvals standing, and touches no other.
+spec fn withdraws_just_the_undone(before: State, after: State) -> Bool {
+  every id: Text {
+    if before.cuts.row(id) is some(cut)
+        and cut.undone is none
+        and after.cuts.row(id)?.undone is not none {
+      every key: ApprovalKey {
+        if key.1 == id {
+          after.approvals.row(key) is none or after.approvals.row(key)?.withdrawn is not none
+        } else {
+          after.approvals.row(key) == before.approvals.row(key)
+        }
+      }
     }
   }
 }

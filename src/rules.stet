@@ -102,6 +102,8 @@ pub State is saved_state.Stored {
     // package.stet lets nothing else skip them.
     if not tx.skips_proof {
       proved require adds_only_true_chains(before, after)
+      proved require approves_just_the_chain(before, after)
+      proved require withdraws_just_the_undone(before, after)
       proved require if before.is_valid() { after.is_valid() }
       proved require if before.is_valid() { drops_just_the_chain(before, after) }
       proved require if before.is_valid() and not is_removing {

@@ -14,7 +14,7 @@ import server/backend { User }
 import server/members
 import server/saved_state
 import server/store
-import ../share/chain { Chain, Loss }
+import ../share/chain { Chain, Loss, Purchase }
 import ../share/cost { Lot }
 import ../share/looks { Color, Shape }
 import ../share/values { MeterPrice, Meters, MetersEach, Minimum, Name, Note, Price, Quantity }

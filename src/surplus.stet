@@ -7,6 +7,13 @@ import ./state { Act, State }
 
 // What it would take to bring a short fabric up to its minimum.
 pub fn lot_lacking(plan: Plan, fabric_id: Str) -> Lot {
+  claim if succeeds {
+    plan.fabrics.get(fabric_id) is some(saved)
+      and saved.price == result.price
+      and plan.length_planned(fabric_id) + plan.length_of_surplus(fabric_id) + result.length.units
+        == saved.minimum * 100
+  }
+
   fabric = plan.fabrics.get(fabric_id)
     else fail calls.not_found("There's no such fabric. It may have been removed.")
   if plan.made_of(fabric_id).is_empty() {
@@ -31,6 +38,13 @@ export mutation approve(
   fabric_id: Text,
   shown: Seen<Lot>,
 ) -> Text {
+  claim before State.approve(_, key, approved, _) {
+    key.0 == fabric_id
+      and approved == shown.value
+      and last lot_lacking returned lacking
+      and lacking == approved
+  }
+
   lot = lot_lacking(db.plan(User.of_staff(director)), fabric_id)
   shown.check_unchanged(
     lot,

@@ -46,7 +46,7 @@ pub data Preview {
 }
 
 export query chain(user: User, db: State, cut_ids: List<Text>) -> Chain {
-  claim succeeds and db.leads_to(cut_ids, result)
+  claim succeeds and db.leads_to(cut_ids, result) and result.purchases.is_empty()
 
   tracing.chain_of(db.plan(user), cut_ids)
 }
@@ -59,6 +59,7 @@ export query preview(
   buy_ids: List<Text> = [],
 ) -> Preview {
   claim succeeds and db.leads_to(cut_ids, result.chain)
+  claim succeeds and every purchase in result.chain.purchases { buy_ids.has(purchase.fabric_id) }
 
   saved = db.plan(user)
   plan = buying.with_choices(saved, cut_ids, buy_ids)

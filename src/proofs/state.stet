@@ -78,3 +78,16 @@ proof fn true_chain_takes_followers(db: State, chain: Chain) {
     tracing.leaves_a_plan_that_can_be_made(plan, cut_ids, chain)
   }
 }
+
+// Whether a cut's approvals that stood have been withdrawn, and no other approval has changed.
+pub spec fn State.has_withdrawn(self, before: State, cut_id: Str, withdrawal: Act) -> Bool {
+  every key: ApprovalKey {
+    was = before.approvals.row(key)
+    @approvals.row(key)
+      == if key.1 == cut_id and was is some(given) and given.withdrawn is none {
+        some(Approval { ..given, withdrawn: withdrawal })
+      } else {
+        was
+      }
+  }
+}
