@@ -56,6 +56,11 @@ test "each choice redraws the chain, and the cut approves what its question and 
     expect room.bo.open_tab("/decisions", browser: "bo").texts(css(".decisions li")) == [
       "Jacket Director, Mar 1, 2027, 9:00 AM With €7,000 of surplus The tweed is worth it. €50,000 1 style",
     ]
+
+    tab.click("Undo this cut")
+    expect tab.has_text(css("dialog"), "That brings back 1 style, and withdraws the cut's surplus.")
+    tab.click("Undo")
+    expect approved(room) == []
   })
 }
 
