@@ -1,9 +1,8 @@
 # Notes
 
 ## Open questions
-- Should a fabric be offered if buying it only keeps a style together with another fabric? For now it is, and the offer says so. Otherwise two pieces that need each other, on two short fabrics, could never be saved.
-- Should a fabric that has approvals, but no styles, be removable? For now it is, as before, and its approvals go with it. A cut's record still shows what it bought.
-- Should a mill's file have semicolons and decimal commas? For now it's a standard CSV, which an Excel that's set to Italian has to import, and not just open.
+- Should a style be removable while another is sold only with it? For now it isn't, and the refusal names the others. Removing it would leave them in the plan without their partner, and a removal may neither drop them nor edit them. Their merchandisers can change that first.
+- What if that other style has been dropped? For now that stops the removal too, since its cut could otherwise never be undone. A dropped style can't be edited, so a director has to undo the cut first.
 
 ## Rules that always hold
 Who may see and do what:
@@ -11,6 +10,7 @@ Who may see and do what:
 - Only a director sees email addresses, invites people, and changes the categories and the fabrics.
 - A category has at most one merchandiser, and nobody looks after two.
 - Only the person who looks after a category adds or edits its styles and their quantities. That goes for a director too. Loading the sample is the one exception.
+- Only the person who looks after a category removes its styles. That goes for a director too. Removing the whole sample is the one exception.
 - Only a director cuts a style, undoes a cut, sets a price, or approves or withdraws surplus.
 
 What falls:
@@ -19,7 +19,9 @@ What falls:
 - No style is ever in the plan without its required partner.
 - A cut that takes some of a fabric never leaves it short with a style on it.
 - A cut is refused if its consequences have changed since the director previewed it, whatever happened to their session in between.
-- A style is never deleted, even if it was entered by mistake, unless the whole sample collection is. One that has fallen can't be edited, and keeps its name.
+- A style is deleted only when its merchandiser removes it, or with the whole sample collection. One that has fallen can't be edited or removed, and keeps its name.
+- A removal takes out the one style that its question named, and drops none. It's refused if that style has been edited since the question.
+- A style isn't removed while another, even a fallen one, has it as its required partner.
 - Removing the sample never deletes an added style that its question didn't count.
 - A cut drops exactly the styles in its recorded chain, each in its round. Undoing it brings back all of those and no others, and nothing else brings a style back.
 - An undo never brings a style back onto a fabric that a later cut, still standing, lists as falling short. One that the later cut bought up isn't listed so. The newest cut that stands can always be undone.
@@ -41,26 +43,30 @@ What's bought:
 - Each cost is rounded to the cent, half up, and totals add the rounded costs. Cents are shown only if there are some.
 - Meters per piece go from 0.01 to 50, with at most two decimals. A comma there counts just as a point does, in any language, so neither marks thousands.
 - A forecast that leaves a fabric short only marks styles at risk. Nothing falls until the director makes a cut.
+- The question before a removal gives the style's name, pieces and sales as they're saved, and says that it can't be undone. If other styles in the plan would be left on its fabric, and that would be short even with its surplus, it says by how much.
+- Any of the style's own details that differs from the question's stops the removal, but not one that was changed back. A change to its fabric or to another style doesn't, even if the shortage is then different. If the style can't be removed at all, the person is told in place of the question.
+- A removed style is gone from the plan and the orders, and its name is free. It isn't counted as dropped, and adds nothing to Decisions, though the record of an undone cut still shows it. Its fabric's approvals stand, and a fabric that it leaves short only puts styles at risk.
 - A fabric that was already short falls only if the chain takes one of its styles, even one with a quantity of 0. The preview then says that it was already short.
 - A fabric whose styles are all chosen to be cut is listed neither as short nor as holding.
 - Each round has the styles that lost their fabric or their partner in the round before. One that lost both is listed under its fabric.
 - The consequences of a cut are all that its rounds show: the styles with their names, sketches, quantities and sales, and the fabrics that fall short with their lengths and approved surplus. So are the fabrics that it buys, with their meters, prices and costs. A change anywhere else doesn't stop the cut, even if it leaves a fabric that holds with nothing to spare.
 - A change to the chain stops one press, even if it was changed back, and the next press cuts the chain that's then shown. Opening or reloading a preview begins a new one, unless the director has to sign in at its address first: then the one that the tab had there goes on.
 - A preview offers to buy each short fabric that buying could save, given the choices so far. The meters are what it would still lack once the whole chain has run. Without a price, it asks for one.
+- A fabric that only keeps a style together with another fabric is offered too, and the offer says so.
 - Anyone may choose offers or take them back, and each such step begins a new preview. The choices are in its address. One buys nothing if the chain doesn't need it, it keeps no style, or its fabric has no price.
 - The director's note and the choices stay as styles are added to a cut or taken out of it, and the note stays as the choices change. Taking out the last style ends the preview, and both with it.
 - Everyone sees a fabric's approvals, with who gave each, when and at what price. Those that were withdrawn stay in view, with who withdrew them. A director may withdraw any, even a cut's, and that cut's record doesn't change.
 - Orders has each fabric with a style in the plan, by mill, at its present price. The order is the planned length or the minimum, whichever is more. A short fabric is listed apart with what it lacks, and isn't ordered.
 - A fabric with no price is ordered, and each total of costs says that it leaves it out. An order that includes styles at risk names them.
 - Mills whose names read alike are one, spelled as on the oldest of their fabrics under Orders.
-- A mill's file is a CSV of its ordered fabrics, with their meters, prices and costs, and no total. It has decimal points, as the screens do, and commas between its cells.
+- A mill's file is a CSV of its ordered fabrics, with their meters, prices and costs, and no total. It has semicolons between its cells, and decimal commas, whatever the screens have.
 - A style is at risk if its fabric is short, or if it would fall were all such styles cut together.
 - Cuts can be undone in any order, unless a style would come back without its partner, or onto a fabric that a later cut lists as falling short, whatever the quantities are now. That refusal names the fabric as it's called now, and the newest such cut. If a partner is missing too, the refusal is about the partner.
 - A style that comes back to a fabric that's short for any other reason is at risk.
 - A cut shows its director's present name, and not the one that they had then.
 - The sample's categories have no merchandisers until the director chooses them.
 - A style, fabric or category can't be given another's name, whatever its case, its spacing or the invisible characters in it. People's names may be the same.
-- A fabric or a category can be removed only while no style, even a fallen one, belongs to it.
+- A fabric or a category can be removed only while no style, even a fallen one, belongs to it. A fabric's approvals go with it, and a cut's record still shows what it bought.
 - The sample collection can be loaded only into an empty plan. Removing it empties the plan again, along with whatever was added to it.
 - The question before that says how many styles people have added, fallen ones included, or that there are none. An edited sample style isn't an added one. If a style is added before the answer, nothing is removed, and the director is told why.
 - While the sample is loaded, the form for a new style says that the style will go with it.
