@@ -184,18 +184,31 @@ fn download(tab: BrowserTab, mill: Str) -> List<Text> {
   tab.click("Download the order for {mill}")
   file = tab.downloads().last() else panic("nothing was downloaded")
   expect file.name == "Order for {mill}.csv" and file.body.starts_with("\u{feff}")
-  lines = csv.rows(file.text(), ',').map(cells => cells.join(" | "))
+  lines = csv.rows(file.text(), ';').map(cells => cells.join(" | "))
   expect lines[0].ends_with("Fabric | Meters | Price per meter (EUR) | Cost (EUR)")
   lines[1..]
+}
+
+test "a mill's file has semicolons between its cells, and decimal commas"
+    with scenarios, test_tabs {
+  play(() => {
+    tab = open_priced_showroom().ann.open_tab("/orders")
+    for mill in ["Como", "Biella"] { tab.click("Download the order for {mill}") }
+    heading = "\u{feff}Fabric;Meters;Price per meter (EUR);Cost (EUR)\r\n"
+    expect tab.downloads().map(file => file.body.utf8_lossy()) == [
+      "{heading}Silk;300,00;32,50;9750,00\r\n",
+      "{heading}Tweed;425,00;40,00;17000,00\r\nFlannel;300,00;;\r\n",
+    ]
+  })
 }
 
 test "a mill's file has only its own fabrics, and none that's short" with scenarios, test_tabs {
   play(() => {
     room = after_the_cut()
     tab = room.ann.open_tab("/orders")
-    flannel: Text = "Flannel | 300.00 |  | "
-    expect download(tab, "Biella") == ["Tweed | 400.00 | 40.00 | 16000.00", flannel]
-    expect download(tab, "Como") == ["Silk | 300.00 | 32.50 | 9750.00"]
+    flannel: Text = "Flannel | 300,00 |  | "
+    expect download(tab, "Biella") == ["Tweed | 400,00 | 40,00 | 16000,00", flannel]
+    expect download(tab, "Como") == ["Silk | 300,00 | 32,50 | 9750,00"]
 
     room.set_quantity(room.ann, "Skirt", 150, 140)
     room.set_quantity(room.bo, "Dress", 60, 1)
@@ -208,8 +221,8 @@ test "a mill's file has only its own fabrics, and none that's short" with scenar
 test "a fabric's name stays in its cell, and can't run as a formula" with scenarios, test_tabs {
   play(() => {
     room = open_priced_showroom()
-    room.edit_fabric("Silk", it => { it.name = `=Crêpe "no.1", light` })
+    room.edit_fabric("Silk", it => { it.name = `=Crêpe "no.1", light; soft` })
     tab = room.ann.open_tab("/orders")
-    expect download(tab, "Como") == [`'=Crêpe "no.1", light | 300.00 | 32.50 | 9750.00`]
+    expect download(tab, "Como") == [`'=Crêpe "no.1", light; soft | 300,00 | 32,50 | 9750,00`]
   })
 }
