@@ -70,11 +70,26 @@ pub fn State.check_looks_after(self, user_id: Str, category_id: Str) {
   }
 }
 
-pub fn State.style_to_edit(self, user_id: Str, id: Str) -> Style {
-  style = @styles.get(id) else fail calls.not_found("There's no such style.")
+fn State.own_style(self, user_id: Str, id: Str) -> Style {
+  style =
+    @styles.get(id) else fail calls.not_found("There's no such style. It may have been removed.")
   @check_looks_after(user_id, style.category_id)
+  style
+}
+
+pub fn State.style_to_edit(self, user_id: Str, id: Str) -> Style {
+  style = @own_style(user_id, id)
   if style.fall is not none {
     fail calls.invalid("That style has been dropped, so it can't be edited.")
+  }
+
+  style
+}
+
+pub fn State.style_to_remove(self, user_id: Str, id: Str) -> Style {
+  style = @own_style(user_id, id)
+  if style.fall is not none {
+    fail calls.invalid("That style has been dropped, so it can't be removed.")
   }
 
   style

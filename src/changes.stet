@@ -110,6 +110,28 @@ fn State.check_partner(self, id: Str, partner_id: Str) {
   }
 }
 
+pub fn State.remove_style(edit self, id: Str) {
+  @check_is_not_needed(id)
+  @styles.remove(id)
+}
+
+// A dropped style counts too, since its cut couldn't be undone without its partner.
+pub fn State.check_is_not_needed(self, id: Str) {
+  followers = @styles.all().values().filter(other => other.details.partner_id == id)
+  if followers.is_empty() { return }
+
+  names = followers.map(it => "{it.details.name}{if it.fall is none { "" } else { " (dropped)" }}")
+  advice = if followers.all(it => it.fall is none) {
+    `"Sold only with" has to be changed there first.`
+  } else {
+    `A director has to undo the cut, so that "Sold only with" can be changed there first.`
+  }
+
+  fail calls.invalid(
+    "That style can't be removed, because it's needed by {in_brief(names)}. {advice}"
+  )
+}
+
 // ## Cuts
 
 // Saves a cut, drops each style in its chain, and approves what it buys.
@@ -190,7 +212,7 @@ fn State.set_falls(edit self, losses: [Loss], fall: Fall?) {
 fn State.check_has_partner(self, id: Str) {
   style = @styles.get(id) else return
   partner_id = style.details.partner_id else return
-  partner = @styles.get(partner_id) else panic("styles aren't deleted")
+  partner = @styles.get(partner_id) else panic("a style's partner isn't removed")
   if partner.fall is not none {
     fail calls.invalid(
       "{style.details.name} needs {partner.details.name}, which a later cut dropped. Undo that cut first."
@@ -219,9 +241,10 @@ fn State.check_later_cuts(self, id: Str, fabric_ids: [Text]) {
   )
 }
 
+fn chosen_in(chain: Chain) -> Text { in_brief(chain.cut_styles().map(style => style.name)) }
+
 // Up to three styles are named, as they are in the list of decisions.
-fn chosen_in(chain: Chain) -> Text {
-  names = chain.cut_styles().map(style => style.name)
+fn in_brief(names: [Text]) -> Text {
   match names {
     [first, second, third] => "{first}, {second} and {third}"
     [first, _, _, _, ..] => "{names.size} styles, including {first}"

@@ -1,5 +1,6 @@
-// Plays generated seasons of edits, cuts, approvals and undoing, beside a plain model. The rules
-// share no code with the cascade, so this also shows that they never refuse a fair change.
+// Plays generated seasons of edits, removals, cuts, approvals and undoing, beside a plain model.
+// The rules share no code with the cascade, so this also shows that they never refuse a fair
+// change.
 import ./buying
 import ./plan {
   Chosen, Few, Several, Sketch, by_dina, model_approving, model_lack, model_lots, model_rounds,
@@ -13,6 +14,7 @@ type Step =
   | undo(Few)
   | edit_style(Several, StyleEdit)
   | add_copy_of(Several)
+  | remove(Several)
   | set_minimum(Few, Several)
   | approve(Few)
   | withdraw(Few)
@@ -33,6 +35,10 @@ fn ids_of(first: Several, second: Several?) -> List<Text> { ["s{first}", "s{seco
 
 // A later cut's id sorts after an earlier one's, as the server's do.
 fn cut_id(at: Int) -> Text { "c{at.zero_pad(6)}" }
+
+fn next_style_id(ids: [Text]) -> Text {
+  "s{(ids.filter_map(id => id[1..].to_int()).max() else 0) + 1}"
+}
 
 // ## The server's side
 
@@ -68,9 +74,13 @@ fn take_step(edit db: State, step: Step) {
     }
     :add_copy_of(at) => {
       var style = db.style_to_edit("dina", "s{at}")
-      id = "s{db.styles.size()}"
+      id = next_style_id(db.styles.all().keys())
       style.details.name = id
       db.add_style(id, style)
+    }
+    :remove(at) => {
+      _ = db.style_to_remove("dina", "s{at}")
+      db.remove_style("s{at}")
     }
     :set_minimum(at, minimum) =>
       db.put_fabric("f{at}", Fabric { ..plan_of(db).fabric("f{at}"), minimum })
@@ -130,8 +140,13 @@ fn model_step(season: Season, step: Step) -> Season? {
     }
     :add_copy_of(at) => {
       if not is_in_plan(styles, "s{at}") { return none }
-      (id, style) = ("s{styles.size}", plan.style("s{at}"))
+      (id, style) = (next_style_id(styles.keys()), plan.style("s{at}"))
       styles[id] = Style { ..style, details: StyleDetails { ..style.details, name: id } }
+    }
+    :remove(at) => {
+      is_needed = styles.any((_, style) => style.details.partner_id == "s{at}")
+      if not is_in_plan(styles, "s{at}") or is_needed { return none }
+      styles.retain((id, _) => id != "s{at}")
     }
     :set_minimum(at, minimum) => fabrics["f{at}"].minimum = minimum
     :approve(at) => {
@@ -243,6 +258,18 @@ test "cuts that are undone in any order go as the model says, and the newest can
   var steps = cuts.map(((at, chosen)) => Step.cut(at, none, chosen))
   steps.extend(meanwhile)
   steps.extend(undos.map(at => Step.undo(at)))
+  undo_from_newest(play_season(sketched_plan(sketches, minimums, []), steps))
+}
+
+// Nor do they often try to remove what a dropped style needs.
+test "whichever styles are removed after a cut, it can still be undone" (
+  sketches: [Sketch; 10],
+  minimums: [Several; 4],
+  cut: Several,
+  removals: [Several; 8],
+) {
+  var steps: List<Step> = [:cut(cut, none, [])]
+  steps.extend(removals.map(at => Step.remove(at)))
   undo_from_newest(play_season(sketched_plan(sketches, minimums, []), steps))
 }
 

@@ -58,14 +58,25 @@ pub State is saved_state.Stored {
     kept_own_styles = tx.keeps_rule("merchandisers edit only their own styles", only_own)
     proved require kept_own_styles
 
-    styles_stay = is_removing or keeps_styles(before, after)
+    kept_removers = tx.keeps_rule(
+      "merchandisers remove only their own styles",
+      is_removing or removes_only_own_styles(before, after, tx.user_id),
+    )
+    proved require kept_removers
+
     kept_styles =
-      tx.keeps_rule("a style is never deleted, or moved to another category", styles_stay)
+      tx.keeps_rule("a style is never moved to another category", keeps_categories(before, after))
     proved require kept_styles
 
     fallen_stay = is_removing or keeps_fallen_styles(before, after)
-    kept_fallen = tx.keeps_rule("a style that has fallen isn't edited", fallen_stay)
+    kept_fallen = tx.keeps_rule("a style that has fallen isn't edited or removed", fallen_stay)
     proved require kept_fallen
+
+    kept_needed = tx.keeps_rule(
+      "a style isn't removed while another needs it, even a fallen one",
+      keeps_needed_styles(before, after),
+    )
+    proved require kept_needed
 
     record_stays = is_removing or keeps_record(before, after)
     kept_record = tx.keeps_rule("the record of a cut is never rewritten", record_stays)
@@ -156,9 +167,22 @@ fn edits_only_own_styles(before: State, after: State, user_id: Str) -> Bool {
   })
 }
 
-fn keeps_styles(before: State, after: State) -> Bool {
+fn removes_only_own_styles(before: State, after: State, user_id: Str) -> Bool {
   after.styles.all_changes(before.styles, (_, was, now) => {
-    was is none or now?.category_id == was?.category_id
+    style = was else return true
+    now is not none or before.looks_after(user_id, style.category_id)
+  })
+}
+
+fn keeps_categories(before: State, after: State) -> Bool {
+  after.styles.all_changes(before.styles, (_, was, now) => {
+    was is none or now is none or now?.category_id == was?.category_id
+  })
+}
+
+fn keeps_needed_styles(before: State, after: State) -> Bool {
+  after.styles.all_changes(before.styles, (id, _, now) => {
+    now is not none or after.styles.all().values().all(other => other.details.partner_id != id)
   })
 }
 

@@ -132,11 +132,23 @@ test "merchandisers edit only their own styles" {
     == "merchandisers edit only their own styles"
 }
 
-test "a style is never deleted, or moved to another category" {
-  rule = "a style is never deleted, or moved to another category"
+test "merchandisers remove only their own styles" {
+  expect broken_by("ann", db => db.styles.remove("jacket")) is none
+  expect broken_by(each("bo", "dina"), db => db.styles.remove("jacket"))
+    == "merchandisers remove only their own styles"
+}
+
+test "a style isn't removed while another needs it, even a fallen one" {
+  var before = sample_state()
+  if each(false, true) { force_cut(edit before, "belt", [("belt", 0)]) }
+  expect broken_from(before, "ann", db => db.styles.remove("skirt"))
+    == "a style isn't removed while another needs it, even a fallen one"
+}
+
+test "a style is never moved to another category" {
+  rule = "a style is never moved to another category"
   moved = Style { ..tweed_style("Jacket", 100), category_id: "knits" }
   expect broken_by("bo", db => db.styles.put("jacket", moved)) == rule
-  expect broken_by(each("ann", "dina"), db => db.styles.remove("jacket")) == rule
 }
 
 test "a style's category and fabric exist" {
@@ -155,10 +167,16 @@ test "only a director drops a style or brings one back" {
   expect broken_by("ann", db => db.styles.put("cape", tweed_style("Cape", 900))) == rule
 }
 
-test "a style that has fallen isn't edited" {
+test "a style that has fallen isn't edited or removed" {
+  rule = "a style that has fallen isn't edited or removed"
   expect broken_by("ann", db => {
     _ = db.styles.update("cape", it => { it.details.price = 1 })
-  }) == "a style that has fallen isn't edited"
+  }) == rule
+
+  // Only a director gets as far as this rule, since the style's fall goes with it.
+  var before = sample_state()
+  before.categories.put("tailoring", Category { name: "Tailoring", merchandiser_id: "dina" })
+  expect broken_from(before, "dina", db => db.styles.remove("cape")) == rule
 }
 
 fn broken_by_cut(cut_id: Str, falls: [(Str, Size)]) -> Text? {
