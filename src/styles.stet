@@ -1,7 +1,8 @@
-// What a merchandiser does: add styles to their category, and say how many they expect to sell.
-import calls { Edit }
-import server/backend { Tx }
-import ../share/values { Quantity }
+// What a merchandiser does: add styles to their category, say how many they expect to sell, and
+// remove one that was a mistake.
+import calls { Edit, Seen }
+import server/backend { Tx, User }
+import ../share/values { Meters, Quantity }
 import ./state { State, Style }
 
 pub type StyleDetails = state.StyleDetails
@@ -36,4 +37,37 @@ export mutation set_quantity(
   style.details.quantity = quantity
   db.put_style(id, style)
   quantity
+}
+
+// ## Removing a style that was entered by mistake
+
+pub data SavedStyle { key id: Text, details: StyleDetails }
+
+// What the question says. `short_by` is none if the fabric would hold, or no other style is on it.
+pub data Removal { style: SavedStyle, sales: Int, fabric: Text, short_by: Meters? }
+
+// This is refused as the removal would be, so nobody is asked about one that can't be made.
+export query removal(user: User, db: State, id: Text) -> Removal {
+  style = db.style_to_remove(user.id, id)
+  db.check_is_not_needed(id)
+
+  (plan, fabric_id) = (db.plan(user), style.details.fabric_id)
+  has_others = plan.made_of(fabric_id).any(entry => entry.id != id)
+  spare = plan.spare_length(fabric_id) - style.length()
+  Removal {
+    style: SavedStyle { id, details: style.details },
+    sales: style.sales(),
+    fabric: plan.fabric(fabric_id).name,
+    short_by: if has_others and spare < 0 { -spare } else { none },
+  }
+}
+
+export mutation remove(edit db: State, edit tx: Tx, asked: Seen<SavedStyle>) {
+  id = asked.value.id
+  asked.check_unchanged(
+    SavedStyle { id, details: db.style_to_remove(tx.user_id, id).details },
+    message: "Nothing was removed, because that style has been edited since the question. Press Remove again to see it as it is now.",
+  )
+
+  db.remove_style(id)
 }
