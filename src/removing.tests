@@ -1,8 +1,10 @@
 // Removing a style that was entered by mistake.
 import calls { Edit, Seen }
 import tasks
-import server/scenarios { anonymous }
+import test_tabs { BrowserTab, css, wait }
+import server/scenarios { TestClient, anonymous, kill, start }
 import ./cuts
+import ./fabrics { FabricDetails }
 import ./main { play }
 import ./showroom { Showroom, open_priced_showroom }
 import ./styles { SavedStyle, StyleDetails }
@@ -176,5 +178,201 @@ test "when a removal races another change to its style, exactly one is saved" wi
       is_there = room.ann.send(Server.collection.overview()).styles.any(style => style.id == id)
       expect is_there == (is_saved[1] and rival is not :remove_it)
     })
+  })
+}
+
+// ## On the page
+
+fn my_styles(person: TestClient, browser: Str = "own") -> BrowserTab {
+  tab = person.open_tab("/", browser: browser)
+  tab.click("My styles")
+  tab
+}
+
+// Presses a style's Remove, and returns the question.
+fn ask(tab: BrowserTab, style: Str) -> Text {
+  tab.click("Remove {style}")
+  tab.texts(css("dialog")).join(" ")
+}
+
+fn names(tab: BrowserTab) -> Text { tab.texts(css("tbody .pictured a")).join(", ") }
+
+fn orders(room: Showroom) -> List<Text> {
+  tab = room.bo.open_tab("/orders", browser: "orders")
+  rows = tab.texts(css("tbody tr")) + tab.texts(css(".short"))
+  tab.close()
+  rows
+}
+
+test "a style that was entered twice is removed, and leaves no trace" with scenarios, test_tabs {
+  play(() => {
+    var room = open_priced_showroom()
+    add_second_jacket(edit room)
+    expect orders(room)[0] == "Tweed 625 m 0 m 625 m €40 €25,000"
+    tab = my_styles(room.ann)
+    expect ask(tab, "Jacket 2")
+      == "Remove Jacket 2? That takes 100 pieces and €50,000 of expected sales out of the plan. This can't be undone. Cancel Remove"
+    tab.click("Cancel")
+    expect names(tab) == "Jacket, Jacket 2, Skirt, Trousers"
+    expect room.styles_that_are(:in_plan) == "{all_six}, Jacket 2"
+
+    _ = ask(tab, "Jacket 2")
+    tab.set_network(each(:ok, :lost_reply(1)))
+    tab.click("Remove")
+    wait(15s)
+    expect names(tab) == "Jacket, Skirt, Trousers" and not tab.screen().contains("no such style")
+    for _ in 0..2 {
+      expect orders(room)[0] == "Tweed 425 m 0 m 425 m €40 €17,000"
+      expect room.styles_that_are(:in_plan) == all_six and room.styles_that_are(:dropped) == ""
+      expect room.ann.send(Server.cuts.history()) == []
+      kill()
+      start([])
+    }
+
+    add_second_jacket(edit room)
+  })
+}
+
+test "a removal that leaves its fabric short says so, and only puts styles at risk"
+    with scenarios, test_tabs {
+  play(() => {
+    room = open_priced_showroom()
+    tab = my_styles(room.ann)
+    expect ask(tab, "Jacket").contains("Tweed would be 175 m short.")
+    tab.click("Remove")
+    expect room.styles_that_are(:at_risk) == "Skirt, Blouse, Dress, Vest"
+    expect room.styles_that_are(:dropped) == ""
+    expect orders(room).filter(row => row.starts_with("Tweed"))
+      == ["Tweed is 175 m short, so it isn't ordered. See the fabrics"]
+
+    director = room.director.open_tab("/fabrics")
+    director.click("Approve 175 m for €7,000")
+    director.click("Approve")
+    expect room.styles_that_are(:in_plan) == "Skirt, Trousers, Blouse, Dress, Vest"
+  })
+}
+
+test "only a category's merchandiser sees Remove, and not for a dropped style"
+    with scenarios, test_tabs {
+  play(() => {
+    room = open_priced_showroom()
+    for browser, other in [copy room.bo, copy room.director] {
+      tab = other.open_tab("/categories/{room.id("Tailoring")}", browser: "other {browser}")
+      expect tab.is_visible("Trousers") and not tab.screen().contains("Remove")
+    }
+
+    _ = room.cut("Vest")
+    bo = my_styles(room.bo)
+    expect bo.is_visible("Remove Blouse") and not bo.is_visible("Remove Vest")
+  })
+}
+
+test "an answer removes nothing once the style has been edited, and says why"
+    with scenarios, test_tabs {
+  play(() => {
+    room = open_priced_showroom()
+    (tab, other) = (my_styles(room.ann), my_styles(room.ann))
+    _ = ask(tab, "Trousers")
+    other.type("Quantity of Trousers", "210")
+    other.click("Save Trousers")
+    wait(each(0s, 15s))  // The page may catch up, behind the question.
+    tab.click("Remove")
+    expect tab.is_visible(
+      "Nothing was removed, because that style has been edited since the question. Press Remove again to see it as it is now."
+    )
+    expect room.styles_that_are(:in_plan) == all_six
+
+    expect ask(tab, "Trousers")
+      == "Remove Trousers? That takes 210 pieces and €31,500 of expected sales out of the plan. Flannel would be 200 m short. This can't be undone. Cancel Remove"
+    tab.click("Remove")
+    expect names(tab) == "Jacket, Skirt" and room.styles_that_are(:at_risk) == "Vest"
+  })
+}
+
+test "whatever else happens to a style behind the question, the person is told"
+    with scenarios, test_tabs {
+  play(() => {
+    var room = open_priced_showroom()
+    tab = my_styles(room.ann)
+    _ = ask(tab, "Trousers")
+    (rival, is_answered) = (each(Rival.cut_it, Rival.need_it, Rival.remove_it), each(false, true))
+    if is_answered {
+      tab.set_network(:late_request(2s))
+      tab.click("Remove")
+    }
+
+    reason = match rival {
+      :cut_it => {
+        _ = room.cut("Trousers")
+        "That style has been dropped"
+      }
+      :need_it => {
+        room.add_style("Soft", room.details("Belt", "Silk", 1, 1, 1, needs: "Trousers"))
+        "it's needed by Belt"
+      }
+      else => {
+        room.ann.send(Server.styles.remove(seen(room, "Trousers")))
+        "It may have been removed."
+      }
+    }
+
+    wait(15s)
+    if not is_answered and rival is not :need_it {
+      // An open question goes when the row's buttons do.
+      expect tab.is_visible("This page changed before you could answer “Remove Trousers?”")
+    } else {
+      if not is_answered { tab.click("Remove") }
+      expect tab.screen().contains(reason)
+    }
+  })
+}
+
+test "nobody is asked about a style that can't be removed" with scenarios, test_tabs {
+  play(() => {
+    tab = my_styles(open_priced_showroom().ann)
+    expect not ask(tab, "Skirt").contains("Remove Skirt?")
+    expect tab.screen().contains("That style can't be removed, because it's needed by Blouse.")
+  })
+}
+
+test "a fabric whose last style is removed keeps its approval, and can be removed"
+    with scenarios, test_tabs {
+  play(() => {
+    var room = open_priced_showroom()
+    linen = FabricDetails { name: "Linen", mill: "Como", minimum: 100, price: 20 }
+    room.ids["Linen"] = room.director.send(Server.fabrics.add(linen))
+    room.add_style("Soft", room.details("Shirt", "Linen", 40, 1.5, 90))
+    _ = room.approve("Linen", 40, 20)
+    expect orders(room).has("Linen 60 m 40 m 100 m €20 €2,000")
+
+    tab = my_styles(room.bo)
+    expect ask(tab, "Shirt")
+      == "Remove Shirt? That takes 40 pieces and €3,600 of expected sales out of the plan. This can't be undone. Cancel Remove"
+    tab.click("Remove")
+    expect not orders(room).any(row => row.contains("Linen"))
+
+    director = room.director.open_tab("/fabrics")
+    expect director.texts(css(".approvals li"))
+      == ["40 m for €800, at €20 a meter Approved by Director, Mar 1, 2027, 9:00 AM Withdraw"]
+    director.click("Remove Linen")
+    director.click("Remove")
+    expect not director.is_visible("Linen")
+  })
+}
+
+test "the record of an undone cut still shows a style that's since been removed"
+    with scenarios, test_tabs {
+  play(() => {
+    room = open_priced_showroom()
+    cut_id = room.cut("Jacket")
+    room.director.send(Server.cuts.undo(cut_id))
+    tab = room.bo.open_tab("/decisions/{cut_id}")
+    record = tab.texts(css("main"))
+    room.ann.send(Server.styles.remove(seen(room, "Jacket")))
+    tab.reload()
+    expect tab.texts(css("main")) == record and tab.is_visible("We dropped Jacket")
+
+    tab.visit("/what-if/{room.id("Jacket")}")
+    expect tab.is_visible("That's no longer in the plan")
   })
 }

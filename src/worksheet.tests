@@ -38,9 +38,9 @@ test "a merchandiser sees what a quantity does to the fabric, and then saves it"
     expect tab.is_visible("Leaves 10 m short")
     tab.press("enter")
     expect lines(tab) == [
-      "Blouse Sold only with Skirt Silk 1.5 m each · 10 m short At risk €120 €9,600 Edit",
-      "Dress Needed by Vest Silk 3 m each · 10 m short At risk €400 €16,000 Edit",
-      "Vest Sold only with Dress Flannel 1 m each · 50 m to spare At risk €100 €5,000 Edit",
+      "Blouse Sold only with Skirt Silk 1.5 m each · 10 m short At risk €120 €9,600 Edit Remove",
+      "Dress Needed by Vest Silk 3 m each · 10 m short At risk €400 €16,000 Edit Remove",
+      "Vest Sold only with Dress Flannel 1 m each · 50 m to spare At risk €100 €5,000 Edit Remove",
     ]
   })
 }
@@ -78,14 +78,15 @@ test "a merchandiser adds a style that needs another's, and later frees it"
     tab.type("Name", "Cape")
     tab.click("Add")
     expect lines(tab)[0]
-      == "Cape Sold only with Blouse Tweed 2.75 m each · 52.5 m to spare In the plan €600 €6,000 Edit"
+      == "Cape Sold only with Blouse Tweed 2.75 m each · 52.5 m to spare In the plan €600 €6,000 Edit Remove"
 
     tab.click("Edit Cape")
     expect tab.value("Sold only with") == "Blouse" and tab.is_checked("Coat")
     tab.type("Sold only with", "")
     tab.type("Fabric", "Silk")
     tab.click("Save")
-    expect lines(tab)[0] == "Cape Silk 2.75 m each · 77.5 m to spare In the plan €600 €6,000 Edit"
+    expect lines(tab)[0]
+      == "Cape Silk 2.75 m each · 77.5 m to spare In the plan €600 €6,000 Edit Remove"
   })
 }
 

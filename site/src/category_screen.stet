@@ -1,7 +1,10 @@
 // One category's styles. Its merchandiser enters quantities here, and anyone else can look.
+import calls { Seen }
 import icons { Icon }
 import locale
 import extra/data_table { Query, actions_column, column }
+import widgets/dialog
+import ../../src/styles { Removal }
 import ../../src/worksheet { Line, Worksheet }
 import ./figures { Stat, euros }
 import ./garment { Garment }
@@ -15,6 +18,19 @@ view CategoryScreen(id: Text) at "/categories/{id}" in Shell {
   var is_adding = false
   var editing_id: Text? = none
 
+  fn remove(style_id: Text) {
+    removal = await Server.styles.removal(style_id)
+    if await dialog.confirm(
+      "Remove {removal.style.details.name}?",
+      detail: consequences(removal),
+      accept: "Remove",
+      is_destructive: true,
+    ) {
+      // allow(unchecked-edit): this is the question's style, whatever its row has by now.
+      await Server.styles.remove(Seen.of(removal.style))
+    }
+  }
+
   <title>{@sheet.name}</title>
   <header>
     <hgroup><h1>{@sheet.name}</h1><p>{introduction(@sheet)}</p></hgroup>
@@ -25,7 +41,7 @@ view CategoryScreen(id: Text) at "/categories/{id}" in Shell {
     }
   </header>
   <Totals lines={@sheet.lines}/>
-  <Lines sheet={@sheet} on.open={@editing_id = value}/>
+  <Lines sheet={@sheet} on.open={@editing_id = value} on.remove={await remove(value)}/>
   if @is_adding {
     <NewStyle category_id={id} sheet={@sheet} on.close={@is_adding = false}/>
   }
@@ -41,6 +57,12 @@ fn introduction(sheet: Worksheet) -> Text {
   "Only {name} can edit these styles."
 }
 
+fn consequences(removal: Removal) -> Text {
+  pieces = figures.pieces(removal.style.details.quantity)
+  shortage = removal.short_by.map(length => " {removal.fabric} would be {figures.meters(length)} short.")
+  "That takes {pieces} and {euros(removal.sales)} of expected sales out of the plan.{shortage else ""} This can't be undone."
+}
+
 view Totals(lines: [Line]) {
   live standing = lines.filter(line => line.status is not :dropped)
 
@@ -52,7 +74,7 @@ view Totals(lines: [Line]) {
   </dl>
 }
 
-view Lines(sheet: Worksheet, on.open: Text) {
+view Lines(sheet: Worksheet, on.open: Text, on.remove: Text) {
   var sort = ""
   live columns = [
     column("details.name", "Style", cell_class: "wrap"),
@@ -61,7 +83,7 @@ view Lines(sheet: Worksheet, on.open: Text) {
     column("details.price", "Price"),
     column("details.quantity", "Quantity"),
     column("sales", "Sales"),
-    actions_column("Edit", width: 72),
+    actions_column("Edit or remove", width: 144),
   ]
 
   // A row keeps the quantity that's being typed in it, so they're all drawn, on one page.
@@ -91,6 +113,14 @@ view Lines(sheet: Worksheet, on.open: Text) {
             on.click={on.open(line.id)}
           >
             "Edit"
+          </button>
+          " "
+          <button
+            class="ghost small"
+            aria-label="Remove {line.details.name}"
+            on.click={await on.remove(line.id)}
+          >
+            "Remove"
           </button>
         }
       }

@@ -73,7 +73,7 @@ view WhatIfScreen(ids: Text) at "/what-if/{ids}" in Shell {
   if @chain.rounds.is_empty() {
     <title>"No longer in the plan"</title>
     <h1>"That's no longer in the plan"</h1>
-    <p>"It may have just been dropped. " <a href="/decisions">"See the decisions"</a></p>
+    <p>"It may have just been dropped or removed. " <a href="/decisions">"See the decisions"</a></p>
   } else {
     <title>"If we drop {cut_names(@chain)}"</title>
     <header>
