@@ -116,6 +116,16 @@ def check_sample():
     timed("sample/remove", counted=style_ids)
 
 
+def check_removal(category_id, style_ids):
+    """The last style is removed and entered again. S98-9 can't be, since S99-0 needs it."""
+    assert "needed by S99-0" in str(timed("styles/removal", status=400, id=style_ids[-11]))
+    removal = timed("styles/removal", id=style_ids[-1])
+    assert (removal["sales"], removal["fabric"], removal["short_by"]) == (10_000, "F99", 100)
+    timed("styles/remove", asked=removal["style"])
+    assert call("orders/by_mill")["total"]["length"] == 99_000
+    style_ids[-1] = call("styles/add", category_id=category_id, details=removal["style"]["details"])
+
+
 def cut(style_id):
     return call("cuts/make", previewed=call("what_if/chain", cut_ids=[style_id]), note="")
 
@@ -137,6 +147,7 @@ def check():
 
     check_padding(style_ids[0])
     check_buying(style_ids)
+    check_removal(category_id, style_ids)
 
     chain = timed("what_if/preview", cut_ids=style_ids[:1])["chain"]
     assert len(chain["rounds"]) == 200
