@@ -15,6 +15,7 @@ import ./cuts
 import ./people
 import ./routes
 import ./state { database }
+import ./styles
 import ./surplus
 
 // No other route records a cut, so none skips the comparison with the director's preview.
@@ -22,6 +23,9 @@ claim never uses state.State.record_cut except [cuts.make]
 
 // Nor does any other approve surplus.
 claim never uses state.State.approve except [cuts.make, surplus.approve]
+
+// Nor does any other remove a style, so none skips the comparison with the question.
+claim never uses state.State.remove_style except [styles.remove]
 
 fn main() {
   system.private_file_modes()  // so that this machine's other users can't read what it saves

@@ -97,7 +97,9 @@ pub fn Plan.fabric(self, id: Str) -> Fabric {
   @fabrics.get(id) else panic("a style's fabric exists")
 }
 
-pub fn Plan.style(self, id: Str) -> Style { @styles.get(id) else panic("that style is in this plan") }
+pub fn Plan.style(self, id: Str) -> Style {
+  @styles.get(id) else panic("that style is in this plan")
+}
 
 pub fn Plan.category(self, id: Str) -> Category {
   @categories.get(id) else panic("a style's category exists")

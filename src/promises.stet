@@ -1,4 +1,4 @@
-// What's proved of every change to the falls, the cuts and the approvals. It speaks of all the
+// What's proved of every change to the styles, the cuts and the approvals. It speaks of all the
 // rows, so it never runs. falling.stet and record.stet have the checks that do.
 part of state
 
@@ -78,6 +78,36 @@ spec fn brings_back_just_the_undone(before: State, after: State) -> Bool {
     if before.fall_of(id) is some(fall) {
       is_undone = after.cuts.row(fall.cut_id)?.undone is not none
       after.fall_of(id) == if is_undone { none } else { some(fall) }
+    }
+  }
+}
+
+pub spec fn State.style_row(self, id: Str) -> Style? { @styles.row(id) }
+
+// Whether any style, even a fallen one, has this one as its partner.
+pub spec fn State.is_needed(self, id: Str) -> Bool {
+  any other_id: Text {
+    @styles.row(other_id) is some(other) and other.details.partner_id == id
+  }
+}
+
+// Whether this style has gone, and the rest of the plan is as it was.
+pub spec fn State.has_removed_just(self, before: State, id: Text) -> Bool {
+  @styles.row(id) is none
+    and (every key: ApprovalKey { @approvals.row(key) == before.approvals.row(key) })
+    and every other_id: Text {
+      (other_id == id or @styles.row(other_id) == before.styles.row(other_id))
+        and @categories.row(other_id) == before.categories.row(other_id)
+        and @fabrics.row(other_id) == before.fabrics.row(other_id)
+        and @cuts.row(other_id) == before.cuts.row(other_id)
+    }
+}
+
+// A change that removes a style does nothing else to the plan, so it drops none.
+spec fn removes_just_one_style(before: State, after: State) -> Bool {
+  every id: Text {
+    if before.styles.row(id) is not none and after.styles.row(id) is none {
+      after.has_removed_just(before, id)
     }
   }
 }

@@ -115,6 +115,7 @@ pub State is saved_state.Stored {
       proved require adds_only_true_chains(before, after)
       proved require approves_just_the_chain(before, after)
       proved require withdraws_just_the_undone(before, after)
+      proved require is_removing or removes_just_one_style(before, after)
       proved require if before.is_valid() { after.is_valid() }
       proved require if before.is_valid() { drops_just_the_chain(before, after) }
       proved require if before.is_valid() and not is_removing {

@@ -63,6 +63,14 @@ export query removal(user: User, db: State, id: Text) -> Removal {
 }
 
 export mutation remove(edit db: State, edit tx: Tx, asked: Seen<SavedStyle>) {
+  claim succeeds
+    == ((old db).style_row(asked.value.id) is some(style)
+      and (old db).looks_after(old tx.user_id, style.category_id)
+      and style.fall is none
+      and style.details == asked.value.details
+      and not (old db).is_needed(asked.value.id))
+  claim if succeeds { db.has_removed_just(old db, asked.value.id) }
+
   id = asked.value.id
   asked.check_unchanged(
     SavedStyle { id, details: db.style_to_remove(tx.user_id, id).details },

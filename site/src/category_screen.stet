@@ -59,7 +59,8 @@ fn introduction(sheet: Worksheet) -> Text {
 
 fn consequences(removal: Removal) -> Text {
   pieces = figures.pieces(removal.style.details.quantity)
-  shortage = removal.short_by.map(length => " {removal.fabric} would be {figures.meters(length)} short.")
+  shortage =
+    removal.short_by.map(length => " {removal.fabric} would be {figures.meters(length)} short.")
   "That takes {pieces} and {euros(removal.sales)} of expected sales out of the plan.{shortage else ""} This can't be undone."
 }
 
