@@ -44,7 +44,7 @@ What's bought:
 - Meters per piece go from 0.01 to 50, with at most two decimals. A comma there counts just as a point does, in any language, so neither marks thousands.
 - A forecast that leaves a fabric short only marks styles at risk. Nothing falls until the director makes a cut.
 - The question before a removal gives the style's name, pieces and sales as they're saved, and says that it can't be undone. If other styles in the plan would be left on its fabric, and that would be short even with its surplus, it says by how much.
-- Any of the style's own details that differs from the question's stops the removal, but not one that was changed back. A change to its fabric or to another style doesn't, even if the shortage is then different. If the style can't be removed at all, the person is told in place of the question.
+- Any of the style's own details that differs from the question's stops the removal, but not one that was changed back. A change to its fabric or to another style doesn't, even if the shortage is then different. If the style can't be removed at all, the person is told in place of the question. If it's dropped or removed while the question is open, the question goes, with a notice.
 - A removed style is gone from the plan and the orders, and its name is free. It isn't counted as dropped, and adds nothing to Decisions, though the record of an undone cut still shows it. Its fabric's approvals stand, and a fabric that it leaves short only puts styles at risk.
 - A fabric that was already short falls only if the chain takes one of its styles, even one with a quantity of 0. The preview then says that it was already short.
 - A fabric whose styles are all chosen to be cut is listed neither as short nor as holding.
