@@ -11,9 +11,10 @@ import ./main { play }
 import ./people { invited }
 import ./reset
 import ./sample
-import ./styles { StyleDetails }
+import ./styles { SavedStyle, StyleDetails }
 import ./surplus
 import ./what_if
+import ./worksheet
 
 // This fails if a merchandiser can change another's styles or use what's only for a director, or if
 // someone who has left can use anything. It finds each export by itself.
@@ -65,7 +66,13 @@ test "someone's work in the plan doesn't give away their email address" with sce
       ann = as_user("ann").with_login(login)
       ann_id = director.send(Server.people.list()).first_where(it => it.name == "Ann")?.id
       add_rows("her", ann, ann_id else panic("Ann was invited"), ann)
-      for outsider in [copy bo, anonymous()] { try_the_sample(outsider) }
+      category_id = ann.send(Server.worksheet.mine()) else panic("Ann has a category")
+      coat = copy ann.send(Server.worksheet.of_category(category_id)).lines[0]
+      removing = Server.styles.remove(Seen.of(SavedStyle { id: coat.id, details: coat.details }))
+      for outsider in [copy bo, anonymous()] {
+        try_the_sample(outsider)
+        _ = outsider.post_call(removing)
+      }
     },
     except: ["POST /_calls/account/sign_in"],
   )
