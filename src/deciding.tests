@@ -132,7 +132,7 @@ pub fn drop(tab: BrowserTab) {
 }
 
 // The styles and the sales that each cut has dropped.
-fn dropped(room: Showroom) -> List<(Int, Int)> {
+pub fn dropped(room: Showroom) -> List<(Int, Int)> {
   room.ann.send(Server.cuts.history()).map(it => (Int(it.chain.losses().size), it.chain.sales()))
 }
 
