@@ -18,7 +18,7 @@ What falls:
 - A style falls only when it's cut, its fabric is short, or its required partner has fallen.
 - No style is ever in the plan without its required partner.
 - A cut that takes some of a fabric never leaves it short with a style on it.
-- A cut is refused if its consequences have changed since the director previewed it, whatever happened to their session in between.
+- A cut is refused if its consequences have changed since the director previewed it, even if they left the preview and came Back, and whatever happened to their session in between.
 - A style is deleted only when its merchandiser removes it, or with the whole sample collection. One that has fallen can't be edited or removed, and keeps its name.
 - A removal takes out the one style that its question named, and drops none. It's refused if that style has been edited since the question.
 - A style isn't removed while another, even a fallen one, has it as its required partner.
@@ -50,7 +50,9 @@ What's bought:
 - A fabric whose styles are all chosen to be cut is listed neither as short nor as holding.
 - Each round has the styles that lost their fabric or their partner in the round before. One that lost both is listed under its fabric.
 - The consequences of a cut are all that its rounds show: the styles with their names, sketches, quantities and sales, and the fabrics that fall short with their lengths and approved surplus. So are the fabrics that it buys, with their meters, prices and costs. A change anywhere else doesn't stop the cut, even if it leaves a fabric that holds with nothing to spare.
-- A change to the chain stops one press, even if it was changed back, and the next press cuts the chain that's then shown. Opening or reloading a preview begins a new one, unless the director has to sign in at its address first: then the one that the tab had there goes on.
+- A change to the chain stops one press, even if it was changed back, and the next press cuts the chain that's then shown. A chain that has been drawn is never replaced without a warning that says what changed, which stays until it's dismissed.
+- Back or Forward goes on with the preview that was left at that place in the tab's history, with its warning and any press that was due to be refused. A dismissed warning comes back if that press is still due. After a sign-out, or 20 other previews, the warning may only say that the chain differs.
+- A link or a reload begins a new preview, unless the director has to sign in at its address first: then the one that the tab had there goes on.
 - A preview offers to buy each short fabric that buying could save, given the choices so far. The meters are what it would still lack once the whole chain has run. Without a price, it asks for one.
 - A fabric that only keeps a style together with another fabric is offered too, and the offer says so.
 - Anyone may choose offers or take them back, and each such step begins a new preview. The choices are in its address. One buys nothing if the chain doesn't need it, it keeps no style, or its fabric has no price.

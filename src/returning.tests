@@ -1,14 +1,18 @@
 // Leaving a preview, and coming back to it with the browser's Back or Forward.
-import test_tabs { BrowserTab, css, wait }
+import test_tabs { BrowserTab, TabStorageArea, css, wait }
 import server/scenarios
+import ./account { sign_in_by_form }
 import ./buying { approved }
 import ./cuts
-import ./deciding { drop, dropped, previewing }
+import ./deciding { drop, dropped, end_session, previewing }
 import ./main { play }
 import ./offers { buy }
 import ./showroom { Showroom, open_priced_showroom }
 
 const takes_trousers = "This has changed while you were looking. It now also takes Trousers. The sales lost went from €118,600 to €133,600."
+
+const is_another_chain =
+  "This has changed while you were looking. It isn't the chain that was previewed here before."
 
 fn warning(tab: BrowserTab) -> Text { tab.texts(css(".change p")).join(" ") }
 
@@ -73,9 +77,172 @@ test "a warning that was left is there after Back, and one press is refused"
   })
 }
 
+fn glance_at_vest(tab: BrowserTab) {
+  tab.click(css("a.style", showing: "Vest"))
+  tab.back()
+}
+
+type Absence = reloads | loses_session | signs_out | has_no_storage | sees_many_others
+
+test "whatever happens while the director is away, Back refuses one press just if it has changed"
+    with scenarios, test_tabs {
+  set_time_limit(3m)
+  play(() => {
+    room = open_priced_showroom()
+    tab = room.director.open_tab("/")
+    (absence, is_changed) = (each(Absence.all), each(false, true))
+    tab.set_storage_full(absence is :has_no_storage)
+    tab.click(css("a.style", showing: "Jacket"))
+    tab.click("Collection")
+    if is_changed { room.set_quantity(room.ann, "Trousers", 200, 100) }
+    match absence {
+      :reloads => tab.reload()
+      :loses_session => end_session(room.director, tab)
+      :signs_out => tab.click("Sign out")
+      :has_no_storage => glance_at_vest(tab)
+      :sees_many_others => for _ in 0..20 { glance_at_vest(tab) }
+    }
+
+    if absence is :sees_many_others { wait(10m) }  // Or Back would draw the old chain in full.
+    if absence is :loses_session | :signs_out { sign_in_by_form(tab, "director", "a-password") }
+    tab.back()
+    expect warning(tab) == match absence {
+      _ if not is_changed => ""
+      :signs_out | :sees_many_others => is_another_chain
+      else => takes_trousers
+    }
+
+    if is_changed { expect_refusal(room, tab) }
+    drop(tab)
+    expect dropped(room) == [if is_changed { (6, 133_600) } else { (5, 118_600) }]
+  })
+}
+
+test "a sign-out leaves nothing of a preview in the tab but hashes" with scenarios, test_tabs {
+  play(() => {
+    room = open_priced_showroom()
+    tab = previewing(room, "Jacket")
+    room.set_quantity(room.ann, "Trousers", 200, 100)
+    wait(15s)
+    tab.click("Sign out")
+    stored = [TabStorageArea.tab, :session, :device, :local]
+      .flat_map(area => tab.stored_keys(area).filter_map(key => tab.stored(area, key)))
+      .join(" ")
+    expect stored.contains("hash")
+      and not stored.contains("Skirt")
+      and not stored.contains("118600")
+  })
+}
+
+test "if Back has drawn the old chain and the new one is slow to come, just one press is refused"
+    with scenarios, test_tabs {
+  play(() => {
+    room = open_priced_showroom()
+    tab = previewing(room, "Jacket")
+    tab.type("Note for the team", "Five styles, agreed")
+    tab.click("Fabrics")
+    room.set_quantity(room.ann, "Trousers", 200, 100)
+    wait(15s)
+    tab.set_network(:late_reply(20s), only: "/_calls/what_if/preview")
+    tab.back()
+    expect tab.is_visible("Cut, and drop 5 styles")
+    is_hasty = each(false, true)
+    if is_hasty { drop(tab) }
+    wait(30s)
+    expect warning(tab) == takes_trousers and dropped(room) == []
+    if is_hasty {
+      expect tab.screen().contains("Nothing was cut")
+    } else {
+      expect tab.value("Note for the team") == "Five styles, agreed"
+      expect_refusal(room, tab)
+    }
+
+    drop(tab)
+    expect dropped(room) == [(6, 133_600)]
+  })
+}
+
+test "a change isn't missed if it comes while the director is on the way to another screen"
+    with scenarios, test_tabs {
+  play(() => {
+    room = open_priced_showroom()
+    tab = previewing(room, "Jacket")
+    tab.click("Fabrics")
+    room.set_quantity(room.ann, "Trousers", 200, 100)
+    wait(15s)
+    tab.set_network(:late_reply(2s), only: "/_calls/what_if/preview")
+    tab.back()
+    tab.set_network(:late_reply(20s), only: "/_calls/orders/by_mill")
+    tab.click("Orders")
+    wait(5s)
+    tab.back()
+    wait(30s)
+    expect warning(tab) == takes_trousers
+    expect_refusal(room, tab)
+  })
+}
+
+test "a chain that changes back still has a warning" with scenarios, test_tabs {
+  play(() => {
+    room = open_priced_showroom()
+    tab = previewing(room, "Jacket")
+    for (was, now) in [(200, 100), (100, 200)] {
+      room.set_quantity(room.ann, "Trousers", was, now)
+      wait(15s)
+    }
+
+    expect warning(tab) == "This has changed while you were looking. It has since changed back."
+  })
+}
+
+test "Back may first draw a later preview's chain, and doesn't replace that unannounced"
+    with scenarios, test_tabs {
+  play(() => {
+    room = open_priced_showroom()
+    tab = previewing(room, "Jacket")
+    tab.click("Collection")
+    room.set_quantity(room.ann, "Trousers", 200, 100)
+    wait(15s)
+    tab.click(css("a.style", showing: "Jacket"))
+    expect warning(tab) == ""
+    tab.back()
+    room.set_quantity(room.ann, "Trousers", 100, 200)
+    tab.set_network(:late_reply(2s), only: "/_calls/what_if/preview")
+    tab.back()
+    expect tab.is_visible("Cut, and drop 6 styles") and warning(tab) == takes_trousers
+    wait(15s)
+    expect tab.is_visible("Cut, and drop 5 styles") and warning(tab).ends_with("changed back.")
+    expect_refusal(room, tab)
+  })
+}
+
+test "Back goes on with a preview even if the page has to be loaded again"
+    with scenarios, test_tabs {
+  play(() => {
+    room = open_priced_showroom()
+    tab = previewing(room, "Jacket")
+    tab.visit("/fabrics")
+    room.set_quantity(room.ann, "Trousers", 200, 100)
+    tab.back()
+    expect warning(tab) == takes_trousers
+    expect_refusal(room, tab)
+    drop(tab)
+    expect dropped(room) == [(6, 133_600)]
+  })
+}
+
 // ## Any way through the tab's history
 
-type Move = link_to_preview | link_away | back | forward | reload | got_it | press | stay
+type Move =
+  | link_to_preview
+  | link_away
+  | load_away
+  | back
+  | forward
+  | reload
+  | got_it
+  | press
+  | stay
 
 // Ann may lower Trousers, or put them back, before the director moves.
 data Step { is_edited: Bool, move: Move }
@@ -92,16 +259,23 @@ fn Journey.open(edit self, visit: Visit?) {
   @at += 1
 }
 
-fn Journey.look(edit self) {
-  if @history[@at] is some(visit) and visit.saw_lowered != @is_lowered {
-    @history[@at] = Visit { saw_lowered: @is_lowered, is_refusal_due: true, is_warned: true }
+fn Journey.see(edit self, is_lowered: Bool) {
+  if @history[@at] is some(visit) and visit.saw_lowered != is_lowered {
+    @history[@at] = Visit { saw_lowered: is_lowered, is_refusal_due: true, is_warned: true }
   }
 }
 
-fn Journey.return_to(edit self, at: Size) {
+// Until the server answers, the page may draw the last chain that it had at that address, even
+// from another place in the history. That one has then been seen too.
+fn Journey.return_to(edit self, at: Size, tab: BrowserTab) {
+  tab.set_network(:late_reply(2s), only: "/_calls/what_if/preview", optional: true)
+  if at < @at { tab.back() } else { tab.forward() }
   @at = at
   if edit @history[at] is some(visit) and visit.is_refusal_due { visit.is_warned = true }
-  @look()
+  for button in tab.texts(css("#cut button")) { @see(button == "Cut, and drop 6 styles") }
+  wait(3s)
+  tab.set_network(:ok)
+  @see(@is_lowered)
 }
 
 fn Journey.make(edit self, move: Move, room: Showroom, tab: BrowserTab) {
@@ -118,14 +292,12 @@ fn Journey.make(edit self, move: Move, room: Showroom, tab: BrowserTab) {
         @open(fresh)
       }
     }
-    :back if @at > 0 => {
-      tab.back()
-      @return_to(@at - 1)
+    :load_away if here is not none => {
+      tab.visit("/")
+      @open(none)
     }
-    :forward if @at + 1 < @history.size => {
-      tab.forward()
-      @return_to(@at + 1)
-    }
+    :back if @at > 0 => @return_to(@at - 1, tab)
+    :forward if @at + 1 < @history.size => @return_to(@at + 1, tab)
     :reload => {
       tab.reload()
       if here is not none { @history[@at] = fresh }
@@ -156,7 +328,7 @@ test "wherever the director goes, each preview warns of its changes and refuses 
         room.set_quantity(room.ann, "Trousers", was, now)
         journey.is_lowered = not journey.is_lowered
         wait(15s)
-        journey.look()
+        journey.see(journey.is_lowered)
       }
 
       journey.make(step.move, room, tab)

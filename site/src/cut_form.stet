@@ -1,13 +1,12 @@
 // Where the director makes the cut that's being previewed.
 import form_state
 import icons { Icon }
-import locale
 import router
 import widgets/dialog
 import ../../share/chain { Chain }
 import ../../share/values { Note }
 import ../../src/cuts
-import ./figures { euros, money }
+import ./figures { euros }
 import ./previewing { deciding_on_cut }
 import ./rounds { purchases_of }
 
@@ -59,45 +58,11 @@ pub view CutForm(chain: Chain, decision: deciding_on_cut, edit written: Text) {
   </form>
 }
 
-// Says how the chain differs from the one that the person first saw, or last acknowledged.
-pub view ChangeNotice(chain: Chain) {
-  var read_chain = copy chain
-
-  if chain != @read_chain {
+pub view ChangeNotice(decision: deciding_on_cut) {
+  if decision.change is some(change) {
     <div class="alert warning change" role="status">
-      <p>
-        <strong>"This has changed while you were looking. "</strong> {difference(
-          @read_chain, chain,
-        )}
-      </p>
-      <button class="small" on.click={@read_chain = chain}>"Got it"</button>
+      <p><strong>"This has changed while you were looking. "</strong> {change}</p>
+      <button class="small" on.click={decision.acknowledge()}>"Got it"</button>
     </div>
   }
-}
-
-fn difference(before: Chain, now: Chain) -> Text {
-  var sentences = List<Text>()
-  (added, spared) = (only_in(now, before), only_in(before, now))
-  if not added.is_empty() { sentences.push("It now also takes {locale.list(added)}.") }
-  if not spared.is_empty() { sentences.push("It no longer takes {locale.list(spared)}.") }
-  if now.sales() != before.sales() {
-    sentences.push("The sales lost went from {euros(before.sales())} to {euros(now.sales())}.")
-  }
-
-  if now.cost() != before.cost() {
-    sentences.push(
-      "The cost of its surplus went from {money(before.cost())} to {money(now.cost())}."
-    )
-  }
-
-  if sentences.is_empty() {
-    "The same styles fall, but some details differ."
-  } else {
-    sentences.join(" ")
-  }
-}
-
-fn only_in(chain: Chain, other: Chain) -> List<Text> {
-  others = Set.of(other.losses().map(loss => loss.id))
-  chain.losses().filter(loss => not others.has(loss.id)).map(loss => loss.name)
 }

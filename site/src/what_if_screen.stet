@@ -83,7 +83,7 @@ view WhatIfScreen(ids: Text) at "/what-if/{ids}" in Shell {
       </hgroup>
       <StylePicker preview={@preview} on.choose={choose(value, fabrics_in(ids))}/>
     </header>
-    <ChangeNotice chain={@chain}/>
+    <ChangeNotice decision={@decision}/>
     <Losses preview={@preview}/>
     if not @chain.purchases.is_empty() {
       <p class="alert purchases">"This cut would approve surplus: {purchases_of(@chain)}"</p>
