@@ -33,6 +33,7 @@ pub fn State.remove_category(edit self, id: Str) {
 
 pub fn State.remove_person(edit self, user_id: Str) {
   @names.remove(user_id)
+  @inviters.remove(user_id)
   if @categories.find(it => it.merchandiser, user_id) is some((id, category)) {
     @categories.put(id, Category { ..category, merchandiser_id: none })
   }

@@ -9,11 +9,19 @@ pub State is saved_state.Stored {
 
   fn rules(before: State, after: State, edit tx: saved_state.Tx) {
     // A new table won't compile until it's listed here.
-    State { names, categories, fabrics, styles, cuts, approvals, is_sample } = after
+    State { names, categories, fabrics, styles, cuts, approvals, is_sample, inviters } = after
     is_director = tx.role >= Role.director.rank()
 
     only_own_name = names.all_changes(before.names, (member_id, _, _) => member_id == tx.user_id)
     tx.guard_rule("only a director sets someone else's name", is_director or only_own_name)
+
+    // This looks at every row, since the change that would break it is to the sender's account.
+    tx.guard_rule(
+      "an invitation is open only while its sender is a director who isn't disabled",
+      inviters.all().to_map().all((id, sender_id) => {
+        tx.members.get(id)?.invited != true or may_invite(tx.members, sender_id)
+      }),
+    )
 
     tx.guard_rule(
       "a style, fabric or category isn't given a name that reads like another's",
@@ -140,6 +148,10 @@ pub State is saved_state.Stored {
     proved require if before.is_valid() and checks.have_passed() { after.matches_record() }
     proved require if before.is_valid() and checks.have_passed() { after.has_partners() }
   }
+}
+
+fn may_invite(accounts: members.Members, id: Str) -> Bool {
+  accounts.get(id) is some(sender) and sender.role >= Role.director.rank() and not sender.disabled
 }
 
 fn new_names_differ(before: State, after: State) -> Bool {

@@ -124,6 +124,9 @@ pub type State {
   cuts: store.Table<Text, Cut> = store.Table(),
   approvals: store.Table<ApprovalKey, Approval> = store.Table(),
   pub readonly is_sample: Bool = false,
+
+  // Who last invited each person. Someone whom an earlier release invited has no row.
+  pub inviters: store.Table<Text, Text> = store.Table(),
 }
 
 pub State is store.Tables

@@ -96,6 +96,25 @@ test "only a director sets someone else's name" {
     == "only a director sets someone else's name"
 }
 
+test "an invitation is open only while its sender is a director who isn't disabled" {
+  var db = sample_state(), tx = saved_state.fake_tx("dina", Moment.epoch(), Role.director.rank())
+  (by_app, fault) = (members.allowed_by_app(), each(0..4))
+  sender = members.add_account(edit tx, "eve@example.com", members.no_password(), database).id
+  guest = members.add_account(edit tx, "guest@example.com", members.no_password(), database).id
+  db.inviters.put(guest, sender)
+  members.set_role(edit tx, sender, Role.director.rank(), by_app, database)
+  match fault {
+    1 => members.disable(edit tx, sender, by_app, database)
+    2 => members.set_role(edit tx, sender, Role.merchandiser.rank(), by_app, database)
+    3 => members.remove_account(edit tx, sender, by_app, database)
+    else => {}
+  }
+
+  saved_state.run_rules(db, db, edit tx)
+  rule = "an invitation is open only while its sender is a director who isn't disabled"
+  expect tx.broken_rule.map(it => "{it.text()}") == if fault == 0 { none } else { some(Text(rule)) }
+}
+
 test "a style, fabric or category isn't given a name that reads like another's" {
   rule = "a style, fabric or category isn't given a name that reads like another's"
   tailoring = Category { name: "Tailor\u{ad}ing", merchandiser_id: none }
