@@ -7,6 +7,7 @@
 ## Rules that always hold
 Who may see and do what:
 - Only people whom a director has invited see anything. Each of them sees the whole plan, and may preview any cut.
+- Nobody joins by an invitation whose sender has since been disabled or demoted, if its sender is known.
 - Only a director sees email addresses, invites people, and changes the categories and the fabrics.
 - A category has at most one merchandiser, and nobody looks after two.
 - Only the person who looks after a category adds or edits its styles and their quantities. That goes for a director too. Loading the sample is the one exception.
@@ -36,6 +37,7 @@ What's bought:
 
 ## Other rules
 - A server holds one collection.
+- Disabling or demoting a director withdraws each unaccepted invitation that they were the last to send, whatever its role, and restoring them brings none back. As with Withdraw, the address is free again, and a category that the invitee was given has nobody. Giving an invitee another role doesn't change who sent the invitation.
 - A style has one fabric and at most one required partner, which may be in any category. The need goes one way, so two pieces that only sell together each name the other.
 - A fabric's planned length is the sum of quantity × meters per piece, over its styles that haven't fallen. Its approved surplus is the sum of its approvals that haven't been withdrawn. Exactly the minimum is enough, and the minimum is always shown as the mill's own.
 - A style's price is wholesale, in whole euros. Minimums are in whole meters.

@@ -3,10 +3,12 @@ import tasks
 import test_tabs { css }
 import server/scenarios { TestClient, anonymous, checkpoint, kill, start }
 import ./account { mailed_code, signed_in }
+import ./categories { add_category }
 import ./main { play }
 import ./people { id_of, invited }
 import ./reset
 import ./roles { Role }
+import ./worksheet
 
 // Returns the code in the invitation's link.
 fn invite(sender: TestClient, name: Str, role: Role) -> Text {
@@ -64,6 +66,18 @@ test "a director's open invitations go when she's disabled or demoted, and don't
     expect team(signed_in("third")) == ["Director", "dina", "fourth", "third"]
     expect joins_by(fourth)
     for name in ["twin", "mia"] { expect joins_by(invite(first, name, :merchandiser)) }
+  })
+}
+
+test "an invitee goes even if they were disabled, and their category is free again" with scenarios {
+  play(() => {
+    (first, (dina, dina_id)) = (signed_in("director"), invited("dina", :director))
+    code = invite(dina, "mia", :merchandiser)
+    category_id = add_category(first, "Knits", id_of(first, "mia"))
+    first.send(Server.people.set_disabled(id_of(first, "mia"), each(false, true)))
+    set_removed(first, dina_id, :disabled, true)
+    expect not joins_by(code) and team(first) == ["Director", "dina"]
+    expect first.send(Server.worksheet.of_category(category_id)).merchandiser is none
   })
 }
 
