@@ -1,0 +1,80 @@
+// Offers for fabrics that only keep a style together, through the page.
+import calls { Edit }
+import test_tabs { BrowserTab, css }
+import server/scenarios
+import ./buying { approved }
+import ./deciding { drop, dropped, previewing }
+import ./main { play }
+import ./offers { buy }
+import ./showroom { Showroom, open_priced_showroom }
+import ./styles { StyleDetails }
+
+// Adds Wool and Velvet, with minimums of 200 m at €10 a meter. Wool has 20 caps and the suit's
+// tops, and Velvet has 20 bags and 190 bottoms. Each piece takes 1 m, and the suit's two need each
+// other.
+fn open_with_suit(cap_needs: Str, bag_needs: Str, tops: Int) -> Showroom {
+  var room = open_priced_showroom()
+  for fabric in ["Wool", "Velvet"] {
+    room.add_fabric(fabric, 200)
+    room.set_price(fabric, 10)
+  }
+
+  room.add_style("Tailoring", room.details("Cap", "Wool", 20, 1, 10, needs: cap_needs))
+  room.add_style("Tailoring", room.details("Bag", "Velvet", 20, 1, 10, needs: bag_needs))
+  top = room.details("Suit top", "Wool", tops, 1, 500)
+  room.add_style("Tailoring", top)
+  room.add_style("Tailoring", room.details("Suit bottom", "Velvet", 190, 1, 300, needs: "Suit top"))
+  pairing = Edit.of(top, StyleDetails { ..top, partner_id: room.id("Suit bottom") })
+  _ = room.ann.send(Server.styles.update(room.id("Suit top"), pairing))
+  room
+}
+
+fn open_with_cape() -> Showroom {
+  var room = open_with_suit("Jacket", "Jacket", 40)
+  room.add_style("Tailoring", room.details("Cape", "Wool", 150, 1, 100, needs: "Skirt"))
+  room
+}
+
+// A fabric's offer without its title and its button, or "" if it has none.
+fn offer(tab: BrowserTab, fabric: Str) -> Text {
+  rows = tab.texts(css(".rescues li"))
+  rows
+    .filter_map(
+      row => row.strip_prefix("Save {fabric} ")
+        .map(rest => rest.replace(" Buy up to the minimum", ""))
+    )
+    .join("")
+}
+
+fn losses(tab: BrowserTab) -> Text { tab.texts(css(".stats dd:first-of-type"))[..2].join(", ") }
+
+test "a joint offer names the fabric that it needs, and is true with just that one"
+    with scenarios, test_tabs {
+  play(() => {
+    room = open_with_cape()
+    tab = previewing(room, "Jacket")
+    expect losses(tab) == "10, €211,000"
+    expect offer(tab, "Wool")
+      == "Ask Biella to accept 40 m, or sell 160 more of Suit top, which is now at 40 pieces. Or buy 160 m for €1,600, at €10 a meter. Keeps 2 styles and €77,000, but only if Velvet is saved too"
+    expect offer(tab, "Velvet")
+      == "Ask Biella to accept 190 m, or sell 10 more of Suit bottom, which is now at 190 pieces. Or buy 10 m for €100, at €10 a meter. Keeps 2 styles and €77,000, but only if Wool is saved too"
+
+    buy(tab, "Wool")
+    buy(tab, "Velvet")
+    drop(tab)
+    expect approved(room) == ["Velvet 10.00 for 100.00", "Wool 160.00 for 1600.00"]
+    expect dropped(room) == [(8, 134_000)]
+  })
+}
+
+test "a joint offer counts from the preview as it stands, and names no fabric that's been chosen"
+    with scenarios, test_tabs {
+  play(() => {
+    tab = previewing(open_with_cape(), "Jacket")
+    buy(tab, "Tweed")
+    expect offer(tab, "Wool").ends_with("50 m for €500, at €10 a meter. Keeps 1 style and €15,000")
+    expect offer(tab, "Velvet").ends_with(
+      "10 m for €100, at €10 a meter. Keeps 3 styles and €92,000, but only if Wool is saved too"
+    )
+  })
+}
