@@ -1,5 +1,7 @@
 // Finds what it would take to save a fabric from a cut, and so break the chain there.
+import ../share/chain { Chain }
 import ../share/values { Meters }
+import ./buying
 import ./fabrics { FabricDetails, details_of }
 import ./plan { Plan, length_of }
 
@@ -16,7 +18,16 @@ pub data Rescue {
   more: Int,
   styles_kept: Int,
   sales_kept: Int,
-  needs_others: Bool = false,  // It only keeps them if other fabrics are saved too.
+  others: List<Text> = [],  // The names of the fabrics that have to be saved with it.
+}
+
+// The offers beside a preview's chain. `plan` is as it's saved, without what the chain buys.
+pub fn rescues_of(plan: Plan, chain: Chain, buy_ids: [Text]) -> List<Rescue> {
+  cut_ids = chain.cut_styles().map(style => style.id)
+  so_far = plan.with_no_minimum(buying.priced_among(plan, buy_ids))
+  chain.shortfalls().filter_map(it => {
+    rescue_of(so_far, cut_ids, it.fabric_id) else joint_rescue_of(plan, cut_ids, it.fabric_id)
+  })
 }
 
 // Returns none if the fabric holds, or if all its styles would fall even with no minimum.
@@ -50,5 +61,6 @@ pub fn rescue_of(plan: Plan, cut_ids: [Text], fabric_id: Str) -> Rescue? {
 // nothing. Returns none if even saving every other fabric wouldn't make this one worth saving.
 pub fn joint_rescue_of(plan: Plan, cut_ids: [Text], fabric_id: Str) -> Rescue? {
   others = plan.fabrics.keys().filter(id => id != fabric_id)
-  Rescue { ..try rescue_of(plan.with_no_minimum(others), cut_ids, fabric_id), needs_others: true }
+  rescue = try rescue_of(plan.with_no_minimum(others), cut_ids, fabric_id)
+  Rescue { ..rescue, others: others.map(id => plan.fabric(id).name) }
 }

@@ -1,7 +1,9 @@
+import random
 import ../share/cost { Lot }
 import ./plan {
-  Dropped, Few, Grants, Several, Sketch, model_approving, model_rounds, sketched_plan,
+  Dropped, Few, Grant, Grants, Several, Sketch, model_approving, model_rounds, sketched_plan,
 }
+import ./tracing
 
 fn lost(plan: Plan, cut_id: Str) -> List<Text> { model_rounds(plan, [cut_id]).flat_map(ids => ids) }
 
@@ -45,5 +47,121 @@ test "each way to save a fabric keeps what it promises, and any less would not" 
     expect lost(with_minimum(plan, id, rescue.lower_minimum + 1), cut_id).size > after.size
     expect lost(with_more(plan, rescue.style, rescue.more - 1), cut_id).size > after.size
     expect lost(with_surplus(plan, id, rescue.lacking - 0.01), cut_id).size > after.size
+  }
+}
+
+// ## The offers beside a preview, compared with every group of fabrics
+
+// A preview of cutting s0, with some fabrics chosen.
+data Previewed { plan: Plan, chosen: List<Text> }
+
+// Plans that are drawn freely seldom have fabrics that only help together. In these, most styles
+// need a partner, half of them in pairs, and each fabric starts close to its minimum.
+fn tangled_previews(seed: u32) -> List<Previewed> {
+  var rng = random.new(seed), previews = List<Previewed>()
+  for _ in 0..30 {
+    var sketches = List<Sketch>()
+    for at in 0..10 {
+      partner: Several? = match rng.below(6) {
+        0 => none
+        1 => 0
+        2 => rng.below(10)
+        else => at ^ 1
+      }
+
+      (fabric, quantity, half_meters) = (rng.below(4), rng.below(4), rng.below(2))
+      sketches.push(Sketch { fabric, quantity, half_meters, partner })
+    }
+
+    var minimums: [Several; 4] = [0; 4]
+    for at in 0..4 {
+      planned =
+        sketches.filter(it => it.fabric == at).sum(it => it.quantity * (it.half_meters + 1)) / 2
+      minimums[at] = (planned + 1 - rng.below(3)).clamp(0, 9)
+    }
+
+    grant = Grant { fabric: rng.below(4), half_meters: 0, is_withdrawn: rng.below(2) == 0 }
+    plan = sketched_plan(sketches, minimums, [1 + rng.below(9)], [grant])
+    previews.push(Previewed { plan, chosen: plan.fabrics.keys().filter(_ => rng.below(5) == 0) })
+  }
+
+  previews
+}
+
+fn Previewed.chain(self, also_chosen: [Text] = []) -> Chain {
+  tracing.chain_of(buying.with_choices(@plan, ["s0"], @chosen + also_chosen), ["s0"])
+}
+
+fn Previewed.offers(self) -> List<Rescue> { rescues_of(@plan, @chain(), @chosen) }
+
+fn Previewed.is_bought(self, id: Text) -> Bool {
+  @chosen.has(id) and @plan.fabric(id).price is not none
+}
+
+// The plan once a group has been saved, and all that's chosen apart from the fabric `id`.
+fn Previewed.saving(self, group: [Text], id: Text) -> Plan {
+  var plan = copy @plan
+  for other in @plan.fabrics.keys() {
+    if other != id and (group.has(other) or @is_bought(other)) {
+      plan = with_minimum(plan, other, 0)
+    }
+  }
+
+  plan
+}
+
+fn Previewed.lost_with(self, group: [Text], id: Text) -> List<Text> {
+  lost(with_minimum(@saving(group, id), id, 0), "s0").sorted()
+}
+
+// Each group of the other fabrics, beyond those chosen, with which this one keeps a further style.
+fn Previewed.groups_helped_by(self, id: Text) -> List<List<Text>> {
+  var groups: List<List<Text>> = [[]]
+  for other in @plan.fabrics.keys() {
+    if other != id and not @is_bought(other) { groups += groups.map(group => group + [other]) }
+  }
+
+  groups.filter(group => @lost_with(group, id).size < lost(@saving(group, id), "s0").size)
+}
+
+test "every offer is true when just the fabrics that it names are saved with it" (seed: u32) {
+  for preview in tangled_previews(seed) {
+    before = preview.chain().losses().map(loss => loss.id)
+    for offer in preview.offers() {
+      id = offer.fabric_id
+      (plan, after) = (preview.saving(offer.others, id), preview.lost_with(offer.others, id))
+      kept = before.filter(style_id => not after.has(style_id))
+      expect offer.styles_kept == kept.size and offer.sales_kept == plan.sales_of(kept)
+
+      expect lost(with_minimum(plan, id, offer.lower_minimum), "s0").sorted() == after
+      expect lost(with_more(plan, offer.style, offer.more), "s0").sorted() == after
+      expect lost(with_minimum(plan, id, offer.lower_minimum + 1), "s0").size > after.size
+      expect lost(with_more(plan, offer.style, offer.more - 1), "s0").size > after.size
+
+      group = offer.others + [id]
+      if group.all(it => plan.fabric(it).price is not none) {
+        chain = preview.chain(also_chosen: group)
+        expect chain.losses().map(loss => loss.id).sorted() == after
+        expect chain.purchases.first_where(it => it.fabric_id == id)?.lot.length == offer.lacking
+      }
+    }
+  }
+}
+
+test "an offer names no fabric that it could do without, and picks the group that keeps fewest styles" (
+  seed: u32,
+) {
+  for preview in tangled_previews(seed) {
+    for offer in preview.offers() {
+      groups = preview.groups_helped_by(offer.fabric_id)
+      expect groups.filter(group => group.all(it => offer.others.has(it))) == [copy offer.others]
+
+      named = preview.lost_with(offer.others, offer.fabric_id)
+      for left in groups.map(group => preview.lost_with(group, offer.fabric_id)) {
+        expect left.size < named.size
+          or (left.size == named.size
+            and preview.plan.sales_of(left) >= preview.plan.sales_of(named))
+      }
+    }
   }
 }

@@ -6,7 +6,7 @@ import ../share/values { Meters }
 import ./account
 import ./buying
 import ./plan { Falls, Plan, length_of }
-import ./rescue { Rescue, joint_rescue_of, rescue_of }
+import ./rescue { Rescue, rescues_of }
 import ./state { State }
 import ./tracing
 
@@ -65,16 +65,7 @@ export query preview(
   plan = buying.with_choices(saved, cut_ids, buy_ids)
   (falls, traced) = (plan.falls(cut_ids), tracing.chain_of(plan, cut_ids))
   tolls = plan.categories.keys().map(id => toll_of(db, plan, falls, id))
-
-  // Each rescue follows the cut again, so it gets the ids without whatever else the caller sent.
-  chosen_ids = traced.cut_styles().map(style => style.id)
-  to_buy = Set.of(buy_ids)
-  so_far = saved.with_no_minimum(buying.priced_among(saved, buy_ids))
-  rescues = traced.shortfalls().filter_map(it => {
-    rescue_of(so_far, chosen_ids, it.fabric_id)
-      else joint_rescue_of(saved, chosen_ids, it.fabric_id)
-  })
-
+  (to_buy, rescues) = (Set.of(buy_ids), rescues_of(saved, traced, buy_ids))
   Preview {
     chain: traced,
     chosen_fabrics: plan.fabrics.keys()
