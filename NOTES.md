@@ -31,6 +31,7 @@ What falls:
 What's bought:
 - No order is below its mill's minimum, or has more surplus than directors have approved and not withdrawn.
 - A cut approves exactly the surplus that its director previewed, at that cost, or is refused. The cut and its approvals are saved together or not at all.
+- Choosing an offer, with the fabrics that it names, buys the meters and keeps the styles that it said. Each needs a price first.
 - An approval is of exactly what its fabric lacks, at the fabric's price, and only for one that keeps a style in the plan. Without a cut, it's refused if the meters or the price have changed since the question.
 - Undoing a cut withdraws that cut's approvals and no others. Withdrawing drops nothing.
 - An approval is never rewritten, and is withdrawn at most once.
@@ -56,7 +57,8 @@ What's bought:
 - Back or Forward goes on with the preview that was left at that place in the tab's history, with its warning and any press that was due to be refused. A dismissed warning comes back if that press is still due. After a sign-out, or 20 other previews, the warning may only say that the chain differs.
 - A link or a reload begins a new preview, unless the director has to sign in at its address first: then the one that the tab had there goes on.
 - A preview offers to buy each short fabric that buying could save, given the choices so far. The meters are what it would still lack once the whole chain has run. Without a price, it asks for one.
-- A fabric that only keeps a style together with another fabric is offered too, and the offer says so.
+- A fabric that only keeps a style together with others is offered too. The offer names those, beyond the ones already chosen, and none that it could do without. Its meters, cost and advice are true when just those are saved with it, and its styles and sales are what the whole group adds to the preview as it stands.
+- If several groups would do, the offer names the one that keeps the fewest styles. A tie goes to the one that keeps more sales, and then to the one that keeps the fabric's older style. Prices play no part, so it may name a fabric that has none yet, even one that's been chosen.
 - Anyone may choose offers or take them back, and each such step begins a new preview. The choices are in its address. One buys nothing if the chain doesn't need it, it keeps no style, or its fabric has no price.
 - The director's note and the choices stay as styles are added to a cut or taken out of it, and the note stays as the choices change. Taking out the last style ends the preview, and both with it.
 - Everyone sees a fabric's approvals, with who gave each, when and at what price. Those that were withdrawn stay in view, with who withdrew them. A director may withdraw any, even a cut's, and that cut's record doesn't change.

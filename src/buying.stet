@@ -1,6 +1,7 @@
 // Works out the surplus that a cut buys, from the fabrics that were chosen in its preview.
 import ../share/chain { Purchase }
 import ../share/cost { Lot }
+import ../share/values { Meters }
 import ./plan { Falls, Plan, length_of }
 
 // The chosen fabrics that can be bought. Any other id is ignored.
@@ -35,15 +36,19 @@ pub fn with_choices(take plan: Plan, cut_ids: [Text], chosen_ids: [Text]) -> Pla
   Plan(plan.categories, plan.fabrics, plan.styles, plan.approvals, purchases)
 }
 
-// Returns none if the chain doesn't reach the fabric, leaves enough of it, or takes all its styles.
 fn purchase_of(plan: Plan, falls: Falls, fabric_id: Text) -> Purchase? {
   claim if result is some(purchase) {
     purchase.fabric_id == fabric_id and plan.fabrics.get(fabric_id)?.price == purchase.lot.price
   }
 
-  (fabric, users) = (plan.fabric(fabric_id), plan.made_of(fabric_id))
+  (fabric, length) = (plan.fabric(fabric_id), try lack_of(plan, falls, fabric_id))
+  Purchase { fabric_id, name: fabric.name, lot: Lot { length, price: try fabric.price } }
+}
+
+// Returns none if the chain doesn't reach the fabric, leaves enough of it, or takes all its styles.
+pub fn lack_of(plan: Plan, falls: Falls, fabric_id: Str) -> Meters? {
+  users = plan.made_of(fabric_id)
   kept = users.filter(entry => not falls.has(entry.id))
-  lacking = fabric.least_length() - length_of(kept) - plan.surplus(fabric_id)
-  if kept.size == users.size or lacking <= 0 or kept.is_empty() { return none }
-  Purchase { fabric_id, name: fabric.name, lot: Lot { length: lacking, price: try fabric.price } }
+  lacking = plan.fabric(fabric_id).least_length() - length_of(kept) - plan.surplus(fabric_id)
+  if kept.size == users.size or lacking <= 0 or kept.is_empty() { none } else { lacking }
 }

@@ -192,8 +192,8 @@ test "two fabrics that only keep a style together are both offered" with scenari
     tab = room.director.open_tab("/what-if/{room.id("Jacket")},{room.id("Dress")}")
     kept = "Keeps 2 styles and €39,600"
     expect offers(tab) == [
-      "175 m for €7,000, at €40 a meter. {kept}, but only if another fabric is saved too Buy up to the minimum",
-      "130 m for €4,225, at €32.50 a meter. {kept}, but only if another fabric is saved too Buy up to the minimum",
+      "175 m for €7,000, at €40 a meter. {kept}, but only if Silk is saved too Buy up to the minimum",
+      "130 m for €4,225, at €32.50 a meter. {kept}, but only if Tweed is saved too Buy up to the minimum",
     ]
 
     buy(tab, "Tweed")

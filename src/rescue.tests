@@ -33,7 +33,7 @@ test "each way to save a fabric keeps what it promises, and any less would not" 
   (plan, cut_id) = (sketched_plan(sketches, minimums, dropped, grants), "s{cut}")
   before = lost(plan, cut_id)
   for id, _ in plan.fabrics {
-    rescue = rescue_of(plan, [cut_id], id) else {
+    rescue = rescue_of(plan, [cut_id], plan.falls([cut_id]), id) else {
       expect lost(with_minimum(plan, id, 0), cut_id).size == before.size
       continue
     }

@@ -77,7 +77,10 @@ view RescueRow(rescue: Rescue, is_chosen: Bool, is_director: Bool, on.buy) {
       }
       <small class="success">
         "Keeps {figures.styles(rescue.styles_kept)} and {euros(rescue.sales_kept)}"
-        if not rescue.others.is_empty() { ", but only if another fabric is saved too" }
+        if not rescue.others.is_empty() {
+          verb = if rescue.others.size == 1 { "is" } else { "are" }
+          ", but only if {locale.list(rescue.others)} {verb} saved too"
+        }
       </small>
       if @fabric.price is not none and not is_chosen {
         <button
