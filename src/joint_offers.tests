@@ -78,3 +78,50 @@ test "a joint offer counts from the preview as it stands, and names no fabric th
     )
   })
 }
+
+fn keeping_the_suit(other: Str) -> Text {
+  "10 m for €100, at €10 a meter. Keeps 2 styles and €152,000, but only if {other} is saved too"
+}
+
+fn buy_both_in_either_order(room: Showroom, tab: BrowserTab) {
+  (first, second) = each(("Wool", "Velvet"), ("Velvet", "Wool"))
+  buy(tab, first)
+  expect tab.texts(css(".choices li"))
+    == ["{first} buys nothing As things are, choosing it keeps no style. Take back"]
+  expect offer(tab, second).ends_with("10 m for €100, at €10 a meter. Keeps 2 styles and €152,000")
+  buy(tab, second)
+  expect tab.has_text(css(".purchases"), "That's €200 in all.")
+  drop(tab)
+  expect approved(room) == ["Velvet 10.00 for 100.00", "Wool 10.00 for 100.00"]
+  expect dropped(room) == [(7, 119_000)]
+}
+
+test "two fabrics that help together are offered, though the chain reaches them through a third"
+    with scenarios, test_tabs {
+  play(() => {
+    room = open_with_suit("Skirt", "Skirt", 190)
+    tab = previewing(room, "Jacket")
+    expect losses(tab) == "9, €271,000"
+    expect offer(tab, "Wool").ends_with(keeping_the_suit("Velvet"))
+    expect offer(tab, "Velvet").ends_with(keeping_the_suit("Wool"))
+    expect offer(tab, "Tweed")
+      .ends_with("175 m for €7,000, at €40 a meter. Keeps 8 styles and €221,000")
+
+    buy(tab, "Tweed")
+    expect offer(tab, "Wool") == "" and offer(tab, "Velvet") == ""
+    tab.click("Take back Tweed")
+    buy_both_in_either_order(room, tab)
+  })
+}
+
+test "a fabric that helps is offered, though no round lists it as short" with scenarios, test_tabs {
+  play(() => {
+    room = open_with_suit("Jacket", "Blouse", 190)
+    tab = previewing(room, "Jacket")
+    expect losses(tab) == "9, €271,000"
+    expect not room.preview("Jacket").lists_as_short(room.id("Velvet"))
+    expect offer(tab, "Velvet").ends_with(keeping_the_suit("Wool"))
+    expect offer(tab, "Wool").ends_with(keeping_the_suit("Velvet"))
+    buy_both_in_either_order(room, tab)
+  })
+}
