@@ -165,3 +165,16 @@ test "an offer names no fabric that it could do without, and picks the group tha
     }
   }
 }
+
+test "a fabric is offered just if, with some group, it keeps a style that the group wouldn't" (
+  seed: u32,
+) {
+  for preview in tangled_previews(seed) {
+    helping = preview.plan.fabrics.keys().filter(id => not preview.groups_helped_by(id).is_empty())
+
+    // A fabric that's already being bought needs no offer.
+    bought = preview.chain().purchases.map(it => it.fabric_id)
+    expect preview.offers().map(it => it.fabric_id).sorted()
+      == helping.filter(id => not bought.has(id))
+  }
+}
