@@ -57,7 +57,8 @@ What's bought:
 - Back or Forward goes on with the preview that was left at that place in the tab's history, with its warning and any press that was due to be refused. A dismissed warning comes back if that press is still due. After a sign-out, or 20 other previews, the warning may only say that the chain differs.
 - A link or a reload begins a new preview, unless the director has to sign in at its address first: then the one that the tab had there goes on.
 - A preview offers to buy each short fabric that buying could save, given the choices so far. The meters are what it would still lack once the whole chain has run. Without a price, it asks for one.
-- A fabric that only keeps a style together with others is offered too. The offer names those, beyond the ones already chosen, and none that it could do without. Its meters, cost and advice are true when just those are saved with it, and its styles and sales are what the whole group adds to the preview as it stands.
+- A fabric that only keeps a style together with others is offered too, even if no round lists it as short. Offers are in the order of the chain, and then come the fabrics that it doesn't list.
+- Such an offer names the fabrics that it needs, beyond the ones already chosen, and none that it could do without. Its meters, cost and advice are true when just those are saved with it, and its styles and sales are what the whole group adds to the preview as it stands.
 - If several groups would do, the offer names the one that keeps the fewest styles. A tie goes to the one that keeps more sales, and then to the one that keeps the fabric's older style. Prices play no part, so it may name a fabric that has none yet, even one that's been chosen.
 - Anyone may choose offers or take them back, and each such step begins a new preview. The choices are in its address. One buys nothing if the chain doesn't need it, it keeps no style, or its fabric has no price.
 - The director's note and the choices stay as styles are added to a cut or taken out of it, and the note stays as the choices change. Taking out the last style ends the preview, and both with it.

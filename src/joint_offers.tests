@@ -125,3 +125,23 @@ test "a fabric that helps is offered, though no round lists it as short" with sc
     buy_both_in_either_order(room, tab)
   })
 }
+
+test "an offer names each of the fabrics that it needs, even one with no price"
+    with scenarios, test_tabs {
+  play(() => {
+    var room = open_with_suit("Jacket", "Jacket", 190)
+    room.add_fabric("Lace", 200)
+    room.add_style("Tailoring", room.details("Cuff", "Lace", 20, 1, 10, needs: "Jacket"))
+    room.add_style("Tailoring", room.details("Collar", "Lace", 190, 1, 10, needs: "Suit top"))
+    tab = previewing(room, "Jacket")
+    expect offer(tab, "Wool").ends_with(keeping_the_suit("Velvet"))
+    expect offer(tab, "Lace").ends_with(
+      "Keeps 3 styles and €153,900, but only if Wool and Velvet are saved too Set a price"
+    )
+
+    room.set_price("Velvet", none)
+    tab.reload()
+    expect offer(tab, "Wool").ends_with(keeping_the_suit("Velvet"))
+    expect offer(tab, "Velvet").contains("a director has to give it a price")
+  })
+}

@@ -26,10 +26,22 @@ pub fn rescues_of(plan: Plan, chain: Chain, buy_ids: [Text]) -> List<Rescue> {
   (cut_ids, chosen_ids) = (chain.cut_styles().map(it => it.id), buying.priced_among(plan, buy_ids))
   so_far = plan.with_no_minimum(chosen_ids)
   falls = so_far.falls(cut_ids)
-  chain.shortfalls().filter_map(it => {
-    rescue_of(so_far, cut_ids, falls, it.fabric_id)
-      else joint_rescue_of(plan, cut_ids, chosen_ids, falls, it.fabric_id)
-  })
+
+  // A fabric that loses all its styles may help even if no round lists it, since they can fall with
+  // their partners before it's short. One that keeps any has nothing more to save.
+  listed_first = Set.of(chain.shortfalls().map(it => it.fabric_id) + plan.fabrics.keys())
+  var rescues = List<Rescue>()
+  for id in listed_first {
+    users = plan.made_of(id)
+    if users.is_empty() or users.any(entry => not falls.has(entry.id)) { continue }
+    rescues.push(
+      rescue_of(so_far, cut_ids, falls, id)
+        else joint_rescue_of(plan, cut_ids, chosen_ids, falls, id)
+        else continue
+    )
+  }
+
+  rescues
 }
 
 // Returns none if the fabric holds, or if all its styles would fall even with no minimum.

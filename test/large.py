@@ -108,6 +108,25 @@ def check_buying(style_ids):
     call("surplus/withdraw", fabric_id=fabric_ids[0], id=own_id)
 
 
+def check_joint_offers():
+    """All but one style of each fabric need a style of the next, round all 100 fabrics.
+
+    The remaining one is cut, so each fabric only helps with the 99 others.
+    """
+    call("sample/load")
+    category_id, style_ids = enter_collection()
+    lines = {line["id"]: line for line in call("worksheet/of_category", id=category_id)["lines"]}
+    for at, style_id in enumerate(style_ids):
+        was = lines[style_id]["details"]
+        now = {**was, "partner_id": style_ids[(at + 10) % 1000] if at % 10 else None}
+        call("styles/update", id=style_id, change={"was": was, "now": now})
+
+    rescues = timed("what_if/preview", cut_ids=style_ids[::10])["rescues"]
+    figures = [(len(it["others"]), it["lacking"], it["styles_kept"]) for it in rescues]
+    assert figures == [(99, 100, 900)] * 100
+    call("sample/remove", counted=style_ids)
+
+
 def check_sample():
     call("sample/load")
     _, style_ids = enter_collection()
@@ -141,6 +160,7 @@ def check_older_undo(category_id, first_id):
 def check():
     sign_in()
     check_sample()
+    check_joint_offers()
     category_id, style_ids = enter_collection()
     assert timed("collection/overview")["styles"][0]["also_lost"] == 999
     assert len(timed("worksheet/of_category", id=category_id)["lines"]) == 1000

@@ -1,6 +1,5 @@
 // The ways to break a preview's chain, and the fabrics that have been chosen to be bought.
 import locale
-import ../../share/chain { Chain }
 import ../../share/cost { Lot }
 import ../../src/fabrics { SavedFabric }
 import ../../src/rescue { Rescue }
@@ -17,7 +16,7 @@ pub view Rescues(preview: Preview, is_director: Bool, on.choose: List<Text>) {
     <ul class="list choices">
       for fabric in preview.chosen_fabrics {
         <li>
-          <ChosenFabric fabric={fabric} chain={preview.chain}/>
+          <ChosenFabric fabric={fabric} preview={preview}/>
           <button
             class="small"
             aria-label="Take back {fabric.name}"
@@ -41,14 +40,16 @@ pub view Rescues(preview: Preview, is_director: Bool, on.choose: List<Text>) {
   </section>
 }
 
-view ChosenFabric(fabric: Choice, chain: Chain) {
+view ChosenFabric(fabric: Choice, preview: Preview) {
+  live is_offered = preview.rescues.any(rescue => rescue.fabric_id == fabric.id)
+
   <div>
-    if chain.purchases.first_where(it => it.fabric_id == fabric.id) is some(purchase) {
+    if preview.chain.purchases.first_where(it => it.fabric_id == fabric.id) is some(purchase) {
       "Buying {fabric.name}" <small>{priced(purchase.lot)}</small>
     } else {
       "{fabric.name} buys nothing"
       <small>
-        if chain.lists_as_short(fabric.id) {
+        if @is_offered or preview.chain.lists_as_short(fabric.id) {
           "As things are, choosing it keeps no style."
         } else {
           "The chain doesn't need it."
