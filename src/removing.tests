@@ -376,3 +376,26 @@ test "the record of an undone cut still shows a style that's since been removed"
     expect tab.is_visible("That's no longer in the plan")
   })
 }
+
+// ## A shortage that the question didn't give
+
+const has_grown = "Nothing was removed, because that would now leave Flannel shorter than the question said. Press Remove again to see by how much."
+
+test "a shortage that appears behind the question stops the removal, and one that shrinks doesn't"
+    with scenarios, test_tabs {
+  play(() => {
+    room = open_priced_showroom()
+    tab = my_styles(room.bo)
+    expect not ask(tab, "Vest").contains("short")
+    room.set_quantity(room.ann, "Trousers", 200, 160)
+    wait(each(0s, 15s))
+    tab.click("Remove")
+    expect room.styles_that_are(:in_plan) == all_six and tab.is_visible(has_grown)
+
+    expect ask(tab, "Vest").contains("Flannel would be 50 m short.")
+    room.set_quantity(room.ann, "Trousers", 160, 180)
+    tab.click("Remove")
+    expect names(tab) == "Blouse, Dress" and room.styles_that_are(:at_risk) == "Trousers"
+    expect orders(room).has("Flannel is 25 m short, so it isn't ordered. See the fabrics")
+  })
+}
