@@ -62,6 +62,20 @@ pub spec fn Plan.is_reached(self, falls: Falls, round: Int, fabric_id: Str) -> B
   }
 }
 
+// How far below its minimum a style's fabric would be without it. That's 0 if the fabric would
+// hold, or no other style in the plan is on it.
+pub spec fn Plan.lack_without(self, id: Str) -> Int {
+  style = @styles.get(id) else return 0
+  fabric_id = style.details.fabric_id
+  fabric = @fabrics.get(fabric_id) else return 0
+  has_others = any entry in @standing {
+    entry.id != id and entry.style.details.fabric_id == fabric_id
+  }
+
+  left = @length_planned(fabric_id) - centimeters(style) + @length_of_surplus(fabric_id)
+  if has_others and left < fabric.minimum * 100 { fabric.minimum * 100 - left } else { 0 }
+}
+
 // A fabric that the chain hasn't reached is left alone, even if it was short to begin with.
 pub spec fn Plan.is_short(self, falls: Falls, round: Int, fabric_id: Str) -> Bool {
   @is_reached(falls, round, fabric_id)

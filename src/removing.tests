@@ -399,3 +399,31 @@ test "a shortage that appears behind the question stops the removal, and one tha
     expect orders(room).has("Flannel is 25 m short, so it isn't ordered. See the fabrics")
   })
 }
+
+test "a fabric that had no other style counts as short once one is put on it" with scenarios {
+  play(() => {
+    var room = open_priced_showroom()
+    _ = room.cut("Vest")
+    removal = room.ann.send(Server.styles.removal(room.id("Trousers")))
+    room.add_style("Soft", room.details("Belt", "Flannel", 1, 1, 1))
+    expect room.ann.send(Server.styles.remove(Seen.of(removal.style), removal.short_by)) fails e
+      and e.message == has_grown
+  })
+}
+
+test "a removal that races a lower forecast is saved first or refused" with scenarios {
+  play(() => {
+    room = open_priced_showroom()
+    removing = Server.styles.remove(seen(room, "Vest"))
+    lowering = Server.styles.set_quantity(room.id("Trousers"), Edit.of(200, 160))
+    simulate(only: [], () => {
+      was_there_after = tasks.map_index(2, i => {
+        _ = if i == 0 { room.bo.post_call(removing) } else { room.ann.post_call(lowering) }
+        room.ann.send(Server.collection.overview()).styles.any(style => style.name == "Vest")
+      })
+
+      // If Vest outlasted the forecast, the removal came too late.
+      expect was_there_after[0] == was_there_after[1]
+    })
+  })
+}

@@ -3,6 +3,7 @@
 import calls { Edit, Seen }
 import server/backend { Tx, User }
 import ../share/values { Meters, Quantity }
+import ./plan { Plan }
 import ./state { State, Style }
 
 pub type StyleDetails = state.StyleDetails
@@ -62,13 +63,30 @@ export query removal(user: User, db: State, id: Text) -> Removal {
   }
 }
 
-export mutation remove(edit db: State, edit tx: Tx, asked: Seen<SavedStyle>) {
-  claim succeeds
-    == ((old db).style_row(asked.value.id) is some(style)
-      and (old db).looks_after(old tx.user_id, style.category_id)
-      and style.fall is none
-      and style.details == asked.value.details
-      and not (old db).is_needed(asked.value.id))
+// `warned_of` is the question's `short_by`.
+export mutation remove(
+  user: User,
+  edit db: State,
+  edit tx: Tx,
+  asked: Seen<SavedStyle>,
+  warned_of: Meters? = none,
+) {
+  spec is_allowed = (old db).style_row(asked.value.id) is some(style)
+    and (old db).looks_after(old tx.user_id, style.category_id)
+    and style.fall is none
+    and style.details == asked.value.details
+    and not (old db).is_needed(asked.value.id)
+  claim if not is_allowed { fails }
+
+  // One that's allowed is accepted just if it leaves the fabric no shorter than the question said.
+  claim if is_allowed {
+    any plan: Plan {
+      (old db).holds(plan)
+        and plan.purchases.is_empty()
+        and succeeds == (plan.lack_without(asked.value.id) <= (warned_of?.units else 0))
+    }
+  }
+
   claim if succeeds { db.has_removed_just(old db, asked.value.id) }
 
   id = asked.value.id

@@ -27,7 +27,7 @@ view CategoryScreen(id: Text) at "/categories/{id}" in Shell {
       is_destructive: true,
     ) {
       // allow(unchecked-edit): this is the question's style, whatever its row has by now.
-      await Server.styles.remove(Seen.of(removal.style))
+      await Server.styles.remove(Seen.of(removal.style), removal.short_by)
     }
   }
 

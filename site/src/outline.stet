@@ -30,8 +30,8 @@ pub fn Outline.hash_only(self) -> Outline { Outline { hash: @hash, totals: none 
 
 pub fn difference(earlier: Outline, later: Outline) -> Text {
   if earlier.hash == later.hash { return "It has since changed back." }
-  (some(before), some(now)) = (earlier.totals, later.totals)
-    else return "It isn't the chain that was previewed here before."
+  (some(before), some(now)) =
+    (earlier.totals, later.totals) else return "It isn't the chain that was previewed here before."
 
   var sentences = List<Text>()
   (added, spared) = (only_in(now, before), only_in(before, now))
