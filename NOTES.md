@@ -1,8 +1,7 @@
 # Notes
 
 ## Open questions
-- Should a style be removable while another is sold only with it? For now it isn't, and the refusal names the others. Removing it would leave them in the plan without their partner, and a removal may neither drop them nor edit them. Their merchandisers can change that first.
-- What if that other style has been dropped? For now that stops the removal too, since its cut could otherwise never be undone. A dropped style can't be edited, so a director has to undo the cut first.
+None.
 
 ## Rules that always hold
 Who may see and do what:
@@ -21,7 +20,7 @@ What falls:
 - A cut that takes some of a fabric never leaves it short with a style on it.
 - A cut is refused if its consequences have changed since the director previewed it, even if they left the preview and came Back, and whatever happened to their session in between.
 - A style is deleted only when its merchandiser removes it, or with the whole sample collection. One that has fallen can't be edited or removed, and keeps its name.
-- A removal takes out the one style that its question named, and drops none. It's refused if that style has been edited since the question.
+- A removal takes out the one style that its question named, and drops none. It's refused if that style has been edited since the question, or if it would leave its fabric shorter than the question said.
 - A style isn't removed while another, even a fallen one, has it as its required partner.
 - Removing the sample never deletes an added style that its question didn't count.
 - A cut drops exactly the styles in its recorded chain, each in its round. Undoing it brings back all of those and no others, and nothing else brings a style back.
@@ -47,7 +46,9 @@ What's bought:
 - Meters per piece go from 0.01 to 50, with at most two decimals. A comma there counts just as a point does, in any language, so neither marks thousands.
 - A forecast that leaves a fabric short only marks styles at risk. Nothing falls until the director makes a cut.
 - The question before a removal gives the style's name, pieces and sales as they're saved, and says that it can't be undone. If other styles in the plan would be left on its fabric, and that would be short even with its surplus, it says by how much.
-- Any of the style's own details that differs from the question's stops the removal, but not one that was changed back. A change to its fabric or to another style doesn't, even if the shortage is then different. If the style can't be removed at all, the person is told in place of the question. If it's dropped or removed while the question is open, the question goes, with a notice.
+- Any of the style's own details that differs from the question's stops the removal, but not one that was changed back. A change to its fabric or to another style stops it only if the shortage has appeared or grown, and the person is told why. One that has shrunk or gone stops nothing. If the style can't be removed at all, the person is told in place of the question. If it's dropped or removed while the question is open, the question goes, with a notice.
+- A style that another is sold only with can't be removed until that's changed, and the refusal names the others. If one of them has been dropped, a director has to undo its cut first.
+- A director who takes over a category may remove its styles.
 - A removed style is gone from the plan and the orders, and its name is free. It isn't counted as dropped, and adds nothing to Decisions, though the record of an undone cut still shows it. Its fabric's approvals stand, and a fabric that it leaves short only puts styles at risk.
 - A fabric that was already short falls only if the chain takes one of its styles, even one with a quantity of 0. The preview then says that it was already short.
 - A fabric whose styles are all chosen to be cut is listed neither as short nor as holding.
@@ -66,7 +67,8 @@ What's bought:
 - Orders has each fabric with a style in the plan, by mill, at its present price. The order is the planned length or the minimum, whichever is more. A short fabric is listed apart with what it lacks, and isn't ordered.
 - A fabric with no price is ordered, and each total of costs says that it leaves it out. An order that includes styles at risk names them.
 - Mills whose names read alike are one, spelled as on the oldest of their fabrics under Orders.
-- A mill's file is a CSV of its ordered fabrics, with their meters, prices and costs, and no total. It has semicolons between its cells, and decimal commas, whatever the screens have.
+- A mill's file is a CSV of its ordered fabrics, with their meters, prices and costs, and no total. It has semicolons between its cells, and decimal commas, whatever the screens have. A name that a spreadsheet would take for a number or a date, such as 2/60, has an apostrophe before it.
+- Searching the collection's table clears its ticks.
 - A style is at risk if its fabric is short, or if it would fall were all such styles cut together.
 - Cuts can be undone in any order, unless a style would come back without its partner, or onto a fabric that a later cut lists as falling short, whatever the quantities are now. That refusal names the fabric as it's called now, and the newest such cut. If a partner is missing too, the refusal is about the partner.
 - A style that comes back to a fabric that's short for any other reason is at risk.

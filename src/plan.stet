@@ -126,6 +126,16 @@ pub fn Plan.spare_length(self, fabric_id: Str) -> Meters {
   @planned_length(fabric_id) + @surplus(fabric_id) - @fabric(fabric_id).least_length()
 }
 
+// Returns none if the style's fabric would hold without it, or no other style in the plan is on it.
+pub fn Plan.shortage_without(self, id: Str) -> Meters? {
+  claim (result?.units else 0) == @lack_without(id)
+
+  style = @style(id)
+  has_others = @made_of(style.details.fabric_id).any(entry => entry.id != id)
+  spare = @spare_length(style.details.fabric_id) - style.length()
+  if has_others and spare < 0 { -spare } else { none }
+}
+
 pub fn Plan.sales_of(self, ids: [Text]) -> Int { ids.sum(id => @style(id).sales()) }
 
 pub fn length_of(entries: [Entry]) -> Meters {

@@ -29,7 +29,7 @@ fn seen(room: Showroom, style: Str) -> Seen<SavedStyle> {
 test "only the person who looks after a category removes its styles" with scenarios {
   play(() => {
     room = open_priced_showroom()
-    removing = Server.styles.remove(seen(room, "Trousers"))
+    removing = Server.styles.remove(seen(room, "Trousers"), warned_of: 200)
     for other in [copy room.bo, copy room.director] {
       expect other.send(Server.styles.removal(room.id("Trousers"))) fails e and e.kind is :forbidden
       expect other.send(removing) fails e and e.kind is :forbidden
@@ -55,7 +55,7 @@ test "a dropped style can't be removed" with scenarios {
 test "a style isn't removed while one in the plan needs it" with scenarios {
   play(() => {
     room = open_priced_showroom()
-    removing = Server.styles.remove(seen(room, "Skirt"))
+    removing = Server.styles.remove(seen(room, "Skirt"), warned_of: 200)
     expect room.ann.send(removing) fails e
       and e.message
         == `That style can't be removed, because it's needed by Blouse. "Sold only with" has to be changed there first.`
@@ -311,7 +311,7 @@ test "whatever else happens to a style behind the question, the person is told"
         "it's needed by Belt"
       }
       else => {
-        room.ann.send(Server.styles.remove(seen(room, "Trousers")))
+        room.ann.send(Server.styles.remove(seen(room, "Trousers"), warned_of: 200))
         "It may have been removed."
       }
     }
@@ -368,7 +368,7 @@ test "the record of an undone cut still shows a style that's since been removed"
     room.director.send(Server.cuts.undo(cut_id))
     tab = room.bo.open_tab("/decisions/{cut_id}")
     record = tab.texts(css("main"))
-    room.ann.send(Server.styles.remove(seen(room, "Jacket")))
+    room.ann.send(Server.styles.remove(seen(room, "Jacket"), warned_of: 175))
     tab.reload()
     expect tab.texts(css("main")) == record and tab.is_visible("We dropped Jacket")
 
@@ -379,7 +379,7 @@ test "the record of an undone cut still shows a style that's since been removed"
 
 // ## A shortage that the question didn't give
 
-const has_grown = "Nothing was removed, because that would now leave Flannel shorter than the question said. Press Remove again to see by how much."
+const has_grown = "Nothing was removed, because Flannel would now be short by more than the question said. Press Remove again to see how much."
 
 test "a shortage that appears behind the question stops the removal, and one that shrinks doesn't"
     with scenarios, test_tabs {

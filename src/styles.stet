@@ -52,14 +52,12 @@ export query removal(user: User, db: State, id: Text) -> Removal {
   style = db.style_to_remove(user.id, id)
   db.check_is_not_needed(id)
 
-  (plan, fabric_id) = (db.plan(user), style.details.fabric_id)
-  has_others = plan.made_of(fabric_id).any(entry => entry.id != id)
-  spare = plan.spare_length(fabric_id) - style.length()
+  plan = db.plan(user)
   Removal {
     style: SavedStyle { id, details: style.details },
     sales: style.sales(),
-    fabric: plan.fabric(fabric_id).name,
-    short_by: if has_others and spare < 0 { -spare } else { none },
+    fabric: plan.fabric(style.details.fabric_id).name,
+    short_by: plan.shortage_without(id),
   }
 }
 
@@ -94,6 +92,16 @@ export mutation remove(
     SavedStyle { id, details: db.style_to_remove(tx.user_id, id).details },
     message: "Nothing was removed, because that style has been edited since the question. Press Remove again to see it as it is now.",
   )
+
+  db.check_is_not_needed(id)
+
+  plan = db.plan(user)
+  if (plan.shortage_without(id) else 0) > (warned_of else 0) {
+    fabric = plan.fabric(asked.value.details.fabric_id)
+    fail calls.invalid(
+      "Nothing was removed, because {fabric.name} would now be short by more than the question said. Press Remove again to see how much."
+    )
+  }
 
   db.remove_style(id)
 }

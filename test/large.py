@@ -140,7 +140,8 @@ def check_removal(category_id, style_ids):
     assert "needed by S99-0" in str(timed("styles/removal", status=400, id=style_ids[-11]))
     removal = timed("styles/removal", id=style_ids[-1])
     assert (removal["sales"], removal["fabric"], removal["short_by"]) == (10_000, "F99", 100)
-    timed("styles/remove", asked=removal["style"])
+    assert "by more" in str(timed("styles/remove", status=400, asked=removal["style"], warned_of=99))
+    timed("styles/remove", asked=removal["style"], warned_of=removal["short_by"])
     assert call("orders/by_mill")["total"]["length"] == 99_000
     style_ids[-1] = call("styles/add", category_id=category_id, details=removal["style"]["details"])
 

@@ -26,7 +26,7 @@ view CategoryScreen(id: Text) at "/categories/{id}" in Shell {
       accept: "Remove",
       is_destructive: true,
     ) {
-      // allow(unchecked-edit): this is the question's style, whatever its row has by now.
+      // allow(unchecked-edit): this is what the question said, whatever its row has by now.
       await Server.styles.remove(Seen.of(removal.style), removal.short_by)
     }
   }
