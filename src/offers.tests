@@ -119,8 +119,7 @@ test "the first press is refused just if the surplus or its cost has changed"
     if meanwhile is not :silks_price {
       expect approved(room) == [] and room.styles_that_are(:dropped) == ""
       expect tab.has_text(css("#cut"), "Nothing was cut")
-      expect arrival is :while_signed_out
-        or tab.has_text(css(".change"), "The cost of its surplus went from €7,000 to €7,")
+      expect tab.has_text(css(".change"), "The cost of its surplus went from €7,000 to €7,")
       drop(tab)
     }
 

@@ -93,7 +93,7 @@ export mutation remove(
     message: "Nothing was removed, because that style has been edited since the question. Press Remove again to see it as it is now.",
   )
 
-  db.check_is_not_needed(id)
+  db.check_is_not_needed(id)  // This comes first, since asking again wouldn't get past it.
 
   plan = db.plan(user)
   if (plan.shortage_without(id) else 0) > (warned_of else 0) {

@@ -52,7 +52,8 @@ pub helper deciding_on_cut(chain: Chain) {
   }
 }
 
-// A place in the tab's history. Two links to one address lead to different entries.
+// A place in the tab's history. Two links to one address lead to different entries, though an older
+// browser has no name for those, and so has one place for each address.
 data Place { entry: Text, path: Text }
 
 // One preview, and the chain that it last showed. `unread` is the chain from before the changes
@@ -87,6 +88,7 @@ live as_hashes = storage.slot("preview-hashes", List<Visit>(), area: :tab, shows
 // A long chain takes room, so older previews only have their hashes.
 const kept_in_full = 20
 
+// A screen that starts over in the same place goes on with its preview, however it was opened.
 var last_drawn: Place? = none
 
 fn path() -> Text { router.segments().join("/") }
