@@ -86,13 +86,13 @@ fn admit_ann(director: TestClient, mailbox: Str) -> Reply {
   anonymous().post_call(Server.account.sign_in("{mailbox}@example.com", "a-password"))
 }
 
-// The starter's tests follow share/joining.stet, so they'd pass even if it let anyone in.
 test "nobody joins without an invitation" with scenarios {
   play(() => {
-    code: Text? = each(none, some("123456"))
+    code: Text? = each(none, some(""), some("123456"))
     expect anonymous()
         .send(Server.account.join("Eve", "eve@example.com", "a-password", code)) fails e
       and e.message == "You need an invitation to join."
+    expect anonymous().send(Server.account.sign_in("eve@example.com", "a-password")) fails _
     expect signed_in("director").send(Server.people.list()).size == 1
   })
 }

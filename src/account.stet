@@ -1,8 +1,6 @@
-// Joining, signing in, and a user's own account.
+// Signing in, and a user's own account. Accounts are made by invitation, in people.stet.
 import calls { Edit }
 import server/backend { Password, Session, User }
-import ../share/joining { anyone_may_join }
-import ./account_mail
 import ./roles { Role }
 import ./state { Category, database, State }
 
@@ -26,24 +24,12 @@ export mutation rename(user: User, edit db: State, change: Edit<UserName>) -> Us
 
 export query is_director(user: User) -> Bool { user.role >= Role.director.rank() }
 
-// The page calls this twice: the first call mails a code, and the second brings it. Without that, a
-// stranger could take someone's address, and be given their records by people who go by it. The
-// function that's passed last runs in the transaction that adds the user. It can refuse them or
-// save rows.
-export mutation join(
-  edit session: Session,
-  name: UserName,
-  email: Text,
-  password: Password,
-  code: Text?,
-) by anyone {
+// No screen calls this. It only tells whoever tries it that nobody joins by themselves.
+export mutation join(name: UserName, email: Text, password: Password, code: Text?) by anyone {
   safe to repeat
 
-  if not anyone_may_join { fail calls.forbidden("You need an invitation to join.") }
-  account_mail.check_can_send()
-  backend.sign_up_with_code(edit session, email, password, code, database, (draft, user) => {
-    draft.state.names.insert(user.id, name)
-  })
+  _ = (name, email, password, code)  // Under other names, a call's fields would be refused first.
+  fail calls.forbidden("You need an invitation to join.")
 }
 
 export mutation sign_in(edit session: Session, email: Text, password: Password) by anyone {
