@@ -3,18 +3,19 @@ import server/access_test { Customer }
 import server/scenarios { Reply, TestClient, anonymous, as_user, checkpoint }
 import server/two_worlds
 import ../share/cost { Lot }
-import ./account { joined, mailed_code, signed_in }
-import ./categories { add_category }
+import ./account
 import ./cuts
 import ./fabrics { FabricDetails }
 import ./main { play }
-import ./people { invited }
+import ./people
 import ./reset
 import ./sample
 import ./styles { SavedStyle, StyleDetails }
 import ./surplus
 import ./what_if
 import ./worksheet
+import ./testing/accounts { invited, joined, mailed_code, signed_in }
+import ./testing/showroom { add_category }
 
 // This fails if a merchandiser can change another's styles or use what's only for a director, or if
 // someone who has left can use anything. It finds each export by itself.

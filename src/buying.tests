@@ -5,15 +5,15 @@ import ../share/chain { Chain, has_changed }
 import ./cuts
 import ./fabrics
 import ./main { play }
-import ./people { invited }
-import ./plan {
-  Chosen, Dropped, Few, Grants, Several, Sketch, model_approving, model_lots, model_rounds,
-  sketched_plan,
-}
-import ./showroom { Showroom, open_priced_showroom }
 import ./styles
 import ./surplus
 import ./tracing
+import ./testing/accounts { invited }
+import ./testing/model {
+  Chosen, Dropped, Grants, Several, Sketch, model_approving, model_lots, model_rounds,
+  sketched_plan,
+}
+import ./testing/showroom { Showroom, open_priced_showroom }
 
 test "a cut buys the least of the chosen fabrics that keeps all that buying them could" (
   sketches: [Sketch; 10],

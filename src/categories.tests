@@ -1,12 +1,10 @@
 import test_tabs { css }
 import server/scenarios { TestClient }
-import ./account { signed_in }
+import ./account
 import ./main { play }
-import ./people { id_of, invited }
-
-pub fn add_category(director: TestClient, name: Str, merchandiser_id: Text? = none) -> Text {
-  director.send(Server.categories.add(CategoryDetails { name, merchandiser_id }))
-}
+import ./people
+import ./testing/accounts { id_of, invited, signed_in }
+import ./testing/showroom { add_category }
 
 test "nobody is given two categories, and a stranger isn't given any" with scenarios {
   play(() => {

@@ -2,12 +2,12 @@
 // The rules share no code with the cascade, so this also shows that they never refuse a fair
 // change.
 import ./buying
-import ./plan {
+import ./surplus
+import ./tracing
+import ./testing/model {
   Chosen, Few, Several, Sketch, by_dina, model_approving, model_lack, model_lots, model_rounds,
   sketched_plan,
 }
-import ./surplus
-import ./tracing
 
 type Step =
   | cut(Several, Several?, Chosen)

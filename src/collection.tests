@@ -1,8 +1,8 @@
 import test_tabs { BrowserTab, becomes_true, css }
 import server/scenarios
-import ./account { joined, signed_in }
 import ./main { play }
-import ./showroom { open_showroom }
+import ./testing/accounts { joined, signed_in }
+import ./testing/showroom { open_showroom }
 
 fn cards(tab: BrowserTab) -> List<Text> { tab.texts(css(".board li")) }
 

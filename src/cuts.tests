@@ -4,10 +4,10 @@ import server/scenarios { kill, start }
 import ./collection
 import ./fabrics { FabricDetails }
 import ./main { play }
-import ./people { invited }
-import ./showroom { Showroom, open_showroom }
 import ./styles { StyleDetails }
 import ./what_if
+import ./testing/accounts { invited }
+import ./testing/showroom { Showroom, open_showroom }
 
 fn names_by_round(chain: Chain) -> List<Text> {
   chain.rounds.map(links => links.flat_map(link => link.losses).map(loss => loss.name).join(", "))

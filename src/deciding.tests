@@ -1,12 +1,12 @@
 // The director's decisions, through the page.
 import test_tabs { BrowserTab, becomes_true, css, open_tab, role, wait }
 import server/scenarios { TestClient }
-import ./account { sign_in_by_form }
 import ./cuts
 import ./main { play }
-import ./people { invited }
-import ./showroom { Showroom, open_showroom }
+import ./people
 import ./what_if { rounds }
+import ./testing/accounts { end_session, invited, sign_in_by_form }
+import ./testing/showroom { Showroom, open_showroom }
 
 pub fn previewing(room: Showroom, style: Str) -> BrowserTab {
   room.director.open_tab("/what-if/{room.id(style)}")
@@ -119,11 +119,6 @@ test "an undo that's refused says which cut to undo first" with scenarios, test_
 }
 
 // ## Signing in again
-
-pub fn end_session(person: TestClient, tab: BrowserTab) {
-  expect person.post("/_calls/sign_out", "").status() == 204
-  expect becomes_true(1m, () => tab.is_visible(role(:button, "Sign in")))
-}
 
 // Says yes to the question, after asking for it if it isn't open yet.
 pub fn drop(tab: BrowserTab) {

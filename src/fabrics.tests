@@ -1,8 +1,8 @@
 import test_tabs { BrowserTab, css, open_blank_tab }
 import server/scenarios
-import ./account { joined, sign_in_by_form, signed_in }
 import ./main { play }
-import ./showroom { open_showroom }
+import ./testing/accounts { joined, sign_in_by_form, signed_in }
+import ./testing/showroom { open_showroom }
 
 const tweed = FabricDetails { name: "Tweed", mill: "Biella", minimum: 500 }
 

@@ -2,13 +2,13 @@
 import tasks
 import test_tabs { css }
 import server/scenarios { TestClient, anonymous, checkpoint, kill, start }
-import ./account { mailed_code, signed_in }
-import ./categories { add_category }
 import ./main { play }
-import ./people { id_of, invited }
+import ./people
 import ./reset
 import ./roles { Role }
 import ./worksheet
+import ./testing/accounts { id_of, invited, mailed_code, signed_in }
+import ./testing/showroom { add_category }
 
 // Returns the code in the invitation's link.
 fn invite(sender: TestClient, name: Str, role: Role) -> Text {

@@ -6,8 +6,8 @@ import ./buying { approved }
 import ./deciding { drop, dropped, previewing }
 import ./main { play }
 import ./offers { buy }
-import ./showroom { Showroom, open_priced_showroom }
 import ./styles { StyleDetails }
+import ./testing/showroom { Showroom, open_priced_showroom }
 
 // Adds Wool and Velvet, with minimums of 200 m at €10 a meter. Wool has 20 caps and the suit's
 // tops, and Velvet has 20 bags and 190 bottoms. Each piece takes 1 m, and the suit's two need each

@@ -2,14 +2,13 @@
 import calls { Edit }
 import test_tabs { BrowserTab, css, wait }
 import server/scenarios
-import ./account { sign_in_by_form, signed_in }
 import ./buying { approved }
-import ./deciding { also_drop, drop, end_session, previewing }
+import ./deciding { also_drop, drop, previewing }
 import ./main { play }
-import ./people { invited }
-import ./showroom { open_priced_showroom }
 import ./styles { StyleDetails }
 import ./what_if { rounds }
+import ./testing/accounts { end_session, invited, sign_in_by_form, signed_in }
+import ./testing/showroom { open_priced_showroom }
 
 pub fn buy(tab: BrowserTab, fabric: Str) { tab.click("Buy up to the minimum of {fabric}") }
 

@@ -1,13 +1,13 @@
 import csv
 import test_tabs { BrowserTab, css, wait }
 import server/scenarios
-import ./account { joined }
 import ./cuts
 import ./main { play }
-import ./plan {
+import ./testing/accounts { joined }
+import ./testing/model {
   Dropped, Grants, Several, Sketch, model_lack, model_length, model_surplus, sketched_plan,
 }
-import ./showroom { Showroom, open_priced_showroom }
+import ./testing/showroom { Showroom, open_priced_showroom }
 
 test "each fabric that's needed is either short or ordered, as the model says" (
   sketches: List<Sketch>,

@@ -3,13 +3,13 @@ import calls { Edit, Seen }
 import tasks
 import test_tabs { BrowserTab, css, wait }
 import server/scenarios { TestClient, anonymous, kill, start }
+import ./collection
 import ./cuts
 import ./fabrics { FabricDetails }
 import ./main { play }
-import ./showroom { Showroom, open_priced_showroom }
 import ./styles { SavedStyle, StyleDetails }
 import ./worksheet
-import ./collection
+import ./testing/showroom { Showroom, open_priced_showroom }
 
 const all_six = "Jacket, Skirt, Trousers, Blouse, Dress, Vest"
 

@@ -1,11 +1,9 @@
 import random
 import ../share/cost { Lot }
-import ./plan {
-  Dropped, Few, Grant, Grants, Several, Sketch, model_approving, model_rounds, sketched_plan,
-}
 import ./tracing
-
-fn lost(plan: Plan, cut_id: Str) -> List<Text> { model_rounds(plan, [cut_id]).flat_map(ids => ids) }
+import ./testing/model {
+  Dropped, Few, Grant, Grants, Several, Sketch, model_approving, model_lost, sketched_plan,
+}
 
 fn with_minimum(plan: Plan, fabric_id: Str, minimum: Int) -> Plan {
   var fabrics = copy plan.fabrics
@@ -31,22 +29,22 @@ test "each way to save a fabric keeps what it promises, and any less would not" 
   cut: Few,
 ) {
   (plan, cut_id) = (sketched_plan(sketches, minimums, dropped, grants), "s{cut}")
-  before = lost(plan, cut_id)
+  before = model_lost(plan, [cut_id])
   for id, _ in plan.fabrics {
     rescue = rescue_of(plan, [cut_id], plan.falls([cut_id]), id) else {
-      expect lost(with_minimum(plan, id, 0), cut_id).size == before.size
+      expect model_lost(with_minimum(plan, id, 0), [cut_id]).size == before.size
       continue
     }
 
-    after = lost(with_minimum(plan, id, rescue.lower_minimum), cut_id)
+    after = model_lost(with_minimum(plan, id, rescue.lower_minimum), [cut_id])
     expect rescue.styles_kept == before.size - after.size
     expect rescue.sales_kept == plan.sales_of(before.filter(style_id => not after.has(style_id)))
-    expect lost(with_more(plan, rescue.style, rescue.more), cut_id) == after
-    expect lost(with_surplus(plan, id, rescue.lacking), cut_id) == after
+    expect model_lost(with_more(plan, rescue.style, rescue.more), [cut_id]) == after
+    expect model_lost(with_surplus(plan, id, rescue.lacking), [cut_id]) == after
 
-    expect lost(with_minimum(plan, id, rescue.lower_minimum + 1), cut_id).size > after.size
-    expect lost(with_more(plan, rescue.style, rescue.more - 1), cut_id).size > after.size
-    expect lost(with_surplus(plan, id, rescue.lacking - 0.01), cut_id).size > after.size
+    expect model_lost(with_minimum(plan, id, rescue.lower_minimum + 1), [cut_id]).size > after.size
+    expect model_lost(with_more(plan, rescue.style, rescue.more - 1), [cut_id]).size > after.size
+    expect model_lost(with_surplus(plan, id, rescue.lacking - 0.01), [cut_id]).size > after.size
   }
 }
 
@@ -111,7 +109,7 @@ fn Previewed.saving(self, group: [Text], id: Text) -> Plan {
 }
 
 fn Previewed.lost_with(self, group: [Text], id: Text) -> List<Text> {
-  lost(with_minimum(@saving(group, id), id, 0), "s0").sorted()
+  model_lost(with_minimum(@saving(group, id), id, 0), ["s0"]).sorted()
 }
 
 // Each group of the other fabrics, beyond those chosen, with which this one keeps a further style.
@@ -121,7 +119,7 @@ fn Previewed.groups_helped_by(self, id: Text) -> List<List<Text>> {
     if other != id and not @is_bought(other) { groups += groups.map(group => group + [other]) }
   }
 
-  groups.filter(group => @lost_with(group, id).size < lost(@saving(group, id), "s0").size)
+  groups.filter(group => @lost_with(group, id).size < model_lost(@saving(group, id), ["s0"]).size)
 }
 
 test "every offer is true when just the fabrics that it names are saved with it" (seed: u32) {
@@ -133,10 +131,10 @@ test "every offer is true when just the fabrics that it names are saved with it"
       kept = before.filter(style_id => not after.has(style_id))
       expect offer.styles_kept == kept.size and offer.sales_kept == plan.sales_of(kept)
 
-      expect lost(with_minimum(plan, id, offer.lower_minimum), "s0").sorted() == after
-      expect lost(with_more(plan, offer.style, offer.more), "s0").sorted() == after
-      expect lost(with_minimum(plan, id, offer.lower_minimum + 1), "s0").size > after.size
-      expect lost(with_more(plan, offer.style, offer.more - 1), "s0").size > after.size
+      expect model_lost(with_minimum(plan, id, offer.lower_minimum), ["s0"]).sorted() == after
+      expect model_lost(with_more(plan, offer.style, offer.more), ["s0"]).sorted() == after
+      expect model_lost(with_minimum(plan, id, offer.lower_minimum + 1), ["s0"]).size > after.size
+      expect model_lost(with_more(plan, offer.style, offer.more - 1), ["s0"]).size > after.size
 
       group = offer.others + [id]
       if group.all(it => plan.fabric(it).price is not none) {

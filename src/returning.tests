@@ -1,13 +1,13 @@
 // Leaving a preview, and coming back to it with the browser's Back or Forward.
 import test_tabs { BrowserTab, TabStorageArea, css, wait }
 import server/scenarios
-import ./account { sign_in_by_form }
 import ./buying { approved }
 import ./cuts
-import ./deciding { drop, dropped, end_session, previewing }
+import ./deciding { drop, dropped, previewing }
 import ./main { play }
 import ./offers { buy }
-import ./showroom { Showroom, open_priced_showroom }
+import ./testing/accounts { end_session, sign_in_by_form }
+import ./testing/showroom { Showroom, open_priced_showroom }
 
 const takes_trousers = "This has changed while you were looking. It now also takes Trousers. The sales lost went from €118,600 to €133,600."
 

@@ -1,15 +1,15 @@
 import calls { Edit }
 import test_tabs { BrowserTab, css, wait }
 import server/scenarios
-import ./account { joined, signed_in }
 import ./categories { CategoryDetails }
 import ./collection
 import ./fabrics
 import ./main { play }
-import ./people { invited }
-import ./showroom { Showroom, open_showroom }
+import ./people
 import ./styles
 import ./worksheet
+import ./testing/accounts { invited, joined, signed_in }
+import ./testing/showroom { Showroom, open_showroom }
 
 test "only a director loads the sample, or removes it" with scenarios {
   play(() => {

@@ -3,7 +3,7 @@ import test_tabs { css, open_tab, wait }
 import server/scenarios
 import ./cuts
 import ./main { play }
-import ./showroom { open_priced_showroom, open_showroom }
+import ./testing/showroom { open_priced_showroom, open_showroom }
 
 test "no screen runs off a phone, even with the longest names" with scenarios, test_tabs {
   set_time_limit(2m)

@@ -2,7 +2,7 @@ import calls { Seen }
 import server/scenarios { anonymous, kill, start }
 import ./categories { CategoryDetails }
 import ./main { play }
-import ./showroom { open_showroom }
+import ./testing/showroom { open_showroom }
 
 test "only the merchandiser of a category adds to it or edits its styles" with scenarios {
   play(() => {

@@ -2,9 +2,9 @@ import tasks
 import test_tabs { BrowserTab, css, wait }
 import server/scenarios { kill, start }
 import ./main { play }
-import ./people { invited }
-import ./showroom { Showroom, open_priced_showroom }
 import ./what_if { rounds }
+import ./testing/accounts { invited }
+import ./testing/showroom { Showroom, open_priced_showroom }
 
 // Tweed is 50 m short, which puts all but the trousers at risk.
 fn short_of_tweed() -> Showroom {

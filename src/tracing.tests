@@ -1,4 +1,4 @@
-import ./plan {
+import ./testing/model {
   Dropped, Few, Grants, Several, Sketch, model_length, model_rounds, model_surplus, sketched_plan,
 }
 

@@ -1,7 +1,7 @@
 import test_tabs { BrowserTab, css, role }
 import server/scenarios
 import ./main { play }
-import ./showroom { open_showroom }
+import ./testing/showroom { open_showroom }
 
 pub fn rounds(tab: BrowserTab) -> List<Text> { tab.texts(css(".rounds > li")) }
 

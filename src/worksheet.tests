@@ -1,9 +1,9 @@
 import test_tabs { BrowserTab, becomes_true, css, open_blank_tab, role }
 import server/scenarios
-import ./account { sign_in_by_form }
 import ./fabrics
 import ./main { play }
-import ./showroom { open_showroom }
+import ./testing/accounts { sign_in_by_form }
+import ./testing/showroom { open_showroom }
 
 fn lines(tab: BrowserTab) -> List<Text> { tab.texts(css("tbody tr")) }
 

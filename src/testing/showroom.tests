@@ -12,19 +12,18 @@
 // the skirt, then the blouse, then the dress, then the vest, and leaves exactly enough Flannel.
 import calls { Edit, Seen }
 import server/scenarios { TestClient }
-import ../share/chain { Chain }
-import ../share/cost { Lacking, Lot }
-import ../share/values { MeterPrice, MetersEach, Price, Quantity }
-import ./account { signed_in }
-import ./categories { add_category }
-import ./collection
-import ./cuts
-import ./fabrics { FabricDetails }
-import ./people { invited }
-import ./plan { Status }
-import ./styles { StyleDetails }
-import ./surplus
-import ./what_if
+import ../../share/chain { Chain }
+import ../../share/cost { Lacking, Lot }
+import ../../share/values { MeterPrice, MetersEach, Price, Quantity }
+import ../categories { CategoryDetails }
+import ../collection
+import ../cuts
+import ../fabrics { FabricDetails }
+import ../plan { Status }
+import ../styles { StyleDetails }
+import ../surplus
+import ../what_if
+import ./accounts { invited, signed_in }
 
 // Ann looks after Tailoring, and Bo after Soft. `ids` has each row's id, by its name.
 pub data Showroom { director: TestClient, ann: TestClient, bo: TestClient, ids: Map<Text, Text> }
@@ -53,6 +52,10 @@ pub fn open_priced_showroom() -> Showroom {
   room.set_price("Silk", 32.5)
   room.edit_fabric("Silk", silk => { silk.mill = "Como" })
   room
+}
+
+pub fn add_category(director: TestClient, name: Str, merchandiser_id: Text? = none) -> Text {
+  director.send(Server.categories.add(CategoryDetails { name, merchandiser_id }))
 }
 
 pub fn Showroom.id(self, name: Str) -> Text { @ids.get(name) else panic("there's no {name}") }
