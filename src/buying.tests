@@ -13,7 +13,7 @@ import ./testing/model {
   Chosen, Dropped, Grants, Several, Sketch, model_approving, model_lots, model_rounds,
   sketched_plan,
 }
-import ./testing/showroom { Showroom, open_priced_showroom }
+import ./testing/showroom { open_priced_showroom }
 
 test "a cut buys the least of the chosen fabrics that keeps all that buying them could" (
   sketches: [Sketch; 10],
@@ -36,19 +36,6 @@ test "a cut buys the least of the chosen fabrics that keeps all that buying them
   expect tracing.chain_of(with_choices(plan, cut_ids, bought_ids), cut_ids) == chain
 }
 
-// Each approval that stands, and its cost.
-pub fn approved(room: Showroom) -> List<Text> {
-  listed = room.ann.send(Server.fabrics.list()).sorted_by(it => it.fabric.details.name[..])
-  listed.flat_map(card => {
-    standing = card.approvals.filter(it => it.withdrawn is none)
-    standing.map(it => "{card.fabric.details.name} {it.lot.length} for {it.lot.cost()}")
-  })
-}
-
-fn make(room: Showroom, chain: Chain) -> Text {
-  room.director.send(Server.cuts.make(Seen.of(chain), ""))
-}
-
 test "a forged purchase is refused, and approves nothing" with scenarios {
   play(() => {
     room = open_priced_showroom()
@@ -62,8 +49,8 @@ test "a forged purchase is refused, and approves nothing" with scenarios {
       else => forged.purchases[0].fabric_id = each(room.id("Flannel"), "gone")
     }
 
-    expect make(room, forged) fails e and e.message == has_changed
-    expect approved(room) == [] and room.styles_that_are(:dropped) == ""
+    expect room.cut_as_previewed(forged) fails e and e.message == has_changed
+    expect room.approved() == [] and room.styles_that_are(:dropped) == ""
   })
 }
 
@@ -72,13 +59,13 @@ test "undoing a cut withdraws its own approvals and no others" with scenarios {
     var room = open_priced_showroom()
     room.add_style("Tailoring", room.details("Coat", "Tweed", 50, 2, 600))
     (jacket, coat) = (room.cut("Jacket", buying: ["Tweed"]), room.cut("Coat", buying: ["Tweed"]))
-    expect approved(room) == ["Tweed 75.00 for 3000.00", "Tweed 100.00 for 4000.00"]
+    expect room.approved() == ["Tweed 75.00 for 3000.00", "Tweed 100.00 for 4000.00"]
 
     // The later cut bought Tweed up, so it doesn't stand in the way.
     room.director.send(Server.cuts.undo(jacket))
-    expect approved(room) == ["Tweed 100.00 for 4000.00"]
+    expect room.approved() == ["Tweed 100.00 for 4000.00"]
     room.director.send(Server.cuts.undo(coat))
-    expect approved(room) == [] and room.styles_that_are(:dropped) == ""
+    expect room.approved() == [] and room.styles_that_are(:dropped) == ""
   })
 }
 
@@ -106,7 +93,7 @@ test "when a cut that buys races a new forecast, it approves what it showed or n
       })
 
       expect is_saved[1] and (room.styles_that_are(:dropped) == "Jacket") == is_saved[0]
-      expect approved(room) == if is_saved[0] { ["Tweed 175.00 for 7000.00"] } else { [] }
+      expect room.approved() == if is_saved[0] { ["Tweed 175.00 for 7000.00"] } else { [] }
     })
   })
 }
@@ -118,8 +105,8 @@ test "a cut and its approvals are saved together and once, even if the server cr
     cutting = Server.cuts.make(Seen.of(room.preview("Jacket", buying: ["Tweed"])), "")
     same_call = room.director.with_header("idempotency-key", "the-cut")
     _ = simulate(() => same_call.post_call(cutting))
-    expect (room.styles_that_are(:dropped) == "Jacket") == (approved(room).size == 1)
+    expect (room.styles_that_are(:dropped) == "Jacket") == (room.approved().size == 1)
     _ = same_call.send(cutting)
-    expect approved(room) == ["Tweed 175.00 for 7000.00"]
+    expect room.approved() == ["Tweed 175.00 for 7000.00"]
   })
 }

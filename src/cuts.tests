@@ -2,12 +2,11 @@ import calls { Edit }
 import tasks
 import server/scenarios { kill, start }
 import ./collection
-import ./fabrics { FabricDetails }
 import ./main { play }
 import ./styles { StyleDetails }
 import ./what_if
 import ./testing/accounts { invited }
-import ./testing/showroom { Showroom, open_showroom }
+import ./testing/showroom { Showroom, all_six, open_showroom }
 
 fn names_by_round(chain: Chain) -> List<Text> {
   chain.rounds.map(links => links.flat_map(link => link.losses).map(loss => loss.name).join(", "))
@@ -19,8 +18,6 @@ fn standing(room: Showroom) -> Text {
   everything.chain.losses().map(loss => loss.name).join(", ")
 }
 
-const all_six = "Jacket, Skirt, Trousers, Blouse, Dress, Vest"
-
 test "a preview drops nothing, and the cut drops just what it showed" with scenarios {
   play(() => {
     room = open_showroom()
@@ -28,7 +25,7 @@ test "a preview drops nothing, and the cut drops just what it showed" with scena
     expect names_by_round(chain) == ["Jacket", "Skirt", "Blouse", "Dress", "Vest"]
     expect chain.sales() == 118_600 and standing(room) == all_six
 
-    _ = room.director.send(Server.cuts.make(Seen.of(chain), ""))
+    _ = room.cut_as_previewed(chain)
     kill()
     start([])
     expect standing(room) == "Trousers"
@@ -55,23 +52,10 @@ type Meanwhile =
   | other_partner
   | other_name
 
-fn change_vest(room: Showroom, change: fn(edit StyleDetails)) {
-  was = room.details("Vest", "Flannel", 50, 1, 100, needs: "Dress")
-  var now = copy was
-  change(edit now)
-  _ = room.bo.send(Server.styles.update(room.id("Vest"), Edit.of(was, now)))
-}
-
-fn set_minimum(room: Showroom, fabric: Str, was: Int, now: Int) {
-  details = FabricDetails { name: fabric, mill: "Biella", minimum: was }
-  change = Edit.of(details, FabricDetails { ..details, minimum: now })
-  _ = room.director.send(Server.fabrics.update(room.id(fabric), change))
-}
-
 test "a cut is refused if its consequences have changed since the preview" with scenarios {
   play(() => {
     var room = open_showroom()
-    previewed = Seen.of(room.preview("Jacket"))
+    previewed = room.preview("Jacket")
     match each(Meanwhile.all) {
       :longer_chain => room.set_quantity(room.ann, "Trousers", 200, 199)
       :shorter_chain => room.set_quantity(room.bo, "Dress", 60, 90)
@@ -79,14 +63,16 @@ test "a cut is refused if its consequences have changed since the preview" with 
       :new_follower =>
         room.add_style("Soft", room.details("Tie", "Flannel", 0, 1, 0, needs: "Vest"))
       :other_cut => _ = room.cut("Vest")
-      :other_minimum => set_minimum(room, "Silk", 250, 251)  // The same styles would still fall.
-      :other_fabric => change_vest(room, vest => { vest.fabric_id = room.id("Tweed") })
-      :other_partner => change_vest(room, vest => { vest.partner_id = room.id("Blouse") })
-      :other_name => change_vest(room, vest => { vest.name = "Waistcoat" })
+      // The same styles would still fall.
+      :other_minimum => room.edit_fabric("Silk", it => { it.minimum = 251 })
+      :other_fabric => room.edit_style(room.bo, "Vest", it => { it.fabric_id = room.id("Tweed") })
+      :other_partner =>
+        room.edit_style(room.bo, "Vest", it => { it.partner_id = room.id("Blouse") })
+      :other_name => room.edit_style(room.bo, "Vest", it => { it.name = "Waistcoat" })
     }
 
     before = standing(room)
-    expect room.director.send(Server.cuts.make(previewed, "")) fails e and e.message == has_changed
+    expect room.cut_as_previewed(previewed) fails e and e.message == has_changed
     expect standing(room) == before
     _ = room.cut("Jacket")
   })
@@ -95,10 +81,10 @@ test "a cut is refused if its consequences have changed since the preview" with 
 test "a change that makes no difference to the chain doesn't stop the cut" with scenarios {
   play(() => {
     room = open_showroom()
-    previewed = Seen.of(room.preview("Jacket"))
+    previewed = room.preview("Jacket")
     room.set_quantity(room.ann, "Trousers", 200, 300)
-    set_minimum(room, "Flannel", 250, 375)
-    _ = room.director.send(Server.cuts.make(previewed, ""))
+    room.edit_fabric("Flannel", it => { it.minimum = 375 })
+    _ = room.cut_as_previewed(previewed)
     expect standing(room) == "Trousers"
   })
 }
@@ -108,8 +94,7 @@ test "a forged preview can't spare a style, or cut nothing" with scenarios {
     room = open_showroom()
     var forged = room.preview("Jacket")
     forged.rounds.truncate(each(0..5))
-    expect room.director.send(Server.cuts.make(Seen.of(forged), "")) fails e
-      and e.message.starts_with("Nothing was cut")
+    expect room.cut_as_previewed(forged) fails e and e.message.starts_with("Nothing was cut")
     expect standing(room) == all_six
   })
 }
@@ -235,7 +220,7 @@ test "the refusal names the newest cut in the way, whatever the quantities are b
 
     for name in chosen + ["Belt"] { room.add_style("Soft", room.details(name, "Tweed", 1, 1, 1)) }
     newest = room.cut_all(chosen)
-    set_minimum(room, "Tweed", 400, 0)
+    room.edit_fabric("Tweed", it => { it.minimum = 0 })
     for (in_the_way, name) in [(newest, named), (jacket, "Jacket")] {
       expect room.director.send(Server.cuts.undo(coat)) fails e
         and e.message == "Tweed fell short in the later cut of {name}. Undo that cut first."

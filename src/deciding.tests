@@ -12,8 +12,6 @@ pub fn previewing(room: Showroom, style: Str) -> BrowserTab {
   room.director.open_tab("/what-if/{room.id(style)}")
 }
 
-fn cut_count(room: Showroom) -> Int { room.ann.send(Server.cuts.history()).size }
-
 test "the director cuts with a note, and everyone can read the chain that was previewed"
     with scenarios, test_tabs {
   play(() => {
@@ -23,7 +21,7 @@ test "the director cuts with a note, and everyone can read the chain that was pr
     tab.type("Note for the team", "Too close to last year's.")
     tab.click("Cut, and drop 5 styles")
     tab.click("Cancel")
-    expect cut_count(room) == 0
+    expect room.dropped() == []
     tab.click("Cut, and drop 5 styles")
     tab.click("Drop")
     expect tab.is_visible("We dropped Jacket")
@@ -47,7 +45,7 @@ test "an edit that arrives during the preview is pointed out, and stops the next
     expect becomes_true(15s, () => tab.count(css(".change")) == 1)
     if not is_already_confirming { tab.click("Cut, and drop 6 styles") }
     tab.click("Drop")
-    expect cut_count(room) == 0 and tab.has_text(css("form"), "changed")
+    expect room.dropped() == [] and tab.has_text(css("form"), "changed")
     expect tab.has_text(
       css(".change"),
       "It now also takes Trousers. The sales lost went from €118,600 to €133,600.",
@@ -55,7 +53,7 @@ test "an edit that arrives during the preview is pointed out, and stops the next
 
     tab.click("Cut, and drop 6 styles")
     tab.click("Drop")
-    expect cut_count(room) == 1
+    expect room.dropped() == [(6, 133_600)]
   })
 }
 
@@ -69,13 +67,13 @@ test "an edit that overtakes the cut gets it refused, and the new chain is shown
     tab.click("Drop")
     room.set_quantity(room.bo, "Dress", 60, 90)
     wait(15s)
-    expect cut_count(room) == 0 and tab.has_text(css("form"), "Nothing was cut")
+    expect room.dropped() == [] and tab.has_text(css("form"), "Nothing was cut")
     expect tab.has_text(css(".change"), "It no longer takes Dress and Vest.")
     expect rounds(tab).size == 3
 
     tab.set_network(:ok)
     drop(tab)
-    expect dropped(room) == [(3, 89_600)]
+    expect room.dropped() == [(3, 89_600)]
   })
 }
 
@@ -87,7 +85,7 @@ test "a cut is made once, whatever the network does" with scenarios, test_tabs {
     tab.set_network(each(:lost_request(1), :lost_reply(1), :repeat(5s)))
     tab.click("Drop")
     wait(45s)
-    expect cut_count(room) == 1 and tab.is_visible("We dropped Jacket")
+    expect room.dropped() == [(5, 118_600)] and tab.is_visible("We dropped Jacket")
   })
 }
 
@@ -126,11 +124,6 @@ pub fn drop(tab: BrowserTab) {
   tab.click("Drop")
 }
 
-// The styles and the sales that each cut has dropped.
-pub fn dropped(room: Showroom) -> List<(Int, Int)> {
-  room.ann.send(Server.cuts.history()).map(it => (Int(it.chain.losses().size), it.chain.sales()))
-}
-
 test "after signing in again, the first press is refused just if the chain has changed"
     with scenarios, test_tabs {
   play(() => {
@@ -143,11 +136,11 @@ test "after signing in again, the first press is refused just if the chain has c
     sign_in_by_form(tab, "director", "a-password")
     drop(tab)
     if is_changed {
-      expect dropped(room) == [] and tab.has_text(css("#cut"), "consequences have changed")
+      expect room.dropped() == [] and tab.has_text(css("#cut"), "consequences have changed")
       drop(tab)
     }
 
-    expect dropped(room) == [if is_changed { (6, 133_600) } else { (5, 118_600) }]
+    expect room.dropped() == [if is_changed { (6, 133_600) } else { (5, 118_600) }]
   })
 }
 
@@ -218,11 +211,11 @@ test "whatever happens to the director's session, a cut is refused once just if 
     wait(1m)
     drop(tab)
     if timing is not :not_at_all {
-      expect dropped(room) == [] and tab.has_text(css("#cut"), "changed")
+      expect room.dropped() == [] and tab.has_text(css("#cut"), "changed")
       drop(tab)
     }
 
-    expect dropped(room) == [if timing is :not_at_all { (5, 118_600) } else { (6, 133_600) }]
+    expect room.dropped() == [if timing is :not_at_all { (5, 118_600) } else { (6, 133_600) }]
   })
 }
 
@@ -239,9 +232,9 @@ test "an answer that found the session ended doesn't count as the press that's r
     tab.set_network(:ok)
     sign_in_by_form(tab, "director", "a-password")
     drop(tab)
-    expect dropped(room) == []
+    expect room.dropped() == []
     drop(tab)
-    expect dropped(room) == [(6, 133_600)]
+    expect room.dropped() == [(6, 133_600)]
   })
 }
 
@@ -257,11 +250,11 @@ test "each further change stops one more press, even if it's changed back"
       }
 
       drop(tab)
-      expect dropped(room) == []
+      expect room.dropped() == []
     }
 
     drop(tab)
-    expect dropped(room) == [(6, 133_600)]
+    expect room.dropped() == [(6, 133_600)]
   })
 }
 
@@ -274,7 +267,7 @@ test "a director who loads the preview again starts from the chain as it is then
     wait(15s)
     tab.reload()
     drop(tab)
-    expect dropped(room) == [(6, 133_600)]
+    expect room.dropped() == [(6, 133_600)]
   })
 }
 

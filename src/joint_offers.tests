@@ -1,12 +1,9 @@
 // Offers for fabrics that only keep a style together, through the page.
-import calls { Edit }
 import test_tabs { BrowserTab, css }
 import server/scenarios
-import ./buying { approved }
-import ./deciding { drop, dropped, previewing }
+import ./deciding { drop, previewing }
 import ./main { play }
 import ./offers { buy }
-import ./styles { StyleDetails }
 import ./testing/showroom { Showroom, open_priced_showroom }
 
 // Adds Wool and Velvet, with minimums of 200 m at €10 a meter. Wool has 20 caps and the suit's
@@ -14,18 +11,12 @@ import ./testing/showroom { Showroom, open_priced_showroom }
 // other.
 fn open_with_suit(cap_needs: Str, bag_needs: Str, tops: Int) -> Showroom {
   var room = open_priced_showroom()
-  for fabric in ["Wool", "Velvet"] {
-    room.add_fabric(fabric, 200)
-    room.set_price(fabric, 10)
-  }
-
+  for fabric in ["Wool", "Velvet"] { room.add_fabric(fabric, 200, price: 10) }
   room.add_style("Tailoring", room.details("Cap", "Wool", 20, 1, 10, needs: cap_needs))
   room.add_style("Tailoring", room.details("Bag", "Velvet", 20, 1, 10, needs: bag_needs))
-  top = room.details("Suit top", "Wool", tops, 1, 500)
-  room.add_style("Tailoring", top)
+  room.add_style("Tailoring", room.details("Suit top", "Wool", tops, 1, 500))
   room.add_style("Tailoring", room.details("Suit bottom", "Velvet", 190, 1, 300, needs: "Suit top"))
-  pairing = Edit.of(top, StyleDetails { ..top, partner_id: room.id("Suit bottom") })
-  _ = room.ann.send(Server.styles.update(room.id("Suit top"), pairing))
+  room.edit_style(room.ann, "Suit top", it => { it.partner_id = room.id("Suit bottom") })
   room
 }
 
@@ -62,8 +53,8 @@ test "a joint offer names the fabric that it needs, and is true with just that o
     buy(tab, "Wool")
     buy(tab, "Velvet")
     drop(tab)
-    expect approved(room) == ["Velvet 10.00 for 100.00", "Wool 160.00 for 1600.00"]
-    expect dropped(room) == [(8, 134_000)]
+    expect room.approved() == ["Velvet 10.00 for 100.00", "Wool 160.00 for 1600.00"]
+    expect room.dropped() == [(8, 134_000)]
   })
 }
 
@@ -92,8 +83,8 @@ fn buy_both_in_either_order(room: Showroom, tab: BrowserTab) {
   buy(tab, second)
   expect tab.has_text(css(".purchases"), "That's €200 in all.")
   drop(tab)
-  expect approved(room) == ["Velvet 10.00 for 100.00", "Wool 10.00 for 100.00"]
-  expect dropped(room) == [(7, 119_000)]
+  expect room.approved() == ["Velvet 10.00 for 100.00", "Wool 10.00 for 100.00"]
+  expect room.dropped() == [(7, 119_000)]
 }
 
 test "two fabrics that help together are offered, though the chain reaches them through a third"

@@ -1,11 +1,8 @@
 // Buying up to a minimum with a cut, through the page.
-import calls { Edit }
 import test_tabs { BrowserTab, css, wait }
 import server/scenarios
-import ./buying { approved }
 import ./deciding { also_drop, drop, previewing }
 import ./main { play }
-import ./styles { StyleDetails }
 import ./what_if { rounds }
 import ./testing/accounts { end_session, invited, sign_in_by_form, signed_in }
 import ./testing/showroom { open_priced_showroom }
@@ -46,10 +43,10 @@ test "each choice redraws the chain, and the cut approves what its question and 
 
     tab.click("Cut, and drop 1 style")
     bought = "surplus: Tweed, 175 m for €7,000, at €40 a meter."
-    expect tab.has_text(css("dialog"), bought) and approved(room) == []
+    expect tab.has_text(css("dialog"), bought) and room.approved() == []
     tab.click("Drop")
     expect tab.texts(css(".purchases")) == ["This cut approved {bought}"]
-    expect approved(room) == ["Tweed 175.00 for 7000.00"] and room.styles_that_are(:at_risk) == ""
+    expect room.approved() == ["Tweed 175.00 for 7000.00"] and room.styles_that_are(:at_risk) == ""
 
     room.set_price("Tweed", 50)
     expect room.bo.open_tab("/decisions", browser: "bo").texts(css(".decisions li")) == [
@@ -59,7 +56,7 @@ test "each choice redraws the chain, and the cut approves what its question and 
     tab.click("Undo this cut")
     expect tab.has_text(css("dialog"), "That brings back 1 style, and withdraws the cut's surplus.")
     tab.click("Undo")
-    expect approved(room) == []
+    expect room.approved() == []
   })
 }
 
@@ -77,7 +74,7 @@ test "anyone may choose and take back, and the choices stay as styles are added"
     ]
 
     tab.click("Take back Tweed")
-    expect falling(tab) == "Jacket, Blouse, Skirt" and approved(room) == []
+    expect falling(tab) == "Jacket, Blouse, Skirt" and room.approved() == []
     expect choices(tab) == ["Buying Silk 70 m for €2,275, at €32.50 a meter Take back"]
   })
 }
@@ -116,14 +113,14 @@ test "the first press is refused just if the surplus or its cost has changed"
 
     if arrival is not :on_its_way { drop(tab) }
     if meanwhile is not :silks_price {
-      expect approved(room) == [] and room.styles_that_are(:dropped) == ""
+      expect room.approved() == [] and room.styles_that_are(:dropped) == ""
       expect tab.has_text(css("#cut"), "Nothing was cut")
       expect tab.has_text(css(".change"), "The cost of its surplus went from €7,000 to €7,")
       drop(tab)
     }
 
     expect room.styles_that_are(:dropped) == "Jacket"
-    expect approved(room) == [
+    expect room.approved() == [
       match meanwhile {
         :fewer_skirts => "Tweed 190.00 for 7600.00"
         :tweeds_price => "Tweed 175.00 for 7175.00"
@@ -164,7 +161,7 @@ test "an offer with no price asks for one, which a director can set there"
     tab.click("Save")
     buy(tab, "Flannel")
     drop(tab)
-    expect approved(room) == ["Flannel 200.00 for 3660.00"]
+    expect room.approved() == ["Flannel 200.00 for 3660.00"]
   })
 }
 
@@ -177,16 +174,14 @@ test "a choice that keeps no style buys nothing" with scenarios, test_tabs {
     expect choices(tab)
       == ["Silk buys nothing As things are, choosing it keeps no style. Take back"]
     drop(tab)
-    expect approved(room) == [] and room.styles_that_are(:in_plan) == "Trousers"
+    expect room.approved() == [] and room.styles_that_are(:in_plan) == "Trousers"
   })
 }
 
 test "two fabrics that only keep a style together are both offered" with scenarios, test_tabs {
   play(() => {
     room = open_priced_showroom()
-    skirt = room.details("Skirt", "Tweed", 150, 1.5, 200)
-    change = Edit.of(skirt, StyleDetails { ..skirt, partner_id: room.id("Blouse") })
-    _ = room.ann.send(Server.styles.update(room.id("Skirt"), change))
+    room.edit_style(room.ann, "Skirt", it => { it.partner_id = room.id("Blouse") })
     tab = room.director.open_tab("/what-if/{room.id("Jacket")},{room.id("Dress")}")
     kept = "Keeps 2 styles and €39,600"
     expect offers(tab) == [
@@ -199,7 +194,7 @@ test "two fabrics that only keep a style together are both offered" with scenari
     expect offers(tab)[1] == "130 m for €4,225, at €32.50 a meter. {kept} Buy up to the minimum"
     buy(tab, "Silk")
     drop(tab)
-    expect approved(room) == ["Silk 130.00 for 4225.00", "Tweed 175.00 for 7000.00"]
+    expect room.approved() == ["Silk 130.00 for 4225.00", "Tweed 175.00 for 7000.00"]
     expect room.styles_that_are(:in_plan) == "Skirt, Trousers, Blouse"
   })
 }

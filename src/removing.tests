@@ -5,26 +5,15 @@ import test_tabs { BrowserTab, css, wait }
 import server/scenarios { TestClient, anonymous, kill, start }
 import ./collection
 import ./cuts
-import ./fabrics { FabricDetails }
 import ./main { play }
 import ./styles { SavedStyle, StyleDetails }
-import ./worksheet
-import ./testing/showroom { Showroom, open_priced_showroom }
-
-const all_six = "Jacket, Skirt, Trousers, Blouse, Dress, Vest"
+import ./testing/showroom { Showroom, all_six, open_priced_showroom }
 
 fn add_second_jacket(edit room: Showroom) {
   room.add_style("Tailoring", room.details("Jacket 2", "Tweed", 100, 2, 500))
 }
 
-// The style as it's saved now.
-fn seen(room: Showroom, style: Str) -> Seen<SavedStyle> {
-  line = ["Tailoring", "Soft"]
-      .flat_map(category => room.ann.send(Server.worksheet.of_category(room.id(category))).lines)
-      .first_where(it => it.id == room.id(style))
-    else panic("there's no {style}")
-  Seen.of(SavedStyle { id: line.id, details: line.details })
-}
+fn seen(room: Showroom, style: Str) -> Seen<SavedStyle> { Seen.of(room.saved(style)) }
 
 test "only the person who looks after a category removes its styles" with scenarios {
   play(() => {
@@ -61,9 +50,7 @@ test "a style isn't removed while one in the plan needs it" with scenarios {
         == `That style can't be removed, because it's needed by Blouse. "Sold only with" has to be changed there first.`
     expect room.styles_that_are(:in_plan) == all_six
 
-    blouse = copy seen(room, "Blouse").value
-    freeing = Edit.of(blouse.details, StyleDetails { ..blouse.details, partner_id: none })
-    _ = room.bo.send(Server.styles.update(blouse.id, freeing))
+    room.edit_style(room.bo, "Blouse", it => { it.partner_id = none })
     room.ann.send(removing)
   })
 }
@@ -95,9 +82,9 @@ test "an edit to any of a style's details stops its removal" with scenarios {
       else => details.partner_id = room.id("Jacket")
     }
 
-    _ = room.ann.send(Server.styles.update(asked.value.id, Edit.of(asked.value.details, details)))
+    room.edit_style(room.ann, "Trousers", it => { it = copy details })
     expect room.ann.send(Server.styles.remove(asked)) fails e and e.message.contains("been edited")
-    expect seen(room, "Trousers").value.details == details
+    expect room.saved("Trousers").details == details
   })
 }
 
@@ -145,8 +132,7 @@ test "a cut that was previewed before a removal changed its chain is refused" wi
     }
 
     room.ann.send(Server.styles.remove(seen(room, "Jacket 2")))
-    expect room.director.send(Server.cuts.make(Seen.of(previewed), "")) fails e
-      and e.code == "changed_elsewhere"
+    expect room.cut_as_previewed(previewed) fails e and e.code == "changed_elsewhere"
     expect room.styles_that_are(:in_plan) == all_six
   })
 }
@@ -339,8 +325,8 @@ test "a fabric whose last style is removed keeps its approval, and can be remove
     with scenarios, test_tabs {
   play(() => {
     var room = open_priced_showroom()
-    linen = FabricDetails { name: "Linen", mill: "Como", minimum: 100, price: 20 }
-    room.ids["Linen"] = room.director.send(Server.fabrics.add(linen))
+    room.add_fabric("Linen", 100, price: 20)
+    room.edit_fabric("Linen", it => { it.mill = "Como" })
     room.add_style("Soft", room.details("Shirt", "Linen", 40, 1.5, 90))
     _ = room.approve("Linen", 40, 20)
     expect orders(room).has("Linen 60 m 40 m 100 m €20 €2,000")

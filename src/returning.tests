@@ -1,9 +1,8 @@
 // Leaving a preview, and coming back to it with the browser's Back or Forward.
 import test_tabs { BrowserTab, TabStorageArea, css, wait }
 import server/scenarios
-import ./buying { approved }
 import ./cuts
-import ./deciding { drop, dropped, previewing }
+import ./deciding { drop, previewing }
 import ./main { play }
 import ./offers { buy }
 import ./testing/accounts { end_session, sign_in_by_form }
@@ -18,7 +17,7 @@ fn warning(tab: BrowserTab) -> Text { tab.texts(css(".change p")).join(" ") }
 
 fn expect_refusal(room: Showroom, tab: BrowserTab) {
   drop(tab)
-  expect dropped(room) == [] and approved(room) == []
+  expect room.dropped() == [] and room.approved() == []
   expect tab.has_text(css("#cut"), "Nothing was cut")
 }
 
@@ -38,7 +37,7 @@ test "after Back, a changed cut is pointed out and refused once, and keeps its n
     expect warning(tab) == if is_changed { takes_trousers } else { "" }
     if is_changed { expect_refusal(room, tab) }
     drop(tab)
-    expect dropped(room) == [if is_changed { (6, 133_600) } else { (5, 118_600) }]
+    expect room.dropped() == [if is_changed { (6, 133_600) } else { (5, 118_600) }]
     expect room.ann.send(Server.cuts.history())[0].note == "Five styles, agreed"
   })
 }
@@ -55,7 +54,7 @@ test "after Back, surplus whose cost has changed isn't approved at the first pre
     expect warning(tab).ends_with("The cost of its surplus went from €7,000 to €14,000.")
     expect_refusal(room, tab)
     drop(tab)
-    expect approved(room) == ["Tweed 175.00 for 14000.00"]
+    expect room.approved() == ["Tweed 175.00 for 14000.00"]
   })
 }
 
@@ -73,7 +72,7 @@ test "a warning that was left is there after Back, and one press is refused"
     expect warning(tab) == takes_trousers
     expect_refusal(room, tab)
     drop(tab)
-    expect dropped(room) == [(6, 133_600)]
+    expect room.dropped() == [(6, 133_600)]
   })
 }
 
@@ -114,7 +113,7 @@ test "whatever happens while the director is away, Back refuses one press just i
 
     if is_changed { expect_refusal(room, tab) }
     drop(tab)
-    expect dropped(room) == [if is_changed { (6, 133_600) } else { (5, 118_600) }]
+    expect room.dropped() == [if is_changed { (6, 133_600) } else { (5, 118_600) }]
   })
 }
 
@@ -149,7 +148,7 @@ test "if Back has drawn the old chain and the new one is slow to come, just one 
     is_hasty = each(false, true)
     if is_hasty { drop(tab) }
     wait(30s)
-    expect warning(tab) == takes_trousers and dropped(room) == []
+    expect warning(tab) == takes_trousers and room.dropped() == []
     if is_hasty {
       expect tab.screen().contains("Nothing was cut")
     } else {
@@ -158,7 +157,7 @@ test "if Back has drawn the old chain and the new one is slow to come, just one 
     }
 
     drop(tab)
-    expect dropped(room) == [(6, 133_600)]
+    expect room.dropped() == [(6, 133_600)]
   })
 }
 
@@ -227,7 +226,7 @@ test "Back goes on with a preview even if the page has to be loaded again"
     expect warning(tab) == takes_trousers
     expect_refusal(room, tab)
     drop(tab)
-    expect dropped(room) == [(6, 133_600)]
+    expect room.dropped() == [(6, 133_600)]
   })
 }
 
@@ -338,6 +337,6 @@ test "wherever the director goes, each preview warns of its changes and refuses 
     while journey.at > 0 { journey.make(:back, room, tab) }
     journey.make(:press, room, tab)
     drop(tab)
-    expect dropped(room) == [if journey.is_lowered { (6, 133_600) } else { (5, 118_600) }]
+    expect room.dropped() == [if journey.is_lowered { (6, 133_600) } else { (5, 118_600) }]
   })
 }

@@ -5,9 +5,6 @@ import ./categories { CategoryDetails }
 import ./collection
 import ./fabrics
 import ./main { play }
-import ./people
-import ./styles
-import ./worksheet
 import ./testing/accounts { invited, joined, signed_in }
 import ./testing/showroom { Showroom, open_showroom }
 
@@ -51,10 +48,8 @@ fn load_for_bo(edit room: Showroom) {
   room.director.send(Server.sample.load())
   for it in room.bo.send(Server.fabrics.list()) { room.ids[it.fabric.details.name] = it.fabric.id }
   for it in room.bo.send(Server.categories.list()) { room.ids[it.details.name] = it.id }
-  bo_id = room.director.send(Server.people.list()).first_where(it => it.name == "bo")?.id
-  jackets = CategoryDetails { name: "Jackets" }
-  change = Edit.of(jackets, CategoryDetails { ..jackets, merchandiser_id: bo_id })
-  _ = room.director.send(Server.categories.update(room.id("Jackets"), change))
+  for it in room.bo.send(Server.collection.overview()).styles { room.ids[it.name] = it.id }
+  room.hand_over("Jackets", to: "bo")
 }
 
 fn add_jacket(edit room: Showroom, name: Str) {
@@ -114,13 +109,8 @@ test "the answer removes the sample just if its question counted every added sty
     if added == 2 { _ = room.cut("Blazer 0") }
 
     // Renaming one of the sample's styles, or taking its name, has no effect on which were added.
-    line = copy room.bo.send(Server.worksheet.of_category(room.id("Jackets"))).lines
-        .first_where(it => it.details.name == "Brera jacket")
-      else panic("it's in the sample")
-    var renamed = copy line.details
-    renamed.name = "Our jacket"
-    _ = room.bo.send(Server.styles.update(line.id, Edit.of(line.details, renamed)))
-    room.ids["Our jacket"] = line.id
+    room.edit_style(room.bo, "Brera jacket", it => { it.name = "Our jacket" })
+    room.ids["Our jacket"] = room.id("Brera jacket")
 
     tab = room.director.open_tab("/")
     ask(tab, ["Nobody has added any styles", "added 1 style ", "added 2 styles"][added])

@@ -26,9 +26,7 @@ test "only the merchandiser of a category adds to it or edits its styles" with s
 test "a merchandiser whose category is taken away can no longer edit it" with scenarios {
   play(() => {
     room = open_showroom()
-    was = copy room.director.send(Server.categories.list())[0].details
-    change = Edit.of(was, CategoryDetails { name: "Tailoring" })
-    _ = room.director.send(Server.categories.update(room.id("Tailoring"), change))
+    room.hand_over("Tailoring", to: none)
     expect room.set_quantity(room.ann, "Jacket", 100, 1) fails e and e.kind is :forbidden
   })
 }

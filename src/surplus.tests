@@ -50,8 +50,7 @@ test "only what a short fabric lacks is approved, at its price" with scenarios {
     room.set_quantity(room.ann, "Trousers", 200, 101)
     expect room.approve("Flannel", 73.75, 1) fails e
       and e.message.ends_with("Flannel has no price.")
-    room.add_fabric("Linen", 100)
-    room.set_price("Linen", 10)
+    room.add_fabric("Linen", 100, price: 10)
     expect room.approve("Linen", 100, 10) fails e and e.message.contains("no style in the plan")
   })
 }

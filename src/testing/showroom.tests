@@ -20,10 +20,13 @@ import ../collection
 import ../cuts
 import ../fabrics { FabricDetails }
 import ../plan { Status }
-import ../styles { StyleDetails }
+import ../styles { SavedStyle, StyleDetails }
 import ../surplus
 import ../what_if
-import ./accounts { invited, signed_in }
+import ../worksheet
+import ./accounts { id_of, invited, signed_in }
+
+pub const all_six = "Jacket, Skirt, Trousers, Blouse, Dress, Vest"
 
 // Ann looks after Tailoring, and Bo after Soft. `ids` has each row's id, by its name.
 pub data Showroom { director: TestClient, ann: TestClient, bo: TestClient, ids: Map<Text, Text> }
@@ -54,14 +57,23 @@ pub fn open_priced_showroom() -> Showroom {
   room
 }
 
+pub fn Showroom.id(self, name: Str) -> Text { @ids.get(name) else panic("there's no {name}") }
+
+// ## Categories and fabrics
+
 pub fn add_category(director: TestClient, name: Str, merchandiser_id: Text? = none) -> Text {
   director.send(Server.categories.add(CategoryDetails { name, merchandiser_id }))
 }
 
-pub fn Showroom.id(self, name: Str) -> Text { @ids.get(name) else panic("there's no {name}") }
+pub fn Showroom.hand_over(self, category: Str, to: Text?) {
+  listed = @director.send(Server.categories.list()).filter(it => it.id == @id(category))
+  merchandiser_id = to.map(name => id_of(@director, name))
+  change = Edit.of(listed[0].details, CategoryDetails { ..listed[0].details, merchandiser_id })
+  _ = @director.send(Server.categories.update(@id(category), change))
+}
 
-pub fn Showroom.add_fabric(edit self, name: Str, minimum: Int) {
-  details = FabricDetails { name, mill: "Biella", minimum }
+pub fn Showroom.add_fabric(edit self, name: Str, minimum: Int, price: MeterPrice? = none) {
+  details = FabricDetails { name, mill: "Biella", minimum, price }
   @ids[name] = @director.send(Server.fabrics.add(details))
 }
 
@@ -75,6 +87,8 @@ pub fn Showroom.edit_fabric(self, name: Str, change: fn(edit FabricDetails)) {
 pub fn Showroom.set_price(self, fabric: Str, price: MeterPrice?) {
   @edit_fabric(fabric, details => { details.price = price })
 }
+
+// ## Styles
 
 pub fn Showroom.details(
   self,
@@ -94,9 +108,47 @@ pub fn Showroom.add_style(edit self, category: Str, details: StyleDetails) {
   @ids[details.name] = if category == "Tailoring" { @ann.send(adding) } else { @bo.send(adding) }
 }
 
+// The style as it's saved now.
+pub fn Showroom.saved(self, style: Str) -> SavedStyle {
+  lines = @ann.send(Server.categories.list())
+    .flat_map(category => @ann.send(Server.worksheet.of_category(category.id)).lines)
+  line = lines.first_where(it => it.id == @id(style)) else panic("{style} has been removed")
+  SavedStyle { id: line.id, details: line.details }
+}
+
+pub fn Showroom.edit_style(self, by: TestClient, style: Str, change: fn(edit StyleDetails)) {
+  saved = @saved(style)
+  var details = copy saved.details
+  change(edit details)
+  _ = by.send(Server.styles.update(saved.id, Edit.of(saved.details, details)))
+}
+
 pub fn Showroom.set_quantity(self, by: TestClient, style: Str, was: Quantity, now: Quantity) {
   _ = by.send(Server.styles.set_quantity(@id(style), Edit.of(was, now)))
 }
+
+pub fn Showroom.styles_that_are(self, status: Status) -> Text {
+  styles = @ann.send(Server.collection.overview()).styles
+  styles.filter(style => style.status == status).map(style => style.name).join(", ")
+}
+
+// ## Surplus
+
+// Returns the approval's id.
+pub fn Showroom.approve(self, fabric: Str, length: Lacking, price: MeterPrice) -> Text {
+  @director.send(Server.surplus.approve(@id(fabric), Seen.of(Lot { length, price })))
+}
+
+// Each approval that stands, and its cost.
+pub fn Showroom.approved(self) -> List<Text> {
+  listed = @ann.send(Server.fabrics.list()).sorted_by(it => it.fabric.details.name[..])
+  listed.flat_map(card => {
+    standing = card.approvals.filter(it => it.withdrawn is none)
+    standing.map(it => "{card.fabric.details.name} {it.lot.length} for {it.lot.cost()}")
+  })
+}
+
+// ## Cuts
 
 pub fn Showroom.preview(self, style: Str, buying: [Str] = []) -> Chain {
   @preview_all([style], buying)
@@ -107,19 +159,18 @@ pub fn Showroom.preview_all(self, styles: [Str], buying: [Str] = []) -> Chain {
   @director.send(Server.what_if.preview(cut_ids, buy_ids)).chain
 }
 
-pub fn Showroom.styles_that_are(self, status: Status) -> Text {
-  styles = @ann.send(Server.collection.overview()).styles
-  styles.filter(style => style.status == status).map(style => style.name).join(", ")
-}
-
-// Returns the approval's id.
-pub fn Showroom.approve(self, fabric: Str, length: Lacking, price: MeterPrice) -> Text {
-  @director.send(Server.surplus.approve(@id(fabric), Seen.of(Lot { length, price })))
-}
-
-// These return the cut's id.
+// These three return the cut's id.
 pub fn Showroom.cut(self, style: Str, buying: [Str] = []) -> Text { @cut_all([style], buying) }
 
 pub fn Showroom.cut_all(self, styles: [Str], buying: [Str] = []) -> Text {
-  @director.send(Server.cuts.make(Seen.of(@preview_all(styles, buying)), ""))
+  @cut_as_previewed(@preview_all(styles, buying))
+}
+
+pub fn Showroom.cut_as_previewed(self, chain: Chain) -> Text {
+  @director.send(Server.cuts.make(Seen.of(chain), ""))
+}
+
+// The styles and the sales that each cut has dropped.
+pub fn Showroom.dropped(self) -> List<(Int, Int)> {
+  @ann.send(Server.cuts.history()).map(it => (Int(it.chain.losses().size), it.chain.sales()))
 }
