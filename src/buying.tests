@@ -1,3 +1,4 @@
+// What a cut buys and approves, on the server. buying_on_page.tests does it through the page.
 import calls { Edit, Seen }
 import tasks
 import server/scenarios

@@ -3,7 +3,7 @@ import tasks
 import server/scenarios { kill, start }
 import ./collection
 import ./main { play }
-import ./styles { StyleDetails }
+import ./styles
 import ./what_if
 import ./testing/accounts { invited }
 import ./testing/showroom { Showroom, all_six, open_showroom }

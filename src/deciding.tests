@@ -4,13 +4,9 @@ import server/scenarios { TestClient }
 import ./cuts
 import ./main { play }
 import ./people
-import ./what_if { rounds }
 import ./testing/accounts { end_session, invited, sign_in_by_form }
-import ./testing/showroom { Showroom, open_showroom }
-
-pub fn previewing(room: Showroom, style: Str) -> BrowserTab {
-  room.director.open_tab("/what-if/{room.id(style)}")
-}
+import ./testing/preview_page { also_drop, drop, previewing, rounds }
+import ./testing/showroom { open_showroom }
 
 test "the director cuts with a note, and everyone can read the chain that was previewed"
     with scenarios, test_tabs {
@@ -117,12 +113,6 @@ test "an undo that's refused says which cut to undo first" with scenarios, test_
 }
 
 // ## Signing in again
-
-// Says yes to the question, after asking for it if it isn't open yet.
-pub fn drop(tab: BrowserTab) {
-  if not tab.is_visible(role(:button, "Drop")) { tab.click(css("#cut button")) }
-  tab.click("Drop")
-}
 
 test "after signing in again, the first press is refused just if the chain has changed"
     with scenarios, test_tabs {
@@ -272,11 +262,6 @@ test "a director who loads the preview again starts from the chain as it is then
 }
 
 // ## The note
-
-pub fn also_drop(tab: BrowserTab, style: Str) {
-  tab.type("Styles to drop", style)
-  tab.click(role(:option, style))
-}
 
 test "the director's note stays when another style is added to the cut" with scenarios, test_tabs {
   play(() => {

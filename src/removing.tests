@@ -6,7 +6,7 @@ import server/scenarios { TestClient, anonymous, kill, start }
 import ./collection
 import ./cuts
 import ./main { play }
-import ./styles { SavedStyle, StyleDetails }
+import ./styles { SavedStyle }
 import ./testing/showroom { Showroom, all_six, open_priced_showroom }
 
 fn add_second_jacket(edit room: Showroom) {

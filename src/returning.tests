@@ -2,10 +2,9 @@
 import test_tabs { BrowserTab, TabStorageArea, css, wait }
 import server/scenarios
 import ./cuts
-import ./deciding { drop, previewing }
 import ./main { play }
-import ./offers { buy }
 import ./testing/accounts { end_session, sign_in_by_form }
+import ./testing/preview_page { buy, drop, previewing }
 import ./testing/showroom { Showroom, open_priced_showroom }
 
 const takes_trousers = "This has changed while you were looking. It now also takes Trousers. The sales lost went from €118,600 to €133,600."

@@ -1,7 +1,7 @@
 import calls { Edit }
 import test_tabs { BrowserTab, css, wait }
 import server/scenarios
-import ./categories { CategoryDetails }
+import ./categories
 import ./collection
 import ./fabrics
 import ./main { play }

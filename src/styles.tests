@@ -1,6 +1,6 @@
 import calls { Seen }
 import server/scenarios { anonymous, kill, start }
-import ./categories { CategoryDetails }
+import ./categories
 import ./main { play }
 import ./testing/showroom { open_showroom }
 

@@ -2,8 +2,8 @@ import tasks
 import test_tabs { BrowserTab, css, wait }
 import server/scenarios { kill, start }
 import ./main { play }
-import ./what_if { rounds }
 import ./testing/accounts { invited }
+import ./testing/preview_page { rounds }
 import ./testing/showroom { Showroom, open_priced_showroom }
 
 // Tweed is 50 m short, which puts all but the trousers at risk.
@@ -79,7 +79,7 @@ test "of two directors who approve the same meters at once, only one does" with 
 
 // ## On the page
 
-pub fn approvals(tab: BrowserTab) -> List<Text> { tab.texts(css(".approvals li")) }
+fn approvals(tab: BrowserTab) -> List<Text> { tab.texts(css(".approvals li")) }
 
 test "a price is asked for first, and an answer is refused once the meters have changed"
     with scenarios, test_tabs {

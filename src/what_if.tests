@@ -1,9 +1,8 @@
 import test_tabs { BrowserTab, css, role }
 import server/scenarios
 import ./main { play }
+import ./testing/preview_page { rounds }
 import ./testing/showroom { open_showroom }
-
-pub fn rounds(tab: BrowserTab) -> List<Text> { tab.texts(css(".rounds > li")) }
 
 test "the preview has each round, its cause and what it costs" with scenarios, test_tabs {
   play(() => {

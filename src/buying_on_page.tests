@@ -1,21 +1,11 @@
-// Buying up to a minimum with a cut, through the page.
+// Choosing a preview's offers, and cutting with them, through the page. offers_on_page.tests has
+// what's offered, and buying.tests what the server then buys.
 import test_tabs { BrowserTab, css, wait }
 import server/scenarios
-import ./deciding { also_drop, drop, previewing }
 import ./main { play }
-import ./what_if { rounds }
 import ./testing/accounts { end_session, invited, sign_in_by_form, signed_in }
+import ./testing/preview_page { also_drop, buy, choices, drop, falling, offers, previewing }
 import ./testing/showroom { open_priced_showroom }
-
-pub fn buy(tab: BrowserTab, fabric: Str) { tab.click("Buy up to the minimum of {fabric}") }
-
-fn falling(tab: BrowserTab) -> Text { tab.texts(css(".rounds ul strong")).join(", ") }
-fn choices(tab: BrowserTab) -> List<Text> { tab.texts(css(".choices li")) }
-
-// Each offer, from where it speaks of buying.
-fn offers(tab: BrowserTab) -> List<Text> {
-  tab.texts(css(".rescues li")).map(text => Text(text.cut_text(" buy ").1 else text))
-}
 
 test "each choice redraws the chain, and the cut approves what its question and record show"
     with scenarios, test_tabs {
@@ -24,18 +14,18 @@ test "each choice redraws the chain, and the cut approves what its question and 
     tab = previewing(room, "Jacket")
     tab.type("Note for the team", "The tweed is worth it.")
     expect falling(tab) == "Jacket, Skirt, Blouse, Dress, Vest"
-    expect offers(tab) == [
+    expect offers(tab).values() == [
       "175 m for €7,000, at €40 a meter. Keeps 4 styles and €68,600 Buy up to the minimum",
       "70 m for €2,275, at €32.50 a meter. Keeps 2 styles and €29,000 Buy up to the minimum",
     ]
 
     buy(tab, "Silk")
     expect falling(tab) == "Jacket, Skirt, Blouse"
-    expect offers(tab)
+    expect offers(tab).values()
       == ["175 m for €7,000, at €40 a meter. Keeps 2 styles and €39,600 Buy up to the minimum"]
     buy(tab, "Tweed")
     tab.reload()
-    expect falling(tab) == "Jacket" and offers(tab) == []
+    expect falling(tab) == "Jacket" and offers(tab).is_empty()
     expect choices(tab) == [
       "Buying Tweed 175 m for €7,000, at €40 a meter Take back",
       "Silk buys nothing The chain doesn't need it. Take back",
@@ -130,41 +120,6 @@ test "the first press is refused just if the surplus or its cost has changed"
   })
 }
 
-test "the offer is what the fabric lacks once the whole chain has run" with scenarios, test_tabs {
-  play(() => {
-    var room = open_priced_showroom()
-    room.add_style("Soft", room.details("Scarf", "Tweed", 40, 0.5, 50, needs: "Jacket"))
-    tab = previewing(room, "Jacket")
-    expect rounds(tab)[1].starts_with("Round 1 Tweed is 155 m short")
-    expect offers(tab)[0].starts_with("175 m for €7,000")
-    buy(tab, "Tweed")
-    expect falling(tab) == "Jacket, Scarf"
-    expect tab.texts(css(".stats > div"))[1] == "Sales lost €52,000 of €150,600 expected"
-  })
-}
-
-test "an offer with no price asks for one, which a director can set there"
-    with scenarios, test_tabs {
-  play(() => {
-    room = open_priced_showroom()
-    ann = room.ann.open_tab(
-      "/what-if/{room.id("Trousers")},buy-{room.id("Flannel")}",
-      browser: "ann",
-    )
-    expect falling(ann) == "Trousers, Vest" and ann.count(css(".rescues button")) == 0
-    expect offers(ann)
-      == ["the 200 m that it lacks, a director has to give it a price. Keeps 1 style and €5,000"]
-
-    tab = previewing(room, "Trousers")
-    tab.click("Set a price for Flannel")
-    tab.type("Price per meter (€)", "18,30")
-    tab.click("Save")
-    buy(tab, "Flannel")
-    drop(tab)
-    expect room.approved() == ["Flannel 200.00 for 3660.00"]
-  })
-}
-
 test "a choice that keeps no style buys nothing" with scenarios, test_tabs {
   play(() => {
     room = open_priced_showroom()
@@ -178,43 +133,12 @@ test "a choice that keeps no style buys nothing" with scenarios, test_tabs {
   })
 }
 
-test "two fabrics that only keep a style together are both offered" with scenarios, test_tabs {
-  play(() => {
-    room = open_priced_showroom()
-    room.edit_style(room.ann, "Skirt", it => { it.partner_id = room.id("Blouse") })
-    tab = room.director.open_tab("/what-if/{room.id("Jacket")},{room.id("Dress")}")
-    kept = "Keeps 2 styles and €39,600"
-    expect offers(tab) == [
-      "175 m for €7,000, at €40 a meter. {kept}, but only if Silk is saved too Buy up to the minimum",
-      "130 m for €4,225, at €32.50 a meter. {kept}, but only if Tweed is saved too Buy up to the minimum",
-    ]
-
-    buy(tab, "Tweed")
-    expect choices(tab)[0].starts_with("Tweed buys nothing")
-    expect offers(tab)[1] == "130 m for €4,225, at €32.50 a meter. {kept} Buy up to the minimum"
-    buy(tab, "Silk")
-    drop(tab)
-    expect room.approved() == ["Silk 130.00 for 4225.00", "Tweed 175.00 for 7000.00"]
-    expect room.styles_that_are(:in_plan) == "Skirt, Trousers, Blouse"
-  })
-}
-
-test "a fabric whose styles would fall anyway isn't offered" with scenarios, test_tabs {
-  play(() => {
-    room = open_priced_showroom()
-    tab = room.director.open_tab("/what-if/{room.id("Skirt")},{room.id("Dress")}")
-    expect tab.texts(css(".threads .fabric text")).has("Silk")
-    expect offers(tab)
-      == ["200 m for €8,000, at €40 a meter. Keeps 1 style and €50,000 Buy up to the minimum"]
-  })
-}
-
 test "in the sample, 326 m of tweed keep all but the Brera jacket" with scenarios, test_tabs {
   play(() => {
     tab = signed_in("director").open_tab("/")
     tab.click("Load a sample collection")
     tab.click(css("a.style", showing: "Brera jacket"))
-    expect offers(tab)[0]
+    expect offers(tab).values()[0]
       == "326 m for €12,388, at €38 a meter. Keeps 9 styles and €335,700 Buy up to the minimum"
     buy(tab, "Herringbone tweed")
     drop(tab)
