@@ -1,7 +1,9 @@
 // Choosing a preview's offers, and cutting with them, through the page. offers_on_page.tests has
 // what's offered, and buying.tests what the server then buys.
+import calls { Edit }
 import test_tabs { BrowserTab, css, wait }
 import server/scenarios
+import ./account
 import ./main { play }
 import ./testing/accounts { end_session, invited, sign_in_by_form, signed_in }
 import ./testing/preview_page { also_drop, buy, choices, drop, falling, offers, previewing }
@@ -150,5 +152,19 @@ test "in the sample, 326 m of tweed keep all but the Brera jacket" with scenario
     tab.click("Remove it all")
     tab.click("Load a sample collection")
     expect tab.count(css(".board li")) == 27
+  })
+}
+
+test "a cut and its approval show their director's present name" with scenarios, test_tabs {
+  play(() => {
+    room = open_priced_showroom()
+    _ = room.cut("Jacket", buying: ["Tweed"])
+    _ = room.director.send(Server.account.rename(Edit.of("Director", "Dina")))
+    tab = room.ann.open_tab("/decisions")
+    expect tab.texts(css(".decisions li"))
+      == ["Jacket Dina, Mar 1, 2027, 9:00 AM With €7,000 of surplus €50,000 1 style"]
+    tab.click("Fabrics")
+    expect tab.texts(css(".approvals li"))
+      == ["175 m for €7,000, at €40 a meter Approved by Dina, Mar 1, 2027, 9:00 AM"]
   })
 }

@@ -6,7 +6,7 @@ import ./main { play }
 import ./styles
 import ./what_if
 import ./testing/accounts { invited }
-import ./testing/showroom { Showroom, all_six, open_showroom }
+import ./testing/showroom { Showroom, all_six, open_priced_showroom, open_showroom }
 
 fn names_by_round(chain: Chain) -> List<Text> {
   chain.rounds.map(links => links.flat_map(link => link.losses).map(loss => loss.name).join(", "))
@@ -228,6 +228,23 @@ test "the refusal names the newest cut in the way, whatever the quantities are b
     }
 
     room.director.send(Server.cuts.undo(coat))
+  })
+}
+
+test "the refusal names the fabric as it's called now, unless a partner is missing too"
+    with scenarios {
+  play(() => {
+    var room = open_priced_showroom()
+    (partner, reason): (Str?, Str) = each(
+      (none, "Donegal fell short in the later cut of Jacket."),
+      (some("Jacket"), "Coat needs Jacket, which a later cut dropped."),
+    )
+
+    room.add_style("Tailoring", room.details("Coat", "Tweed", 100, 2, 600, needs: partner))
+    (coat, _) = (room.cut("Coat"), room.cut("Jacket"))
+    room.edit_fabric("Tweed", it => { it.name = "Donegal" })
+    expect room.director.send(Server.cuts.undo(coat)) fails e
+      and e.message == "{reason} Undo that cut first."
   })
 }
 

@@ -75,17 +75,31 @@ test "two fabrics that only keep a style together are both offered" with scenari
   })
 }
 
-// Adds Wool and Velvet, with minimums of 200 m at €10 a meter. Wool has 20 caps and the suit's
-// tops, and Velvet has 20 bags and 190 bottoms. Each piece takes 1 m, and the suit's two need each
-// other.
-fn open_with_suit(cap_needs: Str, bag_needs: Str, tops: Int) -> Showroom {
+// Each of these fabrics has a minimum of 200 m, at €10 a meter.
+fn open_with_fabrics(names: [Str]) -> Showroom {
   var room = open_priced_showroom()
-  for fabric in ["Wool", "Velvet"] { room.add_fabric(fabric, 200, price: 10) }
-  room.add_style("Tailoring", room.details("Cap", "Wool", 20, 1, 10, needs: cap_needs))
-  room.add_style("Tailoring", room.details("Bag", "Velvet", 20, 1, 10, needs: bag_needs))
-  room.add_style("Tailoring", room.details("Suit top", "Wool", tops, 1, 500))
-  room.add_style("Tailoring", room.details("Suit bottom", "Velvet", 190, 1, 300, needs: "Suit top"))
-  room.edit_style(room.ann, "Suit top", it => { it.partner_id = room.id("Suit bottom") })
+  for name in names { room.add_fabric(name, 200, price: 10) }
+  room
+}
+
+// Adds 20 pieces at €10, of 1 m each.
+fn add_accessory(edit room: Showroom, name: Str, fabric: Str, needs: Str) {
+  room.add_style("Tailoring", room.details(name, fabric, 20, 1, 10, needs: some(needs)))
+}
+
+// Adds a top in Wool at €500, and 190 bottoms at €300. Each takes 1 m, and needs the other.
+fn add_suit(edit room: Showroom, name: Str, tops: Int, bottoms_in: Str) {
+  (top, bottom) = ("{name} top", "{name} bottom")
+  room.add_style("Tailoring", room.details(top, "Wool", tops, 1, 500))
+  room.add_style("Tailoring", room.details(bottom, bottoms_in, 190, 1, 300, needs: top))
+  room.edit_style(room.ann, top, it => { it.partner_id = room.id(bottom) })
+}
+
+fn open_with_suit(cap_needs: Str, bag_needs: Str, tops: Int) -> Showroom {
+  var room = open_with_fabrics(["Wool", "Velvet"])
+  add_accessory(edit room, "Cap", "Wool", cap_needs)
+  add_accessory(edit room, "Bag", "Velvet", bag_needs)
+  add_suit(edit room, "Suit", tops, "Velvet")
   room
 }
 
@@ -183,7 +197,7 @@ test "an offer names each of the fabrics that it needs, even one with no price"
   play(() => {
     var room = open_with_suit("Jacket", "Jacket", 190)
     room.add_fabric("Lace", 200)
-    room.add_style("Tailoring", room.details("Cuff", "Lace", 20, 1, 10, needs: "Jacket"))
+    add_accessory(edit room, "Cuff", "Lace", "Jacket")
     room.add_style("Tailoring", room.details("Collar", "Lace", 190, 1, 10, needs: "Suit top"))
     tab = previewing(room, "Jacket")
     expect offers(tab)["Wool"] == keeping_the_suit("Velvet")
@@ -195,5 +209,29 @@ test "an offer names each of the fabrics that it needs, even one with no price"
     tab.reload()
     expect offers(tab)["Wool"] == keeping_the_suit("Velvet")
     expect offers(tab)["Velvet"].contains("a director has to give it a price")
+  })
+}
+
+test "of two groups that keep as much, an offer names the one that keeps the fabric's older style"
+    with scenarios, test_tabs {
+  play(() => {
+    fabrics: [Str] = ["Wool", "Velvet", "Lace"]
+    var room = open_with_fabrics(fabrics)
+    for fabric in fabrics { add_accessory(edit room, "{fabric} cap", fabric, "Jacket") }
+    (older, newer) = each(("Velvet", "Lace"), ("Lace", "Velvet"))
+    for fabric in [older, newer] { add_suit(edit room, "{fabric} suit", 95, fabric) }
+    expect offers(previewing(room, "Jacket"))["Wool"]
+      == "105 m for €1,050, at €10 a meter. Keeps 2 styles and €104,500, but only if {older} is saved too Buy up to the minimum"
+  })
+}
+
+test "offers are in the order of the chain, and then come the fabrics that it doesn't list"
+    with scenarios, test_tabs {
+  play(() => {
+    var room = open_with_fabrics(["Velvet", "Wool"])
+    add_accessory(edit room, "Cap", "Wool", "Jacket")
+    add_accessory(edit room, "Bag", "Velvet", "Blouse")
+    add_suit(edit room, "Suit", 190, "Velvet")
+    expect offers(previewing(room, "Jacket")).keys() == ["Tweed", "Wool", "Silk", "Velvet"]
   })
 }

@@ -226,3 +226,13 @@ test "a fabric's name stays in its cell, and can't run as a formula" with scenar
     expect download(tab, "Como") == [`'=Crêpe "no.1", light; soft | 300,00 | 32,50 | 9750,00`]
   })
 }
+
+test "a fabric's name that would be taken for a date has an apostrophe" with scenarios, test_tabs {
+  play(() => {
+    room = open_priced_showroom()
+    room.edit_fabric("Silk", it => { it.name = "2/60" })
+    tab = room.ann.open_tab("/orders")
+    tab.click("Download the order for Como")
+    expect tab.downloads()[0].text().lines()[1..] == [`"'2/60";300,00;32,50;9750,00`]
+  })
+}

@@ -253,6 +253,22 @@ test "only a category's merchandiser sees Remove, and not for a dropped style"
   })
 }
 
+test "a director who takes a category over removes its styles, and its merchandiser no longer can"
+    with scenarios, test_tabs {
+  play(() => {
+    room = open_priced_showroom()
+    room.hand_over("Tailoring", to: "director")
+    expect room.ann.send(Server.styles.remove(seen(room, "Trousers"), warned_of: 200)) fails e
+      and e.kind is :forbidden
+
+    tab = my_styles(room.director)
+    expect ask(tab, "Trousers").contains("Flannel would be 200 m short.")
+    tab.click("Remove")
+    expect room.styles_that_are(:in_plan) == "Jacket, Skirt, Blouse, Dress"
+    expect room.styles_that_are(:at_risk) == "Vest" and room.styles_that_are(:dropped) == ""
+  })
+}
+
 test "an answer removes nothing once the style has been edited, and says why"
     with scenarios, test_tabs {
   play(() => {
