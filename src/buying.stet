@@ -2,7 +2,7 @@
 import ../share/chain { Purchase }
 import ../share/cost { Lot }
 import ../share/values { Meters }
-import ./plan { Falls, Plan, length_of }
+import ./plan { Falls, Plan }
 
 // The chosen fabrics that can be bought. Any other id is ignored.
 pub fn priced_among(plan: Plan, chosen_ids: [Text]) -> List<Text> {
@@ -41,14 +41,14 @@ fn purchase_of(plan: Plan, falls: Falls, fabric_id: Text) -> Purchase? {
     purchase.fabric_id == fabric_id and plan.fabrics.get(fabric_id)?.price == purchase.lot.price
   }
 
-  (fabric, length) = (plan.fabric(fabric_id), try lack_of(plan, falls, fabric_id))
+  (fabric, length) = (plan.fabric(fabric_id), try short_by_after(plan, falls, fabric_id))
   Purchase { fabric_id, name: fabric.name, lot: Lot { length, price: try fabric.price } }
 }
 
-// Returns none if the chain doesn't reach the fabric, leaves enough of it, or takes all its styles.
-pub fn lack_of(plan: Plan, falls: Falls, fabric_id: Str) -> Meters? {
+// What the fabric is short by once these styles have fallen. Returns none if the chain doesn't
+// reach it, since a cut leaves such a fabric alone even if it was short to begin with.
+pub fn short_by_after(plan: Plan, falls: Falls, fabric_id: Str) -> Meters? {
   users = plan.made_of(fabric_id)
   kept = users.filter(entry => not falls.has(entry.id))
-  lacking = plan.fabric(fabric_id).least_length() - length_of(kept) - plan.surplus(fabric_id)
-  if kept.size == users.size or lacking <= 0 or kept.is_empty() { none } else { lacking }
+  if kept.size == users.size { none } else { plan.short_by_keeping(fabric_id, kept) }
 }

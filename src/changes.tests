@@ -5,7 +5,7 @@ import ./buying
 import ./surplus
 import ./tracing
 import ./testing/model {
-  Chosen, Few, Several, Sketch, by_dina, model_approving, model_lack, model_lots, model_rounds,
+  Chosen, Few, Several, Sketch, by_dina, model_approving, model_short_by, model_lots, model_rounds,
   sketched_plan,
 }
 
@@ -85,7 +85,7 @@ fn take_step(edit db: State, step: Step) {
     :set_minimum(at, minimum) =>
       db.put_fabric("f{at}", Fabric { ..plan_of(db).fabric("f{at}"), minimum })
     :approve(at) => {
-      lot = surplus.lot_lacking(plan_of(db), "f{at}")
+      lot = surplus.lot_to_approve(plan_of(db), "f{at}")
       db.approve(("f{at}", "a{db.approvals.size()}"), lot, by_dina)
     }
     :withdraw(at) => db.withdraw(db.approvals.all().keys().get(at) else ("f0", "none"), by_dina)
@@ -152,9 +152,9 @@ fn model_step(season: Season, step: Step) -> Season? {
     :approve(at) => {
       is_needed =
         styles.any((_, style) => style.fall is none and style.details.fabric_id == "f{at}")
-      lack = model_lack(plan, "f{at}", [])
-      if not is_needed or lack <= 0 { return none }
-      lot = Lot { length: lack, price: try plan.fabric("f{at}").price }
+      short_by = model_short_by(plan, "f{at}", [])
+      if not is_needed or short_by <= 0 { return none }
+      lot = Lot { length: short_by, price: try plan.fabric("f{at}").price }
       approvals[("f{at}", "a{approvals.size}")] = Approval { lot, given: by_dina }
     }
     :withdraw(at) => {
@@ -181,7 +181,7 @@ fn model_short_fabrics(plan: Plan, rounds: [List<Text>]) -> List<Text> {
   for ids in rounds {
     for fabric_id in ids.map(id => plan.style(id).details.fabric_id) {
       is_reached = gone.any(id => plan.style(id).details.fabric_id == fabric_id)
-      if is_reached and model_lack(plan, fabric_id, gone) > 0 { found.push(fabric_id) }
+      if is_reached and model_short_by(plan, fabric_id, gone) > 0 { found.push(fabric_id) }
     }
 
     gone.extend(ids)

@@ -2,9 +2,8 @@
 import fields
 import server/backend { User }
 import ../share/looks { Color, Shape }
-import ../share/values { Meters }
 import ./account
-import ./plan { Falls, Plan, Status }
+import ./plan { Falls, Plan, ShortFabric, Status }
 import ./state { State, Style }
 
 // `also_lost` counts the other styles that would fall with this one. `sales_lost` has its own too.
@@ -28,7 +27,6 @@ pub data StyleRow {
 pub StyleRow is fields.Fields
 
 pub data Rail { key id: Text, name: Text, merchandiser: Text? }
-pub data ShortFabric { key id: Text, name: Text, short_by: Meters }
 pub data Overview { styles: List<StyleRow>, rails: List<Rail>, short_fabrics: List<ShortFabric> }
 
 export query overview(user: User, db: State) -> Overview {
@@ -41,8 +39,7 @@ export query overview(user: User, db: State) -> Overview {
       name: category.name,
       merchandiser: account.merchandiser_of(db, category),
     }),
-    short_fabrics: plan.short_fabric_ids()
-      .map(id => ShortFabric { id, name: plan.fabric(id).name, short_by: -plan.spare_length(id) }),
+    short_fabrics: plan.short_among(plan.fabrics.keys()),
   }
 }
 

@@ -4,8 +4,7 @@ import server/backend { User }
 import ../share/cost { cost_of }
 import ../share/looks { Color }
 import ../share/values { Euros, MeterPrice, Meters }
-import ./collection { ShortFabric }
-import ./plan { Falls, Plan, length_approved }
+import ./plan { Falls, Plan, ShortFabric, length_approved }
 import ./state { State }
 
 // `length` is what to order, of which `surplus` isn't planned. `at_risk` names the fabric's styles
@@ -89,13 +88,11 @@ fn mill_of(plan: Plan, at_risk: Falls, fabric_ids: [Text]) -> Mill {
   claim has_sound_orders(plan, result)
 
   orders = fabric_ids.filter_map(id => order_of(plan, at_risk, id))
-  short = fabric_ids
-    .filter(id => plan.spare_length(id) < 0)
-    .map(id => ShortFabric { id, name: plan.fabric(id).name, short_by: -plan.spare_length(id) })
+  short = plan.short_among(fabric_ids)
   Mill { name: plan.fabric(fabric_ids[0]).mill, orders, short, total: total_of(orders) }
 }
 
-// Returns none if the fabric is short.
+// Returns none if the fabric is below its minimum.
 fn order_of(plan: Plan, at_risk: Falls, id: Text) -> Order? {
   proved require plan.purchases.is_empty()
   claim if result is some(order) { follows_rule(plan, order) and does_no_harm(plan, order) }

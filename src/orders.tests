@@ -5,7 +5,7 @@ import ./cuts
 import ./main { play }
 import ./testing/accounts { joined }
 import ./testing/model {
-  Dropped, Grants, Several, Sketch, model_lack, model_length, model_surplus, sketched_plan,
+  Dropped, Grants, Several, Sketch, model_short_by, model_length, model_surplus, sketched_plan,
 }
 import ./testing/showroom { Showroom, open_priced_showroom }
 
@@ -21,11 +21,11 @@ test "each fabric that's needed is either short or ordered, as the model says" (
   for id, fabric in plan.fabrics {
     orders = book.mills.flat_map(mill => mill.orders).filter(order => order.id == id)
     short = book.mills.flat_map(mill => mill.short).filter(it => it.id == id).map(it => it.short_by)
-    (planned, lack) = (model_length(plan, id, []), model_lack(plan, id, []))
+    (planned, short_by) = (model_length(plan, id, []), model_short_by(plan, id, []))
     if not plan.styles.any((_, style) => style.fall is none and style.details.fabric_id == id) {
       expect orders == [] and short == []
-    } else if lack > 0 {
-      expect orders == [] and short == [lack]
+    } else if short_by > 0 {
+      expect orders == [] and short == [short_by]
     } else {
       length = max(planned.units, fabric.minimum * 100)
       expect orders.map(order => order.length.units) == [length] and short == []

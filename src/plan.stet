@@ -3,6 +3,7 @@ part plan_rule
 part proofs/plan
 
 import ../share/chain { Purchase }
+import ../share/shortage
 import ../share/values { Meters }
 import ./cascade { Piece, Web }
 import ./state { Approval, ApprovalKey, Category, Fabric, Style }
@@ -26,6 +27,8 @@ pub type Plan {
 
 // The round in which each style falls, by its id. Those that stay aren't in it.
 pub type Falls = Map<Text, Int>
+
+pub data ShortFabric { key id: Text, name: Text, short_by: Meters }
 
 // A style is at risk if its fabric is short, or if it would fall with one whose fabric is.
 pub type Status = in_plan | at_risk | dropped
@@ -121,21 +124,6 @@ pub fn Plan.surplus(self, fabric_id: Str) -> Meters {
   surplus_in(@approvals, @purchases, fabric_id)
 }
 
-// This is negative for a fabric that's below its minimum, even with its surplus.
-pub fn Plan.spare_length(self, fabric_id: Str) -> Meters {
-  @planned_length(fabric_id) + @surplus(fabric_id) - @fabric(fabric_id).least_length()
-}
-
-// Returns none if the style's fabric would hold without it, or no other style in the plan is on it.
-pub fn Plan.shortage_without(self, id: Str) -> Meters? {
-  claim (result?.units else 0) == @lack_without(id)
-
-  style = @style(id)
-  has_others = @made_of(style.details.fabric_id).any(entry => entry.id != id)
-  spare = @spare_length(style.details.fabric_id) - style.length()
-  if has_others and spare < 0 { -spare } else { none }
-}
-
 pub fn Plan.sales_of(self, ids: [Text]) -> Int { ids.sum(id => @style(id).sales()) }
 
 pub fn length_of(entries: [Entry]) -> Meters {
@@ -171,7 +159,42 @@ pub fn Plan.falls(self, cut_ids: [Text]) -> Falls {
   falls
 }
 
-// A fabric that no style needs isn't short, since none of it has to be ordered.
+pub fn Plan.with_no_minimum(self, fabric_ids: [Text]) -> Plan {
+  var fabrics = copy @fabrics
+  for id in fabric_ids { fabrics[id] = Fabric { ..@fabric(id), minimum: 0 } }
+  Plan(@categories, fabrics, @styles, @approvals, @purchases)
+}
+
+// ## Short fabrics
+
+// This is negative for a fabric that's below its minimum, even with its surplus.
+pub fn Plan.spare_length(self, fabric_id: Str) -> Meters {
+  @spare_with(fabric_id, @planned_length(fabric_id))
+}
+
+fn Plan.spare_with(self, fabric_id: Str, planned: Meters) -> Meters {
+  planned + @surplus(fabric_id) - @fabric(fabric_id).least_length()
+}
+
+// Returns none if the fabric isn't short.
+pub fn Plan.short_by(self, fabric_id: Str) -> Meters? {
+  @short_by_keeping(fabric_id, @made_of(fabric_id))
+}
+
+// The same, if only these of its styles were left.
+pub fn Plan.short_by_keeping(self, fabric_id: Str, kept: [Entry]) -> Meters? {
+  shortage.short_by(kept.size, @spare_with(fabric_id, length_of(kept)))
+}
+
+// The same for a style's fabric, if that style were removed.
+pub fn Plan.short_by_without(self, id: Str) -> Meters? {
+  claim (result?.units else 0) == @length_short_without(id)
+
+  style = @style(id)
+  other_count = @made_of(style.details.fabric_id).count(entry => entry.id != id)
+  shortage.short_by(other_count, @spare_length(style.details.fabric_id) - style.length())
+}
+
 pub fn Plan.short_fabric_ids(self) -> List<Text> {
   claim every id: Text {
     result.has(id)
@@ -180,7 +203,14 @@ pub fn Plan.short_fabric_ids(self) -> List<Text> {
         and any entry in @standing { entry.style.details.fabric_id == id })
   }
 
-  @fabrics.keys().filter(id => not @made_of(id).is_empty() and @spare_length(id) < 0)
+  @fabrics.keys().filter(id => @short_by(id) is not none)
+}
+
+// Those of these fabrics that are short, as the screens list them.
+pub fn Plan.short_among(self, fabric_ids: [Text]) -> List<ShortFabric> {
+  fabric_ids.filter_map(id => {
+    @short_by(id).map(short_by => ShortFabric { id, name: @fabric(id).name, short_by })
+  })
 }
 
 pub fn Plan.at_risk(self) -> Falls {
@@ -190,10 +220,4 @@ pub fn Plan.at_risk(self) -> Falls {
   fabric_ids = @short_fabric_ids()
   on_short_fabric = @standing.filter(entry => fabric_ids.has(entry.style.details.fabric_id))
   @falls(on_short_fabric.map(entry => entry.id))
-}
-
-pub fn Plan.with_no_minimum(self, fabric_ids: [Text]) -> Plan {
-  var fabrics = copy @fabrics
-  for id in fabric_ids { fabrics[id] = Fabric { ..@fabric(id), minimum: 0 } }
-  Plan(@categories, fabrics, @styles, @approvals, @purchases)
 }

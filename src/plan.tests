@@ -1,6 +1,6 @@
 // Compares a plan with the model, on generated collections.
 import ./testing/model {
-  Dropped, Few, Grants, Several, Sketch, model_lack, model_lost, model_rounds, model_standing,
+  Dropped, Few, Grants, Several, Sketch, model_short_by, model_lost, model_rounds, model_standing,
   sketched_plan,
 }
 
@@ -26,8 +26,9 @@ test "the styles at risk are those on a short fabric, and all that would fall wi
   grants: Grants,
 ) {
   plan = sketched_plan(sketches, minimums, dropped, grants)
-  on_short_fabric = model_standing(plan)
-    .filter(id => { model_lack(plan, plan.style(id).details.fabric_id, []) > 0 })
+  on_short_fabric = model_standing(plan).filter(id => {
+    model_short_by(plan, plan.style(id).details.fabric_id, []) > 0
+  })
 
   short_ids = Set.of(on_short_fabric.map(id => plan.style(id).details.fabric_id))
   expect Set.of(plan.short_fabric_ids()) == short_ids

@@ -64,7 +64,7 @@ pub spec fn Plan.is_reached(self, falls: Falls, round: Int, fabric_id: Str) -> B
 
 // How far below its minimum a style's fabric would be without it. That's 0 if the fabric would
 // hold, or no other style in the plan is on it.
-pub spec fn Plan.lack_without(self, id: Str) -> Int {
+pub spec fn Plan.length_short_without(self, id: Str) -> Int {
   style = @styles.get(id) else return 0
   fabric_id = style.details.fabric_id
   fabric = @fabrics.get(fabric_id) else return 0

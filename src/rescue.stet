@@ -73,7 +73,7 @@ fn joint_rescue_of(
     other_ids = group.filter(id => {
       id != fabric_id
         and not chosen_ids.has(id)
-        and buying.lack_of(plan, fewer_falls, id) is not none
+        and buying.short_by_after(plan, fewer_falls, id) is not none
     })
 
     rescues.push(Rescue { ..rescue, others: other_ids.map(id => plan.fabric(id).name) })
@@ -99,7 +99,8 @@ fn fabrics_needed_by(plan: Plan, falls: Falls, style_id: Str) -> List<Text>? {
 
 // What the fabric needs for just `fewer_falls` to fall. Returns none if that takes nothing of it.
 fn rescue_from(plan: Plan, falls: Falls, fewer_falls: Falls, fabric_id: Str) -> Rescue? {
-  (fabric, gap) = (plan.fabric(fabric_id), try buying.lack_of(plan, fewer_falls, fabric_id))
+  (fabric, short_by) =
+    (plan.fabric(fabric_id), try buying.short_by_after(plan, fewer_falls, fabric_id))
 
   // The style that takes the most fabric has to grow by the smallest share.
   kept = plan.made_of(fabric_id).filter(entry => not fewer_falls.has(entry.id))
@@ -107,11 +108,11 @@ fn rescue_from(plan: Plan, falls: Falls, fewer_falls: Falls, fabric_id: Str) -> 
   Rescue {
     fabric_id,
     fabric: details_of(fabric),
-    lacking: gap,
-    lower_minimum: (fabric.least_length() - gap).to_int(:down),
+    lacking: short_by,
+    lower_minimum: (fabric.least_length() - short_by).to_int(:down),
     style: biggest.name,
     quantity: biggest.quantity,
-    more: gap.units.ceil_div(biggest.meters_each.units),
+    more: short_by.units.ceil_div(biggest.meters_each.units),
     styles_kept: falls.size - fewer_falls.size,
     sales_kept: plan.sales_of(falls.keys().filter(id => not fewer_falls.has(id))),
   }

@@ -57,7 +57,7 @@ export query removal(user: User, db: State, id: Text) -> Removal {
     style: SavedStyle { id, details: style.details },
     sales: style.sales(),
     fabric: plan.fabric(style.details.fabric_id).name,
-    short_by: plan.shortage_without(id),
+    short_by: plan.short_by_without(id),
   }
 }
 
@@ -81,7 +81,7 @@ export mutation remove(
     any plan: Plan {
       (old db).holds(plan)
         and plan.purchases.is_empty()
-        and succeeds == (plan.lack_without(asked.value.id) <= (warned_of?.units else 0))
+        and succeeds == (plan.length_short_without(asked.value.id) <= (warned_of?.units else 0))
     }
   }
 
@@ -96,7 +96,7 @@ export mutation remove(
   db.check_is_not_needed(id)  // This comes first, since asking again wouldn't get past it.
 
   plan = db.plan(user)
-  if (plan.shortage_without(id) else 0) > (warned_of else 0) {
+  if (plan.short_by_without(id) else 0) > (warned_of else 0) {
     fabric = plan.fabric(asked.value.details.fabric_id)
     fail calls.invalid(
       "Nothing was removed, because {fabric.name} would now be short by more than the question said. Press Remove again to see how much."

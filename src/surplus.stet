@@ -6,7 +6,7 @@ import ./plan { Plan }
 import ./state { Act, State }
 
 // What it would take to bring a short fabric up to its minimum.
-pub fn lot_lacking(plan: Plan, fabric_id: Str) -> Lot {
+pub fn lot_to_approve(plan: Plan, fabric_id: Str) -> Lot {
   claim if succeeds {
     plan.fabrics.get(fabric_id) is some(saved)
       and saved.price == result.price
@@ -16,18 +16,19 @@ pub fn lot_lacking(plan: Plan, fabric_id: Str) -> Lot {
 
   fabric = plan.fabrics.get(fabric_id)
     else fail calls.not_found("There's no such fabric. It may have been removed.")
-  if plan.made_of(fabric_id).is_empty() {
-    fail calls.invalid("Nothing was approved, since no style in the plan needs {fabric.name}.")
-  }
+  short_by = plan.short_by(fabric_id) else {
+    reason = if plan.made_of(fabric_id).is_empty() {
+      "no style in the plan needs {fabric.name}"
+    } else {
+      "{fabric.name} isn't short"
+    }
 
-  spare = plan.spare_length(fabric_id)
-  if spare >= 0 {
-    fail calls.invalid("Nothing was approved, since {fabric.name} isn't short.")
+    fail calls.invalid("Nothing was approved, since {reason}.")
   }
 
   price =
     fabric.price else fail calls.invalid("Nothing was approved, since {fabric.name} has no price.")
-  Lot { length: -spare, price }
+  Lot { length: short_by, price }
 }
 
 // Returns the approval's id.
@@ -41,11 +42,11 @@ export mutation approve(
   claim before State.approve(_, key, approved, _) {
     key.0 == fabric_id
       and approved == shown.value
-      and last lot_lacking returned lacking
-      and lacking == approved
+      and last lot_to_approve returned needed
+      and needed == approved
   }
 
-  lot = lot_lacking(db.plan(User.of_staff(director)), fabric_id)
+  lot = lot_to_approve(db.plan(User.of_staff(director)), fabric_id)
   shown.check_unchanged(
     lot,
     message: "Nothing was approved, because the meters or the price have changed since the question. Look at them again, and then decide.",

@@ -2,14 +2,15 @@
 import calls { Seen }
 import widgets/dialog
 import ../../share/cost { Lot }
+import ../../share/values { Meters }
 import ../../src/fabrics { ListedApproval, ListedFabric }
 import ../../src/surplus
 import ./figures { meters, money, priced, signed }
 
-pub view Approvals(listed: ListedFabric, is_short: Bool, is_director: Bool) {
+pub view Approvals(listed: ListedFabric, short_by: Meters?, is_director: Bool) {
   live fabric = listed.fabric
-  live lacking: Lot? = if is_short and @fabric.details.price is some(price) {
-    Lot { length: -listed.spare, price }
+  live to_approve: Lot? = if short_by is some(length) and @fabric.details.price is some(price) {
+    Lot { length, price }
   } else {
     none
   }
@@ -38,10 +39,10 @@ pub view Approvals(listed: ListedFabric, is_short: Bool, is_director: Bool) {
 
   if is_director {
     // If this button went, its open question would go too, with no word of why.
-    <button hidden={@lacking is none} on.click={await approve(@lacking else return)}>
-      if @lacking is some(lot) { "Approve {meters(lot.length)} for {money(lot.cost())}" }
+    <button hidden={@to_approve is none} on.click={await approve(@to_approve else return)}>
+      if @to_approve is some(lot) { "Approve {meters(lot.length)} for {money(lot.cost())}" }
     </button>
-    if is_short and @lacking is none {
+    if short_by is not none and @to_approve is none {
       <p class="muted">"To approve what it lacks, give it a price."</p>
     }
   }

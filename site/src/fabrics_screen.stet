@@ -2,6 +2,7 @@
 import calls
 import icons { Icon }
 import widgets/dialog
+import ../../share/shortage
 import ../../src/account
 import ../../src/fabrics { ListedFabric }
 import ./approvals { Approvals }
@@ -44,9 +45,9 @@ view FabricsScreen() at "/fabrics" in Shell {
 
 view FabricCard(listed: ListedFabric, is_director: Bool) {
   live details = listed.fabric.details
-  live is_short = not listed.styles.is_empty() and listed.spare < 0
+  live short_by = shortage.short_by(listed.styles.size, listed.spare)
 
-  <article class="card" class.short={@is_short}>
+  <article class="card" class.short={@short_by is not none}>
     <div class="title">
       <Swatch color={@details.color}/>
       <hgroup>
@@ -59,7 +60,7 @@ view FabricCard(listed: ListedFabric, is_director: Bool) {
       if is_director { <FabricButtons listed={listed}/> }
     </div>
     <Supply listed={listed}/>
-    <Approvals listed={listed} is_short={@is_short} is_director={is_director}/>
+    <Approvals listed={listed} short_by={@short_by} is_director={is_director}/>
     <ul>
       for style in listed.styles {
         <li>

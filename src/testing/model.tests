@@ -100,7 +100,7 @@ pub fn model_surplus(plan: Plan, fabric_id: Str) -> Meters {
 
 // How far a fabric is below its minimum without the styles that have gone. It's short if this is
 // above 0.
-pub fn model_lack(plan: Plan, fabric_id: Str, gone: [Text]) -> Meters {
+pub fn model_short_by(plan: Plan, fabric_id: Str, gone: [Text]) -> Meters {
   covered = model_length(plan, fabric_id, gone) + model_surplus(plan, fabric_id)
   Meters.units(plan.fabric(fabric_id).minimum * 100) - covered
 }
@@ -114,7 +114,7 @@ pub fn model_rounds(plan: Plan, cut_ids: [Text]) -> List<List<Text>> {
     next = model_standing(plan).filter(id => {
       details = plan.style(id).details
       is_reached = gone.any(other => plan.style(other).details.fabric_id == details.fabric_id)
-      is_short = model_lack(plan, details.fabric_id, gone) > 0
+      is_short = model_short_by(plan, details.fabric_id, gone) > 0
       is_alone = details.partner_id is some(partner_id) and gone.has(partner_id)
       not gone.has(id) and (is_alone or (is_reached and is_short))
     })
