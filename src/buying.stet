@@ -12,11 +12,16 @@ pub fn priced_among(plan: Plan, chosen_ids: [Text]) -> List<Text> {
   plan.fabrics.keys().filter(id => chosen.has(id) and plan.fabrics.get(id)?.price is not none)
 }
 
-// Returns the plan with what this cut would buy.
+// What would fall if these fabrics were saved, whatever that took.
 //
-// A later round may take more of a fabric, and buying one may leave another with no need. So this
-// follows the chain to its end as if none of the chosen had a minimum, and buys what they lack
-// then.
+// Making up a shortfall that a chain shows isn't always enough, since a later round may take more
+// of the fabric, and saving one may leave another with no need. So this follows the chain to its
+// end as if none of them had a minimum. What they're short by then is what it takes.
+pub fn falls_if_saved(plan: Plan, cut_ids: [Text], fabric_ids: [Text]) -> Falls {
+  plan.with_no_minimum(fabric_ids).falls(cut_ids)
+}
+
+// Returns the plan with what this cut would buy.
 pub fn with_choices(take plan: Plan, cut_ids: [Text], chosen_ids: [Text]) -> Plan {
   require plan.purchases.is_empty()
   claim identical(
@@ -31,7 +36,7 @@ pub fn with_choices(take plan: Plan, cut_ids: [Text], chosen_ids: [Text]) -> Pla
 
   fabric_ids = priced_among(plan, chosen_ids)
   if fabric_ids.is_empty() { return plan }
-  falls = plan.with_no_minimum(fabric_ids).falls(cut_ids)
+  falls = falls_if_saved(plan, cut_ids, fabric_ids)
   purchases = fabric_ids.filter_map(id => purchase_of(plan, falls, id))
   Plan(plan.categories, plan.fabrics, plan.styles, plan.approvals, purchases)
 }

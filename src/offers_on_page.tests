@@ -27,7 +27,7 @@ test "an offer with no price asks for one, which a director can set there"
       "/what-if/{room.id("Trousers")},buy-{room.id("Flannel")}",
       browser: "ann",
     )
-    expect falling(ann) == "Trousers, Vest" and ann.count(css(".rescues button")) == 0
+    expect falling(ann) == "Trousers, Vest" and ann.count(css(".offers button")) == 0
     expect offers(ann).values()
       == ["the 200 m that it lacks, a director has to give it a price. Keeps 1 style and €5,000"]
 
@@ -117,10 +117,10 @@ test "a joint offer names the fabric that it needs, and is true with just that o
     room = open_with_cape()
     tab = previewing(room, "Jacket")
     expect losses(tab) == "10, €211,000"
-    expect tab.texts(css(".rescues li", showing: "Save Wool")) == [
+    expect tab.texts(css(".offers li", showing: "Save Wool")) == [
       "Save Wool Ask Biella to accept 40 m, or sell 160 more of Suit top, which is now at 40 pieces. Or buy 160 m for €1,600, at €10 a meter. Keeps 2 styles and €77,000, but only if Velvet is saved too Buy up to the minimum",
     ]
-    expect tab.texts(css(".rescues li", showing: "Save Velvet")) == [
+    expect tab.texts(css(".offers li", showing: "Save Velvet")) == [
       "Save Velvet Ask Biella to accept 190 m, or sell 10 more of Suit bottom, which is now at 190 pieces. Or buy 10 m for €100, at €10 a meter. Keeps 2 styles and €77,000, but only if Wool is saved too Buy up to the minimum",
     ]
 

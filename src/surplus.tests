@@ -171,7 +171,7 @@ test "gauges, chains and advice count the surplus, and show the mill's own minim
       "Round 1 Tweed is 200 m short From 350 m to 150 m, plus 50 m of surplus. The minimum is 400 m. "
     )
     expect tab.texts(css(".threads .fabric text"))[..2] == ["Tweed", "200 m short"]
-    expect tab.texts(css(".rescues li"))[0].contains("accept 200 m, or sell 134 more of Skirt")
+    expect tab.texts(css(".offers li"))[0].contains("accept 200 m, or sell 134 more of Skirt")
 
     room.set_quantity(room.ann, "Skirt", 100, 240)
     tab.reload()

@@ -1,12 +1,13 @@
 // The preview of a cut. Anyone in the showroom may ask for one, and it saves nothing.
+import json { Json }
 import server/backend { User }
 import ../share/chain { Chain }
 import ../share/looks { Color }
 import ../share/values { Meters }
 import ./account
 import ./buying
+import ./offers { Offer, offers_beside }
 import ./plan { Falls, Plan, length_of }
-import ./rescue { Rescue, rescues_of }
 import ./state { State }
 import ./tracing
 
@@ -38,12 +39,14 @@ pub data Choice { key id: Text, name: Text }
 pub data Preview {
   chain: Chain,
   chosen_fabrics: List<Choice>,
-  rescues: List<Rescue>,
+  offers: List<Offer>,
   tolls: List<Toll>,
   survivors: List<Survivor>,
   standing: List<Choice>,
   planned_sales: Int,
 }
+
+pub Preview is Json { offers as "rescues" }  // Callers of the server know them by that name.
 
 export query chain(user: User, db: State, cut_ids: List<Text>) -> Chain {
   claim succeeds and db.leads_to(cut_ids, result) and result.purchases.is_empty()
@@ -65,13 +68,13 @@ export query preview(
   plan = buying.with_choices(saved, cut_ids, buy_ids)
   (falls, traced) = (plan.falls(cut_ids), tracing.chain_of(plan, cut_ids))
   tolls = plan.categories.keys().map(id => toll_of(db, plan, falls, id))
-  (to_buy, rescues) = (Set.of(buy_ids), rescues_of(saved, traced, buy_ids))
+  (to_buy, offers) = (Set.of(buy_ids), offers_beside(saved, traced, falls, buy_ids))
   Preview {
     chain: traced,
     chosen_fabrics: plan.fabrics.keys()
       .filter(id => to_buy.has(id))
       .map(id => Choice { id, name: plan.fabric(id).name }),
-    rescues,
+    offers,
     tolls: tolls.filter(toll => toll.lost > 0).sorted_by(toll => -toll.sales_lost),
     survivors: plan.fabrics.keys().filter_map(id => survivor_of(plan, falls, id)),
     standing: plan.standing.map(entry => Choice { id: entry.id, name: entry.style.details.name }),

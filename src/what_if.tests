@@ -25,7 +25,7 @@ test "the preview has each round, its cause and what it costs" with scenarios, t
     ]
     expect tab.texts(css(".threads .style text")) == ["Jacket", "Skirt", "Blouse", "Dress", "Vest"]
     expect tab.texts(css(".threads .fabric text")) == ["Tweed", "175 m short", "Silk", "70 m short"]
-    expect tab.texts(css(".rescues li")) == [
+    expect tab.texts(css(".offers li")) == [
       "Save Tweed Ask Biella to accept 225 m, or sell 117 more of Skirt, which is now at 150 pieces. To buy the 175 m that it lacks, a director has to give it a price. Keeps 4 styles and €68,600",
       "Save Silk Ask Biella to accept 180 m, or sell 24 more of Dress, which is now at 60 pieces. To buy the 70 m that it lacks, a director has to give it a price. Keeps 2 styles and €29,000",
     ]

@@ -10,8 +10,8 @@ import ../../src/what_if { Preview }
 import ./cut_form { ChangeNotice, CutForm }
 import ./figures { Stat, euros, pieces }
 import ./layout { Shell }
+import ./offer_list { OfferList }
 import ./previewing
-import ./rescues { Rescues }
 import ./rounds { Rounds, purchases_of }
 import ./threads { Threads }
 import ./what_if_aside { Survivors, Tolls }
@@ -92,8 +92,8 @@ view WhatIfScreen(ids: Text) at "/what-if/{ids}" in Shell {
     <div class="with-aside">
       <section><h2>"Round by round"</h2><Rounds chain={@chain}/></section>
       <aside>
-        if not @preview.rescues.is_empty() or not @preview.chosen_fabrics.is_empty() {
-          <Rescues
+        if not @preview.offers.is_empty() or not @preview.chosen_fabrics.is_empty() {
+          <OfferList
             preview={@preview}
             is_director={@is_director}
             on.choose={choose(styles_in(ids), value, is_from_ways: true)}

@@ -13,7 +13,7 @@ pub fn choices(tab: BrowserTab) -> List<Text> { tab.texts(css(".choices li")) }
 
 // The offers in their order, by their fabrics' names. Each is from where it speaks of buying.
 pub fn offers(tab: BrowserTab) -> Map<Text, Text> {
-  rows = tab.texts(css(".rescues li"))
+  rows = tab.texts(css(".offers li"))
   by_fabric = Map.of(rows, row => {
     fabric = row.cut_text(" Ask ").0.strip_prefix("Save ") else panic("an offer has a title")
     (Text(fabric), Text(row.cut_text(" buy ").1 else panic("an offer speaks of buying")))

@@ -2,13 +2,13 @@
 import locale
 import ../../share/cost { Lot }
 import ../../src/fabrics { SavedFabric }
-import ../../src/rescue { Rescue }
+import ../../src/offers { Offer }
 import ../../src/what_if { Choice, Preview }
 import ./fabric_forms { FabricEditor }
 import ./figures { euros, meters, pieces, priced }
 
 // `on.choose` gets the ids of all the fabrics that are then chosen.
-pub view Rescues(preview: Preview, is_director: Bool, on.choose: List<Text>) {
+pub view OfferList(preview: Preview, is_director: Bool, on.choose: List<Text>) {
   live chosen_ids = preview.chosen_fabrics.map(fabric => fabric.id)
 
   <section>
@@ -27,13 +27,13 @@ pub view Rescues(preview: Preview, is_director: Bool, on.choose: List<Text>) {
         </li>
       }
     </ul>
-    <ul class="list rescues">
-      for rescue in preview.rescues {
-        <RescueRow
-          rescue={rescue}
-          is_chosen={@chosen_ids.has(rescue.fabric_id)}
+    <ul class="list offers">
+      for offer in preview.offers {
+        <OfferRow
+          offer={offer}
+          is_chosen={@chosen_ids.has(offer.fabric_id)}
           is_director={is_director}
-          on.buy={on.choose(@chosen_ids + [rescue.fabric_id])}
+          on.buy={on.choose(@chosen_ids + [offer.fabric_id])}
         />
       }
     </ul>
@@ -41,7 +41,7 @@ pub view Rescues(preview: Preview, is_director: Bool, on.choose: List<Text>) {
 }
 
 view ChosenFabric(fabric: Choice, preview: Preview) {
-  live is_offered = preview.rescues.any(rescue => rescue.fabric_id == fabric.id)
+  live is_offered = preview.offers.any(offer => offer.fabric_id == fabric.id)
 
   <div>
     if preview.chain.purchases.first_where(it => it.fabric_id == fabric.id) is some(purchase) {
@@ -59,28 +59,28 @@ view ChosenFabric(fabric: Choice, preview: Preview) {
   </div>
 }
 
-view RescueRow(rescue: Rescue, is_chosen: Bool, is_director: Bool, on.buy) {
-  live fabric = rescue.fabric
+view OfferRow(offer: Offer, is_chosen: Bool, is_director: Bool, on.buy) {
+  live fabric = offer.fabric
   var is_pricing = false
 
   <li>
     <div>
       "Save {@fabric.name}"
       <small>
-        "Ask {@fabric.mill} to accept {locale.number(rescue.lower_minimum)} m, or sell {locale.number(rescue.more)} more of {rescue.style}, which is now at {pieces(rescue.quantity)}."
+        "Ask {@fabric.mill} to accept {locale.number(offer.lower_minimum)} m, or sell {locale.number(offer.more)} more of {offer.style}, which is now at {pieces(offer.quantity)}."
       </small>
       if @fabric.price is some(price) {
-        <small>"Or buy {priced(Lot { length: rescue.lacking, price })}."</small>
+        <small>"Or buy {priced(Lot { length: offer.short_by, price })}."</small>
       } else {
         <small>
-          "To buy the {meters(rescue.lacking)} that it lacks, a director has to give it a price."
+          "To buy the {meters(offer.short_by)} that it lacks, a director has to give it a price."
         </small>
       }
       <small class="success">
-        "Keeps {figures.styles(rescue.styles_kept)} and {euros(rescue.sales_kept)}"
-        if not rescue.others.is_empty() {
-          verb = if rescue.others.size == 1 { "is" } else { "are" }
-          ", but only if {locale.list(rescue.others)} {verb} saved too"
+        "Keeps {figures.styles(offer.styles_kept)} and {euros(offer.sales_kept)}"
+        if not offer.others.is_empty() {
+          verb = if offer.others.size == 1 { "is" } else { "are" }
+          ", but only if {locale.list(offer.others)} {verb} saved too"
         }
       </small>
       if @fabric.price is not none and not is_chosen {
@@ -103,7 +103,7 @@ view RescueRow(rescue: Rescue, is_chosen: Bool, is_director: Bool, on.buy) {
     </div>
     if @is_pricing {
       <FabricEditor
-        fabric={SavedFabric { id: rescue.fabric_id, details: @fabric }}
+        fabric={SavedFabric { id: offer.fabric_id, details: @fabric }}
         on.close={@is_pricing = false}
       />
     }

@@ -1,3 +1,4 @@
+// Compares the offers with the model, on generated plans. offers_on_page.tests has worked examples.
 import random
 import ../share/cost { Lot }
 import ./tracing
@@ -30,21 +31,23 @@ test "each way to save a fabric keeps what it promises, and any less would not" 
 ) {
   (plan, cut_id) = (sketched_plan(sketches, minimums, dropped, grants), "s{cut}")
   before = model_lost(plan, [cut_id])
+  falls = plan.falls([cut_id])
+  baseline = Baseline { saved: plan, cut_ids: [cut_id], chosen_ids: [], falls }
   for id, _ in plan.fabrics {
-    rescue = rescue_of(plan, [cut_id], plan.falls([cut_id]), id) else {
+    offer = baseline.offer_alone(id) else {
       expect model_lost(with_minimum(plan, id, 0), [cut_id]).size == before.size
       continue
     }
 
-    after = model_lost(with_minimum(plan, id, rescue.lower_minimum), [cut_id])
-    expect rescue.styles_kept == before.size - after.size
-    expect rescue.sales_kept == plan.sales_of(before.filter(style_id => not after.has(style_id)))
-    expect model_lost(with_more(plan, rescue.style, rescue.more), [cut_id]) == after
-    expect model_lost(with_surplus(plan, id, rescue.lacking), [cut_id]) == after
+    after = model_lost(with_minimum(plan, id, offer.lower_minimum), [cut_id])
+    expect offer.styles_kept == before.size - after.size
+    expect offer.sales_kept == plan.sales_of(before.filter(style_id => not after.has(style_id)))
+    expect model_lost(with_more(plan, offer.style, offer.more), [cut_id]) == after
+    expect model_lost(with_surplus(plan, id, offer.short_by), [cut_id]) == after
 
-    expect model_lost(with_minimum(plan, id, rescue.lower_minimum + 1), [cut_id]).size > after.size
-    expect model_lost(with_more(plan, rescue.style, rescue.more - 1), [cut_id]).size > after.size
-    expect model_lost(with_surplus(plan, id, rescue.lacking - 0.01), [cut_id]).size > after.size
+    expect model_lost(with_minimum(plan, id, offer.lower_minimum + 1), [cut_id]).size > after.size
+    expect model_lost(with_more(plan, offer.style, offer.more - 1), [cut_id]).size > after.size
+    expect model_lost(with_surplus(plan, id, offer.short_by - 0.01), [cut_id]).size > after.size
   }
 }
 
@@ -90,7 +93,10 @@ fn Previewed.chain(self, also_chosen: [Text] = []) -> Chain {
   tracing.chain_of(buying.with_choices(@plan, ["s0"], @chosen + also_chosen), ["s0"])
 }
 
-fn Previewed.offers(self) -> List<Rescue> { rescues_of(@plan, @chain(), @chosen) }
+fn Previewed.offers(self) -> List<Offer> {
+  falls = buying.with_choices(@plan, ["s0"], @chosen).falls(["s0"])
+  offers_beside(@plan, @chain(), falls, @chosen)
+}
 
 fn Previewed.is_bought(self, id: Text) -> Bool {
   @chosen.has(id) and @plan.fabric(id).price is not none
@@ -140,7 +146,7 @@ test "every offer is true when just the fabrics that it names are saved with it"
       if group.all(it => plan.fabric(it).price is not none) {
         chain = preview.chain(also_chosen: group)
         expect chain.losses().map(loss => loss.id).sorted() == after
-        expect chain.purchases.first_where(it => it.fabric_id == id)?.lot.length == offer.lacking
+        expect chain.purchases.first_where(it => it.fabric_id == id)?.lot.length == offer.short_by
       }
     }
   }
