@@ -33,7 +33,7 @@ pub view CutForm(chain: Chain, decision: deciding_on_cut, edit written: Text) {
       is_destructive: true,
     ) {
       id = await Server.cuts.make(decision.seen(), note) catch error {
-        if error.code == "changed_elsewhere" { decision.start_again() }
+        if error.code == "changed_elsewhere" { decision.report_refusal() }
         fail error
       }
 
@@ -59,9 +59,9 @@ pub view CutForm(chain: Chain, decision: deciding_on_cut, edit written: Text) {
 }
 
 pub view ChangeNotice(decision: deciding_on_cut) {
-  if decision.change is some(change) {
+  if decision.warning is some(warning) {
     <div class="alert warning change" role="status">
-      <p><strong>"This has changed while you were looking. "</strong> {change}</p>
+      <p><strong>"This has changed while you were looking. "</strong> {warning}</p>
       <button class="small" on.click={decision.acknowledge()}>"Got it"</button>
     </div>
   }

@@ -1,12 +1,13 @@
 // Signing in, which loads the page afresh at the same address.
 import ../../src/account
+import ./arrival
 import ./form_parts { Field }
 import ./garment { Garment }
-import ./previewing
 
 // What a visitor sees, whichever screen they asked for.
 pub view Welcome() {
-  task interrupt_preview { previewing.interrupt() }
+  // If this has taken a preview's place, that preview goes on afterwards.
+  task note_sign_in { arrival.note_sign_in() }
 
   <div class="welcome">
     <div class="row">
