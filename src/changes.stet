@@ -2,14 +2,19 @@
 // leave the rows at odds with one another.
 part of state
 
+// `alike_ids` has the rows whose names read like `name`. A row may always keep the name that it
+// has, since an earlier release let some be alike.
+fn check_name(kind: Str, id: Str, alike_ids: [Text], name: Text, saved_name: Text?) {
+  if saved_name != name and alike_ids.any(other_id => other_id != id) {
+    fail calls.invalid("There's already a {kind} with that name.", field: "name")
+  }
+}
+
 // ## Categories
 
 pub fn State.put_category(edit self, id: Str, take category: Category) {
   alike = @categories.all_with_key(it => it.name, as_read(category.name)).keys()
-  if @categories.get(id)?.name != category.name and alike.any(other_id => other_id != id) {
-    fail calls.invalid("There's already a category with that name.", field: "name")
-  }
-
+  check_name("category", id, alike, category.name, @categories.get(id)?.name)
   if category.merchandiser_id is some(user_id) { @check_is_free(user_id, id) }
   @categories.put(id, category)
 }
@@ -43,10 +48,7 @@ pub fn State.remove_person(edit self, user_id: Str) {
 
 pub fn State.put_fabric(edit self, id: Str, take fabric: Fabric) {
   alike = @fabrics.all_with_key(it => it.name, as_read(fabric.name)).keys()
-  if @fabrics.get(id)?.name != fabric.name and alike.any(other_id => other_id != id) {
-    fail calls.invalid("There's already a fabric with that name.", field: "name")
-  }
-
+  check_name("fabric", id, alike, fabric.name, @fabrics.get(id)?.name)
   @fabrics.put(id, fabric)
 }
 
@@ -90,10 +92,7 @@ pub fn State.put_style(edit self, id: Str, take style: Style) {
 
 fn State.check_style(self, id: Str, style: Style) {
   alike = @styles.all_with_key(it => it.name, as_read(style.details.name)).keys()
-  if @styles.get(id)?.details.name != style.details.name and alike.any(other_id => other_id != id) {
-    fail calls.invalid("There's already a style with that name.", field: "name")
-  }
-
+  check_name("style", id, alike, style.details.name, @styles.get(id)?.details.name)
   if not @fabrics.has(style.details.fabric_id) {
     fail calls.invalid("That fabric has been removed. Choose another.", field: "fabric_id")
   }

@@ -2,7 +2,7 @@
 import editing { Draft }
 import ../../share/looks { Color }
 import ../../src/fabrics { FabricDetails, SavedFabric }
-import ./form_parts { Field, FormButtons, FormDialog }
+import ./form_parts { Field, FormButtons, FormDialog, with_point }
 import ./garment { Swatch }
 
 pub view NewFabric(on.close) {
@@ -46,13 +46,12 @@ view FabricFields(edit draft: Draft<FabricDetails>) {
   <div class="pair">
     <Field label="Mill" value={edit @draft.mill} required/>
     <Field label="Minimum (meters)" inputmode="numeric" value={edit @draft.minimum} required/>
-    // Left to itself, the field would read a comma or a point by the browser's language.
     <Field
       label="Price per meter (€)"
       inputmode="decimal"
       placeholder="Optional"
       value={edit @draft.price}
-      on.input={editing.enter(edit @draft.price, value.trim().replace(",", "."), shown: value)}
+      on.input={editing.enter(edit @draft.price, with_point(value), shown: value)}
     />
   </div>
   <fieldset class="tiles">

@@ -5,6 +5,10 @@ import widgets/dialog
 // the div.
 pub view Field(label: Str, ...input) {<div><label>{label} <input .../></label></div>}
 
+// A decimal field gives this to `editing.enter`, so that a comma counts as a point. Left to itself,
+// the field would read them by the browser's language.
+pub fn with_point(typed: Str) -> Text { typed.trim().replace(",", ".") }
+
 pub view FormDialog(title: Str, on.close, children: view()) {
   <dialog.AlertDialog aria-label={title} class="form-dialog" on.close={on.close()}>
     <h2>{title}</h2>

@@ -6,7 +6,7 @@ import ../../share/looks { Shape }
 import ../../src/styles { StyleDetails }
 import ../../src/what_if { Choice }
 import ../../src/worksheet { Line, Worksheet }
-import ./form_parts { Field, FormButtons, FormDialog }
+import ./form_parts { Field, FormButtons, FormDialog, with_point }
 import ./garment { Garment }
 
 pub view NewStyle(category_id: Text, sheet: Worksheet, on.close) {
@@ -79,16 +79,11 @@ view StyleFields(edit draft: Draft<StyleDetails>, fabrics: [Choice]) {
         </select>
       </label>
     </div>
-    // Left to itself, the field would read a comma or a point by the browser's language.
     <Field
       label="Meters per piece"
       inputmode="decimal"
       value={edit @draft.meters_each}
-      on.input={editing.enter(
-        edit @draft.meters_each,
-        value.trim().replace(",", "."),
-        shown: value,
-      )}
+      on.input={editing.enter(edit @draft.meters_each, with_point(value), shown: value)}
       required
     />
     <Field label="Wholesale price (€)" inputmode="numeric" value={edit @draft.price} required/>
