@@ -3,8 +3,8 @@ import calls { Seen }
 import server/backend { Staff, Tx, User }
 import ../share/chain { Chain, has_changed }
 import ../share/values { Note }
-import ./account
 import ./buying
+import ./signature { Signature }
 import ./state { Act, Cut, State }
 import ./tracing
 
@@ -56,7 +56,6 @@ export mutation undo(_: Staff, edit db: State, edit tx: Tx, id: Text) {
   db.undo_cut(id, Act { by: tx.user_id, at: tx.now })
 }
 
-pub data Signature { name: Text, at: Moment }
 pub data Decision { key id: Text, chain: Chain, note: Text, made: Signature, undone: Signature? }
 
 // The newest comes first.
@@ -67,10 +66,6 @@ export query history(user: User, db: State) -> List<Decision> {
 export query one(user: User, db: State, id: Text) -> Decision { decision(db, id, db.cut(user, id)) }
 
 fn decision(db: State, id: Str, cut: Cut) -> Decision {
-  (made, undone) = (signature(db, cut.made), cut.undone.map(act => signature(db, act)))
+  (made, undone) = (Signature.of(db, cut.made), cut.undone.map(act => Signature.of(db, act)))
   Decision { id, chain: cut.chain, note: cut.note, made, undone }
-}
-
-pub fn signature(db: State, act: Act) -> Signature {
-  Signature { name: account.name_of(db, act.by), at: act.at }
 }

@@ -4,8 +4,8 @@ import server/backend { Staff, Tx, User }
 import ../share/cost { Lot }
 import ../share/looks { Color, Shape }
 import ../share/values { MeterPrice, Meters, Minimum, Name }
-import ./cuts { Signature, signature }
 import ./plan { Plan }
+import ./signature { Signature }
 import ./state { Fabric, State }
 
 pub data FabricDetails {
@@ -81,7 +81,7 @@ fn approvals_of(db: State, plan: Plan, fabric_id: Str) -> List<ListedApproval> {
   for key, approval in plan.approvals {
     if key.0 != fabric_id { continue }
     (given, withdrawn) =
-      (signature(db, approval.given), approval.withdrawn.map(act => signature(db, act)))
+      (Signature.of(db, approval.given), approval.withdrawn.map(act => Signature.of(db, act)))
     found.push(ListedApproval { id: key.1, lot: approval.lot, given, withdrawn })
   }
 

@@ -2,6 +2,7 @@
 import json { Json }
 import server/backend { User }
 import ../share/chain { Chain }
+import ../share/choice { Choice }
 import ../share/looks { Color }
 import ../share/values { Meters }
 import ./account
@@ -31,8 +32,6 @@ pub data Survivor {
   left: Meters,
   surplus: Meters,
 }
-
-pub data Choice { key id: Text, name: Text }
 
 // `chosen_fabrics` has those that were chosen to be bought, even if they buy nothing. `standing`
 // and `planned_sales` describe the plan before the cut.

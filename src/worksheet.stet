@@ -1,12 +1,12 @@
 // One category's styles, as its merchandiser works on them.
 import fields
 import server/backend { User }
+import ../share/choice { Choice }
 import ../share/looks { Color }
 import ../share/values { Meters }
 import ./account
 import ./plan { Falls, Plan, Status }
 import ./state { State, Style, StyleDetails }
-import ./what_if { Choice }
 
 // `spare` is how far its fabric is above the minimum, counting every category's styles.
 pub data Line {

@@ -5,7 +5,7 @@ import ../../share/cost { Lot }
 import ../../share/values { Meters }
 import ../../src/fabrics { ListedApproval, ListedFabric }
 import ../../src/surplus
-import ./figures { meters, money, priced, signed }
+import ./figures { euros_and_cents, meters, priced, signed }
 
 pub view Approvals(listed: ListedFabric, short_by: Meters?, is_director: Bool) {
   live fabric = listed.fabric
@@ -40,7 +40,9 @@ pub view Approvals(listed: ListedFabric, short_by: Meters?, is_director: Bool) {
   if is_director {
     // If this button went, its open question would go too, with no word of why.
     <button hidden={@to_approve is none} on.click={await approve(@to_approve else return)}>
-      if @to_approve is some(lot) { "Approve {meters(lot.length)} for {money(lot.cost())}" }
+      if @to_approve is some(lot) {
+        "Approve {meters(lot.length)} for {euros_and_cents(lot.cost())}"
+      }
     </button>
     if short_by is not none and @to_approve is none {
       <p class="muted">"To approve what it lacks, give it a price."</p>

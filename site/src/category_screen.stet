@@ -6,7 +6,7 @@ import extra/data_table { Query, actions_column, column }
 import widgets/dialog
 import ../../src/styles { Removal }
 import ../../src/worksheet { Line, Worksheet }
-import ./figures { Stat, euros }
+import ./figures { Stat, whole_euros }
 import ./garment { Garment }
 import ./layout { Shell }
 import ./quantity_form { QuantityForm }
@@ -61,14 +61,14 @@ fn consequences(removal: Removal) -> Text {
   pieces = figures.pieces(removal.style.details.quantity)
   shortage =
     removal.short_by.map(length => " {removal.fabric} would be {figures.meters(length)} short.")
-  "That takes {pieces} and {euros(removal.sales)} of expected sales out of the plan.{shortage else ""} This can't be undone."
+  "That takes {pieces} and {whole_euros(removal.sales)} of expected sales out of the plan.{shortage else ""} This can't be undone."
 }
 
 view Totals(lines: [Line]) {
   live standing = lines.filter(line => line.status is not :dropped)
 
   <dl class="stats">
-    <Stat label="Expected sales" figure={euros(@standing.sum(line => line.sales))}/>
+    <Stat label="Expected sales" figure={whole_euros(@standing.sum(line => line.sales))}/>
     <Stat label="Pieces" figure={locale.number(@standing.sum(line => line.details.quantity))}/>
     <Stat label="In the plan" figure={figures.styles(@standing.size)}/>
     <Stat label="At risk" figure={figures.styles(lines.count(line => line.status is :at_risk))}/>
@@ -103,10 +103,10 @@ view Lines(sheet: Worksheet, on.open: Text, on.remove: Text) {
         "details.name" => <StyleCell line={line}/>
         "fabric" => <FabricCell line={line}/>
         "status" => <StatusBadge status={line.status}/>
-        "details.price" => "{euros(line.details.price)}"
+        "details.price" => "{whole_euros(line.details.price)}"
         "details.quantity" if may_edit(sheet, line) => <QuantityForm line={line}/>
         "details.quantity" => "{locale.number(line.details.quantity)}"
-        "sales" => <span class.struck={line.status is :dropped}>{euros(line.sales)}</span>
+        "sales" => <span class.struck={line.status is :dropped}>{whole_euros(line.sales)}</span>
         else => if may_edit(sheet, line) {
           <button
             class="ghost small"

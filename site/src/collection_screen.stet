@@ -6,7 +6,7 @@ import ../../src/collection { Overview, StyleRow }
 import ../../src/sample
 import ../../src/worksheet
 import ./board { Board }
-import ./figures { Stat, euros, meters }
+import ./figures { Stat, meters, whole_euros }
 import ./garment { Garment }
 import ./layout { Shell }
 import ./style_table { StyleTable }
@@ -58,19 +58,19 @@ view Totals(rows: [StyleRow]) {
   <dl class="stats">
     <Stat
       label="Expected sales"
-      figure={euros(@standing.sum(row => row.sales))}
+      figure={whole_euros(@standing.sum(row => row.sales))}
       detail={figures.pieces(@standing.sum(row => row.quantity))}
     />
     <Stat label="In the plan" figure={figures.styles(@standing.size)}/>
     <Stat
       label="At risk"
       figure={figures.styles(@at_risk.size)}
-      detail={euros(@at_risk.sum(row => row.sales))}
+      detail={whole_euros(@at_risk.sum(row => row.sales))}
     />
     <Stat
       label="Dropped"
       figure={figures.styles(@dropped.size)}
-      detail={euros(@dropped.sum(row => row.sales))}
+      detail={whole_euros(@dropped.sum(row => row.sales))}
     />
   </dl>
 }

@@ -6,9 +6,9 @@ import widgets/dialog
 import ../../share/chain { Chain }
 import ../../share/values { Note }
 import ../../src/cuts
-import ./figures { euros }
+import ./chain_words { purchases_sentence }
+import ./figures { whole_euros }
 import ./previewing { deciding_on_cut }
-import ./rounds { purchases_of }
 
 pub view CutForm(chain: Chain, decision: deciding_on_cut, edit written: Text) {
   live count = figures.styles(chain.losses().size)
@@ -22,10 +22,10 @@ pub view CutForm(chain: Chain, decision: deciding_on_cut, edit written: Text) {
     buying = if chain.purchases.is_empty() {
       ""
     } else {
-      " It approves surplus: {purchases_of(chain)}"
+      " It approves surplus: {purchases_sentence(chain)}"
     }
 
-    detail = "That takes {euros(chain.sales())} of expected sales out of the plan.{buying} You can undo it later."
+    detail = "That takes {whole_euros(chain.sales())} of expected sales out of the plan.{buying} You can undo it later."
     if await dialog.confirm(
       "Drop {@count}?",
       detail: detail,

@@ -2,12 +2,12 @@
 import widgets/dialog
 import ../../src/account
 import ../../src/cuts { Decision }
-import ./figures { euros, money, signed }
+import ./chain_words { cut_names, purchases_sentence }
+import ./figures { euros_and_cents, signed, whole_euros }
 import ./garment { Garment }
 import ./layout { Shell }
-import ./rounds { Rounds, purchases_of }
+import ./rounds { Rounds }
 import ./threads { Threads }
-import ./what_if_screen { cut_names }
 
 view DecisionsScreen() at "/decisions" in Shell {
   live decisions = await Server.cuts.history()
@@ -29,7 +29,7 @@ view DecisionRow(decision: Decision) {
       if decision.undone is not none { " " <span class="badge">"Undone"</span> }
       <small>{signed(decision.made)}</small>
       if not decision.chain.purchases.is_empty() {
-        <small>"With {money(decision.chain.cost())} of surplus"</small>
+        <small>"With {euros_and_cents(decision.chain.cost())} of surplus"</small>
       }
       if not decision.note.is_blank() { <q>{decision.note}</q> }
     </div>
@@ -39,7 +39,7 @@ view DecisionRow(decision: Decision) {
       }
     </span>
     <span class="number">
-      {euros(decision.chain.sales())} <small>{figures.styles(@losses.size)}</small>
+      {whole_euros(decision.chain.sales())} <small>{figures.styles(@losses.size)}</small>
     </span>
   </li>
 }
@@ -63,7 +63,7 @@ view DecisionScreen(id: Text) at "/decisions/{id}" in Shell {
     <hgroup>
       <h1>"We dropped " <em>{cut_names(@chain)}</em></h1>
       <p>
-        "{@count} and {euros(@chain.sales())} of expected sales. Cut by {signed(@decision.made)}."
+        "{@count} and {whole_euros(@chain.sales())} of expected sales. Cut by {signed(@decision.made)}."
       </p>
     </hgroup>
     if @is_director and @decision.undone is none {
@@ -74,7 +74,7 @@ view DecisionScreen(id: Text) at "/decisions/{id}" in Shell {
     <p class="alert success">"This cut was undone by {signed(undoing)}."</p>
   }
   if not @chain.purchases.is_empty() {
-    <p class="alert purchases">"This cut approved surplus: {purchases_of(@chain)}"</p>
+    <p class="alert purchases">"This cut approved surplus: {purchases_sentence(@chain)}"</p>
   }
   if not @decision.note.is_blank() { <blockquote>{@decision.note}</blockquote> }
   if @chain.rounds.size > 1 { <Threads chain={@chain}/> }

@@ -7,7 +7,7 @@ import ../../src/account
 import ../../src/fabrics { ListedFabric }
 import ./approvals { Approvals }
 import ./fabric_forms { FabricEditor, NewFabric }
-import ./figures { margin, meters, money, plus_surplus }
+import ./figures { euros_and_cents, margin, meters, plus_surplus }
 import ./garment { Garment, Swatch }
 import ./gauge { Gauge }
 import ./layout { Shell }
@@ -54,7 +54,7 @@ view FabricCard(listed: ListedFabric, is_director: Bool) {
         <h2>{@details.name}</h2>
         <p>
           {@details.mill}
-          if @details.price is some(price) { " · {money(price)} a meter" }
+          if @details.price is some(price) { " · {euros_and_cents(price)} a meter" }
         </p>
       </hgroup>
       if is_director { <FabricButtons listed={listed}/> }

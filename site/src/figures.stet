@@ -2,12 +2,13 @@
 import locale
 import ../../share/cost { Lot }
 import ../../share/values { Euros, Meters }
-import ../../src/cuts { Signature }
+import ../../src/signature { Signature }
 
-pub fn euros(amount: Int) -> Text { locale.money(amount, "EUR", decimals: 0) }
+// Sales and the prices of styles are in whole euros.
+pub fn whole_euros(amount: Int) -> Text { locale.money(amount, "EUR", decimals: 0) }
 
-// A price or a cost has its cents, if there are any.
-pub fn money(amount: Euros) -> Text {
+// A fabric's price or cost shows its cents, if there are any.
+pub fn euros_and_cents(amount: Euros) -> Text {
   locale.money(amount, "EUR", decimals: if amount.units % 100 == 0 { 0 } else { 2 })
 }
 
@@ -20,7 +21,7 @@ pub fn margin(spare: Meters) -> Text {
 }
 
 pub fn priced(lot: Lot) -> Text {
-  "{meters(lot.length)} for {money(lot.cost())}, at {money(lot.price)} a meter"
+  "{meters(lot.length)} for {euros_and_cents(lot.cost())}, at {euros_and_cents(lot.price)} a meter"
 }
 
 // This follows a fabric's planned length.

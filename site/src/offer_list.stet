@@ -1,11 +1,12 @@
 // The ways to break a preview's chain, and the fabrics that have been chosen to be bought.
 import locale
+import ../../share/choice { Choice }
 import ../../share/cost { Lot }
 import ../../src/fabrics { SavedFabric }
 import ../../src/offers { Offer }
-import ../../src/what_if { Choice, Preview }
+import ../../src/what_if { Preview }
 import ./fabric_forms { FabricEditor }
-import ./figures { euros, meters, pieces, priced }
+import ./figures { meters, pieces, priced, whole_euros }
 
 // `on.choose` gets the ids of all the fabrics that are then chosen.
 pub view OfferList(preview: Preview, is_director: Bool, on.choose: List<Text>) {
@@ -77,7 +78,7 @@ view OfferRow(offer: Offer, is_chosen: Bool, is_director: Bool, on.buy) {
         </small>
       }
       <small class="success">
-        "Keeps {figures.styles(offer.styles_kept)} and {euros(offer.sales_kept)}"
+        "Keeps {figures.styles(offer.styles_kept)} and {whole_euros(offer.sales_kept)}"
         if not offer.others.is_empty() {
           verb = if offer.others.size == 1 { "is" } else { "are" }
           ", but only if {locale.list(offer.others)} {verb} saved too"

@@ -3,7 +3,7 @@ import icons { Icon }
 import locale
 import extra/data_table { Query, column }
 import ../../src/orders { Mill, Order, Total }
-import ./figures { Stat, meters, money }
+import ./figures { Stat, euros_and_cents, meters }
 import ./garment { Swatch }
 import ./layout { Shell }
 import ./order_file { download_order }
@@ -22,7 +22,11 @@ view OrdersScreen() at "/orders" in Shell {
     <p class="empty">"There's nothing to order, since no style is in the plan."</p>
   } else {
     <dl class="stats">
-      <Stat label="Total cost" figure={money(@book.total.cost)} detail={left_out(@book.total)}/>
+      <Stat
+        label="Total cost"
+        figure={euros_and_cents(@book.total.cost)}
+        detail={left_out(@book.total)}
+      />
       <Stat label="To order" figure={meters(@book.total.length)}/>
       <Stat label="Planned" figure={meters(@book.total.planned)}/>
       <Stat label="Surplus" figure={meters(@book.total.surplus)}/>
@@ -56,7 +60,7 @@ view MillOrder(mill: Mill) {
     if not mill.orders.is_empty() {
       <OrderTable mill={mill}/>
       <p class="total">
-        <strong>"Total: {meters(length)} for {money(cost)}"</strong>
+        <strong>"Total: {meters(length)} for {euros_and_cents(cost)}"</strong>
         <small>
           "{meters(planned)} planned and {meters(surplus)} of surplus. {left_out(mill.total)}"
         </small>
@@ -100,8 +104,8 @@ view OrderTable(mill: Mill) {
         "planned" => "{meters(order.planned)}"
         "surplus" => "{meters(order.surplus)}"
         "length" => <strong>{meters(order.length)}</strong>
-        "price" => "{order.price.map(price => money(price)) else "No price"}"
-        else => "{order.cost.map(cost => money(cost)) else "–"}"
+        "price" => "{order.price.map(price => euros_and_cents(price)) else "No price"}"
+        else => "{order.cost.map(cost => euros_and_cents(cost)) else "–"}"
       }
     }
   </data_table.Table>

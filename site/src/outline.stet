@@ -5,7 +5,7 @@ import locale
 import sha256
 import ../../share/chain { Chain }
 import ../../share/values { Euros }
-import ./figures { euros, money }
+import ./figures { euros_and_cents, whole_euros }
 
 // `styles` has the id and the name of each that falls.
 pub data Totals { styles: List<(Text, Text)>, sales: Int, cost: Euros }
@@ -38,11 +38,15 @@ pub fn difference(earlier: Outline, later: Outline) -> Text {
   if not added.is_empty() { sentences.push("It now also takes {locale.list(added)}.") }
   if not spared.is_empty() { sentences.push("It no longer takes {locale.list(spared)}.") }
   if now.sales != before.sales {
-    sentences.push("The sales lost went from {euros(before.sales)} to {euros(now.sales)}.")
+    sentences.push(
+      "The sales lost went from {whole_euros(before.sales)} to {whole_euros(now.sales)}."
+    )
   }
 
   if now.cost != before.cost {
-    sentences.push("The cost of its surplus went from {money(before.cost)} to {money(now.cost)}.")
+    sentences.push(
+      "The cost of its surplus went from {euros_and_cents(before.cost)} to {euros_and_cents(now.cost)}."
+    )
   }
 
   if sentences.is_empty() {

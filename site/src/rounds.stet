@@ -1,13 +1,10 @@
 // A chain in words and figures, round by round.
 import icons { Icon }
 import ../../share/chain { Cause, Chain, Link, Loss, Shortfall }
-import ./figures { euros, meters, money, pieces, plus_surplus, priced }
+import ./chain_words { round_name }
+import ./figures { meters, pieces, plus_surplus, whole_euros }
 import ./garment { Garment, Swatch }
 import ./gauge { Gauge }
-
-pub fn round_name(round: Int) -> Text {
-  if round == 0 { "The cut" } else { "Round {round}" }
-}
 
 pub view Rounds(chain: Chain) {
   <ol class="rounds">
@@ -18,13 +15,6 @@ pub view Rounds(chain: Chain) {
       </li>
     }
   </ol>
-}
-
-// What a cut buys, if it buys anything.
-pub fn purchases_of(chain: Chain) -> Text {
-  lots = chain.purchases.map(purchase => "{purchase.name}, {priced(purchase.lot)}")
-  total = if lots.size > 1 { " That's {money(chain.cost())} in all." } else { "" }
-  "{lots.join("; ")}.{total}"
 }
 
 view LinkRow(link: Link) {
@@ -65,6 +55,6 @@ view LossRow(loss: Loss) {
     <div>
       <strong>{loss.name}</strong><small>"{loss.category} · {pieces(loss.quantity)}"</small>
     </div>
-    <span class="number">{euros(loss.sales)}</span>
+    <span class="number">{whole_euros(loss.sales)}</span>
   </li>
 }

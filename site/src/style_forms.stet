@@ -2,9 +2,9 @@
 import editing { Draft }
 import text_search
 import widgets/combobox { Option }
+import ../../share/choice { Choice }
 import ../../share/looks { Shape }
 import ../../src/styles { StyleDetails }
-import ../../src/what_if { Choice }
 import ../../src/worksheet { Line, Worksheet }
 import ./form_parts { Field, FormButtons, FormDialog, with_point }
 import ./garment { Garment }

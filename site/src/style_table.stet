@@ -4,7 +4,7 @@ import router
 import extra/data_table { DataTable, FilterOption, column }
 import ../../src/collection { StyleRow }
 import ../../src/plan { Status }
-import ./figures { euros }
+import ./figures { whole_euros }
 import ./garment { Garment }
 import ./status { StatusBadge, status_label, style_address }
 import ./what_if_screen { what_if_address }
@@ -52,8 +52,8 @@ view StyleCell(row: StyleRow, field: Str) {
     "fabric" => "{row.fabric}"
     "status" => <StatusBadge status={row.status}/>
     "quantity" => "{locale.number(row.quantity)}"
-    "sales" => <span class.struck={@is_dropped}>{euros(row.sales)}</span>
+    "sales" => <span class.struck={@is_dropped}>{whole_euros(row.sales)}</span>
     "also_lost" => if not @is_dropped { "{row.also_lost}" }
-    else => if not @is_dropped { "{euros(row.sales_lost)}" }
+    else => if not @is_dropped { "{whole_euros(row.sales_lost)}" }
   }
 }

@@ -2,9 +2,9 @@
 import page { Window }
 import extra/zoomable { Zoom, Zoomable }
 import ../../share/chain { Chain }
+import ./chain_words { round_name }
 import ./figures { meters }
 import ./garment { Flat, Patch }
-import ./rounds { round_name }
 import ./thread_layout { FabricNode, StyleNode, Thread, column_width, column_x, lay_out }
 
 // These follow threads.css: the window that counts as narrow, and what's beside the picture in it.

@@ -1,6 +1,6 @@
 // What stands beside a preview's rounds.
 import ../../src/what_if { Survivor, Toll }
-import ./figures { euros, meters, plus_surplus }
+import ./figures { meters, plus_surplus, whole_euros }
 import ./gauge { Gauge }
 
 pub view Tolls(tolls: [Toll]) {
@@ -16,7 +16,7 @@ pub view Tolls(tolls: [Toll]) {
               "{toll.lost} of {figures.styles(toll.styles)}"
             </small>
           </div>
-          <span class="number">{euros(toll.sales_lost)}</span>
+          <span class="number">{whole_euros(toll.sales_lost)}</span>
         </li>
       }
     </ul>

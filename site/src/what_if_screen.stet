@@ -1,5 +1,4 @@
 // The preview of a cut: what would fall, why, and who would feel it.
-import locale
 import page { Window }
 import router
 import text_search
@@ -7,12 +6,13 @@ import widgets/combobox { Option }
 import ../../share/chain { Chain }
 import ../../src/account
 import ../../src/what_if { Preview }
+import ./chain_words { cut_names, purchases_sentence }
 import ./cut_form { ChangeNotice, CutForm }
-import ./figures { Stat, euros, pieces }
+import ./figures { Stat, pieces, whole_euros }
 import ./layout { Shell }
 import ./offer_list { OfferList }
 import ./previewing
-import ./rounds { Rounds, purchases_of }
+import ./rounds { Rounds }
 import ./threads { Threads }
 import ./what_if_aside { Survivors, Tolls }
 
@@ -86,7 +86,7 @@ view WhatIfScreen(ids: Text) at "/what-if/{ids}" in Shell {
     <ChangeNotice decision={@decision}/>
     <Losses preview={@preview}/>
     if not @chain.purchases.is_empty() {
-      <p class="alert purchases">"This cut would approve surplus: {purchases_of(@chain)}"</p>
+      <p class="alert purchases">"This cut would approve surplus: {purchases_sentence(@chain)}"</p>
     }
     if @chain.rounds.size > 1 { <Threads chain={@chain}/> }
     <div class="with-aside">
@@ -109,11 +109,6 @@ view WhatIfScreen(ids: Text) at "/what-if/{ids}" in Shell {
       </aside>
     </div>
   }
-}
-
-pub fn cut_names(chain: Chain) -> Text {
-  names = chain.cut_styles().map(style => style.name)
-  if names.size > 3 { figures.styles(names.size) } else { locale.list(names) }
 }
 
 fn summary(chain: Chain) -> Text {
@@ -154,12 +149,12 @@ view Losses(preview: Preview) {
     />
     <Stat
       label="Sales lost"
-      figure={euros(@chain.sales())}
-      detail="of {euros(preview.planned_sales)} expected"
+      figure={whole_euros(@chain.sales())}
+      detail="of {whole_euros(preview.planned_sales)} expected"
     />
     <Stat
       label="Lost beyond the cut"
-      figure={euros(@chain.knock_on().sum(loss => loss.sales))}
+      figure={whole_euros(@chain.knock_on().sum(loss => loss.sales))}
       detail={pieces(@chain.knock_on().sum(loss => loss.quantity))}
     />
     <Stat label="Fabrics that fall short" figure="{@chain.shortfalls().size}"/>
