@@ -178,6 +178,13 @@ fn Plan.spare_with(self, fabric_id: Str, planned: Meters) -> Meters {
 
 // Returns none if the fabric isn't short.
 pub fn Plan.short_by(self, fabric_id: Str) -> Meters? {
+  spec covered = @length_planned(fabric_id) + @length_of_surplus(fabric_id)
+  spec is_needed = any entry in @standing { entry.style.details.fabric_id == fabric_id }
+  claim @fabrics.get(fabric_id) is some(fabric) and match result {
+    some(length) => is_needed and length > 0 and covered + length.units == fabric.minimum * 100
+    none => not is_needed or covered >= fabric.minimum * 100
+  }
+
   @short_by_keeping(fabric_id, @made_of(fabric_id))
 }
 
