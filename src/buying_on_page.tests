@@ -135,16 +135,29 @@ test "a choice that keeps no style buys nothing" with scenarios, test_tabs {
   })
 }
 
+// This is the example in README.md.
 test "in the sample, 326 m of tweed keep all but the Brera jacket" with scenarios, test_tabs {
   play(() => {
     tab = signed_in("director").open_tab("/")
     tab.click("Load a sample collection")
+    expect tab.texts(css(".stats > div"))[..2]
+      == ["Expected sales €1,175,250 4,780 pieces", "In the plan 27 styles"]
     tab.click(css("a.style", showing: "Brera jacket"))
+    expect tab.is_visible("9 other styles would fall, in 5 rounds.")
+    expect tab.texts(css(".stats > div"))[1] == "Sales lost €428,100 of €1,175,250 expected"
     expect offers(tab).values()[0]
       == "326 m for €12,388, at €38 a meter. Keeps 9 styles and €335,700 Buy up to the minimum"
     buy(tab, "Herringbone tweed")
-    drop(tab)
+    expect tab.texts(css(".stats > div"))[1] == "Sales lost €92,400 of €1,175,250 expected"
+    tab.click("Cut, and drop 1 style")
+    tab.click("Drop")
     expect tab.is_visible("We dropped Brera jacket") and falling(tab) == "Brera jacket"
+
+    tab.click("Orders")
+    expect tab.texts(css("tbody tr")).has("Herringbone tweed 574 m 326 m 900 m €38 €34,200")
+    expect tab.texts(css(".stats > div"))[..2] == ["Total cost €232,750.70", "To order 7,116 m"]
+    expect tab.texts(css(".short"))
+      == ["Wide corduroy is 70 m short, so it isn't ordered. See the fabrics"]
 
     // The approval goes with the sample, or the plan wouldn't be empty enough to load it again.
     tab.click("Collection")
